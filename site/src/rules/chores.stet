@@ -1,0 +1,90 @@
+// Recurring chores, and the occurrences that they have in one day.
+import ./clock { MinuteOfDay, minute, minutes_in_day }
+
+pub type Name = Text where not it.is_blank() and it.size <= 120, "Give it a short name."
+pub type Period = Int where 1 <= it <= minutes_in_day, "Give from 1 to 1,440 minutes."
+pub type Slack = Int where 0 <= it < minutes_in_day, "Give from 0 to 1,439 minutes."
+pub type Millijoules = Int where 0 <= it <= 1_000_000, "Give from 0 to 1,000,000 mJ."
+
+// A chore is due at `first_due`, and then every `period` minutes until midnight. Each time, it may
+// start up to `slack` minutes late, but it has to start before it's due again.
+pub data Chore {
+  name: Name,
+  period: Period,
+  slack: Slack,
+  first_due: MinuteOfDay = 0,
+  needs_radio: Bool = false,
+  work: Millijoules = 0,
+} where slack < period
+
+// One time that a chore is due. Its window runs from `due` to `deadline`, and includes both.
+pub data Occurrence { chore: Size, due: Int, deadline: Int, needs_radio: Bool }
+  where due <= deadline
+
+pub fn Occurrence.allows(self, time: Int) -> Bool { @due <= time <= @deadline }
+
+pub spec fn is_by_deadline(occurrences: [Occurrence]) -> Bool {
+  every later in 0..occurrences.size {
+    every earlier in 0..later { occurrences[earlier].deadline <= occurrences[later].deadline }
+  }
+}
+
+// Whether the list of chores asks for this occurrence, with just this window.
+pub spec fn is_called_for(chores: [Chore], occurrence: Occurrence) -> Bool {
+  chore = chores.get(occurrence.chore) else return false
+  chore.first_due * 60 <= occurrence.due < 86_400
+    and occurrence.due % 60 == 0
+    and (occurrence.due / 60 - chore.first_due) % chore.period == 0
+    and occurrence.deadline == occurrence.due + chore.slack * 60
+    and occurrence.needs_radio == chore.needs_radio
+}
+
+// The day's occurrences, with the most urgent first. Among those with the same deadline, the one
+// with the tightest window is first, and so takes the blame for a wakeup that they both need.
+pub fn occurrences(chores: [Chore]) -> List<Occurrence> {
+  claim every one: Occurrence {
+    result.count(it => it == one) == if is_called_for(chores, one) { 1 } else { 0 }
+  }
+
+  claim is_by_deadline(result)
+
+  var found = List<Occurrence>()
+  for index in 0..chores.size {
+    invariant every one: Occurrence {
+      found.count(it => it == one)
+        == if one.chore < index and is_called_for(chores, one) { 1 } else { 0 }
+    }
+
+    found.append(occurrences_of(chores, index))
+  }
+
+  found.sort_by(it => (it.deadline, -it.due))
+  found
+}
+
+fn occurrences_of(chores: [Chore], index: Size) -> List<Occurrence> {
+  require index < chores.size
+  claim every one: Occurrence {
+    result.count(it => it == one)
+      == if one.chore == index and is_called_for(chores, one) { 1 } else { 0 }
+  }
+
+  chore = chores[index]
+  var found = List<Occurrence>()
+  for now in chore.first_due..minutes_in_day {
+    invariant every one: Occurrence {
+      found.count(it => it == one)
+        == if one.chore == index and one.due < now * 60 and is_called_for(chores, one) {
+          1
+        } else {
+          0
+        }
+    }
+
+    if (now - chore.first_due) % chore.period != 0 { continue }
+    (due, deadline) = (now * minute, (now + chore.slack) * minute)
+    found.push(Occurrence { chore: index, due, deadline, needs_radio: chore.needs_radio })
+  }
+
+  found
+}
