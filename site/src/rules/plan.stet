@@ -1,0 +1,103 @@
+// A whole day's plan. The claims on `Plan.new` are the three rules that the page keeps.
+import ./chores { Chore, Occurrence, is_called_for }
+import ./clock { day }
+import ./radio { RadioStart }
+import ./sleep { Depth, SleepStates, repays }
+import ./wakeups { Wakeup, is_in_order, is_needed }
+
+// An occurrence, and the time at which it's served.
+pub data Run { occurrence: Occurrence, time: Int }
+
+pub data Gap { from: Int, to: Int, depth: Depth }
+
+pub fn Gap.length(self) -> Int { @to - @from }
+
+// `runs` has the most urgent first, and each `forced_by` is a position in it. There's a gap before
+// each wakeup, and one more after the last.
+pub type Plan {
+  pub readonly runs: List<Run>,
+  pub readonly wakeups: List<Wakeup>,
+  pub readonly radio_starts: List<RadioStart>,
+  pub readonly gaps: List<Gap>,
+}
+
+pub fn Plan.new(listed: [Chore], turns: [Int], states: SleepStates) -> Plan {
+  proved require wakeups.is_rising(turns)
+
+  // Every occurrence is served exactly once, and nothing else is.
+  claim every one: Occurrence {
+    result.runs.count(run => run.occurrence == one)
+      == if is_called_for(listed, one) { 1 } else { 0 }
+  }
+
+  // It's served within its window, at a wakeup, and with the radio on if it needs that.
+  claim every run in result.runs {
+    run.occurrence.allows(run.time)
+      and result.wakeups.any(wakeup => wakeup.time == run.time)
+      and (not run.occurrence.needs_radio
+        or result.radio_starts.any(start => start.time == run.time))
+  }
+
+  // The device wakes for each page turn, and otherwise only when a deadline requires it.
+  claim is_in_order(result.wakeups)
+  claim every turn in turns { result.wakeups.has(Wakeup { time: turn, forced_by: none }) }
+  claim every wakeup in result.wakeups {
+    is_needed(wakeup, result.wakeups, result.runs.map(run => run.occurrence), turns)
+  }
+
+  // It sleeps from each wakeup to the next, and more deeply only if that gap repays it.
+  claim lie_between(result.gaps, result.wakeups)
+  claim every gap in result.gaps { is_repaid(gap, states) }
+
+  occurrences = chores.occurrences(listed)
+  chosen = wakeups.choose_wakeups(occurrences, turns)
+  radio_starts = radio.choose_radio_starts(occurrences, chosen)
+  runs = occurrences.map(occurrence => Run {
+    occurrence,
+    time: serving_time(occurrence, chosen, radio_starts),
+  })
+
+  Plan { runs, wakeups: chosen, radio_starts, gaps: gaps_around(chosen, states) }
+}
+
+// A chore takes the first wakeup in its window that has all it needs.
+fn serving_time(occurrence: Occurrence, chosen: [Wakeup], radio_starts: [RadioStart]) -> Int {
+  if occurrence.needs_radio {
+    radio_starts[radio_starts.partition_point(start => start.time < occurrence.due)].time
+  } else {
+    chosen[chosen.partition_point(wakeup => wakeup.time < occurrence.due)].time
+  }
+}
+
+spec fn lie_between(gaps: [Gap], chosen: [Wakeup]) -> Bool {
+  gaps.size == chosen.size + 1
+    and gaps[0].from == 0
+    and gaps[chosen.size].to == max(gaps[chosen.size].from, 86_400)
+    and every i, wakeup in chosen {
+      gaps[i].to == wakeup.time and gaps[i + 1].from == wakeup.time
+    }
+}
+
+spec fn is_repaid(gap: Gap, states: SleepStates) -> Bool {
+  every lighter: Depth {
+    if gap.depth.is_deeper_than(lighter) {
+      repays(states.at(gap.depth), states.at(lighter), gap.to - gap.from)
+    }
+  }
+}
+
+fn gaps_around(chosen: [Wakeup], states: SleepStates) -> List<Gap> {
+  claim lie_between(result, chosen)
+  claim every gap in result { is_repaid(gap, states) }
+
+  List.filled_by(chosen.size + 1, i => {
+    from = if i == 0 { 0 } else { chosen[i - 1].time }
+    to = if i == chosen.size { max(from, day) } else { chosen[i].time }
+    Gap { from, to, depth: states.depth_for(to - from) }
+  })
+}
+
+pub fn Plan.timer_count(self) -> Int { @wakeups.count(wakeup => wakeup.is_timer()) }
+
+// The plan ends at midnight, or later if one of the day's chores may wait until then.
+pub fn Plan.end(self) -> Int { @gaps[@wakeups.size].to }

@@ -1,0 +1,35 @@
+// Page turns, which wake the device whatever its timers say.
+import ./clock { day }
+import ./wakeups { is_rising }
+
+pub type Pages = Int where 1 <= it <= 500, "Give from 1 to 500 pages."
+pub type Pace = Int where 1 <= it <= 3600, "Give from 1 to 3,600 seconds."
+
+// A spell of reading, with a page turn at `start` and then one every `pace` seconds.
+pub data Sitting { start: Int, pages: Pages, pace: Pace }
+  where 0 <= start < day and start + (pages - 1) * pace < day
+
+pub fn Sitting.last_turn(self) -> Int { @start + (@pages - 1) * @pace }
+
+fn Sitting.turns(self) -> List<Int> { List.filled_by(@pages, page => @start + page * @pace) }
+
+// The times of the day's page turns. Two that fall in the same second count as one.
+pub fn page_turns(sittings: [Sitting]) -> List<Int> {
+  claim is_rising(result)
+
+  var turns = List<Int>()
+  for turn in sittings.flat_map(sitting => sitting.turns()).sorted() {
+    invariant is_rising(turns)
+
+    if turn > (turns.last() else -1) { turns.push(turn) }
+  }
+
+  turns
+}
+
+test "sittings that overlap are merged in order" {
+  late = Sitting { start: 30, pages: 3, pace: 30 }
+  early = Sitting { start: 0, pages: 4, pace: 20 }
+  expect page_turns([late, early]) == [0, 20, 30, 40, 60, 90]
+  expect late.last_turn() == 90
+}
