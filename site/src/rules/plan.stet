@@ -22,7 +22,9 @@ pub type Plan {
 }
 
 pub fn Plan.new(listed: [Chore], turns: [Int], states: SleepStates) -> Plan {
-  proved require wakeups.is_rising(turns)
+  proved require wakeups.is_rising(turns) and turns.all(turn => 0 <= turn < day)
+  claim never panics
+  claim terminates
 
   // Every occurrence is served exactly once, and nothing else is.
   claim every one: Occurrence {

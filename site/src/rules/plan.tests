@@ -1,3 +1,4 @@
+import ./reading { Sitting }
 import ./sleep { SleepState }
 
 // Doze pays after 10 s, suspend after 100 s and hibernate after 1,000 s.
@@ -37,4 +38,50 @@ test "midnight isn't a deadline" {
 
 test "a day with nothing in it is one long sleep" {
   expect Plan([], [], states).gaps == [Gap { from: 0, to: day, depth: :hibernate }]
+}
+
+// Small numbers, so that windows often overlap and deadlines often tie.
+type Few = Int where 0 <= it <= 12
+data Draft { period: Few, slack: Few, first_due: Few, needs_radio: Bool }
+type Drafts = List<Draft> where it.size <= 5
+
+fn to_chore(draft: Draft) -> Chore {
+  period = (draft.period + 1) * 30
+  Chore {
+    name: "Chore",
+    period,
+    slack: draft.slack * 10 % period,
+    first_due: draft.first_due * 10,
+    needs_radio: draft.needs_radio,
+  }
+}
+
+// Lives through two days a minute at a time, as a device would, and notes when it wakes.
+fn simulated_wakeups(listed: [Chore], turns: [Int]) -> List<Int> {
+  var times = List<Int>(), deadlines = List<Int>()
+  for now in 0..2880 {
+    for chore in listed {
+      is_due = chore.first_due <= now < 1440 and (now - chore.first_due) % chore.period == 0
+      if is_due { deadlines.push(now + chore.slack) }
+    }
+
+    if turns.has(now * 60) or deadlines.has(now) {
+      times.push(now * 60)
+      deadlines.clear()
+    }
+  }
+
+  times
+}
+
+test "the plan wakes when a simulated device does" (drafts: Drafts, turn_steps: List<u8>) {
+  listed = drafts.map(to_chore)
+  turns = reading.page_turns(turn_steps.map(step => Sitting {
+    start: Int(step) * 300,
+    pages: 1,
+    pace: 1,
+  }))
+
+  expect Plan(listed, turns, states).wakeups.map(wakeup => wakeup.time)
+    == simulated_wakeups(listed, turns)
 }

@@ -11,15 +11,19 @@ pub data Sitting { start: Int, pages: Pages, pace: Pace }
 
 pub fn Sitting.last_turn(self) -> Int { @start + (@pages - 1) * @pace }
 
-fn Sitting.turns(self) -> List<Int> { List.filled_by(@pages, page => @start + page * @pace) }
+fn Sitting.turns(self) -> List<Int> {
+  claim result.all(turn => 0 <= turn < day)
+
+  List.filled_by(@pages, page => @start + page * @pace)
+}
 
 // The times of the day's page turns. Two that fall in the same second count as one.
 pub fn page_turns(sittings: [Sitting]) -> List<Int> {
-  claim is_rising(result)
+  claim is_rising(result) and result.all(turn => 0 <= turn < day)
 
   var turns = List<Int>()
   for turn in sittings.flat_map(sitting => sitting.turns()).sorted() {
-    invariant is_rising(turns)
+    invariant is_rising(turns) and turns.all(it => 0 <= it < day)
 
     if turn > (turns.last() else -1) { turns.push(turn) }
   }
