@@ -1,0 +1,38 @@
+// A day that's small enough to work out by hand, which many tests share.
+//
+//   Occurrence   Window          Served   Why
+//   Clock        01:00 to 01:10  01:10    Its deadline forces wakeup 1.
+//   Sync         01:05 to 03:05  02:00    It lets 01:10 pass, since Mail starts the radio later.
+//   Log          00:30 to 01:30  01:10    It joins.
+//   Mail         02:00 to 02:00  02:00    Its deadline forces wakeup 2, and starts the radio.
+//   Clock        09:00 to 09:10  09:05    It joins the first of three page turns, 30 s apart.
+//   Clock        17:00 to 17:10  17:10    Its deadline forces wakeup 6.
+import ./chores { Chore }
+import ./reading { Sitting }
+import ./setup { Hardware, Setup }
+import ./sleep { SleepState, SleepStates }
+
+// Doze pays after 10 s, suspend after 100 s and hibernate after 1,000 s.
+pub const round_states = SleepStates {
+  idle: SleepState { power: 10_000, round_trip: 0 },
+  doze: SleepState { power: 4000, round_trip: 60 },
+  suspend: SleepState { power: 1000, round_trip: 360 },
+  hibernate: SleepState { power: 100, round_trip: 1260 },
+}
+
+pub const small_day = Setup {
+  chores: [
+    Chore { name: "Log", period: 1440, slack: 60, first_due: 30, work: 70 },
+    Chore { name: "Clock", period: 480, slack: 10, first_due: 60, work: 10 },
+    Chore { name: "Sync", period: 1440, slack: 120, first_due: 65, needs_radio: true, work: 900 },
+    Chore { name: "Mail", period: 1440, slack: 0, first_due: 120, needs_radio: true, work: 500 },
+  ],
+  sittings: [Sitting { start: 32_700, pages: 3, pace: 30 }],
+  hardware: Hardware {
+    wakeup: 200,
+    radio_start: 5000,
+    page_turn: 300,
+    battery: 1000,
+    sleep: round_states,
+  },
+}
