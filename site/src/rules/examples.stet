@@ -1,0 +1,100 @@
+// Days to start from. The figures are plausible for an e-ink reader, but weren't measured on one.
+import ./chores { Chore }
+import ./clock { hour, minute }
+import ./reading { Sitting }
+import ./setup { Hardware, Setup }
+import ./sleep { SleepState, SleepStates }
+
+pub table Example | label: Str         | summary: Str {
+  commuter        | "A commuter's day" | "Nine chores, and three spells of reading"
+  untuned         | "Untuned firmware" | "The same day, with timers that nobody has loosened"
+  three_timers    | "Three timers"     | "Few enough to follow every step"
+  blank           | "A blank day"      | "For your own chores"
+}
+
+pub fn Example.setup(self) -> Setup {
+  match self {
+    :commuter => Setup { chores: usual_chores, sittings: usual_reading, hardware }
+    :untuned => Setup { chores: usual_chores.map(tightened), sittings: usual_reading, hardware }
+    :three_timers => Setup { chores: three_chores, sittings: [], hardware }
+    :blank => Setup { chores: [], sittings: [], hardware }
+  }
+}
+
+fn tightened(chore: Chore) -> Chore { Chore { ..chore, slack: chore.slack / 10 } }
+
+const hardware = Hardware {
+  wakeup: 250,
+  radio_start: 4000,
+  page_turn: 300,
+  battery: 5550,
+  sleep: SleepStates {
+    idle: SleepState { power: 30_000, round_trip: 0 },
+    doze: SleepState { power: 8000, round_trip: 60 },
+    suspend: SleepState { power: 2500, round_trip: 400 },
+    hibernate: SleepState { power: 400, round_trip: 1500 },
+  },
+}
+
+const usual_chores: List<Chore> = [
+  Chore { name: "Battery gauge", period: 12, slack: 2, first_due: 4, work: 15 },
+  Chore { name: "Cover clock", period: 15, slack: 3, work: 120 },
+  Chore { name: "Panel temperature", period: 20, slack: 8, first_due: 7, work: 10 },
+  Chore { name: "Save position", period: 30, slack: 18, first_due: 5, work: 40 },
+  Chore { name: "Flush logs", period: 60, slack: 40, first_due: 25, work: 90 },
+  Chore {
+    name: "Sync progress",
+    period: 45,
+    slack: 25,
+    first_due: 10,
+    needs_radio: true,
+    work: 400,
+  },
+  Chore {
+    name: "Fetch deliveries",
+    period: 60,
+    slack: 5,
+    first_due: 20,
+    needs_radio: true,
+    work: 600,
+  },
+  Chore {
+    name: "Set the clock",
+    period: 180,
+    slack: 90,
+    first_due: 30,
+    needs_radio: true,
+    work: 150,
+  },
+  Chore {
+    name: "Check for updates",
+    period: 1440,
+    slack: 240,
+    first_due: 180,
+    needs_radio: true,
+    work: 2500,
+  },
+]
+
+const usual_reading: List<Sitting> = [
+  Sitting { start: 7 * hour + 50 * minute, pages: 24, pace: 55 },
+  Sitting { start: 17 * hour + 40 * minute, pages: 20, pace: 70 },
+  Sitting { start: 22 * hour + 10 * minute, pages: 30, pace: 50 },
+]
+
+const three_chores: List<Chore> = [
+  Chore { name: "Battery gauge", period: 60, slack: 10, work: 15 },
+  Chore { name: "Flush logs", period: 90, slack: 25, first_due: 20, work: 90 },
+  Chore {
+    name: "Sync progress",
+    period: 180,
+    slack: 100,
+    first_due: 40,
+    needs_radio: true,
+    work: 400,
+  },
+]
+
+test "every example has a plan" {
+  for example in Example.all { expect example.setup().plan().gaps.size >= 1 }
+}

@@ -1,0 +1,6 @@
+.masthead { display: flex; flex-wrap: wrap; align-items: center; justify-content: space-between; gap: 0.5rem 1rem }
+h1 { font-size: 1.6rem; margin: 0 }
+hgroup p { margin: 0; color: var(--muted-foreground) }
+.tools { display: flex; gap: 0.25rem; align-items: center }
+.example { display: grid; text-align: start }
+.example small { color: var(--muted-foreground) }
