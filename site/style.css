@@ -30,3 +30,11 @@ body { background: var(--paper) }
   padding: 1rem clamp(0.75rem, 2vw, 2rem) 3rem;
   font-variant-numeric: tabular-nums;
 }
+
+.sheet { background: var(--sheet); border: 1px solid var(--rule); border-radius: 10px; padding: 1rem; min-width: 0 }
+.sheet h2 { font-size: 1.1rem; margin: 0 }
+
+.depth-idle { --depth: var(--idle) }
+.depth-doze { --depth: var(--doze) }
+.depth-suspend { --depth: var(--suspend) }
+.depth-hibernate { --depth: var(--hibernate) }
