@@ -19,7 +19,7 @@
   --hibernate: light-dark(#2e4286, #b4c6ff);
 }
 
-body { background: var(--paper) }
+html, body { background: var(--paper) }
 
 .desk {
   display: grid;
@@ -38,3 +38,6 @@ body { background: var(--paper) }
 .depth-doze { --depth: var(--doze) }
 .depth-suspend { --depth: var(--suspend) }
 .depth-hibernate { --depth: var(--hibernate) }
+
+.spread { display: flex; flex-wrap: wrap; align-items: center; justify-content: space-between; gap: 0.5rem 1rem }
+.stepper { display: grid; grid-template-columns: minmax(0, 1fr); gap: 0.6rem; align-content: start }

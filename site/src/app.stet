@@ -1,15 +1,20 @@
+import widgets/tooltips
 import ./views/overview { Overview }
-import ./views/transport { Transport }
 import ./views/scoreboard { Scoreboard }
+import ./views/timeline { Legend, Timeline, ZoomButtons }
 import ./views/toolbar { Toolbar }
+import ./views/transport { Transport }
 
 view Page() {
   <main class="desk">
     <Toolbar/>
     <Scoreboard/>
-    <section class="sheet stack" aria-label="Timeline">
-      <Transport/>
+    <section class="sheet stepper" aria-label="Timeline">
+      <div class="spread"><Transport/><ZoomButtons/></div>
       <Overview/>
+      <Timeline/>
+      <Legend/>
     </section>
+    <tooltips.Tooltips/>
   </main>
 }

@@ -7,7 +7,7 @@ const time_per_step = 800ms
 
 // The place is kept as a time, and not as a step, so that it stays put when an edit adds or removes
 // wakeups. None is the start of the day. The page opens where there's plenty going on.
-var bookmark: Int? = 7 * hour + 25 * minute
+var bookmark: Int? = 7 * hour + 18 * minute
 pub var is_playing = false
 
 pub live step = @bookmark.map(time => steps.step_near(bench.plan, time)) else 0

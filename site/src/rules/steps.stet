@@ -15,3 +15,17 @@ pub fn step_near(plan: Plan, time: Int) -> Int {
   next = plan.wakeups.get(passed) else return passed
   if passed == 0 or next.time - time < time - time_of(plan, passed) { passed + 1 } else { passed }
 }
+
+// How an occurrence stands at a step.
+pub type Standing = done | forcing | joining | waiting | ahead
+
+pub fn standing(plan: Plan, position: Size, step: Int) -> Standing {
+  run = plan.runs[position]
+  wakeup = wakeup_at(plan, step) else return :ahead
+  if run.time < wakeup.time { return :done }
+  if run.time > wakeup.time {
+    return if run.occurrence.due <= wakeup.time { :waiting } else { :ahead }
+  }
+
+  if wakeup.forced_by == position { :forcing } else { :joining }
+}

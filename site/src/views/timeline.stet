@@ -1,0 +1,172 @@
+// A few hours in detail: a lane of windows for each chore, and the sleep below them.
+import icons { Icon }
+import ../bench
+import ../player
+import ../rules/camera { Camera, Zoom }
+import ../rules/clock { length_text, time_text }
+import ../rules/plan { Run }
+import ../rules/sleep { Depth }
+import ../rules/steps { Standing, standing }
+
+var zoom = Zoom.usual
+live frame = Camera(player.now, @zoom, bench.plan.end())
+
+// The runs that are near the frame, each with its position in the plan.
+live drawn_runs: List<(Size, Run)> = {
+  var near = List<(Size, Run)>()
+  for position, run in bench.plan.runs {
+    if @frame.draws(run.occurrence.due, run.occurrence.deadline) { near.push((position, run)) }
+  }
+
+  near
+}
+
+fn percent(seconds: Int) -> F64 { @frame.percent(seconds) }
+
+pub view ZoomButtons() {
+  <div class="segmented" role="group" aria-label="Hours in view">
+    for choice in Zoom.all {
+      <button aria-pressed={@zoom == choice} on.click={@zoom = choice}>{choice.label}</button>
+    }
+  </div>
+}
+
+pub view Timeline() {
+  <div class="timeline">
+    <Names/>
+    <div
+      class="frame"
+      role="img"
+      aria-label="The chores' windows and the device's sleep around {time_text(player.now)}"
+    >
+      <div
+        class="strip"
+        role="presentation"
+        style.width="{F64(@frame.end) * 100.0 / F64(@frame.span)}%"
+        style.translate="{-percent(@frame.left)}%"
+        on.click={player.seek(@frame.time_at(event.x / event.width))}
+      >
+        <WakeupLines/>
+        <Axis/>
+        for index in 0..bench.current.chores.size { <ChoreLane chore={index}/> }
+        <PageLane/>
+        <SleepLane/>
+      </div>
+    </div>
+  </div>
+}
+
+view Names() {
+  <div class="names">
+    for chore in bench.current.chores key chore.name {
+      <div class="name">
+        <span>{chore.name}</span>
+        if chore.needs_radio { <Icon name={icons.wifi}/> }
+      </div>
+    }
+    <div class="name reader"><span>"Page turns"</span></div>
+    <div class="depths">
+      for depth in Depth.all { <div class="depth-{depth.name}">{depth.label}</div> }
+    </div>
+  </div>
+}
+
+view Axis() {
+  <svg class="axis">
+    for time in 0..=@frame.end by @zoom.tick {
+      if not @frame.draws(time, time) { continue }
+      <text x="{percent(time)}%" y="12">{time_text(time)}</text>
+    }
+  </svg>
+}
+
+view WakeupLines() {
+  <svg class="wakeups">
+    for wakeup in bench.plan.wakeups key wakeup.time {
+      if not @frame.draws(wakeup.time, wakeup.time) { continue }
+      x = percent(wakeup.time)
+      <line
+        class.turn={not wakeup.is_timer()}
+        class.now={player.step > 0 and wakeup.time == player.now}
+        class.later={player.step == 0 or wakeup.time > player.now}
+        x1="{x}%"
+        x2="{x}%"
+        y1="18"
+        y2="100%"
+      />
+    }
+  </svg>
+}
+
+view ChoreLane(chore: Int) {
+  <svg class="lane chore" data-chore={chore}>
+    for (position, run) in @drawn_runs.filter(it => it.1.occurrence.chore == chore)
+        key run.occurrence.due {
+      <RunMark run={run} standing={standing(bench.plan, position, player.step)}/>
+    }
+  </svg>
+}
+
+// A window is a bar that ends in a tick at its deadline, and has a dot where it's served.
+view RunMark(run: Run, standing: Standing) {
+  (due, deadline) = (run.occurrence.due, run.occurrence.deadline)
+
+  <g
+    class="run {standing.name}"
+    class.radio={run.occurrence.needs_radio}
+    data-tip="Due {time_text(due)}, deadline {time_text(deadline)}, runs at {time_text(run.time)}"
+  >
+    <rect x="{percent(due)}%" width="{percent(deadline - due)}%" y="7" height="12" rx="2"/>
+    <line x1="{percent(deadline)}%" x2="{percent(deadline)}%" y1="4" y2="22"/>
+    <circle cx="{percent(run.time)}%" cy="13" r="4"/>
+  </g>
+}
+
+view PageLane() {
+  <svg class="lane pages">
+    for wakeup in bench.plan.wakeups key wakeup.time {
+      if wakeup.is_timer() or not @frame.draws(wakeup.time, wakeup.time) { continue }
+      <circle
+        class.now={player.step > 0 and wakeup.time == player.now}
+        cx="{percent(wakeup.time)}%"
+        cy="13"
+        r="3"
+      />
+    }
+  </svg>
+}
+
+// The deeper the sleep, the lower its bar hangs.
+fn height_of(depth: Depth) -> Int { (Int(depth) + 1) * 15 }
+
+view SleepLane() {
+  <svg class="sleep" height={height_of(:hibernate)}>
+    for step, gap in bench.plan.gaps key step {
+      if not @frame.draws(gap.from, gap.to) { continue }
+      <rect
+        class="depth-{gap.depth.name}"
+        x="{percent(gap.from)}%"
+        width="{percent(gap.length())}%"
+        height={height_of(gap.depth)}
+        data-tip="{gap.depth.label} for {length_text(gap.length())}"
+      />
+    }
+    current = bench.plan.gaps[player.step]
+    <rect
+      class="now"
+      x="{percent(current.from)}%"
+      width="{percent(current.length())}%"
+      height={height_of(current.depth)}
+    />
+  </svg>
+}
+
+pub view Legend() {
+  <ul class="legend">
+    <li><span class="key window"></span>"Allowed window"</li>
+    <li><span class="key served"></span>"Runs"</li>
+    <li><span class="key forces"></span>"Forces this wakeup"</li>
+    <li><span class="key uses-radio"></span>"Radio"</li>
+    <li><span class="key page"></span>"Page turn"</li>
+  </ul>
+}

@@ -1,0 +1,63 @@
+import test_tabs { BrowserTab, becomes_true, css }
+import ../helpers { open_example, position }
+
+with test_tabs
+
+// Reads a coordinate back as minutes, in a plan that ends at midnight.
+fn minutes(tab: BrowserTab, selector: Str, name: Str) -> Int {
+  text = tab.attribute(css(selector), name) else panic("{selector} has no {name}")
+  share = text.replace("%", "").to_float() else panic("{text} isn't a percentage")
+  (share * 14.4).round().to_int_clamped(-9999, 9999)
+}
+
+fn window(tab: BrowserTab, run: Str) -> (Int, Int, Int) {
+  opens = minutes(tab, "{run} rect", "x")
+  (opens, minutes(tab, "{run} circle", "cx"), opens + minutes(tab, "{run} rect", "width"))
+}
+
+test "each window is drawn from its due time to its deadline, with a dot where it runs" {
+  tab = open_example("Three timers")
+  tab.type("Time of day", "7800")
+  expect position(tab) == "02:10 Wakeup 4 of 32"
+  expect window(tab, "[data-chore='0'] .forcing") == (120, 130, 130)
+  expect window(tab, "[data-chore='1'] .joining") == (110, 130, 135)
+  expect window(tab, "[data-chore='2'] .joining.radio") == (40, 130, 140)
+  expect minutes(tab, "[data-chore='1'] .joining line", "x1") == 135
+  expect minutes(tab, ".wakeups .now", "x1") == 130
+  expect (minutes(tab, ".sleep .now", "x"), minutes(tab, ".sleep .now", "width")) == (130, 60)
+  expect tab.count(css(".run.done")) == 3
+
+  tab.click("Previous wakeup")
+  expect window(tab, ".waiting") == (40, 130, 140)
+}
+
+test "a deeper sleep hangs lower" {
+  tab = open_example("A commuter's day")
+  tab.type("Time of day", "28200")
+  expect tab.attribute(css(".sleep .now"), "height") == "30"
+  expect minutes(tab, ".pages .now", "cx") == 470
+  expect tab.count(css(".pages circle")) == 24
+  tab.click("Previous wakeup")
+  expect tab.attribute(css(".sleep .now"), "height") == "45"
+}
+
+test "the present wakeup stays in the frame at each zoom, and a click seeks" {
+  tab = open_example("Three timers")
+  for zoom in ["1 h", "3 h", "9 h"] {
+    for time in ["0", "43000", "86400"] {
+      tab.click(zoom)
+      tab.type("Time of day", time)
+      expect becomes_true(2s, () => is_in_frame(tab, ".forcing circle"))
+    }
+  }
+
+  tab.click(css("[data-chore='1'] .run:last-of-type rect"))
+  expect position(tab) == "23:10 Wakeup 32 of 32"
+  tab.click(css("[data-chore='1'] .run:nth-last-of-type(2) circle"))
+  expect position(tab) == "21:45 Wakeup 30 of 32"
+}
+
+fn is_in_frame(tab: BrowserTab, selector: Str) -> Bool {
+  (box, mark) = (tab.bounding_box(css(".frame")), tab.bounding_box(css(selector)))
+  box.x < mark.x and mark.x + mark.width < box.x + box.width
+}
