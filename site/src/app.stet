@@ -1,3 +1,4 @@
+import widgets/toasts
 import widgets/tooltips
 import ./views/overview { Overview }
 import ./views/scoreboard { Scoreboard }
@@ -15,6 +16,7 @@ view Page() {
       <Timeline/>
       <Legend/>
     </section>
+    <toasts.ToastList/>
     <tooltips.Tooltips/>
   </main>
 }

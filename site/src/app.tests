@@ -6,7 +6,7 @@ with test_tabs
 // sync join those. Left unshared, that's 24 + 16 + 8 wakeups.
 test "an example's figures are shown beside those without sharing" {
   tab = open_tab("/")
-  tab.click("Days")
+  tab.click("Examples")
   tab.click("Three timers")
   expect tab.texts(css(".scoreboard strong"))[..2] == ["32", "8"]
   expect tab.texts(css(".unshared"))[..2] == ["48 if none ran late", "8 if none ran late"]

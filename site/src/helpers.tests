@@ -1,8 +1,11 @@
+import json
 import test_tabs { BrowserTab, css, open_tab }
+import ./rules/samples { small_day }
+import ./rules/setup { Setup }
 
 pub fn open_example(label: Str) -> BrowserTab {
   tab = open_tab("/")
-  tab.click("Days")
+  tab.click("Examples")
   tab.click(label)
   tab
 }
@@ -12,3 +15,12 @@ pub fn text_of(tab: BrowserTab, selector: Str) -> Text { tab.texts(css(selector)
 pub fn position(tab: BrowserTab) -> Text { text_of(tab, ".position") }
 
 pub fn path(tab: BrowserTab, selector: Str) -> Text { tab.attribute(css(selector), "d") else "" }
+
+pub fn open_day(day: Setup = small_day) -> BrowserTab {
+  tab = open_tab("/")
+  tab.store(:local, "day", json.encode(day))
+  tab.reload()
+  tab
+}
+
+pub fn timers(tab: BrowserTab) -> Text { tab.texts(css(".scoreboard strong"))[0] }

@@ -38,7 +38,7 @@ test "a step by hand pauses the playing" {
 test "a day that's emptied while it plays has nowhere to go" {
   tab = open_example("Three timers")
   tab.click("Play")
-  tab.click("Days")
+  tab.click("Examples")
   tab.click("A blank day")
   wait(2s)
   expect position(tab) == "00:00 Start of the day"

@@ -1,4 +1,5 @@
 // All that an engineer describes: the chores, the reading and the hardware.
+import json { Json }
 import ./chores { Chore, Millijoules }
 import ./plan { Plan }
 import ./reading { Sitting, page_turns }
@@ -22,6 +23,8 @@ pub data Setup { chores: List<Chore>, sittings: List<Sitting>, hardware: Hardwar
   where chores.size <= max_chores
     and sittings.sum(sitting => sitting.pages) <= max_pages
     and every chore in chores { chores.count(other => other.name == chore.name) == 1 }
+
+pub Setup is Json
 
 pub fn Setup.plan(self) -> Plan { Plan(@chores, page_turns(@sittings), @hardware.sleep) }
 

@@ -1,0 +1,77 @@
+import json
+import test_tabs { BrowserTab, css, open_tab, role, wait }
+import ./helpers { open_day, open_example, text_of, timers }
+import ./rules/samples { small_day }
+
+with test_tabs
+
+fn choose_example(tab: BrowserTab, label: Str) {
+  tab.click("Examples")
+  tab.click(label)
+}
+
+fn choose_file(tab: BrowserTab, text: Str) {
+  tab.add_file("mine.json", "application/json", text.bytes)
+  tab.type(css("input[type=file]"), "mine.json")
+}
+
+test "a saved day is there after a reload, with its figures" {
+  tab = open_day()
+  expect text_of(tab, ".scoreboard strong") == "3 | 1 | 23.9 J | 150.7 days"
+  choose_example(tab, "Three timers")
+  tab.reload()
+  expect timers(tab) == "32"
+}
+
+test "Undo brings back the day that an example replaced, even if it's chosen twice" {
+  tab = open_day()
+  expect tab.is_disabled("Undo")
+  choose_example(tab, "Three timers")
+  choose_example(tab, "Three timers")
+  tab.click("Undo")
+  expect timers(tab) == "3" and tab.is_disabled("Undo")
+  tab.click("Redo")
+  expect timers(tab) == "32" and tab.is_disabled("Redo")
+}
+
+test "two tabs share the day, and neither can undo the other's work" {
+  first = open_example("Three timers")
+  second = open_tab("/")
+  choose_example(second, "A blank day")
+  wait(1s)
+  expect timers(first) == "0" and first.is_disabled("Undo")
+}
+
+test "the page goes on working when the browser's storage is full" {
+  tab = open_day()
+  tab.set_storage_full(true)
+  choose_example(tab, "Three timers")
+  expect timers(tab) == "32"
+}
+
+test "a day that's saved to a file opens again" {
+  tab = open_day()
+  tab.click("Save this day to a file")
+  text = tab.downloads()[0].text()
+  choose_example(tab, "A blank day")
+  choose_file(tab, text)
+  expect text_of(tab, ".scoreboard strong") == "3 | 1 | 23.9 J | 150.7 days"
+}
+
+test "a file that breaks a rule is refused, and changes nothing" {
+  good = json.encode(small_day)
+  for (right, wrong) in [
+    ("\{", "<"),
+    (`"slack":10`, `"slack":480`),
+    (`"period":480`, `"period":0`),
+    (`"Mail"`, `"Sync"`),
+    (`"start":32700`, `"start":86399`),
+    (`"power":100,`, `"power":1000,`),
+  ] {
+    tab = open_day(Example.blank.setup())
+    choose_file(tab, good.replace(right, wrong))
+    expect text_of(tab, ".toast").contains("“mine.json” isn't a day")
+    expect timers(tab) == "0"
+    tab.close()
+  }
+}
