@@ -1,6 +1,7 @@
 import widgets/toasts
 import widgets/tooltips
 import ./views/overview { Overview }
+import ./views/reasons { Reasons }
 import ./views/scoreboard { Scoreboard }
 import ./views/timeline { Legend, Timeline, ZoomButtons }
 import ./views/toolbar { Toolbar }
@@ -16,6 +17,7 @@ view Page() {
       <Timeline/>
       <Legend/>
     </section>
+    <Reasons/>
     <toasts.ToastList/>
     <tooltips.Tooltips/>
   </main>

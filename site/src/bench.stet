@@ -3,6 +3,7 @@ import storage
 import extra/undo { History }
 import ./rules/energy
 import ./rules/examples { Example }
+import ./rules/plan { Run }
 import ./rules/setup { Setup }
 
 // Undo mustn't erase what was done in another tab.
@@ -34,3 +35,5 @@ pub fn redo() {
   var day = copy @current
   if @history.redo(edit day) { @saved.set(day) }
 }
+
+pub fn name_of(run: Run) -> Text { @current.chores[run.occurrence.chore].name }

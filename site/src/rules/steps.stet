@@ -1,6 +1,6 @@
 // A plan is read a step at a time. Step 0 is the start of the day, and step n is its nth wakeup.
 // Each step is followed by the gap that has its number.
-import ./plan { Plan }
+import ./plan { Plan, Run }
 import ./wakeups { Wakeup, count_until }
 
 pub fn wakeup_at(plan: Plan, step: Int) -> Wakeup? {
@@ -28,4 +28,21 @@ pub fn standing(plan: Plan, position: Size, step: Int) -> Standing {
   }
 
   if wakeup.forced_by == position { :forcing } else { :joining }
+}
+
+// The runs that stand in one of these ways at a step, with the most urgent first.
+pub fn runs_that_are(plan: Plan, step: Int, wanted: [Standing]) -> List<Run> {
+  var found = List<Run>()
+  for position, run in plan.runs {
+    if wanted.has(standing(plan, position, step)) { found.push(run) }
+  }
+
+  found
+}
+
+// The run that starts the radio at a step, if it comes on.
+pub fn radio_starter(plan: Plan, step: Int) -> Run? {
+  wakeup = try wakeup_at(plan, step)
+  start = try plan.radio_starts.first_where(it => it.time == wakeup.time)
+  plan.runs[start.forced_by]
 }

@@ -1,0 +1,67 @@
+// What the gap after the present step would cost at each depth, and so why one was chosen.
+import ../bench
+import ../player
+import ../rules/clock { length_text }
+import ../rules/energy { energy_text }
+import ../rules/sleep { Depth }
+
+live gap = bench.plan.gaps[player.step]
+live states = bench.current.hardware.sleep
+
+fn cost_at(depth: Depth) -> Int { @states.cost(depth, @gap.length()) }
+
+// Idling through a long gap costs so much that it would flatten the other bars, so they're cut off
+// at a few times the best.
+fn bar_percent(microjoules: Int) -> F64 {
+  full = min(Depth.all.map(depth => cost_at(depth)).max() else 0, 3 * cost_at(@gap.depth))
+  if microjoules == 0 {
+    0.0
+  } else if microjoules >= full {
+    100.0
+  } else {
+    F64(microjoules) * 100.0 / F64(full)
+  }
+}
+
+pub view SleepChoice() {
+  live is_last = player.step == player.last_step
+  live next_to_pay = Depth.all
+    .filter(depth => depth.is_deeper_than(@gap.depth))
+    .min_by(depth => @states.break_even(depth))
+
+  if @gap.length() == 0 {
+    <p>
+      if @is_last {
+        "That was the last of the day's chores, and the day is over."
+      } else {
+        "The first wakeup is at once, so there's no gap to sleep in."
+      }
+    </p>
+    return
+  }
+
+  <p>
+    until = if @is_last { "midnight" } else { "the next wakeup" }
+    "It's {length_text(@gap.length())} until {until}, and "
+    <b>{@gap.depth.label}</b>
+    " costs least."
+    if @next_to_pay is some(deeper) {
+      " {deeper.label} would need {length_text(@states.break_even(deeper))} to repay entering and leaving it."
+    } else {
+      " It repays entering and leaving after {length_text(@states.break_even(@gap.depth))}."
+    }
+  </p>
+  <ul>
+    for depth in Depth.all {
+      <li class="depth-{depth.name}" class.chosen={depth == @gap.depth}>
+        <span>{depth.label}</span>
+        <span class="bar">
+          <span class="whole" style.width="{bar_percent(cost_at(depth))}%"></span>
+          <span class="trip" style.width="{bar_percent(@states.cost(depth, 0))}%"></span>
+        </span>
+        <span class="cost">" {energy_text(cost_at(depth))}"</span>
+      </li>
+    }
+  </ul>
+  <small>"The striped part is the cost of entering and leaving."</small>
+}
