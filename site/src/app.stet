@@ -1,5 +1,6 @@
 import widgets/toasts
 import widgets/tooltips
+import ./views/chore_table { ChoreTable }
 import ./views/overview { Overview }
 import ./views/reasons { Reasons }
 import ./views/scoreboard { Scoreboard }
@@ -18,6 +19,7 @@ view Page() {
       <Legend/>
     </section>
     <Reasons/>
+    <ChoreTable/>
     <toasts.ToastList/>
     <tooltips.Tooltips/>
   </main>

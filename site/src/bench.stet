@@ -1,6 +1,7 @@
 // The day that's being studied, and all that follows from it. It's kept in the browser.
 import storage
 import extra/undo { History }
+import ./rules/blame
 import ./rules/energy
 import ./rules/examples { Example }
 import ./rules/plan { Run }
@@ -16,6 +17,7 @@ pub live can_redo = @history.can_redo()
 
 pub live plan = @current.plan()
 pub live totals = energy.totals(@current, @plan)
+pub live blames = blame.blame_each(@current, @plan)
 
 live punctual = @current.punctual()
 pub live punctual_totals = energy.totals(@punctual, @punctual.plan())

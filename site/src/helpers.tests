@@ -24,3 +24,8 @@ pub fn open_day(day: Setup = small_day) -> BrowserTab {
 }
 
 pub fn timers(tab: BrowserTab) -> Text { tab.texts(css(".scoreboard strong"))[0] }
+
+// The chore table's rows, without their buttons.
+pub fn chore_rows(tab: BrowserTab) -> List<Text> {
+  tab.texts(css("#chores tbody td:nth-child(-n+7)")).chunks(7).map(cells => cells.join(", "))
+}
