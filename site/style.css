@@ -41,3 +41,13 @@ html, body { background: var(--paper) }
 
 .spread { display: flex; flex-wrap: wrap; align-items: center; justify-content: space-between; gap: 0.5rem 1rem }
 .stepper { display: grid; grid-template-columns: minmax(0, 1fr); gap: 0.6rem; align-content: start }
+
+.pile { display: flex; flex-direction: column; gap: 1rem; min-width: 0 }
+.pile > :last-child { flex: 1 }
+.with-sidebar { display: grid; grid-template-columns: minmax(0, 1fr) 19rem; gap: 1rem }
+
+@media (max-width: 72rem) {
+  .with-sidebar { grid-template-columns: minmax(0, 1fr) }
+  .sidebar { flex-flow: row wrap }
+  .sidebar > .sheet { flex: 1 1 17rem }
+}

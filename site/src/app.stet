@@ -1,6 +1,7 @@
 import widgets/toasts
 import widgets/tooltips
 import ./views/chore_table { ChoreTable }
+import ./views/loosener { Loosener }
 import ./views/overview { Overview }
 import ./views/reasons { Reasons }
 import ./views/scoreboard { Scoreboard }
@@ -12,13 +13,18 @@ view Page() {
   <main class="desk">
     <Toolbar/>
     <Scoreboard/>
-    <section class="sheet stepper" aria-label="Timeline">
-      <div class="spread"><Transport/><ZoomButtons/></div>
-      <Overview/>
-      <Timeline/>
-      <Legend/>
-    </section>
-    <Reasons/>
+    <div class="with-sidebar">
+      <div class="pile">
+        <section class="sheet stepper" aria-label="Timeline">
+          <div class="spread"><Transport/><ZoomButtons/></div>
+          <Overview/>
+          <Timeline/>
+          <Legend/>
+        </section>
+        <Reasons/>
+      </div>
+      <div class="pile sidebar"><Loosener/></div>
+    </div>
     <ChoreTable/>
     <toasts.ToastList/>
     <tooltips.Tooltips/>

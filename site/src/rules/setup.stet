@@ -32,3 +32,9 @@ pub fn Setup.plan(self) -> Plan { Plan(@chores, page_turns(@sittings), @hardware
 pub fn Setup.punctual(self) -> Setup {
   Setup { ..self, chores: @chores.map(chore => Chore { ..chore, slack: 0 }) }
 }
+
+pub fn Setup.with_slack(self, chore: Size, slack: Int) -> Setup {
+  var changed = copy @chores
+  changed[chore].slack = slack
+  Setup { ..self, chores: changed }
+}

@@ -4,6 +4,7 @@ import icons { Icon }
 import extra/data_table
 import ../bench
 import ../rules/clock { minutes_text }
+import ./loosener { start_loosening }
 
 data Row {
   name: Text,
@@ -42,17 +43,20 @@ pub view ChoreTable() {
     data_table.column("avoidable", "Saved if dropped", numeric: true),
     data_table.column("radio_starts", "Radio starts", numeric: true),
   ]
-  live table =
-    data_table.table(@rows, row => row.name, @columns, default_sort: "-forced", is_paged: false)
+  live table = data_table.table(@rows, row => row.name, @columns, default_sort: "-forced")
 
   <section class="sheet stack" id="chores">
     <div class="spread"><h2>"Which chores cost the most wakeups"</h2></div>
     <data_table.Table table={@table} label="Chores" empty="There are no chores yet.">
       view cell(row, field) {
         match field {
-          "name" => <span class="chore">
+          "name" => <button
+            class="link chore"
+            aria-label="Loosen {row.name}"
+            on.click={start_loosening(row.name)}
+          >
             {row.name} if row.needs_radio { <Icon name={icons.wifi} aria-label="Needs the radio"/> }
-          </span>
+          </button>
           "period" => "{minutes_text(row.period)}"
           "slack" => "{minutes_text(row.slack)}"
           "forced" => <ForcedBar count={row.forced}/>

@@ -17,3 +17,4 @@ li :global(svg) { flex: none; width: 13px; height: 13px; color: var(--radio) }
 .note { margin-left: auto; white-space: nowrap }
 li:not(.urgent) .note, .waiting { color: var(--muted-foreground) }
 .waiting { font-style: italic }
+button { align-self: start; min-height: 0; max-width: 100%; padding: 0; font-size: inherit; white-space: normal }

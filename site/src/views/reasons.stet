@@ -5,6 +5,7 @@ import ../player
 import ../rules/clock { length_text, time_text }
 import ../rules/plan { Run }
 import ../rules/steps { Standing }
+import ./loosener { start_loosening }
 import ./sleep_choice { SleepChoice }
 
 const deadlines_shown = 4
@@ -56,6 +57,9 @@ view Deadline() {
       />
     }
   </ul>
+  if @forcing is some(run) {
+    <button class="link" on.click={start_loosening(name_of(run))}>"Loosen {name_of(run)}…"</button>
+  }
 }
 
 view Gather() {

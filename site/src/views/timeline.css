@@ -4,6 +4,8 @@
 .name { display: flex; align-items: center; gap: 0.3rem; width: 100%; height: var(--lane); color: var(--ink) }
 .name span { overflow: hidden; text-overflow: ellipsis; white-space: nowrap }
 .name :global(svg) { flex: none; width: 13px; height: 13px; color: var(--radio) }
+button.name { min-height: 0; padding: 0; border-radius: 0; font: inherit; justify-content: start; cursor: pointer }
+.name[aria-pressed="true"] { font-weight: 700; background: none }
 .name.reader { color: var(--reader) }
 .depths div { height: 15px; padding-right: 0.4rem; border-right: 5px solid var(--depth); font-size: 0.72rem; line-height: 15px; text-align: right; color: var(--muted-foreground) }
 
@@ -14,6 +16,7 @@
 .axis { height: var(--axis) }
 .axis text { font-size: 0.72rem; text-anchor: middle; fill: var(--muted-foreground) }
 .lane { height: var(--lane); box-shadow: inset 0 1px color-mix(in srgb, var(--rule) 45%, transparent) }
+.lane.chosen { background: color-mix(in srgb, var(--deadline) 6%, transparent) }
 
 .strip > .wakeups { position: absolute; height: 100% }
 .wakeups line { stroke: var(--ink); opacity: 0.3 }

@@ -58,11 +58,16 @@ pub view Timeline() {
 
 view Names() {
   <div class="names">
-    for chore in bench.current.chores key chore.name {
-      <div class="name">
+    for index, chore in bench.current.chores key chore.name {
+      <button
+        class="plain name"
+        aria-label="Choose {chore.name}"
+        aria-pressed={bench.chosen == index}
+        on.click={bench.choose(chore.name)}
+      >
         <span>{chore.name}</span>
         if chore.needs_radio { <Icon name={icons.wifi}/> }
-      </div>
+      </button>
     }
     <div class="name reader"><span>"Page turns"</span></div>
     <div class="depths">
@@ -99,7 +104,7 @@ view WakeupLines() {
 }
 
 view ChoreLane(chore: Int) {
-  <svg class="lane chore" data-chore={chore}>
+  <svg class="lane chore" class.chosen={bench.chosen == chore} data-chore={chore}>
     for (position, run) in @drawn_runs.filter(it => it.1.occurrence.chore == chore)
         key run.occurrence.due {
       <RunMark run={run} standing={standing(bench.plan, position, player.step)}/>

@@ -16,7 +16,7 @@ fn open(day: Setup, name: Str) {
     toasts.show("Opened “{name}”. Undo brings back the day you had.")
   }
 
-  bench.change(day)
+  bench.open(day)
 }
 
 action open_file(file: File) {

@@ -1,0 +1,78 @@
+import test_tabs { css }
+import ../helpers { chore_rows, open_day, open_example, path, position, text_of, timers }
+import ../rules/chores { Chore }
+import ../rules/samples { small_day }
+import ../rules/setup { Setup }
+
+with test_tabs
+
+const slider = "Minutes that it may be late"
+
+test "the costliest chore is offered first, with a chart of what its slack is worth" {
+  tab = open_day(small_day.with_slack(1, 0))
+  expect tab.value("Chore to loosen") == "Clock"
+  expect text_of(tab, "#loosener figcaption") == "Timer wakeups fall from 4 to 3"
+  expect path(tab, "#loosener .line") == "M0 0.0H1.0V25.0H100"
+  expect text_of(tab, ".marker") == "4"
+
+  tab.click("5 min saves 1")
+  expect text_of(tab, ".marker") == "3" and tab.value(slider) == "5"
+  expect text_of(tab, ".advice") == "Letting it start any later saves no wakeups."
+  expect chore_rows(tab)[0] == "Clock, 8 h, 5 min, 3, 2, 1, 0"
+}
+
+// The extra wakeup at 09:00 costs 200 mJ. The five minutes from there to the first page turn are
+// spent in suspend, for 660 mJ, where they were 30 mJ of a longer hibernation.
+test "the figures say how the last change moved them" {
+  tab = open_day()
+  expect tab.count(css(".shift")) == 0
+  tab.type(slider, "0")
+  expect text_of(tab, ".shift.danger") == "+1 | +830 mJ | −5.1"
+  tab.click("Undo")
+  expect text_of(tab, ".shift.success") == "−1 | −830 mJ | +5.1"
+}
+
+test "a whole slide is one step to undo, but another chore's is a step of its own" {
+  tab = open_day()
+  for slack in ["7", "3", "0"] { tab.type(slider, slack) }
+  tab.click("Choose Log")
+  tab.type(slider, "5")
+  expect timers(tab) == "5"
+  tab.click("Undo")
+  expect timers(tab) == "4"
+  tab.click("Undo")
+  expect timers(tab) == "3" and tab.is_disabled("Undo")
+
+  tab.type(slider, "5")
+  tab.click("Undo")
+  expect tab.value(slider) == "60"
+}
+
+test "the slider keeps its chore when another becomes the costliest, and the clock keeps its place" {
+  tab = open_example("Three timers")
+  tab.type("Time of day", "36600")
+  expect position(tab) == "10:10 Wakeup 15 of 32"
+  tab.type(slider, "59")
+  expect tab.value("Chore to loosen") == "Battery gauge"
+  tab.type(slider, "10")
+  expect position(tab) == "10:10 Wakeup 15 of 32"
+}
+
+test "the chore that forces a wakeup can be loosened from its card" {
+  tab = open_day()
+  tab.type("Time of day", "7200")
+  tab.click("Loosen Mail…")
+  expect tab.value("Chore to loosen") == "Mail" and tab.is_focused(slider)
+  tab.click("Loosen Sync")
+  expect tab.value(slider) == "120" and tab.attribute(slider, "max") == "1439"
+}
+
+test "a chore that's due every minute has no slack to give" {
+  tab = open_day(Setup {
+    ..small_day,
+    sittings: [],
+    chores: [Chore { name: "Tick", period: 1, slack: 0 }],
+  })
+
+  expect text_of(tab, "#loosener figcaption") == "1,440 timer wakeups, however late it may be"
+}
