@@ -3,6 +3,7 @@ import widgets/tooltips
 import ./views/chore_table { ChoreTable }
 import ./views/loosener { Loosener }
 import ./views/overview { Overview }
+import ./views/page_turns { PageTurns }
 import ./views/reasons { Reasons }
 import ./views/scoreboard { Scoreboard }
 import ./views/timeline { Legend, Timeline, ZoomButtons }
@@ -23,7 +24,7 @@ view Page() {
         </section>
         <Reasons/>
       </div>
-      <div class="pile sidebar"><Loosener/></div>
+      <div class="pile sidebar"><Loosener/><PageTurns/></div>
     </div>
     <ChoreTable/>
     <toasts.ToastList/>

@@ -30,3 +30,13 @@ expect length_text(40) == "40 s"
 expect length_text(3605) == "1 h 5 s"
 expect minutes_text(65) == "1 h 5 min"
 expect minutes_text(0) == "0 min"
+
+// Reads a time such as "07:30".
+pub fn parse_time(text: Str) -> MinuteOfDay? {
+  (hours, some(minutes)) = text.cut(':') else return none
+  (h, m) = (try hours.parse_digits(10), try minutes.parse_digits(10))
+  if h < 24 and m < 60 { Int(h) * 60 + Int(m) } else { none }
+}
+
+expect parse_time("07:30") == 450 and parse_time("23:59") == 1439
+expect parse_time(each("", "7", "24:00", "07:60", "-1:30")) is none

@@ -38,7 +38,9 @@ button.name { min-height: 0; padding: 0; border-radius: 0; font: inherit; justif
 .run.forcing { --mark: var(--deadline); --tint: 70% }
 .run.forcing circle { r: 7px }
 
-.pages circle { fill: var(--reader); stroke: var(--sheet) }
+.pages { cursor: copy }
+.pages:hover { background: color-mix(in srgb, var(--reader) 10%, transparent) }
+.pages circle { fill: var(--reader); stroke: var(--sheet); cursor: pointer }
 .pages .now { r: 6.5px }
 
 .sleep rect { fill: var(--depth); stroke: var(--sheet); stroke-width: 1 }

@@ -7,6 +7,7 @@ import ../rules/clock { length_text, time_text }
 import ../rules/plan { Run }
 import ../rules/sleep { Depth }
 import ../rules/steps { Standing, standing }
+import ./page_turns { turn_page_near }
 
 var zoom = Zoom.usual
 live frame = Camera(player.now, @zoom, bench.plan.end())
@@ -128,7 +129,14 @@ view RunMark(run: Run, standing: Standing) {
 }
 
 view PageLane() {
-  <svg class="lane pages">
+  <svg
+    class="lane pages"
+    role="presentation"
+    on.click={
+      event.stop_propagation()
+      turn_page_near(@frame.time_at(event.x / event.width))
+    }
+  >
     for wakeup in bench.plan.wakeups key wakeup.time {
       if wakeup.is_timer() or not @frame.draws(wakeup.time, wakeup.time) { continue }
       <circle
@@ -136,6 +144,11 @@ view PageLane() {
         cx="{percent(wakeup.time)}%"
         cy="13"
         r="3"
+        role="presentation"
+        on.click={
+          event.stop_propagation()
+          player.seek(wakeup.time)
+        }
       />
     }
   </svg>

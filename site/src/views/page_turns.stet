@@ -1,0 +1,100 @@
+// The day's reading, and a form that adds more of it.
+import icons { Icon }
+import widgets/toasts
+import ../bench
+import ../player
+import ../rules/clock { day, length_text, minute, parse_time, time_text }
+import ../rules/edits { message_for }
+import ../rules/reading { Pace, Pages, Sitting }
+
+// Adds the page turns, and goes to the first of them to show what they did.
+fn add_sitting(start: Int, pages: Pages, pace: Pace) {
+  bench.change(edits.with_sitting(bench.current, start, pages, pace))
+  player.seek(start)
+}
+
+// Adds one page turn at the nearest whole minute, or just goes there if it has one.
+pub fn turn_page_near(time: Int) {
+  start = (time + minute / 2) / minute * minute
+  add_sitting(start, 1, 60) catch refusal {
+    if refusal == :already_turned {
+      player.seek(start)
+    } else {
+      toasts.show(message_for(refusal), kind: :error)
+    }
+  }
+}
+
+pub view PageTurns() {
+  <section class="sheet page-turns" id="reading">
+    <h2>"Add page turns"</h2>
+    <SittingForm/>
+    <ul tabindex="-1">
+      for index, sitting in bench.current.sittings key index {
+        <SittingRow index={index} sitting={sitting}/>
+      }
+    </ul>
+    <small class="muted">"You can also click the timeline's “Page turns” lane to add one."</small>
+  </section>
+}
+
+view SittingForm() {
+  // Until a time is typed, the field follows the timeline.
+  var typed_start: Text? = none
+  var pages: Pages? = 10
+  var pace: Pace? = 60
+  var problem = ""
+
+  live start = @typed_start else time_text(min(player.now, day - 1) / minute * minute)
+
+  fn add() {
+    (some(first), some(count), some(seconds)) = (parse_time(@start), @pages, @pace) else {
+      @problem = "Fill in all three."
+      return
+    }
+
+    add_sitting(first * minute, count, seconds) catch refusal {
+      @problem = message_for(refusal)
+      return
+    }
+
+    (@typed_start, @problem) = (none, "")
+  }
+
+  <form on.submit={add()} on.input={@problem = ""}>
+    <label>"From" <input type="time" value={@start} on.input={@typed_start = value}/></label>
+    <label>"Pages" <input inputmode="numeric" value={edit @pages}/></label>
+    <label>
+      "Seconds" <input inputmode="numeric" aria-label="Seconds a page" value={edit @pace}/>
+    </label>
+    <button aria-label="Add page turns">"Add"</button>
+    if not @problem.is_empty() { <p class="danger" role="alert">{@problem}</p> }
+  </form>
+}
+
+// The second click of a double click is ignored, since the next row has moved under it by then.
+view SittingRow(index: Size, sitting: Sitting) {
+  start = time_text(sitting.start)
+
+  <li>
+    <button class="link" aria-label="Go to {start}" on.click={player.seek(sitting.start)}>
+      {start}
+    </button>
+    <span>
+      if sitting.pages == 1 {
+        "1 page"
+      } else {
+        "{sitting.pages} pages, {length_text(sitting.pace)} each"
+      }
+    </span>
+    <button
+      class="icon ghost small"
+      aria-label="Remove the reading at {start}"
+      on.click={
+        if event.click_count <= 1 { bench.change(edits.without_sitting(bench.current, index)) }
+      }
+    >
+      <Icon name={icons.x}/>
+    </button>
+  </li>
+}

@@ -1,0 +1,64 @@
+import test_tabs { BrowserTab, css, role, wait }
+import ../helpers { open_day, position, text_of, timers }
+
+with test_tabs
+
+test "page turns start where the timeline is, and take over its timer" {
+  tab = open_day()
+  tab.type("Time of day", "4200")
+  expect tab.value("From") == "01:10"
+  tab.click("Add page turns")
+  expect timers(tab) == "2" and position(tab) == "01:10 Wakeup 1 of 15"
+  expect text_of(tab, "#gather li") == "Clock 10 min late | Log 40 min late | Sync waits for 02:00"
+  expect text_of(tab, "#reading li span") == "10 pages, 1 min each | 3 pages, 30 s each"
+
+  tab.click("Remove the reading at 01:10")
+  expect timers(tab) == "3" and text_of(tab, "#reading li span") == "3 pages, 30 s each"
+}
+
+test "a typed time is used once, and then the field follows the timeline again" {
+  tab = open_day()
+  tab.type("From", "17:02")
+  tab.type("Pages", "1")
+  tab.click("Next wakeup")
+  tab.click("Add page turns")
+  expect position(tab) == "17:02 Wakeup 6 of 6"
+  tab.click("Go to 09:05")
+  expect tab.value("From") == "09:05"
+}
+
+test "mistakes in the form are explained, and add nothing" {
+  tab = open_day()
+  tab.type("From", "23:55")
+  tab.click("Add page turns")
+  expect tab.texts(role(:alert)) == ["Page turns have to be over by midnight."]
+  tab.type("Pages", "")
+  expect tab.count(role(:alert)) == 0
+  tab.click("Add page turns")
+  expect tab.texts(role(:alert)) == ["Fill in all three."]
+  expect tab.is_disabled("Undo")
+}
+
+test "a double click adds or removes just one spell of reading" {
+  tab = open_day()
+  tab.type("Time of day", "4200")
+  tab.double_click("Add page turns")
+  expect tab.count(css("#reading li")) == 2
+  tab.double_click("Remove the reading at 01:10")
+  expect text_of(tab, "#reading li span") == "3 pages, 30 s each"
+}
+
+fn click_lane_at(tab: BrowserTab, minutes: F64) {
+  wait(1s)
+  lane = tab.bounding_box(css(".lane.pages"))
+  tab.point_at(css(".lane.pages"), lane.width * minutes / 1440.0, 5.0)
+  tab.pointer_down()
+  tab.pointer_up()
+}
+
+test "a click on the timeline's lane turns one page there" {
+  tab = open_day()
+  tab.type("Time of day", "4200")
+  click_lane_at(tab, 63.0)
+  expect position(tab) == "01:03 Wakeup 1 of 6" and timers(tab) == "2"
+}
