@@ -51,3 +51,6 @@ html, body { background: var(--paper) }
   .sidebar { flex-flow: row wrap }
   .sidebar > .sheet { flex: 1 1 17rem }
 }
+
+.field-grid { display: grid; grid-template-columns: 1fr 1fr; gap: 0.75rem; align-items: end }
+.field-grid :is(label, input) { width: 100%; min-width: 0; margin: 0 }

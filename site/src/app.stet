@@ -1,5 +1,6 @@
 import widgets/toasts
 import widgets/tooltips
+import ./views/chore_dialog { ChoreDialog }
 import ./views/chore_table { ChoreTable }
 import ./views/loosener { Loosener }
 import ./views/overview { Overview }
@@ -27,6 +28,7 @@ view Page() {
       <div class="pile sidebar"><Loosener/><PageTurns/></div>
     </div>
     <ChoreTable/>
+    <ChoreDialog/>
     <toasts.ToastList/>
     <tooltips.Tooltips/>
   </main>

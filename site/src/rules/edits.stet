@@ -1,14 +1,29 @@
 // Changes that a person asks for, and the reasons for which one can be refused.
-import ./clock { day }
+import unicode
+import ./chores { Chore, Millijoules, Name, Period, Slack }
+import ./clock { day, minute, minutes_text, parse_time, time_text }
 import ./reading { Pace, Pages, Sitting, page_turns }
-import ./setup { Setup, max_pages }
+import ./setup { Setup, max_chores, max_pages }
 
-pub type Refusal = past_midnight | too_many_pages | already_turned
+pub type Refusal =
+  | blank_field
+  | past_midnight
+  | too_many_pages
+  | already_turned
+  | bad_name
+  | name_taken
+  | too_much_slack(period: Int)
+  | too_many_chores
 
 pub table message_for(refusal: Refusal) -> Text {
-  :past_midnight  => "Page turns have to be over by midnight."
-  :too_many_pages => "A day can have up to {max_pages.with_commas()} page turns."
-  :already_turned => "The day already has those page turns."
+  :blank_field            => "Fill in every field."
+  :past_midnight          => "Page turns have to be over by midnight."
+  :too_many_pages         => "A day can have up to {max_pages.with_commas()} page turns."
+  :already_turned         => "The day already has those page turns."
+  :bad_name               => "Give the chore a short name."
+  :name_taken             => "Another chore has that name."
+  :too_much_slack(period) => "It has to start before it's due again, so it can be up to {minutes_text(period - 1)} late."
+  :too_many_chores        => "A day can have up to {max_chores} chores."
 }
 
 pub fn with_sitting(setup: Setup, start: Size, pages: Pages, pace: Pace) -> Setup {
@@ -24,4 +39,54 @@ pub fn with_sitting(setup: Setup, start: Size, pages: Pages, pace: Pace) -> Setu
 
 pub fn without_sitting(setup: Setup, index: Size) -> Setup {
   Setup { ..setup, sittings: setup.sittings[..index] + setup.sittings[index + 1..] }
+}
+
+// A chore as it stands in a form, where anything may still be blank.
+pub data ChoreDraft {
+  name: Text = "",
+  period: Period? = 30,
+  slack: Slack? = 5,
+  first_due: Text = "00:00",
+  needs_radio: Bool = false,
+  work: Millijoules? = 50,
+}
+
+pub fn ChoreDraft.of(chore: Chore) -> ChoreDraft {
+  ChoreDraft {
+    name: chore.name,
+    period: chore.period,
+    slack: chore.slack,
+    first_due: time_text(chore.first_due * minute),
+    needs_radio: chore.needs_radio,
+    work: chore.work,
+  }
+}
+
+pub fn ChoreDraft.to_chore(self) -> Chore {
+  name = Name.of(Text(unicode.trim(@name))) else fail Refusal.bad_name
+  first_due = parse_time(@first_due) else fail Refusal.blank_field
+  (some(period), some(slack), some(work)) = (@period, @slack, @work) else fail Refusal.blank_field
+  if slack >= period { fail Refusal.too_much_slack(period) }
+  Chore { name, period, slack, first_due, needs_radio: @needs_radio, work }
+}
+
+// Puts the chore in place of the one called `replaced`, or at the end if there's no such chore.
+pub fn with_chore(setup: Setup, chore: Chore, replaced: Text?) -> Setup {
+  key = unicode.name_key(chore.name)
+  if setup.chores.any(other => replaced != other.name and unicode.name_key(other.name) == key) {
+    fail Refusal.name_taken
+  }
+
+  var listed = copy setup.chores
+  match listed.find_where(other => replaced == other.name) {
+    some(index) => listed[index] = chore
+    none => listed.push(chore)
+  }
+
+  if listed.size > max_chores { fail Refusal.too_many_chores }
+  Setup { ..setup, chores: listed }
+}
+
+pub fn without_chore(setup: Setup, name: Str) -> Setup {
+  Setup { ..setup, chores: setup.chores.filter(chore => chore.name != name) }
 }

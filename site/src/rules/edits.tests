@@ -20,3 +20,18 @@ test "a page turn never adds a timer wakeup" (at: Minute) {
   more = with_sitting(small_day, at * 60 + 1, 1, 1)
   expect more.plan().timer_count() <= small_day.plan().timer_count()
 }
+
+test "a draft of a chore gives the same chore back" {
+  for chore in small_day.chores { expect ChoreDraft.of(chore).to_chore() == chore }
+}
+
+test "a day takes 16 chores, and they can still be edited then" {
+  var full = small_day
+  for n in 5..=16 {
+    full = with_chore(full, Chore { name: "Chore {n}", period: 60, slack: 0 }, none)
+  }
+
+  extra = Chore { name: "Extra", period: 60, slack: 0 }
+  expect with_chore(full, extra, none) fails Refusal.too_many_chores
+  expect with_chore(full, extra, "Clock").chores[1] == extra
+}

@@ -4,6 +4,7 @@ import icons { Icon }
 import extra/data_table
 import ../bench
 import ../rules/clock { minutes_text }
+import ./chore_dialog { add_chore, edit_chore }
 import ./loosener { start_loosening }
 
 data Row {
@@ -42,11 +43,15 @@ pub view ChoreTable() {
     data_table.column("forced", "Wakeups forced", numeric: true),
     data_table.column("avoidable", "Saved if dropped", numeric: true),
     data_table.column("radio_starts", "Radio starts", numeric: true),
+    data_table.actions_column("Edit"),
   ]
   live table = data_table.table(@rows, row => row.name, @columns, default_sort: "-forced")
 
   <section class="sheet stack" id="chores">
-    <div class="spread"><h2>"Which chores cost the most wakeups"</h2></div>
+    <div class="spread">
+      <h2>"Which chores cost the most wakeups"</h2>
+      <button on.click={add_chore()}><Icon name={icons.plus}/>"Add a chore"</button>
+    </div>
     <data_table.Table table={@table} label="Chores" empty="There are no chores yet.">
       view cell(row, field) {
         match field {
@@ -60,6 +65,13 @@ pub view ChoreTable() {
           "period" => "{minutes_text(row.period)}"
           "slack" => "{minutes_text(row.slack)}"
           "forced" => <ForcedBar count={row.forced}/>
+          "actions" => <button
+            class="icon ghost small"
+            aria-label="Edit {row.name}"
+            on.click={edit_chore(row.name)}
+          >
+            <Icon name={icons.pencil}/>
+          </button>
           else => "{@table.cell_text(row, field)}"
         }
       }

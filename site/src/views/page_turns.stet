@@ -49,7 +49,7 @@ view SittingForm() {
 
   fn add() {
     (some(first), some(count), some(seconds)) = (parse_time(@start), @pages, @pace) else {
-      @problem = "Fill in all three."
+      @problem = message_for(:blank_field)
       return
     }
 

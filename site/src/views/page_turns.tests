@@ -35,7 +35,7 @@ test "mistakes in the form are explained, and add nothing" {
   tab.type("Pages", "")
   expect tab.count(role(:alert)) == 0
   tab.click("Add page turns")
-  expect tab.texts(role(:alert)) == ["Fill in all three."]
+  expect tab.texts(role(:alert)) == ["Fill in every field."]
   expect tab.is_disabled("Undo")
 }
 

@@ -1,0 +1,1 @@
+.delete { margin-right: auto }

@@ -1,0 +1,74 @@
+// The form in which a chore is added, changed or deleted.
+import widgets/dialog
+import ../bench
+import ../rules/edits { ChoreDraft, message_for }
+
+// `replaced` is the name that the chore had when the form was opened, or none for a new one.
+data Editing { replaced: Text?, draft: ChoreDraft }
+
+var editing: Editing? = none
+
+pub fn add_chore() { @editing = Editing { replaced: none, draft: ChoreDraft {} } }
+
+pub fn edit_chore(name: Str) {
+  chore = bench.current.chores.first_where(it => it.name == name) else return
+  @editing = Editing { replaced: chore.name, draft: ChoreDraft.of(chore) }
+}
+
+pub view ChoreDialog() {
+  if @editing is some(editing) {
+    <ChoreForm replaced={editing.replaced} first={editing.draft} on.close={@editing = none}/>
+  }
+}
+
+view ChoreForm(replaced: Text?, first: ChoreDraft, on.close) {
+  var draft = first
+  var problem = ""
+
+  fn save() {
+    chore = @draft.to_chore()
+    bench.change(edits.with_chore(bench.current, chore, replaced))
+    bench.choose(chore.name)
+    on.close()
+  }
+
+  title = if replaced is none { "Add a chore" } else { "Edit a chore" }
+
+  <dialog.Dialog aria-label={title} on.close={on.close()}>
+    <form
+      on.submit={save() catch refusal { @problem = message_for(refusal) }}
+      on.input={@problem = ""}
+    >
+      <h2>{title}</h2>
+      <label>"Name" <input autofocus value={edit @draft.name}/></label>
+      <div class="field-grid">
+        <label>"Every (minutes)" <input inputmode="numeric" value={edit @draft.period}/></label>
+        <label>
+          "May be late (minutes)" <input inputmode="numeric" value={edit @draft.slack}/>
+        </label>
+        <label>"First due" <input type="time" value={edit @draft.first_due}/></label>
+        <label>"Energy a run (mJ)" <input inputmode="numeric" value={edit @draft.work}/></label>
+      </div>
+      <label>
+        <input type="checkbox" role="switch" checked={edit @draft.needs_radio}/>"Needs the radio"
+      </label>
+      if not @problem.is_empty() { <p class="alert danger" role="alert">{@problem}</p> }
+      <footer>
+        if replaced is some(name) {
+          <button
+            type="button"
+            class="ghost danger delete"
+            on.click={
+              bench.change(edits.without_chore(bench.current, name))
+              on.close()
+            }
+          >
+            "Delete"
+          </button>
+        }
+        <button type="button" on.click={on.close()}>"Cancel"</button>
+        <button class="primary">"Save"</button>
+      </footer>
+    </form>
+  </dialog.Dialog>
+}

@@ -1,0 +1,77 @@
+import test_tabs { BrowserTab, css, open_tab, role, wait }
+import ../helpers { chore_rows, open_day, open_example, text_of, timers }
+
+with test_tabs
+
+fn problem_on_saving(tab: BrowserTab) -> Text {
+  tab.click("Save")
+  text_of(tab, "dialog [role=alert]")
+}
+
+test "a new chore is planned, listed and ready to loosen" {
+  tab = open_example("A blank day")
+  tab.click("Add a chore")
+  tab.type("Name", "  Ping ")
+  tab.type("Every (minutes)", "300")
+  tab.type("May be late (minutes)", "20")
+  tab.type("First due", "10:00")
+  tab.click("Needs the radio")
+  tab.click("Save")
+  expect chore_rows(tab) == ["Ping, 5 h, 20 min, 3, 3, 3, 3"]
+  expect text_of(tab, "#deadline li") == "Ping by 10:20 | Ping by 15:20 | Ping by 20:20"
+  expect tab.value("Chore to loosen") == "Ping"
+}
+
+test "a chore can be renamed and changed in place" {
+  tab = open_day()
+  tab.click("Edit Mail")
+  expect tab.value("First due") == "02:00" and tab.is_checked("Needs the radio")
+  tab.type("Name", "Post")
+  tab.type("First due", "01:10")
+  tab.click("Save")
+  expect timers(tab) == "2"
+  expect text_of(tab, ".names button") == "Log | Clock | Sync | Post"
+}
+
+test "each mistake is explained, and leaves the form as it was" {
+  tab = open_day()
+  tab.click("Add a chore")
+  expect problem_on_saving(tab) == "Give the chore a short name."
+  tab.type("Name", "clock")
+  expect problem_on_saving(tab) == "Another chore has that name."
+  tab.type("Name", "Ping")
+  tab.type("May be late (minutes)", "30")
+  expect problem_on_saving(tab)
+    == "It has to start before it's due again, so it can be up to 29 min late."
+  tab.type("Every (minutes)", "")
+  expect problem_on_saving(tab) == "Fill in every field."
+  tab.type("Every (minutes)", "0")
+  tab.click("Save")
+  expect tab.value("Name") == "Ping"
+
+  tab.click("Cancel")
+  expect tab.is_disabled("Undo")
+  tab.click("Add a chore")
+  expect tab.value("Name") == ""
+}
+
+test "deleting the chore that's being loosened saves what the table said, and can be undone" {
+  tab = open_day()
+  tab.click("Choose Mail")
+  tab.click("Edit Mail")
+  tab.click("Delete")
+  expect timers(tab) == "2" and tab.value("Chore to loosen") == "Clock"
+  tab.click("Undo")
+  expect timers(tab) == "3"
+}
+
+test "an edit isn't lost if another tab deletes its chore meanwhile" {
+  first = open_day()
+  first.click("Edit Log")
+  second = open_tab("/")
+  second.click("Edit Log")
+  second.click("Delete")
+  wait(1s)
+  first.click("Save")
+  expect text_of(first, ".names button") == "Clock | Sync | Mail | Log"
+}
