@@ -2,6 +2,7 @@ import widgets/toasts
 import widgets/tooltips
 import ./views/chore_dialog { ChoreDialog }
 import ./views/chore_table { ChoreTable }
+import ./views/energy_bill { EnergyBill }
 import ./views/loosener { Loosener }
 import ./views/overview { Overview }
 import ./views/page_turns { PageTurns }
@@ -27,7 +28,7 @@ view Page() {
       </div>
       <div class="pile sidebar"><Loosener/><PageTurns/></div>
     </div>
-    <ChoreTable/>
+    <div class="with-sidebar"><ChoreTable/><EnergyBill/></div>
     <ChoreDialog/>
     <toasts.ToastList/>
     <tooltips.Tooltips/>

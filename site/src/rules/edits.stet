@@ -4,6 +4,7 @@ import ./chores { Chore, Millijoules, Name, Period, Slack }
 import ./clock { day, minute, minutes_text, parse_time, time_text }
 import ./reading { Pace, Pages, Sitting, page_turns }
 import ./setup { Setup, max_chores, max_pages }
+import ./sleep { Depth }
 
 pub type Refusal =
   | blank_field
@@ -14,16 +15,18 @@ pub type Refusal =
   | name_taken
   | too_much_slack(period: Int)
   | too_many_chores
+  | not_deeper(deeper: Depth, lighter: Depth)
 
 pub table message_for(refusal: Refusal) -> Text {
-  :blank_field            => "Fill in every field."
-  :past_midnight          => "Page turns have to be over by midnight."
-  :too_many_pages         => "A day can have up to {max_pages.with_commas()} page turns."
-  :already_turned         => "The day already has those page turns."
-  :bad_name               => "Give the chore a short name."
-  :name_taken             => "Another chore has that name."
-  :too_much_slack(period) => "It has to start before it's due again, so it can be up to {minutes_text(period - 1)} late."
-  :too_many_chores        => "A day can have up to {max_chores} chores."
+  :blank_field                 => "Fill in every field."
+  :past_midnight               => "Page turns have to be over by midnight."
+  :too_many_pages              => "A day can have up to {max_pages.with_commas()} page turns."
+  :already_turned              => "The day already has those page turns."
+  :bad_name                    => "Give the chore a short name."
+  :name_taken                  => "Another chore has that name."
+  :too_much_slack(period)      => "It has to start before it's due again, so it can be up to {minutes_text(period - 1)} late."
+  :too_many_chores             => "A day can have up to {max_chores} chores."
+  :not_deeper(deeper, lighter) => "{deeper.label} has to draw less power than {lighter.label}, and cost at least as much to enter and leave."
 }
 
 pub fn with_sitting(setup: Setup, start: Size, pages: Pages, pace: Pace) -> Setup {

@@ -1,0 +1,56 @@
+// The hardware's figures as they stand in a form, where any of them may still be blank.
+import ./chores { Millijoules }
+import ./edits { Refusal }
+import ./setup { Hardware, MilliwattHours }
+import ./sleep { Depth, Microwatts, SleepState, SleepStates }
+
+pub data StateDraft { power: Microwatts?, round_trip: Millijoules? }
+
+// `states` has one for each depth, in order.
+pub data HardwareDraft {
+  wakeup: Millijoules?,
+  radio_start: Millijoules?,
+  page_turn: Millijoules?,
+  battery: MilliwattHours?,
+  states: List<StateDraft>,
+}
+
+pub fn HardwareDraft.of(hardware: Hardware) -> HardwareDraft {
+  states = Depth.all.map(depth => hardware.sleep.at(depth))
+  HardwareDraft {
+    wakeup: hardware.wakeup,
+    radio_start: hardware.radio_start,
+    page_turn: hardware.page_turn,
+    battery: hardware.battery,
+    states: states.map(state => StateDraft { power: state.power, round_trip: state.round_trip }),
+  }
+}
+
+pub fn HardwareDraft.to_hardware(self) -> Hardware {
+  Hardware {
+    wakeup: @wakeup else fail Refusal.blank_field,
+    radio_start: @radio_start else fail Refusal.blank_field,
+    page_turn: @page_turn else fail Refusal.blank_field,
+    battery: @battery else fail Refusal.blank_field,
+    sleep: @to_sleep_states(),
+  }
+}
+
+pub fn HardwareDraft.to_sleep_states(self) -> SleepStates {
+  states = @states.map(state => SleepState {
+    power: state.power else fail Refusal.blank_field,
+    round_trip: state.round_trip else fail Refusal.blank_field,
+  })
+
+  for i in 1..states.size {
+    if not states[i].can_follow(states[i - 1]) {
+      fail Refusal.not_deeper(Depth.all[i], Depth.all[i - 1])
+    }
+  }
+
+  SleepStates { idle: states[0], doze: states[1], suspend: states[2], hibernate: states[3] }
+}
+
+test "a draft of the hardware gives the same hardware back" (hardware: Hardware) {
+  expect HardwareDraft.of(hardware).to_hardware() == hardware
+}

@@ -1,0 +1,67 @@
+import test_tabs { css }
+import ../helpers { open_day, text_of }
+
+with test_tabs
+
+test "the bill lists each use of energy, and the time at each depth" {
+  tab = open_day()
+  expect tab.texts(css("#bill .uses li")) == [
+    "Waking up 1.20 J",
+    "Starting the radio 5.00 J",
+    "Doing chores 1.50 J",
+    "Drawing pages 900 mJ",
+    "Entering and leaving sleep 6.42 J",
+    "Staying asleep 8.87 J",
+  ]
+  expect text_of(tab, "#bill .depths li")
+    == "Idle 0 min | Doze 1 min | Suspend 0 min | Hibernate 23 h 59 min"
+  expect tab.attribute(css("#bill .uses li:nth-child(2) rect"), "width") == "20.9%"
+  expect tab.attribute(css("#bill .depth-hibernate rect"), "width") == "99.9%"
+}
+
+// At 3,060 mJ, hibernating ties with suspending over the 50 minutes after the first wakeup.
+test "a dearer hibernation is given up as soon as the gap no longer repays it" {
+  tab = open_day()
+  tab.type("Time of day", "4200")
+  for (round_trip, pays_from, chosen) in [
+    ("3059", "49 min 59 s", "Hibernate 3.36 J"),
+    ("3060", "50 min 1 s", "Suspend 3.36 J"),
+  ] {
+    tab.click("Edit costs")
+    tab.type("Hibernate round trip", round_trip)
+    expect text_of(tab, ".break-even") == "any gap | 11 s | 1 min 41 s | {pays_from}"
+    tab.click("Save")
+    expect text_of(tab, "#sleep .chosen") == chosen
+  }
+}
+
+test "each cost goes to its own line of the bill" {
+  tab = open_day()
+  tab.click("Edit costs")
+  tab.type("A wakeup (mJ)", "1000")
+  tab.type("A radio start (mJ)", "70")
+  tab.type("Drawing a page (mJ)", "1")
+  tab.type("Battery (mWh)", "100")
+  tab.click("Save")
+  expect tab.texts(css("#bill .uses li"))[..4]
+    == ["Waking up 6.00 J", "Starting the radio 70 mJ", "Doing chores 1.50 J", "Drawing pages 3 mJ"]
+  expect tab.texts(css(".scoreboard strong"))[2..] == ["22.9 J", "15.7 days"]
+}
+
+test "figures that are missing or out of order aren't saved" {
+  tab = open_day()
+  tab.click("Edit costs")
+  tab.type("Suspend power", "4000")
+  expect text_of(tab, ".break-even") == "– | – | – | –"
+  tab.click("Save")
+  expect text_of(tab, "dialog [role=alert]")
+    == "Suspend has to draw less power than Doze, and cost at least as much to enter and leave."
+  tab.type("Suspend power", "")
+  tab.click("Save")
+  expect text_of(tab, "dialog [role=alert]") == "Fill in every field."
+
+  tab.press("escape")
+  expect tab.is_disabled("Undo")
+  tab.click("Edit costs")
+  expect tab.value("Suspend power") == "1000"
+}

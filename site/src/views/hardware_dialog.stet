@@ -1,0 +1,75 @@
+// The form for what it costs to wake and to sleep.
+import widgets/dialog
+import ../bench
+import ../rules/clock { length_text }
+import ../rules/edits { message_for }
+import ../rules/hardware_draft { HardwareDraft, StateDraft }
+import ../rules/setup { Setup }
+import ../rules/sleep { Depth }
+
+pub view HardwareDialog(on.close) {
+  var draft = HardwareDraft.of(bench.current.hardware)
+  var problem = ""
+
+  fn save() {
+    bench.change(Setup { ..bench.current, hardware: @draft.to_hardware() })
+    on.close()
+  }
+
+  <dialog.Dialog aria-label="Energy costs" on.close={on.close()}>
+    <form
+      on.submit={save() catch refusal { @problem = message_for(refusal) }}
+      on.input={@problem = ""}
+    >
+      <h2>"Energy costs"</h2>
+      <div class="field-grid">
+        <label>
+          "A wakeup (mJ)" <input autofocus inputmode="numeric" value={edit @draft.wakeup}/>
+        </label>
+        <label>
+          "A radio start (mJ)" <input inputmode="numeric" value={edit @draft.radio_start}/>
+        </label>
+        <label>
+          "Drawing a page (mJ)" <input inputmode="numeric" value={edit @draft.page_turn}/>
+        </label>
+        <label>"Battery (mWh)" <input inputmode="numeric" value={edit @draft.battery}/></label>
+      </div>
+      <div class="states">
+        <small>"Sleep"</small>
+        <small>"Power (µW)"</small>
+        <small>"Enter and leave (mJ)"</small>
+        <small>"Pays from"</small>
+        for depth in Depth.all {
+          <StateFields
+            depth={depth}
+            state={edit @draft.states[Int(depth)]}
+            break_even={break_even_text(@draft, depth)}
+          />
+        }
+      </div>
+      if not @problem.is_empty() { <p class="alert danger" role="alert">{@problem}</p> }
+      <footer>
+        <button type="button" on.click={on.close()}>"Cancel"</button>
+        <button class="primary">"Save"</button>
+      </footer>
+    </form>
+  </dialog.Dialog>
+}
+
+// There's no answer while the figures are half typed or out of order.
+fn break_even_text(draft: HardwareDraft, depth: Depth) -> Text {
+  states = draft.to_sleep_states() catch _ { return "–" }
+  if depth == :idle { "any gap" } else { length_text(states.break_even(depth)) }
+}
+
+view StateFields(depth: Depth, edit state: StateDraft, break_even: Str) {
+  <span class="depth depth-{depth.name}">{depth.label}</span>
+  <input inputmode="numeric" aria-label="{depth.label} power" value={edit @state.power}/>
+  <input
+    inputmode="numeric"
+    aria-label="{depth.label} round trip"
+    disabled={depth == :idle}
+    value={edit @state.round_trip}
+  />
+  <span class="break-even">{break_even}</span>
+}
