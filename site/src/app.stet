@@ -1,8 +1,10 @@
 import widgets/toasts
 import widgets/tooltips
+import ./commands
 import ./views/chore_dialog { ChoreDialog }
 import ./views/chore_table { ChoreTable }
 import ./views/energy_bill { EnergyBill }
+import ./views/help { Help }
 import ./views/loosener { Loosener }
 import ./views/overview { Overview }
 import ./views/page_turns { PageTurns }
@@ -13,7 +15,7 @@ import ./views/toolbar { Toolbar }
 import ./views/transport { Transport }
 
 view Page() {
-  <main class="desk">
+  <main class="desk" on.keydown={commands.press(event)}>
     <Toolbar/>
     <Scoreboard/>
     <div class="with-sidebar">
@@ -30,6 +32,7 @@ view Page() {
     </div>
     <div class="with-sidebar"><ChoreTable/><EnergyBill/></div>
     <ChoreDialog/>
+    if commands.shows_help { <Help/> }
     <toasts.ToastList/>
     <tooltips.Tooltips/>
   </main>

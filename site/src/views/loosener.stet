@@ -42,6 +42,9 @@ view Controls(index: Size, chore: Chore) {
     max={chore.period - 1}
     value={Int(chore.slack)}
     on.input={bench.loosen(index, value)}
+    // These keys move the slider, so the page's shortcuts mustn't hear them.
+    on.keydown.left={event.stop_propagation()}
+    on.keydown.right={event.stop_propagation()}
   />
   <p class="setting">
     <span>"0"</span>

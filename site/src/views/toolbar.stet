@@ -6,6 +6,7 @@ import uploads
 import widgets/menus
 import widgets/toasts
 import ../bench
+import ../commands
 import ../rules/examples { Example }
 import ../rules/setup { Setup }
 
@@ -78,6 +79,14 @@ pub view Toolbar() {
         on.click={save_file()}
       >
         <Icon name={icons.download}/>
+      </button>
+      <button
+        class="icon ghost"
+        aria-label="How it works"
+        data-tip="How it works"
+        on.click={commands.show_help(true)}
+      >
+        <Icon name={icons.circle_question_mark}/>
       </button>
       <DayMenu/>
     </div>

@@ -1,0 +1,53 @@
+import test_tabs { wait }
+import ./helpers { open_day, position }
+
+with test_tabs
+
+const slider = "Minutes that it may be late"
+
+test "the keys step, rewind and play" {
+  tab = open_day()
+  tab.press("r")
+  tab.press("left")
+  expect position(tab) == "00:00 Start of the day"
+  tab.press("right")
+  tab.press("right")
+  tab.press("left")
+  expect position(tab) == "01:10 Wakeup 1 of 6"
+  tab.press("p")
+  wait(1s)
+  tab.press("p")
+  wait(5s)
+  expect position(tab) == "02:00 Wakeup 2 of 6"
+}
+
+test "the arrows move the slack slider when it has the focus, and the keys undo that" {
+  tab = open_day()
+  tab.type("Time of day", "7200")
+  tab.press_in(slider, "left")
+  expect tab.value(slider) == "9" and position(tab) == "02:00 Wakeup 2 of 6"
+  tab.press_in(slider, "ctrl+z")
+  expect tab.value(slider) == "10"
+  tab.press_in(slider, "ctrl+shift+z")
+  expect tab.value(slider) == "9"
+}
+
+test "the arrows step by wakeups on the day's strip, and are left alone in a field" {
+  tab = open_day()
+  tab.type("Time of day", "7200")
+  tab.press_in("Time of day", "left")
+  expect position(tab) == "01:10 Wakeup 1 of 6"
+  tab.press_in("Pages", "right")
+  tab.press_in("From", "right")
+  expect position(tab) == "01:10 Wakeup 1 of 6"
+}
+
+test "the help opens and closes" {
+  tab = open_day()
+  tab.press("?")
+  expect tab.is_visible("Play or pause")
+  tab.click("Close")
+  expect not tab.is_visible("Play or pause")
+  tab.click("How it works")
+  expect tab.is_visible("Play or pause")
+}
