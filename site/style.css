@@ -7,7 +7,8 @@
   --font-heading: "Iowan Old Style", Charter, "Palatino Linotype", Georgia, "Liberation Serif", serif;
   --font-size: 14.5px;
   --paper: light-dark(#f5f1e8, #171512);
-  --sheet: light-dark(#fffdf8, #211e1a);
+  --background: light-dark(#fffdf8, #211e1a);
+  --sheet: var(--background);
   --rule: light-dark(#ddd5c5, #3b362f);
   --ink: light-dark(#2b2722, #ece5d8);
   --deadline: light-dark(#c2401a, #ff8a5f);
@@ -32,7 +33,7 @@ html, body { background: var(--paper) }
 }
 
 .sheet { background: var(--sheet); border: 1px solid var(--rule); border-radius: 10px; padding: 1rem; min-width: 0 }
-.sheet h2 { font-size: 1.1rem; margin: 0 }
+.sheet h2 { font: 600 1.15rem/1.3 var(--font-heading); margin: 0 }
 
 .depth-idle { --depth: var(--idle) }
 .depth-doze { --depth: var(--doze) }
@@ -46,7 +47,7 @@ html, body { background: var(--paper) }
 .pile > :last-child { flex: 1 }
 .with-sidebar { display: grid; grid-template-columns: minmax(0, 1fr) 19rem; gap: 1rem }
 
-@media (max-width: 72rem) {
+@media (max-width: 68rem) {
   .with-sidebar { grid-template-columns: minmax(0, 1fr) }
   .sidebar { flex-flow: row wrap }
   .sidebar > .sheet { flex: 1 1 17rem }

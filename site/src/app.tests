@@ -1,4 +1,9 @@
 import test_tabs { css, open_tab }
+import ./helpers { open_day, position, timers }
+import ./rules/chores { Chore }
+import ./rules/reading { Sitting }
+import ./rules/samples { small_day }
+import ./rules/setup { Setup }
 
 with test_tabs
 
@@ -10,4 +15,30 @@ test "an example's figures are shown beside those without sharing" {
   tab.click("Three timers")
   expect tab.texts(css(".scoreboard strong"))[..2] == ["32", "8"]
   expect tab.texts(css(".unshared"))[..2] == ["48 if none ran late", "8 if none ran late"]
+}
+
+test "the page fits a phone, even with a long name" {
+  long = Chore { name: "W".repeat(120), period: 60, slack: 5, needs_radio: true }
+  tab = open_day(Setup { ..small_day, chores: [long] })
+  tab.resize(360, 740)
+  expect not tab.overflows_horizontally(css("html"))
+  tab.click("Edit costs")
+  expect not tab.overflows_horizontally(css("dialog"))
+}
+
+test "clicking and typing at random never breaks the page" {
+  set_time_limit(120s)
+  tab = open_day()
+  tab.run_random_steps(100)
+}
+
+// One chore needs a wakeup each minute. Every third page turn is on a minute, and takes one over.
+test "the most chores and page turns that a day can have" {
+  set_time_limit(120s)
+  chores = List.filled_by(16, i => Chore { name: "Chore {i}", period: 1 + i, slack: i / 2 })
+  sittings = List.filled_by(4, i => Sitting { start: i * 12_000, pages: 500, pace: 20 })
+  tab = open_day(Setup { ..small_day, chores, sittings })
+  expect timers(tab) == "{1440 - 4 * 167}"
+  tab.type("Time of day", "86400")
+  expect position(tab).ends_with("Wakeup 2772 of 2772")
 }

@@ -10,7 +10,7 @@ fn problem_on_saving(tab: BrowserTab) -> Text {
 
 test "a new chore is planned, listed and ready to loosen" {
   tab = open_example("A blank day")
-  tab.click("Add a chore")
+  tab.click("Add the first chore")
   tab.type("Name", "  Ping ")
   tab.type("Every (minutes)", "300")
   tab.type("May be late (minutes)", "20")

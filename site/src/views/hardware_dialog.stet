@@ -42,6 +42,7 @@ pub view HardwareDialog(on.close) {
         for depth in Depth.all {
           <StateFields
             depth={depth}
+            // allow(old-index): There is one state for each depth, and they never move.
             state={edit @draft.states[Int(depth)]}
             break_even={break_even_text(@draft, depth)}
           />

@@ -3,6 +3,7 @@ import ../bench
 import ../rules/chores { Chore }
 import ../rules/clock { minutes_text }
 import ../rules/loosening { Level }
+import ./chore_dialog { add_chore }
 
 pub fn start_loosening(name: Str) {
   bench.choose(name)
@@ -18,6 +19,7 @@ pub view Loosener() {
       <p class="muted">
         "Add a chore, and this shows what there is to gain by letting it start later."
       </p>
+      <button class="primary" on.click={add_chore()}>"Add the first chore"</button>
     }
   </section>
 }

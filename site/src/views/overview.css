@@ -1,4 +1,4 @@
-.overview { position: relative }
+.overview { position: relative; margin-top: 0.3rem }
 svg { display: block; width: 100%; height: 42px; overflow: visible }
 .band { fill: var(--depth) }
 .ticks { stroke-width: 1px; vector-effect: non-scaling-stroke }
@@ -6,6 +6,7 @@ svg { display: block; width: 100%; height: 42px; overflow: visible }
 .turns { stroke: var(--reader) }
 .radio { stroke: var(--radio); stroke-width: 2.5px }
 
+.in-view { position: absolute; top: -2px; height: 47px; border: 1px solid color-mix(in srgb, var(--deadline) 55%, transparent); border-radius: 3px; background: color-mix(in srgb, var(--deadline) 8%, transparent) }
 .needle { position: absolute; top: -5px; height: 52px; width: 2px; margin-left: -1px; background: var(--deadline) }
 .needle::before { content: ""; position: absolute; top: -3px; left: -4px; border: 5px solid transparent; border-top: 7px solid var(--deadline) }
 

@@ -4,6 +4,7 @@ import ../player
 import ../rules/clock { hour, time_text }
 import ../rules/plan { Plan }
 import ../rules/sleep { Depth }
+import ./timeline
 
 // The drawing's x is in seconds. Each kind of mark is one path, since a day can have thousands.
 fn ticks(times: [Int], top: Int, bottom: Int) -> Text {
@@ -26,7 +27,7 @@ fn sleep_band(plan: Plan, depth: Depth) -> Text {
 }
 
 // How far along the plan a time is, in percent.
-pub fn percent(time: Int) -> F64 { F64(time) * 100.0 / F64(bench.plan.end()) }
+fn percent(time: Int) -> F64 { F64(time) * 100.0 / F64(bench.plan.end()) }
 
 pub view Overview() {
   <div class="overview">
@@ -41,6 +42,11 @@ pub view Overview() {
         d={ticks(bench.plan.radio_starts.map(start => start.time), 23, 29)}
       />
     </svg>
+    <div
+      class="in-view"
+      style.left="{percent(max(0, timeline.frame.left))}%"
+      style.right="{max(0.0, 100.0 - percent(timeline.frame.left + timeline.frame.span))}%"
+    ></div>
     <div class="needle" style.left="{percent(player.now)}%"></div>
     <input
       type="range"

@@ -65,7 +65,7 @@ view SittingForm() {
     <label>"From" <input type="time" value={@start} on.input={@typed_start = value}/></label>
     <label>"Pages" <input inputmode="numeric" value={edit @pages}/></label>
     <label>
-      "Seconds" <input inputmode="numeric" aria-label="Seconds a page" value={edit @pace}/>
+      "Pace (s)" <input inputmode="numeric" value={edit @pace}/>
     </label>
     <button aria-label="Add page turns">"Add"</button>
     if not @problem.is_empty() { <p class="danger" role="alert">{@problem}</p> }

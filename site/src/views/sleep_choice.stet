@@ -12,15 +12,10 @@ fn cost_at(depth: Depth) -> Int { @states.cost(depth, @gap.length()) }
 
 // Idling through a long gap costs so much that it would flatten the other bars, so they're cut off
 // at a few times the best.
+live full_bar = min(Depth.all.map(depth => cost_at(depth)).max() else 0, 3 * cost_at(@gap.depth))
+
 fn bar_percent(microjoules: Int) -> F64 {
-  full = min(Depth.all.map(depth => cost_at(depth)).max() else 0, 3 * cost_at(@gap.depth))
-  if microjoules == 0 {
-    0.0
-  } else if microjoules >= full {
-    100.0
-  } else {
-    F64(microjoules) * 100.0 / F64(full)
-  }
+  min(100.0, F64(microjoules) * 100.0 / F64(max(1, @full_bar)))
 }
 
 pub view SleepChoice() {
@@ -55,7 +50,7 @@ pub view SleepChoice() {
     for depth in Depth.all {
       <li class="depth-{depth.name}" class.chosen={depth == @gap.depth}>
         <span>{depth.label}</span>
-        <span class="bar">
+        <span class="bar" class.cut={cost_at(depth) > @full_bar}>
           <span class="whole" style.width="{bar_percent(cost_at(depth))}%"></span>
           <span class="trip" style.width="{bar_percent(@states.cost(depth, 0))}%"></span>
         </span>
@@ -63,5 +58,5 @@ pub view SleepChoice() {
       </li>
     }
   </ul>
-  <small>"The striped part is the cost of entering and leaving."</small>
+  <small>"Striped: entering and leaving. Faded: off the scale."</small>
 }

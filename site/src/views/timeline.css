@@ -15,6 +15,7 @@ button.name { min-height: 0; padding: 0; border-radius: 0; font: inherit; justif
 .strip > svg { display: block; position: relative; width: 100%; max-width: none; overflow: visible }
 .axis { height: var(--axis) }
 .axis text { font-size: 0.72rem; text-anchor: middle; fill: var(--muted-foreground) }
+@media (max-width: 40rem) { .axis .minor { display: none } }
 .lane { height: var(--lane); box-shadow: inset 0 1px color-mix(in srgb, var(--rule) 45%, transparent) }
 .lane.chosen { background: color-mix(in srgb, var(--deadline) 6%, transparent) }
 
@@ -22,6 +23,7 @@ button.name { min-height: 0; padding: 0; border-radius: 0; font: inherit; justif
 .wakeups line { stroke: var(--ink); opacity: 0.3 }
 .wakeups .turn { stroke: var(--reader) }
 .wakeups .later { stroke-dasharray: 2 3; opacity: 0.25 }
+.wakeups .turn:not(.now) { opacity: 0.18 }
 .wakeups .now { stroke: var(--deadline); stroke-width: 2; opacity: 1 }
 .wakeups .now.turn { stroke: var(--reader) }
 

@@ -9,8 +9,8 @@ import ../rules/sleep { Depth }
 import ../rules/steps { Standing, standing }
 import ./page_turns { turn_page_near }
 
-var zoom = Zoom.usual
-live frame = Camera(player.now, @zoom, bench.plan.end())
+var zoom = if Window.size().0 < 600 { Zoom.close } else { Zoom.usual }
+pub live frame = Camera(player.now, @zoom, bench.plan.end())
 
 // The runs that are near the frame, each with its position in the plan.
 live drawn_runs: List<(Size, Run)> = {
@@ -81,7 +81,9 @@ view Axis() {
   <svg class="axis">
     for time in 0..=@frame.end by @zoom.tick {
       if not @frame.draws(time, time) { continue }
-      <text x="{percent(time)}%" y="12">{time_text(time)}</text>
+      <text class.minor={time / @zoom.tick % 2 == 1} x="{percent(time)}%" y="12">
+        {time_text(time)}
+      </text>
     }
   </svg>
 }
