@@ -34,7 +34,7 @@ pub fn Plan.new(listed: [Chore], turns: [Int], states: SleepStates) -> Plan {
 
   // It's served within its window, at a wakeup, and with the radio on if it needs that.
   claim every run in result.runs {
-    run.occurrence.allows(run.time)
+    run.occurrence.due <= run.time <= run.occurrence.deadline
       and result.wakeups.any(wakeup => wakeup.time == run.time)
       and (not run.occurrence.needs_radio
         or result.radio_starts.any(start => start.time == run.time))
@@ -50,6 +50,9 @@ pub fn Plan.new(listed: [Chore], turns: [Int], states: SleepStates) -> Plan {
   // It sleeps from each wakeup to the next, and more deeply only if that gap repays it.
   claim lie_between(result.gaps, result.wakeups)
   claim every gap in result.gaps { is_repaid(gap, states) }
+
+  // Staying idle would keep that rule too, so the depth also has to be the cheapest.
+  claim every gap in result.gaps { gap.depth == states.depth_for(gap.length()) }
 
   occurrences = chores.occurrences(listed)
   chosen = wakeups.choose_wakeups(occurrences, turns)
@@ -90,7 +93,9 @@ spec fn is_repaid(gap: Gap, states: SleepStates) -> Bool {
 
 fn gaps_around(chosen: [Wakeup], states: SleepStates) -> List<Gap> {
   claim lie_between(result, chosen)
-  claim every gap in result { is_repaid(gap, states) }
+  claim every gap in result {
+    is_repaid(gap, states) and gap.depth == states.depth_for(gap.length())
+  }
 
   List.filled_by(chosen.size + 1, i => {
     from = if i == 0 { 0 } else { chosen[i - 1].time }

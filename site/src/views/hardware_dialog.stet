@@ -40,9 +40,9 @@ pub view HardwareDialog(on.close) {
         <small>"Enter and leave (mJ)"</small>
         <small>"Pays from"</small>
         for depth in Depth.all {
+          // allow(old-index): There is one state for each depth, and they never move.
           <StateFields
             depth={depth}
-            // allow(old-index): There is one state for each depth, and they never move.
             state={edit @draft.states[Int(depth)]}
             break_even={break_even_text(@draft, depth)}
           />
