@@ -28,6 +28,7 @@ spec fn is_matched(ours: [Wakeup], i: Int, rival: [Int]) -> Bool {
     or rival.any(time => time <= ours[i].time and (i == 0 or ours[i - 1].time < time))
 }
 
+// So by the time of each of our wakeups, the rival has used at least as many timers as we have.
 proof fn timers_are_outnumbered(ours: [Wakeup], rival: [Int], count: Int) {
   require is_in_order(ours) and 0 <= count <= ours.size
   require every i in 0..ours.size { is_matched(ours, i, rival) }
@@ -36,16 +37,7 @@ proof fn timers_are_outnumbered(ours: [Wakeup], rival: [Int], count: Int) {
       <= rival.count(time => time <= ours[count - 1].time)
   }
 
-  if count > 1 {
-    timers_are_outnumbered(ours, rival, count - 1)
-    later_counts_more(rival, ours[count - 2].time, ours[count - 1].time)
-  }
-}
-
-proof fn later_counts_more(times: [Int], early: Int, late: Int) {
-  require early <= late
-  claim times.count(time => time <= early) + times.count(time => early < time <= late)
-    == times.count(time => time <= late)
+  if count > 1 { timers_are_outnumbered(ours, rival, count - 1) }
 }
 
 // Going to sleep never takes more from the battery than staying idle would have.

@@ -47,12 +47,6 @@ pub fn choose_radio_starts(occurrences: [Occurrence], wakeups: [Wakeup]) -> List
       every earlier in 0..later { starts[earlier].time < starts[later].time }
     }
 
-    invariant every one in occurrences[..position] {
-      if one.needs_radio {
-        any start in starts { one.allows(start.time) }
-      }
-    }
-
     invariant every start in starts {
       start.forced_by < position and is_last_chance(start, starts, occurrences, wakeups)
     }

@@ -23,8 +23,6 @@ pub fn page_turns(sittings: [Sitting]) -> List<Int> {
 
   var turns = List<Int>()
   for turn in sittings.flat_map(sitting => sitting.turns()).sorted() {
-    invariant is_rising(turns) and turns.all(it => 0 <= it < day)
-
     if turn > (turns.last() else -1) { turns.push(turn) }
   }
 

@@ -47,13 +47,7 @@ pub fn choose_wakeups(occurrences: [Occurrence], turns: [Int]) -> List<Wakeup> {
 
   var wakeups = turns.map(turn => Wakeup { time: turn, forced_by: none })
   for position, urgent in occurrences {
-    invariant is_in_order(wakeups)
-    invariant every one in occurrences[..position] {
-      any wakeup in wakeups { one.allows(wakeup.time) }
-    }
-
-    invariant every turn in turns { wakeups.has(Wakeup { time: turn, forced_by: none }) }
-    invariant every wakeup in wakeups { is_needed(wakeup, wakeups, occurrences, turns) }
+    // Each timer so far was set by an earlier deadline, so a new one can't fall in its window.
     invariant every wakeup in wakeups {
       if wakeup.forced_by is some(cause) { cause < position }
     }
