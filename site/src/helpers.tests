@@ -29,3 +29,10 @@ pub fn timers(tab: BrowserTab) -> Text { tab.texts(css(".scoreboard strong"))[0]
 pub fn chore_rows(tab: BrowserTab) -> List<Text> {
   tab.texts(css("#chores tbody td:nth-child(-n+7)")).chunks(7).map(cells => cells.join(", "))
 }
+
+// A percentage in an element's style, to one decimal place.
+pub fn style_percent(tab: BrowserTab, selector: Str, property: Str) -> Text {
+  style = tab.attribute(css(selector), "style") else ""
+  value = style.cut_text("{property}:").1 else panic("{selector} has no {property}")
+  (value.cut('%').0.trim().to_float() else panic("{value} isn't a percentage")).to_fixed(1)
+}

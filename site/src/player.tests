@@ -1,5 +1,5 @@
 import test_tabs { css, wait }
-import ./helpers { open_example, path, position }
+import ./helpers { open_example, path, position, style_percent }
 
 with test_tabs
 
@@ -51,4 +51,14 @@ test "the overview marks each wakeup, radio start and gap" {
   expect path(tab, ".ticks.radio").starts_with("M7800 23V29M18600 ")
   expect path(tab, ".ticks.turns") == ""
   expect path(tab, ".band.depth-hibernate").starts_with("M0 32H600v10H0zM600 32H2700v10H600z")
+}
+
+// The timeline shows three hours, of which 72 minutes are before the present.
+test "the overview shows where the present is, and which hours the timeline has" {
+  tab = open_example("Three timers")
+  tab.type("Time of day", "43800")
+  expect position(tab) == "12:10 Wakeup 17 of 32"
+  expect style_percent(tab, ".needle", "left") == "50.7"
+  expect style_percent(tab, ".in-view", "left") == "45.7"
+  expect style_percent(tab, ".in-view", "right") == "41.8"
 }

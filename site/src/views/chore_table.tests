@@ -1,5 +1,5 @@
 import test_tabs { css }
-import ../helpers { chore_rows, open_day, open_example }
+import ../helpers { chore_rows, open_day, open_example, style_percent }
 
 with test_tabs
 
@@ -21,4 +21,12 @@ test "a period is sorted as a length, and not as text" {
 
 test "a blank day says that it has no chores" {
   expect open_example("A blank day").is_visible("There are no chores yet.")
+}
+
+test "each bar is in proportion to the costliest chore's" {
+  tab = open_day()
+  bars = [1, 2, 3].map(
+    row => style_percent(tab, "#chores tbody tr:nth-child({row}) .track span", "width")
+  )
+  expect bars == ["100.0", "50.0", "0.0"]
 }

@@ -1,5 +1,7 @@
 import test_tabs { css }
-import ../helpers { chore_rows, open_day, open_example, path, position, text_of, timers }
+import ../helpers {
+  chore_rows, open_day, open_example, path, position, style_percent, text_of, timers,
+}
 import ../rules/chores { Chore }
 import ../rules/samples { small_day }
 import ../rules/setup { Setup }
@@ -75,4 +77,33 @@ test "a chore that's due every minute has no slack to give" {
   })
 
   expect text_of(tab, "#loosener figcaption") == "1,440 timer wakeups, however late it may be"
+}
+
+// With 20 minutes, the gauge shares one wakeup in every four with the logs.
+test "the marker sits on the chart at the present slack" {
+  tab = open_example("Three timers")
+  tab.type(slider, "30")
+  expect timers(tab) == "24"
+  expect style_percent(tab, ".marker", "left") == "50.8"
+    and style_percent(tab, ".marker", "top") == "25.0"
+}
+
+test "the next gain and the greatest are offered, and each saves what it says" {
+  tab = open_example("A commuter's day")
+  expect timers(tab) == "204"
+  expect text_of(tab, ".advice button") == "3 min saves 22 | 11 min saves 89"
+  tab.click("3 min saves 22")
+  expect timers(tab) == "182"
+  tab.click("11 min saves 67")
+  expect timers(tab) == "115"
+}
+
+test "a radio start that's added is counted against the change, but another day isn't compared" {
+  tab = open_day()
+  tab.click("Choose Sync")
+  tab.type(slider, "10")
+  expect text_of(tab, ".shift.danger").starts_with("+1 | +5.00 J")
+  tab.click("Examples")
+  tab.click("Three timers")
+  expect tab.count(css(".shift")) == 0
 }

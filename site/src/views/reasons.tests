@@ -1,5 +1,5 @@
 import test_tabs { BrowserTab, css }
-import ../helpers { open_day, open_example, text_of }
+import ../helpers { open_day, open_example, style_percent, text_of }
 import ../rules/chores { Chore }
 import ../rules/samples { small_day }
 import ../rules/setup { Setup }
@@ -43,14 +43,10 @@ test "a page turn carries a chore, and leaves a gap that's too short for a deep 
   expect text_of(tab, "#sleep p")
     == "It's 30 s until the next wakeup, and Doze costs least. Suspend would need 1 min 41 s to repay entering and leaving it."
   expect text_of(tab, "#sleep .chosen") == "Doze 180 mJ"
-  expect width(tab, ".chosen .whole").starts_with("33.3")
-    and width(tab, ".chosen .trip").starts_with("11.1")
+  expect style_percent(tab, ".chosen .whole", "width") == "33.3"
+  expect style_percent(tab, ".chosen .trip", "width") == "11.1"
   tab.click("Next wakeup")
   expect text_of(tab, "#gather p") == "No chore joins it."
-}
-
-fn width(tab: BrowserTab, selector: Str) -> Text {
-  (tab.attribute(css(selector), "style") else "").replace("width:", "").trim()
 }
 
 test "the two ends of the day" {

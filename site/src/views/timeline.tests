@@ -61,3 +61,17 @@ fn is_in_frame(tab: BrowserTab, selector: Str) -> Bool {
   (box, mark) = (tab.bounding_box(css(".frame")), tab.bounding_box(css(selector)))
   box.x < mark.x and mark.x + mark.width < box.x + box.width
 }
+
+test "the axis, the gaps and the tooltips give the right times" {
+  tab = open_example("Three timers")
+  tab.type("Time of day", "4200")
+  expect tab.texts(css(".axis text"))[..3] == ["00:00", "00:30", "01:00"]
+  expect minutes(tab, ".axis text:nth-of-type(3)", "x") == 60
+  expect tab.attribute(css(".run.waiting"), "data-tip")
+    == "Due 00:40, deadline 02:20, runs at 02:10"
+
+  gap = ".sleep rect:nth-of-type(3)"
+  expect (minutes(tab, gap, "x"), minutes(tab, gap, "width")) == (45, 25)
+  expect tab.attribute(css(gap), "data-tip") == "Hibernate for 25 min"
+  expect tab.attribute(css(gap), "height") == "60"
+}
