@@ -14,7 +14,7 @@ A page for battery engineers. It merges an e-reader's background timers into sha
 - **Add page turns** from the form, or by clicking their lane. Chores join those wakeups for free.
 - **See which chores cost the most** in the table, where you can also add, edit and delete them. The costs of waking and sleeping are under "Edit costs".
 
-Every change can be undone. The day is kept in the browser, and can be saved to a file. The examples' figures are plausible, but weren't measured on a device.
+Changes can be undone until the page is reloaded. The day is kept in the browser, and can be saved to a file. The examples' figures are plausible, but weren't measured on a device.
 
 ## The rules that it keeps
 

@@ -4,7 +4,7 @@ figure, p { margin: 0 }
 figcaption, .setting span { font-size: 0.8rem; color: var(--muted-foreground) }
 
 /* The margin is half the slider's thumb, which puts the marker right above it. */
-.plot { position: relative; margin: 1.1rem 8px 0 }
+.plot { position: relative; margin: 1.5rem 8px 0 }
 svg { display: block; width: 100%; height: 6rem; overflow: visible }
 .area { fill: color-mix(in srgb, var(--deadline) 11%, transparent) }
 .line { fill: none; stroke: var(--deadline); stroke-width: 2; vector-effect: non-scaling-stroke }
