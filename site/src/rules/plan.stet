@@ -20,6 +20,8 @@ pub type Plan {
   pub readonly radio_starts: List<RadioStart>,
   pub readonly gaps: List<Gap>,
 }
+  // The device sleeps from each wakeup to the next, and from the last until midnight.
+  claim is_in_order(@wakeups) and lie_between(@gaps, @wakeups)
 
 pub fn Plan.new(listed: [Chore], turns: [Int], states: SleepStates) -> Plan {
   proved require wakeups.is_rising(turns) and turns.all(turn => 0 <= turn < day)
@@ -32,23 +34,15 @@ pub fn Plan.new(listed: [Chore], turns: [Int], states: SleepStates) -> Plan {
       == if is_called_for(listed, one) { 1 } else { 0 }
   }
 
-  // It's served within its window, at a wakeup, and with the radio on if it needs that.
-  claim every run in result.runs {
-    run.occurrence.due <= run.time <= run.occurrence.deadline
-      and result.wakeups.any(wakeup => wakeup.time == run.time)
-      and (not run.occurrence.needs_radio
-        or result.radio_starts.any(start => start.time == run.time))
-  }
+  claim every run in result.runs { is_served(run, result) }
 
   // The device wakes for each page turn, and otherwise only when a deadline requires it.
-  claim is_in_order(result.wakeups)
   claim every turn in turns { result.wakeups.has(Wakeup { time: turn, forced_by: none }) }
   claim every wakeup in result.wakeups {
     is_needed(wakeup, result.wakeups, result.runs.map(run => run.occurrence), turns)
   }
 
-  // It sleeps from each wakeup to the next, and more deeply only if that gap repays it.
-  claim lie_between(result.gaps, result.wakeups)
+  // It sleeps more deeply only if the gap repays it.
   claim every gap in result.gaps { is_repaid(gap, states) }
 
   // Staying idle would keep that rule too, so the depth also has to be the cheapest.
@@ -74,6 +68,13 @@ fn serving_time(occurrence: Occurrence, chosen: [Wakeup], radio_starts: [RadioSt
   }
 }
 
+// A run is within its window, at a wakeup, and has the radio on if it needs that.
+pub spec fn is_served(run: Run, plan: Plan) -> Bool {
+  run.occurrence.due <= run.time <= run.occurrence.deadline
+    and plan.wakeups.any(wakeup => wakeup.time == run.time)
+    and (not run.occurrence.needs_radio or plan.radio_starts.any(start => start.time == run.time))
+}
+
 spec fn lie_between(gaps: [Gap], chosen: [Wakeup]) -> Bool {
   gaps.size == chosen.size + 1
     and gaps[0].from == 0
@@ -83,7 +84,7 @@ spec fn lie_between(gaps: [Gap], chosen: [Wakeup]) -> Bool {
     }
 }
 
-spec fn is_repaid(gap: Gap, states: SleepStates) -> Bool {
+pub spec fn is_repaid(gap: Gap, states: SleepStates) -> Bool {
   every lighter: Depth {
     if gap.depth.is_deeper_than(lighter) {
       repays(states.at(gap.depth), states.at(lighter), gap.to - gap.from)

@@ -9,9 +9,19 @@ pub type Pace = Int where 1 <= it <= 3600, "Give from 1 to 3,600 seconds."
 pub data Sitting { start: Int, pages: Pages, pace: Pace }
   where 0 <= start < day and start + (pages - 1) * pace < day
 
+// Whether the reader turns a page at this time, in any of the sittings.
+pub spec fn is_turned(sittings: [Sitting], time: Int) -> Bool {
+  any sitting in sittings { sitting.turns_at(time) }
+}
+
+spec fn Sitting.turns_at(self, time: Int) -> Bool {
+  any page in 0..@pages { time == @start + page * @pace }
+}
+
 pub fn Sitting.last_turn(self) -> Int { @start + (@pages - 1) * @pace }
 
 fn Sitting.turns(self) -> List<Int> {
+  claim every time: Int { result.has(time) == @turns_at(time) }
   claim result.all(turn => 0 <= turn < day)
 
   List.filled_by(@pages, page => @start + page * @pace)
@@ -19,10 +29,15 @@ fn Sitting.turns(self) -> List<Int> {
 
 // The times of the day's page turns. Two that fall in the same second count as one.
 pub fn page_turns(sittings: [Sitting]) -> List<Int> {
+  claim every time: Int { result.has(time) == is_turned(sittings, time) }
   claim is_rising(result) and result.all(turn => 0 <= turn < day)
 
+  with_repeats = sittings.flat_map(sitting => sitting.turns()).sorted()
+  prove every time: Int { with_repeats.has(time) == is_turned(sittings, time) }
   var turns = List<Int>()
-  for turn in sittings.flat_map(sitting => sitting.turns()).sorted() {
+  for done, turn in with_repeats {
+    invariant every time: Int { turns.has(time) == with_repeats[..done].has(time) }
+
     if turn > (turns.last() else -1) { turns.push(turn) }
   }
 
@@ -34,4 +49,10 @@ test "sittings that overlap are merged in order" {
   early = Sitting { start: 0, pages: 4, pace: 20 }
   expect page_turns([late, early]) == [0, 20, 30, 40, 60, 90]
   expect late.last_turn() == 90
+}
+
+test "the first and last seconds of the day can have page turns" {
+  first = Sitting { start: 0, pages: 1, pace: 1 }
+  last = Sitting { start: 86_398, pages: 2, pace: 1 }
+  expect page_turns([last, first, first]) == [0, 86_398, 86_399]
 }

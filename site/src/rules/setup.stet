@@ -1,9 +1,10 @@
 // All that an engineer describes: the chores, the reading and the hardware.
 import json { Json }
-import ./chores { Chore, Millijoules }
-import ./plan { Plan }
-import ./reading { Sitting, page_turns }
+import ./chores { Chore, Millijoules, Occurrence, is_called_for }
+import ./plan { Plan, is_repaid, is_served }
+import ./reading { Sitting, is_turned, page_turns }
 import ./sleep { SleepStates }
+import ./wakeups { Wakeup }
 
 // The page plans the day afresh at each move of a slider, and these keep that quick.
 pub const max_chores = 16
@@ -26,7 +27,43 @@ pub data Setup { chores: List<Chore>, sittings: List<Sitting>, hardware: Hardwar
 
 pub Setup is Json
 
-pub fn Setup.plan(self) -> Plan { Plan(@chores, page_turns(@sittings), @hardware.sleep) }
+// This is the plan that the page shows. Its claims are about what the engineer entered, so they'd
+// be refused if it were made from other chores, page turns or costs.
+pub fn Setup.plan(self) -> Plan {
+  claim never panics
+  claim terminates
+
+  // Rule 1: every occurrence is served exactly once, within its window, and nothing else is.
+  claim every one: Occurrence {
+    result.runs.count(run => run.occurrence == one)
+      == if is_called_for(@chores, one) { 1 } else { 0 }
+  }
+
+  claim every run in result.runs { is_served(run, result) }
+
+  // The device wakes without a timer for just the page turns that were entered.
+  claim every time: Int {
+    result.wakeups.has(Wakeup { time, forced_by: none }) == is_turned(@sittings, time)
+  }
+
+  // Rule 2: a timer is at a deadline, whose window has no other wakeup and no page turn.
+  claim every wakeup in result.wakeups {
+    if wakeup.forced_by is some(position) {
+      urgent = result.runs[position].occurrence
+      is_called_for(@chores, urgent)
+        and wakeup.time == urgent.deadline
+        and result.wakeups.count(other => urgent.due <= other.time <= urgent.deadline) == 1
+        and every time in urgent.due..=urgent.deadline { not is_turned(@sittings, time) }
+    }
+  }
+
+  // Rule 3: a deeper sleep is chosen only if its gap repays it, and no depth would cost less.
+  claim every gap in result.gaps {
+    is_repaid(gap, @hardware.sleep) and gap.depth == @hardware.sleep.depth_for(gap.to - gap.from)
+  }
+
+  Plan(@chores, page_turns(@sittings), @hardware.sleep)
+}
 
 // The same day if no chore could be late, which is what sharing is measured against.
 pub fn Setup.punctual(self) -> Setup {
