@@ -29,6 +29,20 @@ pub spec fn is_by_deadline(occurrences: [Occurrence]) -> Bool {
   }
 }
 
+// Whether `one` is at least as urgent as `other`. The earlier deadline counts first, then the
+// tighter window, and then the chore that was added first.
+pub spec fn is_as_urgent(one: Occurrence, other: Occurrence) -> Bool {
+  if one.deadline != other.deadline { return one.deadline < other.deadline }
+  if one.due != other.due { return one.due > other.due }
+  one.chore <= other.chore
+}
+
+pub spec fn is_by_urgency(occurrences: [Occurrence]) -> Bool {
+  every later in 0..occurrences.size {
+    every earlier in 0..later { is_as_urgent(occurrences[earlier], occurrences[later]) }
+  }
+}
+
 // Whether the list of chores asks for this occurrence, with just this window.
 pub spec fn is_called_for(chores: [Chore], occurrence: Occurrence) -> Bool {
   chore = chores.get(occurrence.chore) else return false
@@ -46,7 +60,7 @@ pub fn occurrences(chores: [Chore]) -> List<Occurrence> {
     result.count(it => it == one) == if is_called_for(chores, one) { 1 } else { 0 }
   }
 
-  claim is_by_deadline(result)
+  claim is_by_deadline(result) and is_by_urgency(result)
 
   var found = List<Occurrence>()
   for index in 0..chores.size {
@@ -54,6 +68,12 @@ pub fn occurrences(chores: [Chore]) -> List<Occurrence> {
       found.count(it => it == one)
         == if one.chore < index and is_called_for(chores, one) { 1 } else { 0 }
     }
+
+    invariant every later in 0..found.size {
+      every earlier in 0..later { found[earlier].chore <= found[later].chore < index }
+    }
+
+    invariant every one in found { one.chore < index }
 
     found.append(occurrences_of(chores, index))
   }
@@ -68,6 +88,8 @@ fn occurrences_of(chores: [Chore], index: Size) -> List<Occurrence> {
     result.count(it => it == one)
       == if one.chore == index and is_called_for(chores, one) { 1 } else { 0 }
   }
+
+  claim every one in result { one.chore == index }
 
   chore = chores[index]
   var found = List<Occurrence>()

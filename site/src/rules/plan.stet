@@ -1,9 +1,9 @@
 // A whole day's plan. The claims on `Plan.new` are the three rules that the page keeps.
-import ./chores { Chore, Occurrence, is_called_for }
+import ./chores { Chore, Occurrence, is_called_for, is_as_urgent }
 import ./clock { day }
 import ./radio { RadioStart }
 import ./sleep { Depth, SleepStates, repays }
-import ./wakeups { Wakeup, is_in_order, is_needed }
+import ./wakeups { Wakeup, is_in_order, is_needed, is_rising }
 
 // An occurrence, and the time at which it's served.
 pub data Run { occurrence: Occurrence, time: Int }
@@ -22,9 +22,16 @@ pub type Plan {
 }
   // The device sleeps from each wakeup to the next, and from the last until midnight.
   claim is_in_order(@wakeups) and lie_between(@gaps, @wakeups)
+  // No radio start is listed twice.
+  claim is_rising(@radio_starts.map(start => start.time))
+  // Whatever is blamed is one of the runs.
+  claim every wakeup in @wakeups {
+    if wakeup.forced_by is some(cause) { cause < @runs.size }
+  }
+  claim every start in @radio_starts { start.forced_by < @runs.size }
 
 pub fn Plan.new(listed: [Chore], turns: [Int], states: SleepStates) -> Plan {
-  proved require wakeups.is_rising(turns) and turns.all(turn => 0 <= turn < day)
+  proved require is_rising(turns) and turns.all(turn => 0 <= turn < day)
   claim never panics
   claim terminates
 
@@ -36,11 +43,18 @@ pub fn Plan.new(listed: [Chore], turns: [Int], states: SleepStates) -> Plan {
 
   claim every run in result.runs { is_served(run, result) }
 
+  claim every run in result.runs { is_prompt(run, result) }
+
   // The device wakes for each page turn, and otherwise only when a deadline requires it.
   claim every turn in turns { result.wakeups.has(Wakeup { time: turn, forced_by: none }) }
   claim every wakeup in result.wakeups {
     is_needed(wakeup, result.wakeups, result.runs.map(run => run.occurrence), turns)
   }
+
+  // The radio starts only at a chore's last chance.
+  claim every start in result.radio_starts { is_unavoidable(start, result) }
+
+  claim is_fairly_blamed(result)
 
   // It sleeps more deeply only if the gap repays it.
   claim every gap in result.gaps { is_repaid(gap, states) }
@@ -73,6 +87,47 @@ pub spec fn is_served(run: Run, plan: Plan) -> Bool {
   run.occurrence.due <= run.time <= run.occurrence.deadline
     and plan.wakeups.any(wakeup => wakeup.time == run.time)
     and (not run.occurrence.needs_radio or plan.radio_starts.any(start => start.time == run.time))
+}
+
+// A run lets no wakeup in its window pass, unless it needs the radio and that's off.
+pub spec fn is_prompt(run: Run, plan: Plan) -> Bool {
+  if run.occurrence.needs_radio {
+    not plan.radio_starts.any(start => run.occurrence.due <= start.time < run.time)
+  } else {
+    not plan.wakeups.any(wakeup => run.occurrence.due <= wakeup.time < run.time)
+  }
+}
+
+// The run that's blamed for a radio start needs the radio and is served then, and its window has no
+// later wakeup and no earlier start.
+pub spec fn is_unavoidable(start: RadioStart, plan: Plan) -> Bool {
+  run = plan.runs.get(start.forced_by) else return false
+  run.occurrence.needs_radio
+    and run.time == start.time
+    and not plan.wakeups.any(wakeup => start.time < wakeup.time <= run.occurrence.deadline)
+    and not plan.radio_starts.any(other => run.occurrence.due <= other.time < start.time)
+}
+
+// A timer is blamed on the most urgent occurrence whose window it's in, and a radio start on the
+// most urgent one that uses it.
+pub spec fn is_fairly_blamed(plan: Plan) -> Bool {
+  timers_are_fair = every wakeup in plan.wakeups {
+    if wakeup.forced_by is some(cause) {
+      every run in plan.runs {
+        if run.occurrence.due <= wakeup.time <= run.occurrence.deadline {
+          is_as_urgent(plan.runs[cause].occurrence, run.occurrence)
+        }
+      }
+    }
+  }
+
+  timers_are_fair and every start in plan.radio_starts {
+    every run in plan.runs {
+      if run.occurrence.needs_radio and run.time == start.time {
+        is_as_urgent(plan.runs[start.forced_by].occurrence, run.occurrence)
+      }
+    }
+  }
 }
 
 spec fn lie_between(gaps: [Gap], chosen: [Wakeup]) -> Bool {

@@ -41,6 +41,17 @@ pub fn choose_radio_starts(occurrences: [Occurrence], wakeups: [Wakeup]) -> List
 
   claim every start in result { is_last_chance(start, result, occurrences, wakeups) }
 
+  // A start is blamed on the first occurrence that no earlier start has served.
+  claim every start in result {
+    every earlier in 0..start.forced_by {
+      if occurrences[earlier].needs_radio {
+        any other in result {
+          other.time < start.time and occurrences[earlier].allows(other.time)
+        }
+      }
+    }
+  }
+
   var starts = List<RadioStart>()
   for position, urgent in occurrences {
     invariant every later in 0..starts.size {

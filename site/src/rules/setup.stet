@@ -1,7 +1,7 @@
 // All that an engineer describes: the chores, the reading and the hardware.
 import json { Json }
 import ./chores { Chore, Millijoules, Occurrence, is_called_for }
-import ./plan { Plan, is_repaid, is_served }
+import ./plan { Plan, is_fairly_blamed, is_prompt, is_repaid, is_served, is_unavoidable }
 import ./reading { Sitting, is_turned, page_turns }
 import ./sleep { SleepStates }
 import ./wakeups { Wakeup }
@@ -56,6 +56,12 @@ pub fn Setup.plan(self) -> Plan {
         and every time in urgent.due..=urgent.deadline { not is_turned(@sittings, time) }
     }
   }
+
+  // A chore joins the first wakeup that can serve it, and the radio starts only at a last chance.
+  claim every run in result.runs { is_prompt(run, result) }
+  claim every start in result.radio_starts { is_unavoidable(start, result) }
+
+  claim is_fairly_blamed(result)
 
   // Rule 3: a deeper sleep is chosen only if its gap repays it, and no depth would cost less.
   claim every gap in result.gaps {

@@ -45,6 +45,17 @@ pub fn choose_wakeups(occurrences: [Occurrence], turns: [Int]) -> List<Wakeup> {
   claim every turn in turns { result.has(Wakeup { time: turn, forced_by: none }) }
   claim every wakeup in result { is_needed(wakeup, result, occurrences, turns) }
 
+  // A timer is blamed on the first occurrence that has no other wakeup.
+  claim every wakeup in result {
+    if wakeup.forced_by is some(cause) {
+      every earlier in 0..cause {
+        any other in result {
+          other.time != wakeup.time and occurrences[earlier].allows(other.time)
+        }
+      }
+    }
+  }
+
   var wakeups = turns.map(turn => Wakeup { time: turn, forced_by: none })
   for position, urgent in occurrences {
     // Each timer so far was set by an earlier deadline, so a new one can't fall in its window.
