@@ -17,6 +17,9 @@ pub data Chore {
   work: Millijoules = 0,
 } where slack < period
 
+// How many times it's due in a day.
+pub spec fn Chore.times_due(self) -> Int { (1439 - @first_due) / @period + 1 }
+
 // One time that a chore is due. Its window runs from `due` to `deadline`, and includes both.
 pub data Occurrence { chore: Size, due: Int, deadline: Int, needs_radio: Bool }
   where due <= deadline
@@ -60,6 +63,7 @@ pub fn occurrences(chores: [Chore]) -> List<Occurrence> {
     result.count(it => it == one) == if is_called_for(chores, one) { 1 } else { 0 }
   }
 
+  claim every index, chore in chores { result.count(it => it.chore == index) == chore.times_due() }
   claim is_by_deadline(result) and is_by_urgency(result)
 
   var found = List<Occurrence>()
@@ -74,6 +78,9 @@ pub fn occurrences(chores: [Chore]) -> List<Occurrence> {
     }
 
     invariant every one in found { one.chore < index }
+    invariant every done in 0..index {
+      found.count(it => it.chore == done) == chores[done].times_due()
+    }
 
     found.append(occurrences_of(chores, index))
   }
@@ -90,6 +97,7 @@ fn occurrences_of(chores: [Chore], index: Size) -> List<Occurrence> {
   }
 
   claim every one in result { one.chore == index }
+  claim result.size == chores[index].times_due()
 
   chore = chores[index]
   var found = List<Occurrence>()
@@ -102,6 +110,8 @@ fn occurrences_of(chores: [Chore], index: Size) -> List<Occurrence> {
           0
         }
     }
+
+    invariant (found.size - 1) * chore.period < now - chore.first_due <= found.size * chore.period
 
     if (now - chore.first_due) % chore.period != 0 { continue }
     (due, deadline) = (now * minute, (now + chore.slack) * minute)

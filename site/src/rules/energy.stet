@@ -1,8 +1,12 @@
 // Where a day's energy goes, in microjoules.
+import ./chores { Chore }
 import ./clock { day }
-import ./plan { Gap, Plan }
+import ./plan { Gap, Plan, Run }
+import ./reading { page_turns }
 import ./setup { Setup }
-import ./sleep { Depth }
+import ./sleep { Depth, SleepStates }
+
+part proofs/energy
 
 pub table Use | label: Str {
   waking      | "Waking up"
@@ -13,7 +17,45 @@ pub table Use | label: Str {
   sleeping    | "Staying asleep"
 }
 
+// What each line of the bill should say. Every wakeup, radio start, chore, page and round trip is
+// paid for once, even after midnight, but only today's seconds of sleep are.
+spec fn owed_for(purpose: Use, setup: Setup, plan: Plan) -> Int {
+  (hardware, pages) = (setup.hardware, page_turns(setup.sittings).size)
+  match purpose {
+    :waking => (plan.timer_count() + pages) * hardware.wakeup * 1000
+    :radio => plan.radio_starts.size * hardware.radio_start * 1000
+    :chores => setup.chores.sum(chore => chore.times_due() * chore.work) * 1000
+    :pages => pages * hardware.page_turn * 1000
+    :round_trips => round_trips_owed(plan.gaps, hardware.sleep)
+    :sleeping => sleep_owed(plan.gaps, hardware.sleep)
+  }
+}
+
+spec fn round_trips_owed(gaps: [Gap], states: SleepStates) -> Int {
+  gaps.count(gap => gap.depth == :doze) * states.doze.round_trip * 1000
+    + gaps.count(gap => gap.depth == :suspend) * states.suspend.round_trip * 1000
+    + gaps.count(gap => gap.depth == :hibernate) * states.hibernate.round_trip * 1000
+}
+
+spec fn sleep_owed(gaps: [Gap], states: SleepStates) -> Int {
+  time_at(:idle, gaps) * states.idle.power
+    + time_at(:doze, gaps) * states.doze.power
+    + time_at(:suspend, gaps) * states.suspend.power
+    + time_at(:hibernate, gaps) * states.hibernate.power
+}
+
+// The seconds before midnight that are spent at a depth.
+spec fn time_at(depth: Depth, gaps: [Gap]) -> Int {
+  gaps.sum(gap => if gap.depth == depth { max(0, min(gap.to, 86_400) - gap.from) } else { 0 })
+}
+
 pub fn spent_on(purpose: Use, setup: Setup, plan: Plan) -> Int {
+  claim if setup.has_plan(plan) { result == owed_for(purpose, setup, plan) }
+
+  proof round_trips_by_depth(plan.gaps, setup.hardware.sleep)
+  proof sleep_by_depth(plan.gaps, setup.hardware.sleep)
+  proof if setup.has_plan(plan) { work_by_chore(plan.runs, setup.chores, setup.chores.size) }
+
   hardware = setup.hardware
   match purpose {
     :waking => plan.wakeups.size * hardware.wakeup * 1000
@@ -30,13 +72,40 @@ pub fn spent_on(purpose: Use, setup: Setup, plan: Plan) -> Int {
 fn seconds_today(gap: Gap) -> Int { min(gap.to, day) - min(gap.from, day) }
 
 pub fn seconds_at(depth: Depth, plan: Plan) -> Int {
+  claim result == time_at(depth, plan.gaps)
+
   plan.gaps.sum(gap => if gap.depth == depth { seconds_today(gap) } else { 0 })
+}
+
+// Each second of the day is spent at just one depth, however far past midnight the plan runs.
+pub proof fn depths_fill_the_day(plan: Plan) {
+  claim Depth.all.sum(depth => time_at(depth, plan.gaps)) == 86_400
+
+  gaps_fill_the_time(plan.gaps)
+}
+
+// The bill for sleep is never more than idling to the end of the plan would cost.
+pub proof fn billed_sleep_beats_idling(setup: Setup, plan: Plan) {
+  require setup.has_plan(plan)
+  claim owed_for(:round_trips, setup, plan) + owed_for(:sleeping, setup, plan)
+    <= setup.hardware.sleep.idle.power * plan.end()
+
+  round_trips_by_depth(plan.gaps, setup.hardware.sleep)
+  sleep_by_depth(plan.gaps, setup.hardware.sleep)
+  gaps_beat_idling(plan.gaps, setup.hardware.sleep)
 }
 
 // The figures by which two plans are compared.
 pub data Totals { timers: Int, radio_starts: Int, energy: Int, battery_days: F64? }
 
 pub fn totals(setup: Setup, plan: Plan) -> Totals {
+  claim result.timers == plan.timer_count() and result.radio_starts == plan.radio_starts.size
+  claim if setup.has_plan(plan) {
+    result.energy == Use.all.sum(purpose => owed_for(purpose, setup, plan))
+  }
+
+  claim (result.battery_days is none) == (result.energy == 0)
+
   energy = Use.all.sum(purpose => spent_on(purpose, setup, plan))
   microjoules_stored = F64(setup.hardware.battery) * 3_600_000.0
   Totals {

@@ -1,5 +1,9 @@
 import ./chores { Chore }
-import ./samples { small_day }
+import ./device { Sketch, live_through }
+import ./examples { Example }
+import ./samples { late_day, small_day }
+import ./setup { Hardware }
+import ./sleep { SleepState }
 
 test "each use of a small day's energy" {
   plan = small_day.plan()
@@ -33,6 +37,86 @@ test "sleep after midnight isn't charged to the day" {
 
   expect spent_on(:sleeping, late, late.plan()) == 86_400 * 100
 }
+
+// With 30 minutes more for the backup, the last gap is 40 minutes of hibernation, 10 of them today.
+test "a wakeup, a radio start and chores at midnight or after it are on today's bill" {
+  for (setup, wakes_at, round_trips, sleeping) in [
+    (late_day, 86_400, 1_260_000 + 360_000, 85_800 * 100 + 600 * 1000),
+    (late_day.with_slack(0, 35), 88_200, 2 * 1_260_000, 86_400 * 100),
+  ] {
+    plan = setup.plan()
+    expect plan.wakeups.map(wakeup => wakeup.time) == [85_800, wakes_at]
+    expect Use.all.map(purpose => spent_on(purpose, setup, plan))
+      == [2 * 200_000, 5_000_000, 980_000, 300_000, round_trips, sleeping]
+    found = totals(setup, plan)
+    expect (found.timers, found.radio_starts) == (1, 1)
+  }
+}
+
+test "a device that spends nothing has no limit to its battery life" {
+  free = SleepState { power: 0, round_trip: 0 }
+  sleep = SleepStates {
+    ..small_day.hardware.sleep,
+    doze: SleepState { power: 2, round_trip: 0 },
+    suspend: SleepState { power: 1, round_trip: 0 },
+    hibernate: free,
+  }
+
+  blank = Setup { chores: [], sittings: [], hardware: Hardware { ..small_day.hardware, sleep } }
+  expect totals(blank, blank.plan())
+    == Totals { timers: 0, radio_starts: 0, energy: 0, battery_days: none }
+}
+
+// What a meter on the simulated device reads: each use in the bill's order, and the seconds at each
+// depth.
+data Meter { uses: List<Int>, seconds: List<Int> }
+
+fn metered(setup: Setup) -> Meter {
+  (costs, diary) = (setup.hardware, live_through(setup))
+  states = [costs.sleep.idle, costs.sleep.doze, costs.sleep.suspend, costs.sleep.hibernate]
+  var uses = List.filled(6, 0), seconds = List.filled(4, 0), now = 0
+  for waking in diary {
+    uses[0] += costs.wakeup * 1000
+    if waking.radio_for is not none { uses[1] += costs.radio_start * 1000 }
+    for job in waking.served { uses[2] += setup.chores[job.chore].work * 1000 }
+    if waking.timer_for is none { uses[3] += costs.page_turn * 1000 }
+  }
+
+  for until in diary.map(waking => waking.time) + [86_400] {
+    if until <= now { continue }
+    prices = states.map(state => state.round_trip * 1000 + state.power * (until - now))
+    depth = prices.find_where(price => prices.min() == price) else panic("one is the cheapest")
+    uses[4] += states[depth].round_trip * 1000
+    for second in now..until {
+      if second >= 86_400 { break }
+      uses[5] += states[depth].power
+      seconds[depth] += 1
+    }
+
+    now = until
+  }
+
+  Meter { uses, seconds }
+}
+
+fn expect_bill_as_metered(setup: Setup) {
+  (plan, meter) = (setup.plan(), metered(setup))
+  expect Use.all.map(purpose => spent_on(purpose, setup, plan)) == meter.uses
+  expect Depth.all.map(depth => seconds_at(depth, plan)) == meter.seconds
+
+  found = totals(setup, plan)
+  expect found.energy == meter.uses.sum()
+  if found.battery_days is some(days) {
+    milliwatt_hours_a_day = F64(meter.uses.sum()) / 1000.0 / 3600.0
+    expect (days * milliwatt_hours_a_day / F64(setup.hardware.battery) - 1.0).abs() < 1e-12
+  }
+}
+
+test "the bill is what a meter on a simulated device reads" (sketch: Sketch) {
+  expect_bill_as_metered(sketch.setup())
+}
+
+test "so is each example's" (example: Example) { expect_bill_as_metered(example.setup()) }
 
 expect [0, 999, 1500, 999_499, 999_500, 9_995_000].map(energy_text)
   == ["0 J", "999 µJ", "2 mJ", "999 mJ", "1.00 J", "10.0 J"]

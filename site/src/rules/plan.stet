@@ -8,7 +8,7 @@ import ./wakeups { Wakeup, is_in_order, is_needed, is_rising }
 // An occurrence, and the time at which it's served.
 pub data Run { occurrence: Occurrence, time: Int }
 
-pub data Gap { from: Int, to: Int, depth: Depth }
+pub data Gap { from: Int, to: Int, depth: Depth } where 0 <= from <= to <= 2 * day
 
 pub fn Gap.length(self) -> Int { @to - @from }
 
@@ -41,12 +41,17 @@ pub fn Plan.new(listed: [Chore], turns: [Int], states: SleepStates) -> Plan {
       == if is_called_for(listed, one) { 1 } else { 0 }
   }
 
+  claim every index, chore in listed {
+    result.runs.count(run => run.occurrence.chore == index) == chore.times_due()
+  }
+
   claim every run in result.runs { is_served(run, result) }
 
   claim every run in result.runs { is_prompt(run, result) }
 
   // The device wakes for each page turn, and otherwise only when a deadline requires it.
   claim every turn in turns { result.wakeups.has(Wakeup { time: turn, forced_by: none }) }
+  claim result.wakeups.count(wakeup => wakeup.forced_by is none) == turns.size
   claim every wakeup in result.wakeups {
     is_needed(wakeup, result.wakeups, result.runs.map(run => run.occurrence), turns)
   }
@@ -160,7 +165,15 @@ fn gaps_around(chosen: [Wakeup], states: SleepStates) -> List<Gap> {
   })
 }
 
-pub fn Plan.timer_count(self) -> Int { @wakeups.count(wakeup => wakeup.is_timer()) }
+pub fn Plan.timer_count(self) -> Int {
+  claim result == @wakeups.size - @wakeups.count(wakeup => wakeup.forced_by is none)
+
+  @wakeups.count(wakeup => wakeup.is_timer())
+}
 
 // The plan ends at midnight, or later if one of the day's chores may wait until then.
-pub fn Plan.end(self) -> Int { @gaps[@wakeups.size].to }
+pub fn Plan.end(self) -> Int {
+  claim result == max(86_400, @wakeups.last()?.time else 0)
+
+  @gaps[@wakeups.size].to
+}

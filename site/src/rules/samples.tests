@@ -36,3 +36,20 @@ pub const small_day = Setup {
     sleep: round_states,
   },
 }
+
+// A day whose chores all wait until midnight.
+//
+//   Occurrence   Window          Served   The gap before it
+//   Page turn    23:50                    23 h 50 min in hibernation
+//   Backup       23:55 to 24:00  24:00    10 min in suspend
+//   Index        23:59 to 24:59  24:00    It joins.
+//   Sync         23:58 to 24:30  24:00    It joins, and starts the radio for both.
+pub const late_day = Setup {
+  ..small_day,
+  chores: [
+    Chore { name: "Backup", period: 1440, slack: 5, first_due: 1435, work: 70 },
+    Chore { name: "Index", period: 1440, slack: 60, first_due: 1439, needs_radio: true, work: 10 },
+    Chore { name: "Sync", period: 1440, slack: 32, first_due: 1438, needs_radio: true, work: 900 },
+  ],
+  sittings: [Sitting { start: 85_800, pages: 1, pace: 1 }],
+}

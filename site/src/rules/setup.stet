@@ -39,12 +39,18 @@ pub fn Setup.plan(self) -> Plan {
       == if is_called_for(@chores, one) { 1 } else { 0 }
   }
 
+  claim every index, chore in @chores {
+    result.runs.count(run => run.occurrence.chore == index) == chore.times_due()
+  }
+
   claim every run in result.runs { is_served(run, result) }
 
   // The device wakes without a timer for just the page turns that were entered.
   claim every time: Int {
     result.wakeups.has(Wakeup { time, forced_by: none }) == is_turned(@sittings, time)
   }
+
+  claim result.wakeups.count(wakeup => wakeup.forced_by is none) == page_turns(@sittings).size
 
   // Rule 2: a timer is at a deadline, whose window has no other wakeup and no page turn.
   claim every wakeup in result.wakeups {
@@ -69,6 +75,10 @@ pub fn Setup.plan(self) -> Plan {
   }
 
   Plan(@chores, page_turns(@sittings), @hardware.sleep)
+}
+
+pub spec fn Setup.has_plan(self, plan: Plan) -> Bool {
+  @plan() returns _ and identical(plan, @plan())
 }
 
 // The same day if no chore could be late, which is what sharing is measured against.

@@ -43,6 +43,7 @@ pub fn choose_wakeups(occurrences: [Occurrence], turns: [Int]) -> List<Wakeup> {
   }
 
   claim every turn in turns { result.has(Wakeup { time: turn, forced_by: none }) }
+  claim result.count(wakeup => wakeup.forced_by is none) == turns.size
   claim every wakeup in result { is_needed(wakeup, result, occurrences, turns) }
 
   // A timer is blamed on the first occurrence that has no other wakeup.

@@ -1,5 +1,8 @@
 import test_tabs { css }
 import ../helpers { open_day, text_of }
+import ../rules/chores { Chore }
+import ../rules/samples { late_day, small_day }
+import ../rules/setup { Hardware, Setup }
 
 with test_tabs
 
@@ -17,6 +20,38 @@ test "the bill lists each use of energy, and the time at each depth" {
     == "Idle 0 min | Doze 1 min | Suspend 0 min | Hibernate 23 h 59 min"
   expect tab.attribute(css("#bill .uses li:nth-child(2) rect"), "width") == "20.9%"
   expect tab.attribute(css("#bill .depth-hibernate rect"), "width") == "99.9%"
+}
+
+test "a wakeup at 24:30 is on today's bill, but the half hour before it isn't" {
+  tab = open_day(late_day.with_slack(0, 35))
+  expect tab.texts(css("#bill .uses li")) == [
+    "Waking up 400 mJ",
+    "Starting the radio 5.00 J",
+    "Doing chores 980 mJ",
+    "Drawing pages 300 mJ",
+    "Entering and leaving sleep 2.52 J",
+    "Staying asleep 8.64 J",
+  ]
+  expect text_of(tab, "#bill .depth-hibernate") == "Hibernate 24 h"
+  expect text_of(tab, ".scoreboard strong") == "1 | 1 | 17.8 J | 201.8 days"
+}
+
+// Each minute has a wakeup, a radio start and 16 runs, at 1,000 J each. The page's JavaScript has
+// to count that in microjoules.
+test "the dearest chores that can be entered are still added up" {
+  set_time_limit(120s)
+  most = 1_000_000
+  chores = List.filled_by(16, i => Chore {
+    name: "Chore {i}",
+    period: 1,
+    slack: 0,
+    needs_radio: true,
+    work: most,
+  })
+
+  hardware = Hardware { ..small_day.hardware, wakeup: most, radio_start: most }
+  tab = open_day(Setup { chores, sittings: [], hardware })
+  expect text_of(tab, ".scoreboard strong") == "1,440 | 1,440 | 25920432.0 J | 0.0 days"
 }
 
 // At 3,060 mJ, hibernating ties with suspending over the 50 minutes after the first wakeup.
