@@ -1,5 +1,6 @@
 // What each chore costs in wakeups.
 import ./chores { Chore, occurrences }
+import ./fewest { is_fewest }
 import ./plan { Plan }
 import ./reading { page_turns }
 import ./setup { Setup }
@@ -29,5 +30,10 @@ fn chore_at(plan: Plan, position: Size) -> Int { plan.runs[position].occurrence.
 
 // How many timer wakeups the day would have with other chores. It's quicker than a whole plan.
 pub fn timers_needed(listed: [Chore], setup: Setup) -> Int {
-  choose_wakeups(occurrences(listed), page_turns(setup.sittings)).count(wakeup => wakeup.is_timer())
+  claim is_fewest(result, listed, page_turns(setup.sittings))
+
+  (found, turns) = (occurrences(listed), page_turns(setup.sittings))
+  chosen = choose_wakeups(found, turns)
+  proof fewest.rules_give_the_fewest(chosen, found, listed, turns)
+  chosen.count(wakeup => wakeup.is_timer())
 }

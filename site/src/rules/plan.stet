@@ -1,6 +1,7 @@
 // A whole day's plan. The claims on `Plan.new` are the three rules that the page keeps.
 import ./chores { Chore, Occurrence, is_called_for, is_as_urgent }
 import ./clock { day }
+import ./fewest { is_fewest }
 import ./radio { RadioStart }
 import ./sleep { Depth, SleepStates, repays }
 import ./wakeups { Wakeup, is_in_order, is_needed, is_rising }
@@ -56,6 +57,8 @@ pub fn Plan.new(listed: [Chore], turns: [Int], states: SleepStates) -> Plan {
     is_needed(wakeup, result.wakeups, result.runs.map(run => run.occurrence), turns)
   }
 
+  claim is_fewest(result.timer_count(), listed, turns)
+
   // The radio starts only at a chore's last chance.
   claim every start in result.radio_starts { is_unavoidable(start, result) }
 
@@ -69,6 +72,7 @@ pub fn Plan.new(listed: [Chore], turns: [Int], states: SleepStates) -> Plan {
 
   occurrences = chores.occurrences(listed)
   chosen = wakeups.choose_wakeups(occurrences, turns)
+  proof fewest.rules_give_the_fewest(chosen, occurrences, listed, turns)
   radio_starts = radio.choose_radio_starts(occurrences, chosen)
   runs = occurrences.map(occurrence => Run {
     occurrence,

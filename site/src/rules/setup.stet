@@ -1,6 +1,7 @@
 // All that an engineer describes: the chores, the reading and the hardware.
 import json { Json }
 import ./chores { Chore, Millijoules, Occurrence, is_called_for }
+import ./fewest { is_fewest }
 import ./plan { Plan, is_fairly_blamed, is_prompt, is_repaid, is_served, is_unavoidable }
 import ./reading { Sitting, is_turned, page_turns }
 import ./sleep { SleepStates }
@@ -62,6 +63,8 @@ pub fn Setup.plan(self) -> Plan {
         and every time in urgent.due..=urgent.deadline { not is_turned(@sittings, time) }
     }
   }
+
+  claim is_fewest(result.timer_count(), @chores, page_turns(@sittings))
 
   // A chore joins the first wakeup that can serve it, and the radio starts only at a last chance.
   claim every run in result.runs { is_prompt(run, result) }
