@@ -1,3 +1,4 @@
+import ./device { Sketch }
 import ./examples { Example }
 import ./samples { small_day }
 
@@ -17,6 +18,19 @@ test "the levels agree with a whole plan for every slack" {
     for slack in 0..day.chores[chore].period {
       level = found.last_where(it => it.slack <= slack) else panic("the first level is at 0")
       expect level.timers == day.with_slack(chore, slack).plan().timer_count()
+    }
+  }
+}
+
+test "on any day, each level begins just where a whole plan has fewer timers" (sketch: Sketch) {
+  day = sketch.setup()
+  for chore in 0..day.chores.size {
+    found = levels(day, chore)
+    expect found[0].slack == 0
+    for i, level in found {
+      end = found.get(i + 1)?.slack else day.chores[chore].period
+      expect day.with_slack(chore, level.slack).plan().timer_count() == level.timers
+      expect day.with_slack(chore, end - 1).plan().timer_count() == level.timers
     }
   }
 }

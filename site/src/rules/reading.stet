@@ -29,6 +29,8 @@ fn Sitting.turns(self) -> List<Int> {
 
 // The times of the day's page turns. Two that fall in the same second count as one.
 pub fn page_turns(sittings: [Sitting]) -> List<Int> {
+  claim never panics
+  claim terminates
   claim every time: Int { result.has(time) == is_turned(sittings, time) }
   claim is_rising(result) and result.all(turn => 0 <= turn < day)
 

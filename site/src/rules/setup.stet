@@ -86,11 +86,28 @@ pub spec fn Setup.has_plan(self, plan: Plan) -> Bool {
 
 // The same day if no chore could be late, which is what sharing is measured against.
 pub fn Setup.punctual(self) -> Setup {
+  claim @differs_only_in_chores(result) and result.chores.size == @chores.size
+  claim every index, chore in @chores { result.chores[index] == Chore { ..chore, slack: 0 } }
+
   Setup { ..self, chores: @chores.map(chore => Chore { ..chore, slack: 0 }) }
 }
 
 pub fn Setup.with_slack(self, chore: Size, slack: Int) -> Setup {
+  require chore < @chores.size and 0 <= slack < @chores[chore].period
+  claim @differs_only_in_chores(result)
+    and identical(result.chores, loosened(@chores, chore, slack))
+
   var changed = copy @chores
   changed[chore].slack = slack
   Setup { ..self, chores: changed }
+}
+
+pub spec fn loosened(listed: [Chore], chore: Size, slack: Int) -> [Chore] {
+  require chore < listed.size and 0 <= slack < listed[chore].period
+
+  listed.with_item_at(chore, Chore { ..listed[chore], slack })
+}
+
+pub spec fn Setup.differs_only_in_chores(self, other: Setup) -> Bool {
+  identical(other.sittings, @sittings) and identical(other.hardware, @hardware)
 }
