@@ -2,7 +2,7 @@
 import unicode
 import ./chores { Chore, Millijoules, Name, Period, Slack }
 import ./clock { day, minute, minutes_text, parse_time, time_text }
-import ./reading { Pace, Pages, Sitting, page_turns }
+import ./reading { Pace, Pages, Sitting, is_turned, page_turns }
 import ./setup { Setup, max_chores, max_pages }
 import ./sleep { Depth }
 
@@ -30,17 +30,34 @@ pub table message_for(refusal: Refusal) -> Text {
 }
 
 pub fn with_sitting(setup: Setup, start: Size, pages: Pages, pace: Pace) -> Setup {
+  // The day gains just these page turns, and is only refused if they don't fit or add nothing.
+  claim if succeeds {
+    identical(result.chores, setup.chores)
+      and identical(result.hardware, setup.hardware)
+      and is_permutation(result.sittings, setup.sittings + [Sitting { start, pages, pace }])
+  }
+
+  claim fails
+    == (start + (pages - 1) * pace >= 86_400
+      or setup.sittings.sum(sitting => sitting.pages) + pages > 2000
+      or every page in 0..pages { is_turned(setup.sittings, start + page * pace) })
+
   if start + (pages - 1) * pace >= day { fail Refusal.past_midnight }
   if setup.sittings.sum(sitting => sitting.pages) + pages > max_pages {
     fail Refusal.too_many_pages
   }
 
   sittings = setup.sittings + [Sitting { start, pages, pace }]
+  proof reading.adds_nothing_if_turned(setup.sittings, sittings, Sitting { start, pages, pace })
   if page_turns(sittings) == page_turns(setup.sittings) { fail Refusal.already_turned }
   Setup { ..setup, sittings: sittings.sorted_by(sitting => sitting.start) }
 }
 
 pub fn without_sitting(setup: Setup, index: Size) -> Setup {
+  require index < setup.sittings.size
+  claim identical(result.chores, setup.chores) and identical(result.hardware, setup.hardware)
+  claim result.sittings == setup.sittings.without(index)
+
   Setup { ..setup, sittings: setup.sittings[..index] + setup.sittings[index + 1..] }
 }
 
@@ -75,6 +92,22 @@ pub fn ChoreDraft.to_chore(self) -> Chore {
 
 // Puts the chore in place of the one called `replaced`, or at the end if there's no such chore.
 pub fn with_chore(setup: Setup, chore: Chore, replaced: Text?) -> Setup {
+  // No other chore is changed or moved, since their order settles ties of blame.
+  claim if succeeds {
+    setup.differs_only_in_chores(result)
+      and (every index, other in setup.chores {
+        result.chores.get(index) == if replaced == other.name { chore } else { other }
+      })
+      and result.chores[setup.chores.size..]
+        == if setup.chores.any(other => replaced == other.name) { [] } else { [chore] }
+  }
+
+  claim fails
+    == (setup.chores.any(
+      other => replaced != other.name
+        and unicode.name_key(other.name) == unicode.name_key(chore.name)
+    ) or (setup.chores.size == 16 and not setup.chores.any(other => replaced == other.name)))
+
   key = unicode.name_key(chore.name)
   if setup.chores.any(other => replaced != other.name and unicode.name_key(other.name) == key) {
     fail Refusal.name_taken
@@ -91,5 +124,11 @@ pub fn with_chore(setup: Setup, chore: Chore, replaced: Text?) -> Setup {
 }
 
 pub fn without_chore(setup: Setup, name: Str) -> Setup {
+  // It leaves the day that "Saved if dropped" is about.
+  claim setup.differs_only_in_chores(result)
+  claim every index, chore in setup.chores {
+    if chore.name == name { result.chores == setup.chores.without(index) }
+  }
+
   Setup { ..setup, chores: setup.chores.filter(chore => chore.name != name) }
 }

@@ -46,6 +46,24 @@ pub fn page_turns(sittings: [Sitting]) -> List<Int> {
   turns
 }
 
+// One more sitting leaves the page turns as they were only if the day has all of its own already.
+pub proof fn adds_nothing_if_turned(before: [Sitting], after: [Sitting], added: Sitting) {
+  require identical(after, before + [added])
+  claim (page_turns(after) == page_turns(before))
+    == every page in 0..added.pages { is_turned(before, added.start + page * added.pace) }
+
+  (few, many) = (page_turns(before), page_turns(after))
+  prove every time: Int {
+    is_turned(after, time) == (is_turned(before, time) or added.turns_at(time))
+  }
+
+  prove every page in 0..added.pages { many.has(added.start + page * added.pace) }
+  if every page in 0..added.pages { is_turned(before, added.start + page * added.pace) } {
+    prove every time: Int { many.has(time) == few.has(time) }
+    same_members_sorted(many, few, (a, b) => a < b)
+  }
+}
+
 test "sittings that overlap are merged in order" {
   late = Sitting { start: 30, pages: 3, pace: 30 }
   early = Sitting { start: 0, pages: 4, pace: 20 }

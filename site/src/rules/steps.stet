@@ -11,10 +11,20 @@ pub fn time_of(plan: Plan, step: Int) -> Int { plan.gaps[step].from }
 
 // The step of the wakeup that's nearest to `time`, or the earlier of two that are equally near.
 pub fn step_near(plan: Plan, time: Int) -> Int {
+  claim if plan.wakeups.is_empty() {
+    result == 0
+  } else {
+    1 <= result <= plan.wakeups.size and every wakeup in plan.wakeups {
+      distance(plan.wakeups[result - 1].time, time) <= distance(wakeup.time, time)
+    }
+  }
+
   passed = count_until(plan.wakeups, time)
   next = plan.wakeups.get(passed) else return passed
   if passed == 0 or next.time - time < time - time_of(plan, passed) { passed + 1 } else { passed }
 }
+
+spec fn distance(a: Int, b: Int) -> Int { max(a - b, b - a) }
 
 // How an occurrence stands at a step.
 pub type Standing = done | forcing | joining | waiting | ahead
