@@ -1,0 +1,119 @@
+// Whole sessions of editing, in which the page is compared with a simulated device after each edit.
+import json
+import test_tabs { BrowserTab, css }
+import ./helpers { chore_rows, open_day }
+import ./rules/chores { Chore }
+import ./rules/device { Sketch, Waking, live_through }
+import ./rules/reading { Sitting }
+import ./rules/setup { Setup }
+
+with test_tabs
+
+type Pick = Int where 0 <= it < 6
+type Edit = loosen(Pick, Pick) | read(Pick) | unread(Pick) | delete(Pick) | undo | redo | reload
+type Edits = List<Edit> where it.size <= 8
+
+// The days that Undo and Redo move among, and the chore whose slider was the last thing to change.
+data Desk { days: List<Setup>, at: Int = 0, sliding: Text? = none }
+
+fn Desk.record(edit self, day: Setup, sliding: Text? = none) {
+  if day == @days[@at] { return }
+  if sliding is none or sliding != @sliding { @at += 1 }
+  @days.truncate(@at)
+  @days.push(day)
+  @sliding = sliding
+}
+
+fn Desk.step_to(edit self, at: Int, button: Str, tab: BrowserTab) {
+  is_there = 0 <= at < @days.size
+  expect tab.is_disabled(button) == not is_there
+  if not is_there { return }
+  tab.click(button)
+  (@at, @sliding) = (at, none)
+}
+
+// Makes the edit on the page, and to the desk's own copy of the day.
+fn Desk.make(edit self, change: Edit, tab: BrowserTab) {
+  day = copy @days[@at]
+  var chores = copy day.chores, sittings = copy day.sittings
+  match change {
+    :loosen(index, tens) => {
+      chore = day.chores.get(index) else return
+      slack = tens * 10 % chore.period
+      tab.click("Choose {chore.name}")
+      tab.type("Minutes that it may be late", "{slack}")
+      chores[index].slack = slack
+      @record(Setup { ..day, chores }, sliding: chore.name)
+    }
+    :read(tens) => {
+      tab.type("From", "23:{tens}5")
+      tab.type("Pages", "2")
+      tab.type("Pace (s)", "70")
+      tab.click("Add page turns")
+      sittings.push(Sitting { start: (1385 + tens * 10) * 60, pages: 2, pace: 70 })
+      next = Setup { ..day, sittings: sittings.sorted_by(sitting => sitting.start) }
+      if turn_count(next) > turn_count(day) { @record(next) }
+    }
+    :unread(index) => if index < sittings.size {
+      tab.click(css("#reading li:nth-child({index + 1}) .icon"))
+      sittings.remove(index)
+      @record(Setup { ..day, sittings })
+    }
+    :delete(index) => if index < chores.size {
+      tab.click("Edit {chores.remove(index).name}")
+      tab.click("Delete")
+      @record(Setup { ..day, chores })
+    }
+    :undo => @step_to(@at - 1, "Undo", tab)
+    :redo => @step_to(@at + 1, "Redo", tab)
+    :reload => {
+      tab.reload()
+      self = Desk { days: [day] }
+    }
+  }
+}
+
+fn turn_count(day: Setup) -> Int { live_through(day).count(waking => waking.timer_for is none) }
+
+fn timers_and_starts(diary: [Waking]) -> List<Int> {
+  [diary.count(it => it.timer_for is not none), diary.count(it => it.radio_for is not none)]
+}
+
+fn expect_figures_of(day: Setup, tab: BrowserTab) {
+  diary = live_through(day)
+  expect tab.texts(css(".scoreboard strong"))[..2] == timers_and_starts(diary).map(n => "{n}")
+  expect tab.count(css("#reading li")) == day.sittings.size
+
+  punctual = Setup { ..day, chores: day.chores.map(chore => Chore { ..chore, slack: 0 }) }
+  expect tab.texts(css(".unshared"))[..2]
+    == timers_and_starts(live_through(punctual)).map(n => "{n} if none ran late")
+
+  for index, chore in day.chores {
+    others = Setup { ..day, chores: day.chores.filter(other => other != chore) }
+    figures = [
+      diary.sum(waking => waking.served.count(job => job.chore == index)),
+      diary.count(waking => waking.timer_for?.chore == index),
+      diary.size - live_through(others).size,
+      diary.count(waking => waking.radio_for?.chore == index),
+    ]
+    expect chore_rows(tab).any(
+      row => row.starts_with("{chore.name},") and row.ends_with(figures.map(n => ", {n}").join(""))
+    )
+  }
+}
+
+test "after any edits, the page shows a simulated device's figures for the day that was entered" (
+  sketch: Sketch,
+  edits: Edits,
+) {
+  set_time_limit(120s)
+  var desk = Desk { days: [sketch.setup()] }
+  tab = open_day(sketch.setup())
+  for change in edits {
+    desk.make(change, tab)
+    expect_figures_of(desk.days[desk.at], tab)
+  }
+
+  tab.click("Save this day to a file")
+  expect json.decode<Setup>(tab.downloads()[0].text()) == desk.days[desk.at]
+}
