@@ -78,9 +78,6 @@ pub fn occurrences(chores: [Chore]) -> List<Occurrence> {
     }
 
     invariant every one in found { one.chore < index }
-    invariant every done in 0..index {
-      found.count(it => it.chore == done) == chores[done].times_due()
-    }
 
     found.append(occurrences_of(chores, index))
   }

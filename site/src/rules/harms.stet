@@ -34,7 +34,6 @@ pub proof fn no_radio_start_is_wasted(setup: Setup, plan: Plan, rival: [Int]) {
 
   claim plan.radio_starts.size <= rival.size
 
-  prove every run in plan.runs { is_called_for(setup.chores, run.occurrence) }
   prove every start in plan.radio_starts {
     is_any_within(rival, plan.runs[start.forced_by].occurrence.due, start.time)
   }

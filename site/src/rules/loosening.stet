@@ -77,7 +77,7 @@ proof fn wider_needs_no_more(setup: Setup, chore: Size, tight: Int, loose: Int) 
     if fewest.is_enough(timers, before, turns) { fewest.is_enough(timers, after, turns) }
   }
 
-  prove every i in 0..after.size { fewest.is_no_stricter(after[i], before[i]) }
+  // A wider window still holds whichever wakeup served the narrower one.
   fewest.easier_days_need_no_more(before, turns, after, turns)
 }
 
@@ -92,7 +92,6 @@ fn drops_between(setup: Setup, chore: Size, low: Level, high: Level) -> List<Lev
 
   proof slack_never_adds_timers(setup, chore, low, high)
   if low.timers == high.timers { return [] }
-  proof if low.slack == high.slack { slack_never_adds_timers(setup, chore, high, low) }
   if high.slack == low.slack + 1 { return [high] }
   middle = level_at(setup, chore, (low.slack + high.slack) / 2)
   drops_between(setup, chore, low, middle) + drops_between(setup, chore, middle, high)

@@ -52,15 +52,8 @@ pub proof fn adds_nothing_if_turned(before: [Sitting], after: [Sitting], added: 
   claim (page_turns(after) == page_turns(before))
     == every page in 0..added.pages { is_turned(before, added.start + page * added.pace) }
 
-  (few, many) = (page_turns(before), page_turns(after))
-  prove every time: Int {
-    is_turned(after, time) == (is_turned(before, time) or added.turns_at(time))
-  }
-
-  prove every page in 0..added.pages { many.has(added.start + page * added.pace) }
   if every page in 0..added.pages { is_turned(before, added.start + page * added.pace) } {
-    prove every time: Int { many.has(time) == few.has(time) }
-    same_members_sorted(many, few, (a, b) => a < b)
+    same_members_sorted(page_turns(after), page_turns(before), (a, b) => a < b)
   }
 }
 

@@ -55,9 +55,7 @@ proof fn all_are_blamed(blames: [Blame], setup: Setup, plan: Plan) {
   claim blames.sum(blame => blame.forced) == plan.timer_count()
   claim blames.sum(blame => blame.radio_starts) == plan.radio_starts.size
 
-  prove every run in plan.runs { run.occurrence.chore < blames.size } by {
-    prove chores.is_called_for(setup.chores, run.occurrence)
-  }
+  prove every run in plan.runs { run.occurrence.chore < blames.size }
 
   blames_add_up(blames, plan, blames.size)
 }

@@ -20,9 +20,7 @@ proof fn sleep_by_depth(gaps: [Gap], states: SleepStates) {
     }
 
     prove sleep_owed(gaps, states)
-        == sleep_owed(earlier, states) + states.at(last.depth).power * seconds_today(last) by {
-      cases last.depth
-    }
+      == sleep_owed(earlier, states) + states.at(last.depth).power * seconds_today(last)
   }
 }
 

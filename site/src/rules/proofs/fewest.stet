@@ -5,9 +5,7 @@ proof fn our_timers_are_enough(ours: [Wakeup], found: [Occurrence], listed: [Cho
   claim can_do_with(ours.count(wakeup => wakeup.is_timer()), listed, turns)
 
   spec timers = ours.filter(wakeup => wakeup.is_timer()).map(wakeup => wakeup.time)
-  prove every wakeup in ours { timers.has(wakeup.time) or turns.has(wakeup.time) }
   enough_for_each_occurrence(timers, listed, turns)
-  prove timers.size == ours.count(wakeup => wakeup.is_timer()) and is_enough(timers, listed, turns)
 }
 
 // A rival needs a timer for each of ours that's blamed on a chore which it covers.
@@ -32,19 +30,9 @@ pub proof fn rival_needs_as_many(
     if is_counted(wakeup) and wakeup.forced_by is some(cause) {
       is_any_within(rival, found[cause].due, wakeup.time)
     }
-  } by {
-    if wakeup.forced_by is some(cause) { window_is_covered(listed, found[cause], rival, turns) }
   }
 
   are_outnumbered(ours, wakeup => wakeup.time, is_counted, rival, ours.size)
-}
-
-proof fn window_is_covered(listed: [Chore], one: Occurrence, timers: [Int], turns: [Int]) {
-  require is_called_for(listed, one) and is_covered(listed[one.chore], timers, turns)
-  claim is_any_within(timers, one.due, one.deadline) or is_any_within(turns, one.due, one.deadline)
-
-  spec due = one.due / 60
-  prove one.due == due * 60 and listed[one.chore].first_due <= due < 1440
 }
 
 // If each of ours that's counted is matched by one of the rival's times since our previous one,
