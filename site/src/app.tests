@@ -17,6 +17,14 @@ test "an example's figures are shown beside those without sharing" {
   expect tab.texts(css(".unshared"))[..2] == ["48 if none ran late", "8 if none ran late"]
 }
 
+// Unshared, the small day has 9 wakeups for 1.8 J and 2 radio starts for 10 J. Its chores and pages
+// take 2.4 J. Six hibernations, two suspends and two dozes take 8.4 J to enter and 9.414 J to stay
+// in.
+test "the energy and battery life without sharing" {
+  expect open_day().texts(css(".unshared"))[2..]
+    == ["32.0 J if none ran late", "112.5 days if none ran late"]
+}
+
 test "the page fits a phone, even with a long name" {
   long = Chore { name: "W".repeat(120), period: 60, slack: 5, needs_radio: true }
   tab = open_day(Setup { ..small_day, chores: [long] })

@@ -1,5 +1,6 @@
 import test_tabs { css, wait }
-import ./helpers { open_example, path, position, style_percent }
+import ./helpers { open_day, open_example, path, position, style_percent }
+import ./rules/samples { late_day }
 
 with test_tabs
 
@@ -61,4 +62,13 @@ test "the overview shows where the present is, and which hours the timeline has"
   expect style_percent(tab, ".needle", "left") == "50.7"
   expect style_percent(tab, ".in-view", "left") == "45.7"
   expect style_percent(tab, ".in-view", "right") == "41.8"
+}
+
+test "the overview runs on to a wakeup after midnight" {
+  tab = open_day(late_day.with_slack(0, 35))
+  expect path(tab, ".ticks.turns") == "M85800 2V20" and path(tab, ".ticks.timers") == "M88200 2V20"
+  expect path(tab, ".ticks.radio") == "M88200 23V29"
+  tab.type("Time of day", "88200")
+  expect position(tab) == "24:30 Wakeup 2 of 2"
+  expect style_percent(tab, ".needle", "left") == "100.0"
 }

@@ -1,5 +1,6 @@
 import test_tabs { css }
 import ../helpers { chore_rows, open_day, open_example, style_percent }
+import ../rules/samples { late_day }
 
 with test_tabs
 
@@ -9,6 +10,14 @@ test "the chores are ranked by the wakeups that they force" {
     "Mail, 24 h, 0 min, 1, 1, 1, 1",
     "Log, 24 h, 1 h, 1, 0, 0, 0",
     "Sync, 24 h, 2 h, 1, 0, 0, 0",
+  ]
+}
+
+test "one chore can force a wakeup while another starts the radio at it" {
+  expect chore_rows(open_day(late_day)) == [
+    "Backup, 24 h, 5 min, 1, 1, 0, 0",
+    "Index, 24 h, 1 h, 1, 0, 0, 0",
+    "Sync, 24 h, 32 min, 1, 0, 0, 1",
   ]
 }
 

@@ -1,5 +1,6 @@
 import test_tabs { BrowserTab, becomes_true, css }
-import ../helpers { open_example, position }
+import ../helpers { open_day, open_example, position }
+import ../rules/samples { late_day }
 
 with test_tabs
 
@@ -55,6 +56,14 @@ test "the present wakeup stays in the frame at each zoom, and a click seeks" {
   expect position(tab) == "23:10 Wakeup 32 of 32"
   tab.click(css("[data-chore='1'] .run:nth-last-of-type(2) circle"))
   expect position(tab) == "21:45 Wakeup 30 of 32"
+}
+
+test "a wakeup after midnight is in the frame too" {
+  tab = open_day(late_day.with_slack(0, 35))
+  tab.type("Time of day", "88200")
+  expect becomes_true(2s, () => is_in_frame(tab, ".forcing circle"))
+  expect tab.attribute(css(".run.forcing"), "data-tip")
+    == "Due 23:58, deadline 24:30, runs at 24:30"
 }
 
 fn is_in_frame(tab: BrowserTab, selector: Str) -> Bool {
