@@ -18,23 +18,44 @@ Changes can be undone until the page is reloaded. The day is kept in the browser
 
 ## The rules that it keeps
 
-These are proved for every day that can be entered, in [plan.stet](site/src/rules/plan.stet) and [sleep.stet](site/src/rules/sleep.stet):
+These are proved for every day that can be entered. They're claims on `Setup.plan` in [setup.stet](site/src/rules/setup.stet), which the page calls, and are about the chores, spells of reading and costs as they were entered.
 
 1. **Every chore occurrence is served exactly once, within its window.** It's served at a wakeup, and with the radio on if it needs that.
-2. **The device never wakes for a timer unless a deadline requires it.** Each timer wakeup is at the deadline of an occurrence whose window has no other wakeup and no page turn in it.
+2. **The device never wakes for a timer unless a deadline requires it.** Each timer wakeup is at the deadline of an occurrence whose window has no other wakeup and no page turn in it. The other wakeups are just the page turns that were entered.
 3. **A deeper sleep is chosen only when the gap repays entering and leaving it,** compared with each lighter one. The depth that's chosen is the cheapest for its gap.
 
-It's also proved, in [harms.stet](site/src/rules/harms.stet) and beside the code, that:
+### Also proved
 
-- No other set of timers could serve the day's chores with fewer wakeups.
-- Sleeping never costs more than staying idle, and a longer gap never gets a lighter sleep.
+Of the plan, there and in [harms.stet](site/src/rules/harms.stet):
+
+- No other set of timers could serve the day's chores with fewer wakeups, and no other choice among the plan's wakeups could start the radio fewer times.
+- A chore joins the first wakeup in its window, or the first radio start if it needs the radio.
 - The radio starts only at the last wakeup in the window of a chore that still needs it.
-- A depth's break-even time is exactly the shortest gap in which it beats every lighter one.
+- A timer or a radio start is blamed on the most urgent occurrence that it could serve, with ties settled as below.
+- More page turns never add a timer wakeup, and nor does a wider window or dropping a chore.
+- Over a gap, sleeping never costs more than staying idle, and a longer gap never gets a lighter sleep.
 - Making a plan always ends, and never panics.
 
-The proofs take some of Stet's library on trust.
+Of the figures, each beside its code:
 
-**The rest is only tested.** That covers turning a spell of reading into the times of its page turns, that a chore joins the first wakeup that can serve it, the energy bill and battery life, each chore's share of the wakeups, the slack chart, the forms, saving and Undo, and all that the page draws or says. The tests compare the wakeups with a device that's simulated a minute at a time, and read the page's figures and drawings back against days that were worked out by hand.
+- **The bill** charges once for each wakeup, radio start, run, page turn and trip into sleep, even after midnight, and for just today's 24 hours of sleep. Its total is the sum of those lines.
+- **The table of chores** has each one's runs, and the wakeups and radio starts that are blamed on it, which add up to the day's. "Saved if dropped" is just how many fewer timers the day needs without it, and is never more than it forces.
+- **The slack chart** has the fewest timers that the day needs at every slack, including those that it doesn't try.
+- **A break-even time** is exactly the shortest gap in which its depth beats every lighter one.
+
+Of edits: adding, changing or removing a chore, setting its slack, and adding or removing a spell of reading each change nothing else. A new spell or a saved chore is refused only if it doesn't fit in the day, adds no page turn, or has another chore's name.
+
+### Where the proofs stop
+
+- They cover the functions in site/src/rules/, and not the page that calls them. The bill and the table are proved right when they're given a day and that day's plan. That the page passes them those, and draws what they return, is only tested.
+- The figures and the edits are proved right whenever they return. That they never panic is only tested.
+- They take some of Stet's library on trust, and suppose that memory doesn't run out.
+
+**Checked at run time:** a day from a file or from the browser's storage is checked against the limits below as it's read.
+
+**Only tested:** battery life, how figures are rounded and worded, what the three cards are told about each step, reading the forms' fields, saving and Undo, and all that the page draws or says.
+
+The tests compare each step, the bill and the table with [a simulated device](site/src/rules/device.tests), which runs a second at a time and shares no planning code, on generated days that crowd around midnight. They do the same with the page's counts through generated sessions of edits and Undo, and read its figures and drawings back against days that were worked out by hand.
 
 ## What the brief left open
 
@@ -43,13 +64,13 @@ The proofs take some of Stet's library on trust.
 - **An edit plans the whole day again,** and not just what's after the present. The timeline stays at the nearest wakeup.
 - **The fewest wakeups come first.** Radio chores then share starts among those wakeups, so one may let a wakeup pass. An extra wakeup could sometimes save a radio start, but rule 2 forbids it.
 - **A chore has to start before it's next due.** A window includes both of its ends. When deadlines tie, the tightest window takes the blame, and then the chore that was added first.
-- **Midnight isn't a deadline.** A chore that's due today may run after it, at a time such as 24:10. Its wakeup is on today's bill, but sleep after midnight isn't. Nothing carries in from yesterday.
+- **Midnight isn't a deadline.** A chore that's due today may run after it, at a time such as 24:10. Its wakeup, its radio start and its work are on today's bill, and so is entering and leaving the sleep before it. Staying asleep after midnight isn't. Nothing carries in from yesterday.
 - **Each deeper sleep has to draw less power,** and cost at least as much to enter and leave. A tie goes to the lighter one.
 - **A day has up to 16 chores and 2,000 page turns,** which keeps the slider quick. Two page turns in the same second count as one.
 
 ## The code
 
-site/src/rules/ has the plain functions and their claims, with no vars or views. bench.stet holds the day that's being edited, player.stet the place in it, and views/ draws them.
+site/src/rules/ has the plain functions and their claims, with no vars or views, and its proofs/ has the longer lemmas. bench.stet holds the day that's being edited, player.stet the place in it, and views/ draws them.
 
 It uses Stet's look, data table, undo, dialogs, menus, toasts, tooltips, shortcuts, file button and icons. It leaves these parts:
 

@@ -31,6 +31,7 @@ pub fn blame_each(setup: Setup, plan: Plan) -> List<Blame> {
   blames
 }
 
+// A chore's figures are right. `avoidable` leaves just the timers that the other chores need.
 spec fn is_blame_of(blame: Blame, chore: Size, setup: Setup, plan: Plan) -> Bool {
   blame.runs == setup.chores[chore].times_due()
     and blame.forced == timers_forced_by(chore, plan)

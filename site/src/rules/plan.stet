@@ -1,5 +1,6 @@
-// A whole day's plan. The claims on `Plan.new` are the three rules that the page keeps.
-import ./chores { Chore, Occurrence, is_called_for, is_as_urgent }
+// A whole day's plan. The claims on `Plan.new` are the three rules that the page keeps, for any
+// page turns. `Setup.plan` carries them over to the ones that were entered.
+import ./chores { Chore, Occurrence, is_as_urgent, is_called_for }
 import ./clock { day }
 import ./fewest { is_fewest }
 import ./radio { RadioStart }
@@ -47,7 +48,6 @@ pub fn Plan.new(listed: [Chore], turns: [Int], states: SleepStates) -> Plan {
   }
 
   claim every run in result.runs { is_served(run, result) }
-
   claim every run in result.runs { is_prompt(run, result) }
 
   // The device wakes for each page turn, and otherwise only when a deadline requires it.
@@ -57,11 +57,13 @@ pub fn Plan.new(listed: [Chore], turns: [Int], states: SleepStates) -> Plan {
     is_needed(wakeup, result.wakeups, result.runs.map(run => run.occurrence), turns)
   }
 
+  // No plan could have fewer timers.
   claim is_fewest(result.timer_count(), listed, turns)
 
   // The radio starts only at a chore's last chance.
   claim every start in result.radio_starts { is_unavoidable(start, result) }
 
+  // The most urgent occurrence takes the blame.
   claim is_fairly_blamed(result)
 
   // It sleeps more deeply only if the gap repays it.

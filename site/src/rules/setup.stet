@@ -64,12 +64,14 @@ pub fn Setup.plan(self) -> Plan {
     }
   }
 
+  // No plan could have fewer timers.
   claim is_fewest(result.timer_count(), @chores, page_turns(@sittings))
 
   // A chore joins the first wakeup that can serve it, and the radio starts only at a last chance.
   claim every run in result.runs { is_prompt(run, result) }
   claim every start in result.radio_starts { is_unavoidable(start, result) }
 
+  // The most urgent occurrence takes the blame.
   claim is_fairly_blamed(result)
 
   // Rule 3: a deeper sleep is chosen only if its gap repays it, and no depth would cost less.
@@ -80,6 +82,8 @@ pub fn Setup.plan(self) -> Plan {
   Plan(@chores, page_turns(@sittings), @hardware.sleep)
 }
 
+// Whether this is the day's own plan. The bill and the table are claimed only if they're given
+// that.
 pub spec fn Setup.has_plan(self, plan: Plan) -> Bool {
   @plan() returns _ and identical(plan, @plan())
 }
@@ -102,6 +106,7 @@ pub fn Setup.with_slack(self, chore: Size, slack: Int) -> Setup {
   Setup { ..self, chores: changed }
 }
 
+// The same chores, except that one has this slack.
 pub spec fn loosened(listed: [Chore], chore: Size, slack: Int) -> [Chore] {
   require chore < listed.size and 0 <= slack < listed[chore].period
 

@@ -1,3 +1,4 @@
+// Lemmas for the table of chores.
 part of blame
 
 spec fn is_forced_by_another(wakeup: Wakeup, chore: Int, plan: Plan) -> Bool {

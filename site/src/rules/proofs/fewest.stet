@@ -1,3 +1,5 @@
+// Why the rules give the fewest timers: the windows that force ours don't overlap, so any rival
+// needs a timer in each.
 part of fewest
 
 proof fn our_timers_are_enough(ours: [Wakeup], found: [Occurrence], listed: [Chore], turns: [Int]) {
