@@ -26,12 +26,12 @@ These are proved for every day that can be entered. They're claims on `Setup.pla
 
 ### Also proved
 
-Of the plan, there and in [harms.stet](site/src/rules/harms.stet):
+Of the plan, in [harms.stet](site/src/rules/harms.stet) and beside the code:
 
 - No other set of timers could serve the day's chores with fewer wakeups, and no other choice among the plan's wakeups could start the radio fewer times.
 - A chore joins the first wakeup in its window, or the first radio start if it needs the radio.
 - The radio starts only at the last wakeup in the window of a chore that still needs it.
-- A timer or a radio start is blamed on the most urgent occurrence that it could serve, with ties settled as below.
+- A timer is blamed on the most urgent occurrence whose window it's in, and a radio start on the most urgent that uses it. Ties are settled as below.
 - More page turns never add a timer wakeup, and nor does a wider window or dropping a chore.
 - Over a gap, sleeping never costs more than staying idle, and a longer gap never gets a lighter sleep.
 - Making a plan always ends, and never panics.
@@ -43,7 +43,7 @@ Of the figures, each beside its code:
 - **The slack chart** has the fewest timers that the day needs at every slack, including those that it doesn't try.
 - **A break-even time** is exactly the shortest gap in which its depth beats every lighter one.
 
-Of edits: adding, changing or removing a chore, setting its slack, and adding or removing a spell of reading each change nothing else. A new spell or a saved chore is refused only if it doesn't fit in the day, adds no page turn, or has another chore's name.
+Of edits: adding, changing or removing a chore, setting its slack, and adding or removing a spell of reading each change nothing else. Once its form has been read, a spell or a chore is refused just when it doesn't fit in the day, adds no page turn, or has another chore's name.
 
 ### Where the proofs stop
 

@@ -49,6 +49,13 @@ test "the page goes on working when the browser's storage is full" {
   expect timers(tab) == "32"
 }
 
+test "a stored day that breaks a rule isn't planned, and the first example is shown instead" {
+  tab = open_day()
+  tab.store(:local, "day", json.encode(small_day).replace(`"slack":10`, `"slack":480`))
+  tab.reload()
+  expect timers(tab) == "204"
+}
+
 test "a day that's saved to a file opens again" {
   tab = open_day()
   tab.click("Save this day to a file")

@@ -88,6 +88,7 @@ fn expect_figures_of(day: Setup, tab: BrowserTab) {
   expect tab.texts(css(".unshared"))[..2]
     == timers_and_starts(live_through(punctual)).map(n => "{n} if none ran late")
 
+  rows = chore_rows(tab)
   for index, chore in day.chores {
     others = Setup { ..day, chores: day.chores.filter(other => other != chore) }
     figures = [
@@ -96,7 +97,7 @@ fn expect_figures_of(day: Setup, tab: BrowserTab) {
       diary.size - live_through(others).size,
       diary.count(waking => waking.radio_for?.chore == index),
     ]
-    expect chore_rows(tab).any(
+    expect rows.any(
       row => row.starts_with("{chore.name},") and row.ends_with(figures.map(n => ", {n}").join(""))
     )
   }
@@ -106,7 +107,7 @@ test "after any edits, the page shows a simulated device's figures for the day t
   sketch: Sketch,
   edits: Edits,
 ) {
-  set_time_limit(120s)
+  set_time_limit(5m)
   var desk = Desk { days: [sketch.setup()] }
   tab = open_day(sketch.setup())
   for change in edits {

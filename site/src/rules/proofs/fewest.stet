@@ -7,6 +7,9 @@ proof fn our_timers_are_enough(ours: [Wakeup], found: [Occurrence], listed: [Cho
   claim can_do_with(ours.count(wakeup => wakeup.is_timer()), listed, turns)
 
   spec timers = ours.filter(wakeup => wakeup.is_timer()).map(wakeup => wakeup.time)
+
+  // Each window has one of our wakeups in it, and that's either a timer or a page turn.
+  prove every wakeup in ours { timers.has(wakeup.time) or turns.has(wakeup.time) }
   enough_for_each_occurrence(timers, listed, turns)
 }
 
