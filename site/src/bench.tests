@@ -1,7 +1,7 @@
 import json
 import test_tabs { BrowserTab, css, open_tab, role, wait }
 import ./helpers { open_day, open_example, text_of, timers }
-import ./rules/samples { small_day }
+import ./rules/samples { late_day, small_day }
 
 with test_tabs
 
@@ -40,6 +40,15 @@ test "two tabs share the day, and neither can undo the other's work" {
   choose_example(second, "A blank day")
   wait(1s)
   expect timers(first) == "0" and first.is_disabled("Undo")
+}
+
+test "a tab that slept through another's work adds to it, and doesn't replace it" {
+  tab = open_day()
+  tab.store(:local, "day", json.encode(late_day), is_heard: false)
+  tab.click("Add page turns")
+  tab.reload()
+  expect text_of(tab, ".names button") == "Backup | Index | Sync"
+  expect text_of(tab, "#reading li .link") == "09:05 | 23:50"
 }
 
 test "the page goes on working when the browser's storage is full" {
