@@ -36,7 +36,11 @@ live costliest = @blames.find_where(it => @blames.all(other => other.forced <= i
 
 pub fn choose(name: Str) { @chosen_name = name }
 
-pub fn change(next: Setup) {
+// A tab that was frozen may have missed another's saves. So an edit is a function of the newest
+// day, which may not be the one that's drawn.
+pub fn change<E>(edited: fn(Setup) -> Setup fails E) fails E {
+  @saved.read_again()
+  next = edited(@current)
   if next == @current { return }
   @history.record(@current)
   move_to(next)
@@ -44,26 +48,31 @@ pub fn change(next: Setup) {
 
 // Opens another day, whose figures it would mean nothing to compare with this one's.
 pub fn open(day: Setup) {
-  change(day)
+  change(_ => day)
   (@earlier_totals, @chosen_name) = (none, none)
 }
 
 // A slider sends many values, so a run of changes to one chore's slack is one step to undo.
-pub fn loosen(chore: Size, slack: Int) {
-  name = copy @current.chores[chore].name
+pub fn loosen(name: Str, slack: Int) {
+  @saved.read_again()
+
+  // Another tab may have deleted the chore, or made it too frequent for this slack.
+  chore = @current.chores.find_where(it => it.name == name and slack < it.period) else return
   next = @current.with_slack(chore, slack)
   if next == @current { return }
-  if @loosening == name { @saved.set(next) } else { change(next) }
+  if @loosening == name { @saved.set(next) } else { change(_ => next) }
   @loosening = name
   choose(name)
 }
 
 pub fn undo() {
+  @saved.read_again()
   var day = copy @current
   if @history.undo(edit day) { move_to(day) }
 }
 
 pub fn redo() {
+  @saved.read_again()
   var day = copy @current
   if @history.redo(edit day) { move_to(day) }
 }

@@ -56,6 +56,12 @@ test "the page goes on working when the browser's storage is full" {
   tab.set_storage_full(true)
   choose_example(tab, "Three timers")
   expect timers(tab) == "32"
+
+  // The next edit builds on that, and not on the older day that's still stored.
+  tab.type("Minutes that it may be late", "30")
+  expect timers(tab) == "24"
+  tab.click("Undo")
+  expect timers(tab) == "32"
 }
 
 test "a stored day that breaks a rule isn't planned, and the first example is shown instead" {

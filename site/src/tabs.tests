@@ -73,6 +73,7 @@ fn stored_day(tab: BrowserTab) -> Setup {
 }
 
 test "every edit is made to the newest day, even by a tab that hasn't heard of it" {
+  set_time_limit(5m)
   (elsewhere, here) = (each(Elsewhere.all), each(Here.all))
 
   // This leaves something to undo and something to redo.

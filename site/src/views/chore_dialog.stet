@@ -27,7 +27,7 @@ view ChoreForm(replaced: Text?, first: ChoreDraft, on.close) {
 
   fn save() {
     chore = @draft.to_chore()
-    bench.change(edits.with_chore(bench.current, chore, replaced))
+    bench.change(day => edits.with_chore(day, chore, replaced))
     bench.choose(chore.name)
     on.close()
   }
@@ -59,7 +59,7 @@ view ChoreForm(replaced: Text?, first: ChoreDraft, on.close) {
             type="button"
             class="ghost danger delete"
             on.click={
-              bench.change(edits.without_chore(bench.current, name))
+              bench.change(day => edits.without_chore(day, name))
               on.close()
             }
           >

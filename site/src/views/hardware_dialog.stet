@@ -12,7 +12,7 @@ pub view HardwareDialog(on.close) {
   var problem = ""
 
   fn save() {
-    bench.change(Setup { ..bench.current, hardware: @draft.to_hardware() })
+    bench.change(day => Setup { ..day, hardware: @draft.to_hardware() })
     on.close()
   }
 

@@ -43,7 +43,7 @@ view Controls(index: Size, chore: Chore) {
     min="0"
     max={chore.period - 1}
     value={Int(chore.slack)}
-    on.input={bench.loosen(index, value)}
+    on.input={bench.loosen(chore.name, value)}
     // These keys move the slider, so the page's shortcuts mustn't hear them.
     on.keydown.left={event.stop_propagation()}
     on.keydown.right={event.stop_propagation()}
@@ -55,7 +55,7 @@ view Controls(index: Size, chore: Chore) {
     </b>
     <span>{minutes_text(chore.period - 1)}</span>
   </p>
-  <Advice levels={@levels} index={index}/>
+  <Advice levels={@levels} name={chore.name}/>
 }
 
 // The drawing is 100 by 100. The most wakeups are at the top, and none at all at the bottom.
@@ -100,13 +100,13 @@ view Chart(levels: [Level], chore: Chore) {
 }
 
 // Offers the next slack that saves anything, and the least slack that saves all there is.
-view Advice(levels: [Level], index: Size) {
+view Advice(levels: [Level], name: Str) {
   live gains = levels.filter(level => level.timers < bench.totals.timers)
 
   <div class="advice" tabindex="-1">
     for i, level in @gains key level.slack {
       if 0 < i < @gains.size - 1 { continue }
-      <button class="small" on.click={bench.loosen(index, level.slack)}>
+      <button class="small" on.click={bench.loosen(name, level.slack)}>
         "{minutes_text(level.slack)} saves {bench.totals.timers - level.timers}"
       </button>
     }

@@ -9,8 +9,16 @@ import ../rules/reading { Pace, Pages, Sitting }
 
 // Adds the page turns, and goes to the first of them to show what they did.
 fn add_sitting(start: Int, pages: Pages, pace: Pace) {
-  bench.change(edits.with_sitting(bench.current, start, pages, pace))
+  bench.change(setup => edits.with_sitting(setup, start, pages, pace))
   player.seek(start)
+}
+
+// Another tab may have moved it in the list, or removed it already.
+fn remove_sitting(sitting: Sitting) {
+  bench.change(setup => {
+    index = setup.sittings.find(sitting) else return setup
+    edits.without_sitting(setup, index)
+  })
 }
 
 // Adds one page turn at the nearest whole minute, or just goes there if it has one.
@@ -31,7 +39,7 @@ pub view PageTurns() {
     <SittingForm/>
     <ul tabindex="-1">
       for index, sitting in bench.current.sittings key index {
-        <SittingRow index={index} sitting={sitting}/>
+        <SittingRow sitting={sitting}/>
       }
     </ul>
     <small class="muted">"You can also click the timeline's “Page turns” lane to add one."</small>
@@ -73,7 +81,7 @@ view SittingForm() {
 }
 
 // The second click of a double click is ignored, since the next row has moved under it by then.
-view SittingRow(index: Size, sitting: Sitting) {
+view SittingRow(sitting: Sitting) {
   start = time_text(sitting.start)
 
   <li>
@@ -90,9 +98,7 @@ view SittingRow(index: Size, sitting: Sitting) {
     <button
       class="icon ghost small"
       aria-label="Remove the reading at {start}"
-      on.click={
-        if event.click_count <= 1 { bench.change(edits.without_sitting(bench.current, index)) }
-      }
+      on.click={if event.click_count <= 1 { remove_sitting(sitting) }}
     >
       <Icon name={icons.x}/>
     </button>
