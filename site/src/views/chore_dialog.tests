@@ -75,3 +75,14 @@ test "an edit isn't lost if another tab deletes its chore meanwhile" {
   first.click("Save")
   expect text_of(first, ".names button") == "Clock | Sync | Mail | Log"
 }
+
+test "saving a form keeps the slack that another tab set while it was open" {
+  first = open_day()
+  first.click("Edit Clock")
+  second = open_tab("/")
+  second.type("Minutes that it may be late", "77")
+  wait(1s)
+  first.type("Energy a run (mJ)", "3")
+  first.click("Save")
+  expect first.value("Minutes that it may be late") == "77"
+}
