@@ -1,9 +1,11 @@
 // Tabs share one day, and none may lose what another has saved.
 import json
-import test_tabs { BrowserTab }
-import ./helpers { open_day }
+import test_tabs { BrowserTab, css }
+import ./helpers { open_day, text_of }
 import ./rules/chores { Chore }
+import ./rules/examples { Example }
 import ./rules/reading { Sitting }
+import ./rules/samples { small_day }
 import ./rules/setup { Setup }
 
 with test_tabs
@@ -90,4 +92,74 @@ test "every edit is made to the newest day, even by a tab that hasn't heard of i
   // Undo goes back as far as the other tab's work, and no further.
   if expected != newest { tab.click("Undo") }
   expect stored_day(tab) == newest and tab.is_disabled("Undo")
+}
+
+// A field's label, what's typed in it, and the change that this makes to the stored text.
+data Entry { label: Text, typed: Text, before: Text, after: Text }
+
+fn entry(label: Str, name: Str, theirs: Int, ours: Int) -> Entry {
+  Entry { label, typed: "{ours}", before: "\"{name}\":{theirs}", after: "\"{name}\":{ours}" }
+}
+
+// For each field in turn, another tab saves `newest` behind the open form, and then just that field
+// is changed here.
+fn expect_one_change_each(button: Str, newest: Setup, entries: [Entry]) {
+  (tab, theirs) = (open_day(), json.encode(newest))
+  for it in entries {
+    tab.store(:local, "day", json.encode(small_day))
+    tab.click(button)
+    expect tab.count(css("dialog input:not([disabled])")) == entries.size
+    tab.store(:local, "day", theirs)
+    if it.typed.is_empty() { tab.click(it.label) } else { tab.type(it.label, it.typed) }
+    tab.click("Save")
+    expect tab.stored(:local, "day") == theirs.replace(it.before, it.after)
+  }
+}
+
+test "the chore's form changes just the fields that were changed in it" {
+  var newest = small_day
+  newest.chores = [
+    Chore { name: "Clock", period: 99, slack: 9, first_due: 9, needs_radio: true, work: 9 },
+  ]
+  expect_one_change_each("Edit Clock", newest, [
+    Entry { label: "Name", typed: "Watch", before: "Clock", after: "Watch" },
+    entry("Every (minutes)", "period", 99, 77),
+    entry("May be late (minutes)", "slack", 9, 7),
+    Entry { ..entry("First due", "first_due", 9, 7), typed: "00:07" },
+    entry("Energy a run (mJ)", "work", 9, 7),
+    Entry { label: "Needs the radio", typed: "", before: "true", after: "true" },
+  ])
+}
+
+test "so does the form for costs" {
+  // Every figure differs from the small day's.
+  var newest = Example.blank.setup()
+  newest.hardware.page_turn = 333
+  newest.hardware.sleep.doze.round_trip = 66
+  expect_one_change_each("Edit costs", newest, [
+    entry("A wakeup (mJ)", "wakeup", 250, 7),
+    entry("A radio start (mJ)", "radio_start", 4000, 7),
+    entry("Drawing a page (mJ)", "page_turn", 333, 7),
+    entry("Battery (mWh)", "battery", 5550, 7),
+    entry("Idle power", "power", 30_000, 30_007),
+    entry("Doze power", "power", 8000, 8007),
+    entry("Doze round trip", "round_trip", 66, 67),
+    entry("Suspend power", "power", 2500, 2507),
+    entry("Suspend round trip", "round_trip", 400, 407),
+    entry("Hibernate power", "power", 400, 407),
+    entry("Hibernate round trip", "round_trip", 1500, 1507),
+  ])
+}
+
+test "if the two tabs' changes don't fit together, the form shows both and says why" {
+  tab = open_day()
+  tab.click("Edit Clock")
+  tab.store(:local, "day", json.encode(Elsewhere.quicken_clock.done_to(small_day)))
+  tab.type("May be late (minutes)", "300")
+  tab.click("Save")
+  expect text_of(tab, "dialog [role=alert]").ends_with("up to 3 h 59 min late.")
+  expect tab.value("Every (minutes)") == "240"
+  tab.type("Every (minutes)", "480")
+  tab.click("Save")
+  expect (stored_day(tab).chores[1].period, stored_day(tab).chores[1].slack) == (480, 300)
 }
