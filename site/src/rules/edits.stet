@@ -82,6 +82,23 @@ pub fn ChoreDraft.of(chore: Chore) -> ChoreDraft {
   }
 }
 
+// Another tab can change the day while a form is open. A field that's still as it was opened takes
+// the newest value.
+pub fn updated<T: Equal + Copy>(typed: T, opened: T, newest: T) -> T {
+  if typed == opened { newest } else { typed }
+}
+
+pub fn ChoreDraft.caught_up(self, opened: ChoreDraft, newest: ChoreDraft) -> ChoreDraft {
+  ChoreDraft {
+    name: updated(@name, opened.name, newest.name),
+    period: updated(@period, opened.period, newest.period),
+    slack: updated(@slack, opened.slack, newest.slack),
+    first_due: updated(@first_due, opened.first_due, newest.first_due),
+    needs_radio: updated(@needs_radio, opened.needs_radio, newest.needs_radio),
+    work: updated(@work, opened.work, newest.work),
+  }
+}
+
 pub fn ChoreDraft.to_chore(self) -> Chore {
   name = Name.of(Text(unicode.trim(@name))) else fail Refusal.bad_name
   first_due = parse_time(@first_due) else fail Refusal.blank_field

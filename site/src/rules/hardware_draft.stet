@@ -1,6 +1,6 @@
 // The hardware's figures as they stand in a form, where any of them may still be blank.
 import ./chores { Millijoules }
-import ./edits { Refusal }
+import ./edits { Refusal, updated }
 import ./setup { Hardware, MilliwattHours }
 import ./sleep { Depth, Microwatts, SleepState, SleepStates }
 
@@ -23,6 +23,23 @@ pub fn HardwareDraft.of(hardware: Hardware) -> HardwareDraft {
     page_turn: hardware.page_turn,
     battery: hardware.battery,
     states: states.map(state => StateDraft { power: state.power, round_trip: state.round_trip }),
+  }
+}
+
+pub fn HardwareDraft.caught_up(self, opened: HardwareDraft, newest: HardwareDraft) -> HardwareDraft {
+  HardwareDraft {
+    wakeup: updated(@wakeup, opened.wakeup, newest.wakeup),
+    radio_start: updated(@radio_start, opened.radio_start, newest.radio_start),
+    page_turn: updated(@page_turn, opened.page_turn, newest.page_turn),
+    battery: updated(@battery, opened.battery, newest.battery),
+    states: List.filled_by(@states.size, i => @states[i].caught_up(opened.states[i], newest.states[i])),
+  }
+}
+
+fn StateDraft.caught_up(self, opened: StateDraft, newest: StateDraft) -> StateDraft {
+  StateDraft {
+    power: updated(@power, opened.power, newest.power),
+    round_trip: updated(@round_trip, opened.round_trip, newest.round_trip),
   }
 }
 

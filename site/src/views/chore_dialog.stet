@@ -2,6 +2,7 @@
 import widgets/dialog
 import ../bench
 import ../rules/edits { ChoreDraft, message_for }
+import ../rules/setup { Setup }
 
 // `replaced` is the name that the chore had when the form was opened, or none for a new one.
 data Editing { replaced: Text?, draft: ChoreDraft }
@@ -22,13 +23,23 @@ pub view ChoreDialog() {
 }
 
 view ChoreForm(replaced: Text?, first: ChoreDraft, on.close) {
+  var opened = first
   var draft = first
   var problem = ""
 
+  fn catch_up(day: Setup) {
+    chore = day.chores.first_where(it => replaced == it.name) else return
+    newest = ChoreDraft.of(chore)
+    (@draft, @opened) = (@draft.caught_up(@opened, newest), newest)
+  }
+
   fn save() {
-    chore = @draft.to_chore()
-    bench.change(day => edits.with_chore(day, chore, replaced))
-    bench.choose(chore.name)
+    bench.change(day => {
+      catch_up(day)
+      edits.with_chore(day, @draft.to_chore(), replaced)
+    })
+
+    bench.choose(@draft.to_chore().name)
     on.close()
   }
 

@@ -8,11 +8,16 @@ import ../rules/setup { Setup }
 import ../rules/sleep { Depth }
 
 pub view HardwareDialog(on.close) {
+  var opened = HardwareDraft.of(bench.current.hardware)
   var draft = HardwareDraft.of(bench.current.hardware)
   var problem = ""
 
   fn save() {
-    bench.change(day => Setup { ..day, hardware: @draft.to_hardware() })
+    bench.change(day => {
+      newest = HardwareDraft.of(day.hardware)
+      (@draft, @opened) = (@draft.caught_up(@opened, newest), newest)
+      Setup { ..day, hardware: @draft.to_hardware() }
+    })
     on.close()
   }
 
