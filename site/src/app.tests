@@ -50,3 +50,17 @@ test "the most chores and page turns that a day can have" {
   tab.type("Time of day", "86400")
   expect position(tab).ends_with("Wakeup 2772 of 2772")
 }
+
+test "a stray click beside a form keeps what was typed, and Escape still cancels it" {
+  tab = open_day()
+  for (button, field) in [("Add a chore", "Name"), ("Edit costs", "A wakeup (mJ)")] {
+    tab.click(button)
+    tab.type(field, "777")
+    tab.point_at(css("dialog"), -100.0, 5.0)
+    tab.pointer_down()
+    tab.pointer_up()
+    expect tab.count(css("dialog")) == 1 and tab.value(field) == "777"
+    tab.press("escape")
+    expect tab.count(css("dialog")) == 0 and tab.is_disabled("Undo")
+  }
+}
