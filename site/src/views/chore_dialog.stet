@@ -45,7 +45,8 @@ view ChoreForm(replaced: Text?, first: ChoreDraft, on.close) {
 
   title = if replaced is none { "Add a chore" } else { "Edit a chore" }
 
-  <dialog.Dialog aria-label={title} on.close={on.close()}>
+  // A plain Dialog would close at a stray click outside it, and lose what was typed.
+  <dialog.AlertDialog aria-label={title} on.close={on.close()}>
     <form
       on.submit={save() catch refusal { @problem = message_for(refusal) }}
       on.input={@problem = ""}
@@ -81,5 +82,5 @@ view ChoreForm(replaced: Text?, first: ChoreDraft, on.close) {
         <button class="primary">"Save"</button>
       </footer>
     </form>
-  </dialog.Dialog>
+  </dialog.AlertDialog>
 }

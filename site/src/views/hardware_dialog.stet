@@ -21,7 +21,8 @@ pub view HardwareDialog(on.close) {
     on.close()
   }
 
-  <dialog.Dialog aria-label="Energy costs" on.close={on.close()}>
+  // A plain Dialog would close at a stray click outside it, and lose what was typed.
+  <dialog.AlertDialog aria-label="Energy costs" on.close={on.close()}>
     <form
       on.submit={save() catch refusal { @problem = message_for(refusal) }}
       on.input={@problem = ""}
@@ -59,7 +60,7 @@ pub view HardwareDialog(on.close) {
         <button class="primary">"Save"</button>
       </footer>
     </form>
-  </dialog.Dialog>
+  </dialog.AlertDialog>
 }
 
 // There's no answer while the figures are half typed or out of order.
