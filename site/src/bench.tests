@@ -97,3 +97,12 @@ test "a file that breaks a rule is refused, and changes nothing" {
     tab.close()
   }
 }
+
+test "a look at an example in a second tab doesn't cost the day that was entered" {
+  first = open_day()
+  second = open_tab("/")
+  choose_example(second, "Three timers")
+  second.close()
+  wait(1s)
+  expect timers(first) == "3"
+}
