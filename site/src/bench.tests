@@ -106,3 +106,28 @@ test "a look at an example in a second tab doesn't cost the day that was entered
   wait(1s)
   expect timers(first) == "3"
 }
+
+type Origin = example | opened_file | saved_file | edited_file | edited_example | other_tab
+
+test "a day is replaced without asking just when an example or a file still has it" {
+  (origin, opens_file) = (each(Origin.all), each(false, true))
+  tab = open_tab("/")
+  if origin is :opened_file | :edited_file { choose_file(tab, json.encode(small_day)) }
+  if origin is :saved_file | :edited_file | :edited_example { tab.click("Add page turns") }
+  if origin is :saved_file { tab.click("Save this day to a file") }
+  if origin is :other_tab {
+    tab.store(:local, "day", json.encode(small_day), is_heard: false)
+  }
+
+  before = tab.stored(:local, "day")
+  if opens_file {
+    choose_file(tab, json.encode(late_day))
+  } else {
+    choose_example(tab, "A blank day")
+  }
+
+  is_only_copy = origin is :edited_file | :edited_example | :other_tab
+  expect tab.is_visible("Replace it") == is_only_copy
+  if is_only_copy { tab.click("Cancel") }
+  expect (tab.stored(:local, "day") == before) == is_only_copy
+}
