@@ -1,3 +1,4 @@
+import widgets/dialog
 import widgets/toasts
 import widgets/tooltips
 import ./commands
@@ -33,6 +34,7 @@ view Page() {
     <div class="with-sidebar"><ChoreTable/><EnergyBill/></div>
     <ChoreDialog/>
     if commands.shows_help { <Help/> }
+    <dialog.ConfirmDialog/>
     <toasts.ToastList/>
     <tooltips.Tooltips/>
   </main>

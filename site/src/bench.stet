@@ -36,11 +36,15 @@ live costliest = @blames.find_where(it => @blames.all(other => other.forced <= i
 
 pub fn choose(name: Str) { @chosen_name = name }
 
-// A tab that was frozen may have missed another's saves. So an edit is a function of the newest
-// day, which may not be the one that's drawn.
-pub fn change<E>(edited: fn(Setup) -> Setup fails E) fails E {
+// A tab that was frozen may have missed another's saves, so this may not be the day that's drawn.
+pub fn newest() -> Setup {
   @saved.read_again()
-  next = edited(@current)
+  @current
+}
+
+// An edit is a function, so that it's always made to the newest day.
+pub fn change<E>(edited: fn(Setup) -> Setup fails E) fails E {
+  next = edited(newest())
   if next == @current { return }
   @history.record(@current)
   move_to(next)
@@ -54,10 +58,8 @@ pub fn open(day: Setup) {
 
 // A slider sends many values, so a run of changes to one chore's slack is one step to undo.
 pub fn loosen(name: Str, slack: Int) {
-  @saved.read_again()
-
   // Another tab may have deleted the chore, or made it too frequent for this slack.
-  chore = @current.chores.find_where(it => it.name == name and slack < it.period) else return
+  chore = newest().chores.find_where(it => it.name == name and slack < it.period) else return
   next = @current.with_slack(chore, slack)
   if next == @current { return }
   if @loosening == name { @saved.set(next) } else { change(_ => next) }
@@ -66,14 +68,12 @@ pub fn loosen(name: Str, slack: Int) {
 }
 
 pub fn undo() {
-  @saved.read_again()
-  var day = copy @current
+  var day = newest()
   if @history.undo(edit day) { move_to(day) }
 }
 
 pub fn redo() {
-  @saved.read_again()
-  var day = copy @current
+  var day = newest()
   if @history.redo(edit day) { move_to(day) }
 }
 

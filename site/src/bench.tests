@@ -19,6 +19,7 @@ test "a saved day is there after a reload, with its figures" {
   tab = open_day()
   expect text_of(tab, ".scoreboard strong") == "3 | 1 | 23.9 J | 150.7 days"
   choose_example(tab, "Three timers")
+  tab.click("Replace it")
   tab.reload()
   expect timers(tab) == "32"
 }
@@ -27,6 +28,7 @@ test "Undo brings back the day that an example replaced, even if it's chosen twi
   tab = open_day()
   expect tab.is_disabled("Undo")
   choose_example(tab, "Three timers")
+  tab.click("Replace it")
   choose_example(tab, "Three timers")
   tab.click("Undo")
   expect timers(tab) == "3" and tab.is_disabled("Undo")
@@ -55,6 +57,7 @@ test "the page goes on working when the browser's storage is full" {
   tab = open_day()
   tab.set_storage_full(true)
   choose_example(tab, "Three timers")
+  tab.click("Replace it")
   expect timers(tab) == "32"
 
   // The next edit builds on that, and not on the older day that's still stored.

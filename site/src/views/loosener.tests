@@ -105,5 +105,6 @@ test "a radio start that's added is counted against the change, but another day 
   expect text_of(tab, ".shift.danger").starts_with("+1 | +5.00 J")
   tab.click("Examples")
   tab.click("Three timers")
+  tab.click("Replace it")
   expect tab.count(css(".shift")) == 0
 }

@@ -3,6 +3,7 @@ import browser
 import icons { Icon }
 import json
 import uploads
+import widgets/dialog
 import widgets/menus
 import widgets/toasts
 import ../bench
@@ -12,12 +13,33 @@ import ../rules/setup { Setup }
 
 const max_file_size = 1_000_000
 
-fn open(day: Setup, name: Str) {
-  if day != bench.current {
+// The day that was last opened from a file or saved to one.
+var filed: Setup? = none
+
+fn has_another_copy(day: Setup) -> Bool {
+  @filed == day or Example.all.any(example => example.setup() == day)
+}
+
+fn may_replace(had: Setup, name: Str) -> Bool {
+  if has_another_copy(had) { return true }
+  await dialog.confirm(
+    "Replace your day with “{name}”?",
+    detail: "Undo only brings it back until this tab is closed or reloaded. To keep it, save it to a file first.",
+    accept: "Replace it",
+    is_destructive: true,
+  )
+}
+
+// Returns false if the person would rather keep the day that they have.
+fn open(day: Setup, name: Str) -> Bool {
+  had = bench.newest()
+  if day != had {
+    if not await may_replace(had, name) { return false }
     toasts.show("Opened “{name}”. Undo brings back the day you had.")
   }
 
   bench.open(day)
+  true
 }
 
 action open_file(file: File) {
@@ -28,11 +50,18 @@ action open_file(file: File) {
     return toasts.show("“{Files.name(file)}” isn't a day that this page saved.", kind: :error)
   }
 
-  open(day, Files.name(file))
+  if await open(day, Files.name(file)) { @filed = day }
+}
+
+action open_example(example: Example) {
+  queue if running
+
+  _ = await open(example.setup(), example.label)
 }
 
 fn save_file() {
   Files.download(File([json.pretty(json.encode(bench.current))], "e-reader-day.json"))
+  @filed = bench.current
 }
 
 pub view Toolbar() {
@@ -97,7 +126,7 @@ view DayMenu() {
   <menus.Menu>
     view label() { <Icon name={icons.book_open}/>"Examples" }
     for example in Example.all {
-      <menus.MenuItem aria-label={example.label} on.click={open(example.setup(), example.label)}>
+      <menus.MenuItem aria-label={example.label} on.click={open_example(example)}>
         <span class="example">{example.label}<small>{example.summary}</small></span>
       </menus.MenuItem>
     }
