@@ -1,6 +1,7 @@
 import widgets/dialog
 import widgets/toasts
 import widgets/tooltips
+import ./bench
 import ./commands
 import ./views/chore_dialog { ChoreDialog }
 import ./views/chore_table { ChoreTable }
@@ -18,6 +19,11 @@ import ./views/transport { Transport }
 view Page() {
   <main class="desk" on.keydown={commands.press(event)}>
     <Toolbar/>
+    if bench.is_unreadable {
+      <p class="alert danger" role="alert">
+        "The day that was kept in this browser can't be read, so this is an example. Your next change will move the old one to “day.unread” in the browser's storage."
+      </p>
+    }
     <Scoreboard/>
     <div class="with-sidebar">
       <div class="pile">

@@ -18,6 +18,7 @@ var loosening: Text? = none
 pub var earlier_totals: Totals? = none
 
 pub live current: Setup = @saved.value
+pub live is_unreadable = @saved.is_unreadable
 pub live can_undo = @history.can_undo()
 pub live can_redo = @history.can_redo()
 
