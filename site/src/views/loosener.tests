@@ -108,3 +108,20 @@ test "a radio start that's added is counted against the change, but another day 
   tab.click("Replace it")
   expect tab.count(css(".shift")) == 0
 }
+
+test "each offer that's taken is a change of its own" {
+  tab = open_example("A commuter's day")
+  tab.click("3 min saves 22")
+  tab.click("11 min saves 67")
+  expect tab.texts(css(".shift"))[0] == "−67"
+  tab.click("Undo")
+  expect timers(tab) == "182"
+}
+
+test "a slide that ends where it began leaves Undo and Redo as they were" {
+  tab = open_day()
+  tab.click("Add page turns")
+  tab.click("Undo")
+  for slack in ["7", "10"] { tab.type(slider, slack) }
+  expect tab.is_disabled("Undo") and tab.is_enabled("Redo")
+}
