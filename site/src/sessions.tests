@@ -9,19 +9,35 @@ import ./rules/setup { Setup }
 
 with test_tabs
 
+const slider = "Minutes that it may be late"
+
 type Pick = Int where 0 <= it < 6
-type Edit = loosen(Pick, Pick) | read(Pick) | unread(Pick) | delete(Pick) | undo | redo | reload
+
+type Edit =
+  | loosen(Pick, Pick)
+  | wiggle(Pick)
+  | take_offer
+  | read(Pick)
+  | unread(Pick)
+  | delete(Pick)
+  | undo
+  | redo
+  | reload
+
 type Edits = List<Edit> where it.size <= 8
 
 // The days that Undo and Redo move among, and the chore whose slider was the last thing to change.
-data Desk { days: List<Setup>, at: Int = 0, sliding: Text? = none }
+data Desk { days: List<Setup>, at: Int = 0, sliding: Text? = none, before_step: List<Setup> = [] }
 
 fn Desk.record(edit self, day: Setup, sliding: Text? = none) {
   if day == @days[@at] { return }
-  if sliding is none or sliding != @sliding { @at += 1 }
+  if sliding is none or sliding != @sliding { (@before_step, @at) = (copy @days, @at + 1) }
   @days.truncate(@at)
   @days.push(day)
   @sliding = sliding
+
+  // A slide that's back where it began never happened.
+  if day == @days[@at - 1] { self = Desk { days: @before_step, at: @at - 1 } }
 }
 
 fn Desk.step_to(edit self, at: Int, button: Str, tab: BrowserTab) {
@@ -32,6 +48,15 @@ fn Desk.step_to(edit self, at: Int, button: Str, tab: BrowserTab) {
   (@at, @sliding) = (at, none)
 }
 
+fn Desk.slide(edit self, index: Int, slack: Int, tab: BrowserTab) {
+  var chores = copy @days[@at].chores
+  name = copy chores[index].name
+  tab.click("Choose {name}")
+  tab.type(slider, "{slack}")
+  chores[index].slack = slack
+  @record(Setup { ..@days[@at], chores }, sliding: name)
+}
+
 // Makes the edit on the page, and to the desk's own copy of the day.
 fn Desk.make(edit self, change: Edit, tab: BrowserTab) {
   day = copy @days[@at]
@@ -39,11 +64,22 @@ fn Desk.make(edit self, change: Edit, tab: BrowserTab) {
   match change {
     :loosen(index, tens) => {
       chore = day.chores.get(index) else return
-      slack = tens * 10 % chore.period
-      tab.click("Choose {chore.name}")
-      tab.type("Minutes that it may be late", "{slack}")
-      chores[index].slack = slack
-      @record(Setup { ..day, chores }, sliding: chore.name)
+      @slide(index, tens * 10 % chore.period, tab)
+    }
+    :wiggle(index) => {
+      chore = day.chores.get(index) else return
+      @slide(index, (chore.slack + 1) % chore.period, tab)
+      @slide(index, chore.slack, tab)
+    }
+    :take_offer => if tab.count(css(".advice button")) > 0 {
+      name = tab.value("Chore to loosen")
+      tab.click(css(".advice button:first-of-type"))
+      slack = tab.value(slider).to_int() else panic("a slider holds a number")
+      for edit chore in chores {
+        if chore.name == name { chore.slack = slack }
+      }
+
+      @record(Setup { ..day, chores })
     }
     :read(tens) => {
       tab.type("From", "23:{tens}5")
@@ -113,6 +149,8 @@ test "after any edits, the page shows a simulated device's figures for the day t
   for change in edits {
     desk.make(change, tab)
     expect_figures_of(desk.days[desk.at], tab)
+    expect tab.is_enabled("Undo") == (desk.at > 0)
+    expect tab.is_enabled("Redo") == (desk.at < desk.days.size - 1)
   }
 
   tab.click("Save this day to a file")
