@@ -11,16 +11,18 @@ live saved = storage.slot("day", Example.commuter.setup(), on.outside_change: fo
 var history = History<Setup>.new()
 var chosen_name: Text? = none
 
-// The chore whose slack was the last thing to change.
-var loosening: Text? = none
+// A slider sends many values, so the day from before them is kept here until some other change.
+data Slide { chore: Text, from: Setup }
+
+var slide: Slide? = none
 
 // The figures from before the last change.
 pub var earlier_totals: Totals? = none
 
 pub live current: Setup = @saved.value
 pub live is_unreadable = @saved.is_unreadable
-pub live can_undo = @history.can_undo()
-pub live can_redo = @history.can_redo()
+pub live can_undo = @history.can_undo() or @slide is not none
+pub live can_redo = @history.can_redo() and @slide is none
 
 pub live plan = @current.plan()
 pub live totals = energy.totals(@current, @plan)
@@ -47,6 +49,7 @@ pub fn newest() -> Setup {
 pub fn change<E>(edited: fn(Setup) -> Setup fails E) fails E {
   next = edited(newest())
   if next == @current { return }
+  end_slide()
   @history.record(@current)
   move_to(next)
 }
@@ -57,36 +60,57 @@ pub fn open(day: Setup) {
   (@earlier_totals, @chosen_name) = (none, none)
 }
 
-// A slider sends many values, so a run of changes to one chore's slack is one step to undo.
 pub fn loosen(name: Str, slack: Int) {
-  // Another tab may have deleted the chore, or made it too frequent for this slack.
-  chore = newest().chores.find_where(it => it.name == name and slack < it.period) else return
-  next = @current.with_slack(chore, slack)
-  if next == @current { return }
-  if @loosening == name { @saved.set(next) } else { change(_ => next) }
-  @loosening = name
+  change(day => with_slack(day, name, slack))
   choose(name)
+}
+
+// Like `loosen`, but a run of these on one chore is one step to undo, or none if it ends where it
+// began.
+pub fn slide_to(name: Str, slack: Int) {
+  next = with_slack(newest(), name, slack)
+  if next == @current { return }
+  if @slide?.chore != name {
+    end_slide()
+    (@slide, @earlier_totals) = (Slide { chore: name, from: @current }, @totals)
+  }
+
+  @saved.set(next)
+  if @slide?.from == next { @slide = none }
+  choose(name)
+}
+
+fn end_slide() {
+  if @slide.take() is some(slide) { @history.record(slide.from) }
+}
+
+// Another tab may have deleted the chore, or made it too frequent for this slack.
+fn with_slack(day: Setup, name: Str, slack: Int) -> Setup {
+  chore = day.chores.find_where(it => it.name == name and slack < it.period) else return day
+  day.with_slack(chore, slack)
 }
 
 pub fn undo() {
   var day = newest()
+  end_slide()
   if @history.undo(edit day) { move_to(day) }
 }
 
 pub fn redo() {
   var day = newest()
+  end_slide()
   if @history.redo(edit day) { move_to(day) }
 }
 
 fn move_to(day: Setup) {
-  (@earlier_totals, @loosening) = (@totals, none)
+  @earlier_totals = @totals
   @saved.set(day)
 }
 
 // Undo mustn't erase what was done in another tab.
 fn forget_changes() {
   @history.clear()
-  (@earlier_totals, @loosening) = (none, none)
+  (@earlier_totals, @slide) = (none, none)
 }
 
 pub fn name_of(run: Run) -> Text { @current.chores[run.occurrence.chore].name }

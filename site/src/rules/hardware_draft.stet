@@ -26,13 +26,20 @@ pub fn HardwareDraft.of(hardware: Hardware) -> HardwareDraft {
   }
 }
 
-pub fn HardwareDraft.caught_up(self, opened: HardwareDraft, newest: HardwareDraft) -> HardwareDraft {
+pub fn HardwareDraft.caught_up(
+  self,
+  opened: HardwareDraft,
+  newest: HardwareDraft,
+) -> HardwareDraft {
   HardwareDraft {
     wakeup: updated(@wakeup, opened.wakeup, newest.wakeup),
     radio_start: updated(@radio_start, opened.radio_start, newest.radio_start),
     page_turn: updated(@page_turn, opened.page_turn, newest.page_turn),
     battery: updated(@battery, opened.battery, newest.battery),
-    states: List.filled_by(@states.size, i => @states[i].caught_up(opened.states[i], newest.states[i])),
+    states: List.filled_by(
+      @states.size,
+      i => @states[i].caught_up(opened.states[i], newest.states[i]),
+    ),
   }
 }
 

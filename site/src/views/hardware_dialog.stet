@@ -18,6 +18,7 @@ pub view HardwareDialog(on.close) {
       (@draft, @opened) = (@draft.caught_up(@opened, newest), newest)
       Setup { ..day, hardware: @draft.to_hardware() }
     })
+
     on.close()
   }
 

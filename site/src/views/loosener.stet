@@ -43,7 +43,7 @@ view Controls(index: Size, chore: Chore) {
     min="0"
     max={chore.period - 1}
     value={Int(chore.slack)}
-    on.input={bench.loosen(chore.name, value)}
+    on.input={bench.slide_to(chore.name, value)}
     // These keys move the slider, so the page's shortcuts mustn't hear them.
     on.keydown.left={event.stop_propagation()}
     on.keydown.right={event.stop_propagation()}
