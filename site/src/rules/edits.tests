@@ -40,3 +40,11 @@ test "a day takes 16 chores, and they can still be edited then" {
   expect with_chore(full, extra, none) fails Refusal.too_many_chores
   expect with_chore(full, extra, "Clock").chores[1] == extra
 }
+
+test "a chore from a file can be edited, though another's name differs only in case" {
+  var twins = small_day
+  twins.chores[3].name = "clock"
+  changed = Chore { ..twins.chores[3], work: 3 }
+  expect with_chore(twins, changed, "clock").chores[3] == changed
+  expect with_chore(twins, Chore { ..changed, name: "Clock" }, "clock") fails Refusal.name_taken
+}
