@@ -119,6 +119,11 @@ pub fn with_chore(setup: Setup, chore: Chore, replaced: Text?) -> Setup {
         == if setup.chores.any(other => replaced == other.name) { [] } else { [chore] }
   }
 
+  // Any chore that the day has can be changed, if it keeps its name.
+  claim if replaced == chore.name and setup.chores.any(other => other.name == chore.name) {
+    succeeds
+  }
+
   claim fails
     == (setup.chores.any(
       other => replaced != other.name
