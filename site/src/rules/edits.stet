@@ -122,21 +122,25 @@ pub fn with_chore(setup: Setup, chore: Chore, replaced: Text?) -> Setup {
   // Any chore that the day has can be changed, if it keeps its name.
   claim if replaced == chore.name and setup.chores.any(other => other.name == chore.name) {
     succeeds
+  } else {
+    fails
+      == (setup.chores.any(
+        other => replaced != other.name
+          and unicode.name_key(other.name) == unicode.name_key(chore.name)
+      ) or (setup.chores.size == 16 and not setup.chores.any(other => replaced == other.name)))
   }
 
-  claim fails
-    == (setup.chores.any(
-      other => replaced != other.name
-        and unicode.name_key(other.name) == unicode.name_key(chore.name)
-    ) or (setup.chores.size == 16 and not setup.chores.any(other => replaced == other.name)))
-
-  key = unicode.name_key(chore.name)
-  if setup.chores.any(other => replaced != other.name and unicode.name_key(other.name) == key) {
-    fail Refusal.name_taken
+  // A day from a file may have both "Clock" and "clock", so only a new name is compared.
+  place = setup.chores.find_where(other => replaced == other.name)
+  if place is none or replaced != chore.name {
+    key = unicode.name_key(chore.name)
+    if setup.chores.any(other => replaced != other.name and unicode.name_key(other.name) == key) {
+      fail Refusal.name_taken
+    }
   }
 
   var listed = copy setup.chores
-  match listed.find_where(other => replaced == other.name) {
+  match place {
     some(index) => listed[index] = chore
     none => listed.push(chore)
   }
