@@ -1,5 +1,5 @@
 import test_tabs { BrowserTab, css, role, wait }
-import ../helpers { open_day, position, text_of, timers }
+import ../helpers { open_day, open_example, position, text_of, timers }
 
 with test_tabs
 
@@ -61,4 +61,17 @@ test "a click on the timeline's lane turns one page there" {
   tab.type("Time of day", "4200")
   click_lane_at(tab, 63.0)
   expect position(tab) == "01:03 Wakeup 1 of 6" and timers(tab) == "2"
+}
+
+// These four spells add up to 2,000 pages, but overlap to make only 503 page turns.
+test "a day that's full of overlapping reading is told which limit it has met" {
+  tab = open_example("A blank day")
+  tab.type("Pages", "500")
+  for start in ["00:00", "00:01", "00:02", "00:03", "00:04"] {
+    tab.type("From", start)
+    tab.click("Add page turns")
+  }
+
+  expect position(tab) == "00:03 Wakeup 4 of 503"
+  expect tab.texts(role(:alert)) == ["A day's spells of reading can add up to 2,000 pages."]
 }
