@@ -66,7 +66,7 @@ The tests compare each step, the bill and the table with [a simulated device](si
 - **A chore has to start before it's next due.** A window includes both of its ends. When deadlines tie, the tightest window takes the blame, and then the chore that was added first.
 - **Midnight isn't a deadline.** A chore that's due today may run after it, at a time such as 24:10. Its wakeup, its radio start and its work are on today's bill, and so is entering and leaving the sleep before it. Staying asleep after midnight isn't. Nothing carries in from yesterday.
 - **Each deeper sleep has to draw less power,** and cost at least as much to enter and leave. A tie goes to the lighter one.
-- **A day has up to 16 chores and 2,000 page turns,** which keeps the slider quick. Two page turns in the same second count as one.
+- **A day has up to 16 chores, and its spells of reading add up to at most 2,000 pages,** which keeps the slider quick. Two page turns in the same second are planned and billed as one, but both count toward that limit.
 
 ## The code
 

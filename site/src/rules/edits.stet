@@ -20,7 +20,7 @@ pub type Refusal =
 pub table message_for(refusal: Refusal) -> Text {
   :blank_field                 => "Fill in every field."
   :past_midnight               => "Page turns have to be over by midnight."
-  :too_many_pages              => "A day can have up to {max_pages.with_commas()} page turns."
+  :too_many_pages              => "A day's spells of reading can add up to {max_pages.with_commas()} pages."
   :already_turned              => "The day already has those page turns."
   :bad_name                    => "Give the chore a short name."
   :name_taken                  => "Another chore has that name."
