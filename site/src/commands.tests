@@ -1,4 +1,4 @@
-import test_tabs { wait }
+import test_tabs { css, role, wait }
 import ./helpers { open_day, position }
 
 with test_tabs
@@ -50,4 +50,12 @@ test "the help opens and closes" {
   expect not tab.is_visible("Play or pause")
   tab.click("How it works")
   expect tab.is_visible("Play or pause")
+}
+
+test "the keyboard can find out what the badge beside a figure means" {
+  tab = open_day()
+  tab.type(slider, "0")
+  tab.press_in("Examples", "tab")
+  wait(1s)
+  expect tab.texts(role(:tooltip)) == ["The effect of your last change"]
 }
