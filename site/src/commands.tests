@@ -59,3 +59,10 @@ test "the keyboard can find out what the badge beside a figure means" {
   wait(1s)
   expect tab.texts(role(:tooltip)) == ["The effect of your last change"]
 }
+
+// The timeline's own tooltips say nothing that stepping through the cards doesn't.
+test "Tab reaches every tooltip outside the timeline" {
+  tab = open_day()
+  tab.type(slider, "0")
+  expect tab.texts(css("[data-tip]:not(.frame *, button, [tabindex='0'])")) == []
+}
