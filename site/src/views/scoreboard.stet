@@ -54,6 +54,7 @@ pub view Scoreboard() {
               and figure.shift(before, bench.totals) is some(shift) {
             <span
               class="shift badge {if shift.is_better { "success" } else { "danger" }}"
+              tabindex="0"
               data-tip="The effect of your last change"
             >
               {shift.text}
