@@ -156,5 +156,8 @@ pub fn without_chore(setup: Setup, name: Str) -> Setup {
     if chore.name == name { result.chores == setup.chores.without(index) }
   }
 
+  // Another tab may have deleted it already.
+  claim if setup.chores.all(chore => chore.name != name) { result.chores == setup.chores }
+
   Setup { ..setup, chores: setup.chores.filter(chore => chore.name != name) }
 }
