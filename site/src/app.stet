@@ -21,7 +21,7 @@ view Page() {
     <Toolbar/>
     if bench.is_unreadable {
       <p class="alert danger" role="alert">
-        "The day that was kept in this browser can't be read, so this is an example. Your next change will move the old one to “day.unread” in the browser's storage."
+        "The day that was last kept in this browser can't be read, so it isn't the one shown. Your next change will move it to “day.unread” in the browser's storage."
       </p>
     }
     <Scoreboard/>

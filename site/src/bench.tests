@@ -72,12 +72,20 @@ test "a stored day that breaks a rule isn't planned, and the first example is sh
   tab.store(:local, "day", json.encode(small_day).replace(`"slack":10`, `"slack":480`))
   tab.reload()
   expect timers(tab) == "204"
-  expect text_of(tab, ".alert").contains("can't be read, so this is an example")
+  expect text_of(tab, ".alert").contains("can't be read, so it isn't the one shown")
 
   // It's still there to be mended after the next edit.
   tab.click("Add page turns")
   expect tab.count(css(".alert")) == 0
   expect (tab.stored(:local, "day.unread") else "").contains(`"slack":480`)
+}
+
+test "a tab that's open when the stored day is damaged goes on with its own" {
+  tab = open_day()
+  tab.store(:local, "day", "damaged")
+  expect text_of(tab, ".alert").contains("can't be read, so it isn't the one shown")
+  tab.type("Minutes that it may be late", "0")
+  expect tab.stored(:local, "day") == json.encode(small_day.with_slack(1, 0))
 }
 
 test "a day that's saved to a file opens again" {
