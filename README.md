@@ -14,7 +14,7 @@ A page for battery engineers. It merges an e-reader's background timers into sha
 - **Add page turns** from the form, or by clicking their lane. Chores join those wakeups for free.
 - **See which chores cost the most** in the table, where you can also add, edit and delete them. The costs of waking and sleeping are under "Edit costs".
 
-Changes can be undone until the page is reloaded. The day is kept in the browser, and can be saved to a file. The examples' figures are plausible, but weren't measured on a device.
+Changes can be undone until the page is reloaded, or another tab changes the day. A run of moves of one chore's slider is one change. The browser keeps one day, which its tabs share, and a form saves just the fields that you changed in it. A day can also be saved to a file, and the page asks before an example or a file replaces your only copy. The examples' figures are plausible, but weren't measured on a device.
 
 ## The rules that it keeps
 
@@ -43,7 +43,7 @@ Of the figures, each beside its code:
 - **The slack chart** has the fewest timers that the day needs at every slack, including those that it doesn't try.
 - **A break-even time** is exactly the shortest gap in which its depth beats every lighter one.
 
-Of edits: adding, changing or removing a chore, setting its slack, and adding or removing a spell of reading each change nothing else. Once its form has been read, a spell or a chore is refused just when it doesn't fit in the day, adds no page turn, or has another chore's name.
+Of edits: adding, changing or removing a chore, setting its slack, and adding or removing a spell of reading each change nothing else. Once its form has been read, a spell or a chore is refused just when it doesn't fit in the day, adds no page turn, or takes a new name that another chore has, in any case of letters. Which of those reasons is given is only tested.
 
 ### Where the proofs stop
 
@@ -51,11 +51,18 @@ Of edits: adding, changing or removing a chore, setting its slack, and adding or
 - The figures and the edits are proved right whenever they return. That they never panic is only tested.
 - They take some of Stet's library on trust, and suppose that memory doesn't run out.
 
-**Checked at run time:** a day from a file or from the browser's storage is checked against the limits below as it's read.
+**Checked at run time:** a day from a file or from the browser's storage is checked against the limits below as it's read, and the page says if it can't be used.
 
-**Only tested:** battery life, how figures are rounded and worded, what the three cards are told about each step, reading the forms' fields, saving and Undo, and all that the page draws or says.
+**Only tested:** battery life, how figures are rounded and worded, what the three cards are told about each step, reading the forms' fields, saving, Undo, keeping other tabs' work, and all that the page draws or says.
 
-The tests compare each step, the bill and the table with [a simulated device](site/src/rules/device.tests), which runs a second at a time and shares no planning code, on generated days that crowd around midnight. They do the same with the page's counts through generated sessions of edits and Undo, and read its figures and drawings back against days that were worked out by hand.
+The tests compare each step, the bill and the table with [a simulated device](site/src/rules/device.tests), which runs a second at a time and shares no planning code, on generated days that crowd around midnight. They do the same with the page's counts through generated sessions of edits and Undo, and read its figures and drawings back against days that were worked out by hand. [tabs.tests](site/src/tabs.tests) tries each kind of edit, and each field of the two dialogs, against another tab's changes.
+
+## Questions for the owner
+
+1. **Should the day repeat?** It's planned alone, so a window that crosses midnight can't join tomorrow's wakeups. An hourly chore that can't be late, and another at half past that may be 40 minutes late, get 25 timers where a device that ran every day would need 24. The second is blamed for one, and battery life counts it daily. A sleep across midnight also has its whole round trip on today's bill, though its gap only repays that tomorrow. Planning a cycle would mend both, but would change what rules 1 and 2 say of the day's ends.
+2. **May a timer wake the device to share the radio?** Rule 2 says no, and that can be dear. Take a half-hourly chore that can't be late, and hourly radio chores at :00 and :10 that may each be 20 minutes late. They get 48 radio starts, where an extra wakeup at :15 would leave 24. With [the tests' costs](site/src/rules/samples.tests), that's 319 J a day against 229 J.
+3. **Should a sleep be chosen without knowing when a page will be turned?** As it is, rule 3 always holds and battery life is a little hopeful. Choosing by the next timer alone is what a device does, but a page turn could then cut a deep sleep short.
+4. **Does the day have to outlast a crash?** A browser that's killed can lose its last minute of saves, and if two tabs save within milliseconds, one save may be lost. Stet's `:unsent` storage would cover the crash, but the days that are already kept would have to be moved there.
 
 ## What the brief left open
 
