@@ -16,6 +16,22 @@ A page for battery engineers. It merges an e-reader's background timers into sha
 
 Changes can be undone until the page is reloaded, or another tab changes the day. A run of moves of one chore's slider is one change. The browser keeps one day, which its tabs share, and a form saves just the fields that you changed in it. A day can also be saved to a file, and the page asks before an example or a file replaces your only copy. The examples' figures are plausible, but weren't measured on a device.
 
+## Searching for battery life
+
+**Limits.** A chore's form has two optional limits: the most slack that it could be given, which has to be below its period, and the earliest and latest that it could be first due. Ends are included, and blank leaves that setting alone. They bind the search, and never an edit by hand. Days that were saved without them open with them blank.
+
+**Suggestions.** For each chore and each of those two settings, the page finds the allowed whole minute that gives the day the least energy, with all else unchanged. A tighter slack counts too, and a move has to keep the chore's number of runs. Ties go to the value nearest the present one, and then the lower. It's listed only if it saves more than entering and leaving Hibernate once costs, since where midnight falls can make that much difference. The list is ranked by energy saved, then moves before slacks, and then the chore that was added first.
+
+**A target** is a battery life of 1 to 10,000 whole days. The page proposes the top suggestion, then the top one for the resulting day, and so on, until the unrounded life reaches the target or there's none. Changing one setting at a time can miss what two changes together would save, so a miss doesn't show that the target is impossible.
+
+The day stays untouched until a suggestion or a proposal is applied, which is one step to undo. A search shows its progress, can be stopped, and leaves the page usable. Once the day changes, here or in another tab, old results can't be applied.
+
+These must always hold:
+
+- Applying a suggestion or a proposal gives exactly the figures that it showed, and each step lowers the energy.
+- The search sets a slack or a first-due time only within its limits, changes nothing else, and never changes a chore's number of runs.
+- No allowed change of one setting saves more than the top suggestion.
+
 ## The rules that it keeps
 
 These are proved for every day that can be entered. They're claims on `Setup.plan` in [setup.stet](site/src/rules/setup.stet), which the page calls, and are about the chores, spells of reading and costs as they were entered.
@@ -57,16 +73,15 @@ Of edits: adding, changing or removing a chore, setting its slack, and adding or
 
 The tests compare each step, the bill and the table with [a simulated device](site/src/rules/device.tests), which runs a second at a time and shares no planning code, on generated days that crowd around midnight. They do the same with the page's counts through generated sessions of edits and Undo, and read its figures and drawings back against days that were worked out by hand. [tabs.tests](site/src/tabs.tests) tries each kind of edit, and each field of the two dialogs, against another tab's changes.
 
-## Questions for the owner
+## Limits of the model
 
-1. **Should the day repeat?** It's planned alone, so a window that crosses midnight can't join tomorrow's wakeups. An hourly chore that can't be late, and another at half past that may be 40 minutes late, get 25 timers where a device that ran every day would need 24. The second is blamed for one, and battery life counts it daily. A sleep across midnight also has its whole round trip on today's bill, though its gap only repays that tomorrow. Planning a cycle would mend both, but would change what rules 1 and 2 say of the day's ends.
-2. **May a timer wake the device to share the radio?** Rule 2 says no, and that can be dear. Take a half-hourly chore that can't be late, and hourly radio chores at :00 and :10 that may each be 20 minutes late. They get 48 radio starts, where an extra wakeup at :15 would leave 24. With [the tests' costs](site/src/rules/samples.tests), that's 319 J a day against 229 J.
-3. **Should a sleep be chosen without knowing when a page will be turned?** As it is, rule 3 always holds and battery life is a little hopeful. Choosing by the next timer alone is what a device does, but a page turn could then cut a deep sleep short.
-4. **Does the day have to outlast a crash?** A browser that's killed can lose its last minute of saves, and if two tabs save within milliseconds, one save may be lost. Stet's `:unsent` storage would cover the crash, but the days that are already kept would have to be moved there.
+- **The day is planned alone,** so a window that crosses midnight can't join tomorrow's wakeups. An hourly chore that can't be late, and another at half past that may be 40 minutes late, get 25 timers where a device that ran every day would need 24. The second is blamed for one, and battery life counts it daily. A sleep across midnight has its whole round trip on today's bill, though its gap only repays that tomorrow.
+- **No timer wakes the device just to share the radio.** Rule 2 forbids it, and that can be dear. Take a half-hourly chore that can't be late, and hourly radio chores at :00 and :10 that may each be 20 minutes late. They get 48 radio starts, where an extra wakeup at :15 would leave 24. With [the tests' costs](site/src/rules/samples.tests), that's 319 J a day against 229 J.
+- **Sleep is chosen knowing when pages will be turned,** so rule 3 holds for the gap that really follows. A real device has to guess, so battery life here is a little hopeful.
+- **A crash may lose the last saves.** A browser that's killed can lose its last minute of them, and if two tabs save within milliseconds, one save may be lost.
 
 ## What the brief left open
 
-- **The plan knows when pages will be turned,** so rule 3 holds for the gap that really follows. A real device has to guess, and would do somewhat worse.
 - **Chores and wakeups take no time,** only energy.
 - **An edit plans the whole day again,** and not just what's after the present. The timeline stays at the nearest wakeup.
 - **The fewest wakeups come first.** Radio chores then share starts among those wakeups, so one may let a wakeup pass. An extra wakeup could sometimes save a radio start, but rule 2 forbids it.
