@@ -3,6 +3,7 @@ import widgets/dialog
 import ../bench
 import ../rules/edits { ChoreDraft, message_for }
 import ../rules/setup { Setup }
+import ../rules/whole_numbers { wanted_in }
 
 // `replaced` is the name that the chore had when the form was opened, or none for a new one.
 data Editing { replaced: Text?, draft: ChoreDraft }
@@ -54,12 +55,31 @@ view ChoreForm(replaced: Text?, first: ChoreDraft, on.close) {
       <h2>{title}</h2>
       <label>"Name" <input autofocus value={edit @draft.name}/></label>
       <div class="field-grid">
-        <label>"Every (minutes)" <input inputmode="numeric" value={edit @draft.period}/></label>
         <label>
-          "May be late (minutes)" <input inputmode="numeric" value={edit @draft.slack}/>
+          "Every (minutes)"
+          <input
+            inputmode="numeric"
+            value={edit @draft.period}
+            on.invalid.prevent={@problem = wanted_in("Every", :period)}
+          />
+        </label>
+        <label>
+          "May be late (minutes)"
+          <input
+            inputmode="numeric"
+            value={edit @draft.slack}
+            on.invalid.prevent={@problem = wanted_in("May be late", :slack)}
+          />
         </label>
         <label>"First due" <input type="time" value={edit @draft.first_due}/></label>
-        <label>"Energy a run (mJ)" <input inputmode="numeric" value={edit @draft.work}/></label>
+        <label>
+          "Energy a run (mJ)"
+          <input
+            inputmode="numeric"
+            value={edit @draft.work}
+            on.invalid.prevent={@problem = wanted_in("Energy a run", :millijoules)}
+          />
+        </label>
       </div>
       <label>
         <input type="checkbox" role="switch" checked={edit @draft.needs_radio}/>"Needs the radio"

@@ -6,6 +6,7 @@ import ../rules/edits { message_for }
 import ../rules/hardware_draft { HardwareDraft, StateDraft }
 import ../rules/setup { Setup }
 import ../rules/sleep { Depth }
+import ../rules/whole_numbers { wanted_in }
 
 pub view HardwareDialog(on.close) {
   var opened = HardwareDraft.of(bench.current.hardware)
@@ -31,15 +32,38 @@ pub view HardwareDialog(on.close) {
       <h2>"Energy costs"</h2>
       <div class="field-grid">
         <label>
-          "A wakeup (mJ)" <input autofocus inputmode="numeric" value={edit @draft.wakeup}/>
+          "A wakeup (mJ)"
+          <input
+            autofocus
+            inputmode="numeric"
+            value={edit @draft.wakeup}
+            on.invalid.prevent={@problem = wanted_in("A wakeup", :millijoules)}
+          />
         </label>
         <label>
-          "A radio start (mJ)" <input inputmode="numeric" value={edit @draft.radio_start}/>
+          "A radio start (mJ)"
+          <input
+            inputmode="numeric"
+            value={edit @draft.radio_start}
+            on.invalid.prevent={@problem = wanted_in("A radio start", :millijoules)}
+          />
         </label>
         <label>
-          "Drawing a page (mJ)" <input inputmode="numeric" value={edit @draft.page_turn}/>
+          "Drawing a page (mJ)"
+          <input
+            inputmode="numeric"
+            value={edit @draft.page_turn}
+            on.invalid.prevent={@problem = wanted_in("Drawing a page", :millijoules)}
+          />
         </label>
-        <label>"Battery (mWh)" <input inputmode="numeric" value={edit @draft.battery}/></label>
+        <label>
+          "Battery (mWh)"
+          <input
+            inputmode="numeric"
+            value={edit @draft.battery}
+            on.invalid.prevent={@problem = wanted_in("Battery", :milliwatt_hours)}
+          />
+        </label>
       </div>
       <div class="states">
         <small>"Sleep"</small>
@@ -52,6 +76,7 @@ pub view HardwareDialog(on.close) {
             depth={depth}
             state={edit @draft.states[Int(depth)]}
             break_even={break_even_text(@draft, depth)}
+            on.problem={@problem = value}
           />
         }
       </div>
@@ -70,14 +95,20 @@ fn break_even_text(draft: HardwareDraft, depth: Depth) -> Text {
   if depth == :idle { "any gap" } else { length_text(states.break_even(depth)) }
 }
 
-view StateFields(depth: Depth, edit state: StateDraft, break_even: Str) {
+view StateFields(depth: Depth, edit state: StateDraft, break_even: Str, on.problem: Text) {
   <span class="depth depth-{depth.name}">{depth.label}</span>
-  <input inputmode="numeric" aria-label="{depth.label} power" value={edit @state.power}/>
+  <input
+    inputmode="numeric"
+    aria-label="{depth.label} power"
+    value={edit @state.power}
+    on.invalid.prevent={on.problem(wanted_in("{depth.label} power", :microwatts))}
+  />
   <input
     inputmode="numeric"
     aria-label="{depth.label} round trip"
     disabled={depth == :idle}
     value={edit @state.round_trip}
+    on.invalid.prevent={on.problem(wanted_in("{depth.label} round trip", :millijoules))}
   />
   <span class="break-even">{break_even}</span>
 }

@@ -6,6 +6,7 @@ import ../player
 import ../rules/clock { day, length_text, minute, parse_time, time_text }
 import ../rules/edits { message_for }
 import ../rules/reading { Pace, Pages, Sitting }
+import ../rules/whole_numbers { wanted_in }
 
 // Adds the page turns, and goes to the first of them to show what they did.
 fn add_sitting(start: Int, pages: Pages, pace: Pace) {
@@ -71,9 +72,21 @@ view SittingForm() {
 
   <form on.submit={add()} on.input={@problem = ""}>
     <label>"From" <input type="time" value={@start} on.input={@typed_start = value}/></label>
-    <label>"Pages" <input inputmode="numeric" value={edit @pages}/></label>
     <label>
-      "Pace (s)" <input inputmode="numeric" value={edit @pace}/>
+      "Pages"
+      <input
+        inputmode="numeric"
+        value={edit @pages}
+        on.invalid.prevent={@problem = wanted_in("Pages", :pages)}
+      />
+    </label>
+    <label>
+      "Pace (s)"
+      <input
+        inputmode="numeric"
+        value={edit @pace}
+        on.invalid.prevent={@problem = wanted_in("Pace", :pace)}
+      />
     </label>
     <button aria-label="Add page turns">"Add"</button>
     if not @problem.is_empty() { <p class="danger" role="alert">{@problem}</p> }
