@@ -1,8 +1,12 @@
 .timeline { display: grid; grid-template-columns: clamp(6.5rem, 16%, 10.5rem) minmax(0, 1fr); --lane: 26px; --axis: 22px }
 
-.names { padding: var(--axis) 0.5rem 0 0; font-size: 0.86rem }
-.name { display: flex; align-items: center; gap: 0.3rem; width: 100%; height: var(--lane); color: var(--ink) }
-.name span { overflow: hidden; text-overflow: ellipsis; white-space: nowrap }
+/* The names and the lanes share their rows, so a lane grows with a name that wraps. */
+.names, .frame, .strip { display: grid; grid-row: span var(--rows); grid-template: subgrid / minmax(0, 1fr) }
+
+.names { padding-right: 0.5rem; font-size: 0.86rem }
+.names::before { content: "" }
+.name { display: flex; align-items: center; gap: 0.3rem; width: 100%; height: auto; color: var(--ink) }
+.name span { min-width: 0; padding-block: 3px; line-height: 1.15; text-align: start; white-space: normal; overflow-wrap: anywhere }
 .name :global(svg) { flex: none; width: 13px; height: 13px; color: var(--radio) }
 button.name { min-height: 0; padding: 0; border-radius: 0; font: inherit; justify-content: start; cursor: pointer }
 .name[aria-pressed="true"] { font-weight: 700; background: none }
@@ -16,7 +20,7 @@ button.name { min-height: 0; padding: 0; border-radius: 0; font: inherit; justif
 .axis { height: var(--axis) }
 .axis text { font-size: 0.72rem; text-anchor: middle; fill: var(--muted-foreground) }
 @media (max-width: 40rem) { .axis .minor { display: none } }
-.lane { height: var(--lane); box-shadow: inset 0 1px color-mix(in srgb, var(--rule) 45%, transparent) }
+.lane { height: var(--lane); min-height: 100%; box-shadow: inset 0 1px color-mix(in srgb, var(--rule) 45%, transparent) }
 .lane.chosen { background: color-mix(in srgb, var(--deadline) 6%, transparent) }
 
 .strip > .wakeups { position: absolute; height: 100% }

@@ -33,7 +33,8 @@ pub view ZoomButtons() {
 }
 
 pub view Timeline() {
-  <div class="timeline">
+  // There's a row for the axis, each chore, the page turns and the sleep.
+  <div class="timeline" style.--rows="{bench.current.chores.size + 3}">
     <Names/>
     <div
       class="frame"

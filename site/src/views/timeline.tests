@@ -1,6 +1,6 @@
 import test_tabs { BrowserTab, becomes_true, css }
 import ../helpers { open_day, open_example, position }
-import ../rules/samples { late_day }
+import ../rules/samples { late_day, small_day }
 
 with test_tabs
 
@@ -83,4 +83,22 @@ test "the axis, the gaps and the tooltips give the right times" {
   expect (minutes(tab, gap, "x"), minutes(tab, gap, "width")) == (45, 25)
   expect tab.attribute(css(gap), "data-tip") == "Hibernate for 25 min"
   expect tab.attribute(css(gap), "height") == "60"
+}
+
+test "a long name is shown in full, and each lane stays beside its name" {
+  var day = small_day
+  day.chores[0].name = "Rotate and compress the diagnostic logs, and then upload them"
+  day.chores[2].name = "W".repeat(120)
+  tab = open_day(day)
+  tab.resize(each(360, 1400), 800)
+  (names, lanes) = (tab.bounding_boxes(css(".name")), tab.bounding_boxes(css(".lane")))
+  expect names.size == 5 and lanes.size == 5
+  for i, text in tab.bounding_boxes(css(".name span")) {
+    expect names[i].y == lanes[i].y and names[i].height == lanes[i].height
+    expect text.height <= names[i].height and text.width <= names[i].width
+    expect not tab.overflows_horizontally(css(".name:nth-child({i + 1}) span"))
+  }
+
+  expect lanes[1].height == 26.0 and lanes[2].height > 26.0
+  expect tab.bounding_box(css(".names .depths")).y == tab.bounding_box(css(".sleep")).y
 }
