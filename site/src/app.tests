@@ -71,6 +71,7 @@ test "a whole-number field says what it wants, and keeps what was typed" {
     ("Edit Log", "Every (minutes)", "Every", "1 to 1,440"),
     ("Edit Log", "May be late (minutes)", "May be late", "0 to 1,439"),
     ("Edit Log", "Energy a run (mJ)", "Energy a run", "0 to 1,000,000"),
+    ("Edit Log", "Most slack (minutes)", "Most slack", "0 to 1,439"),
     ("Edit costs", "A wakeup (mJ)", "A wakeup", "0 to 1,000,000"),
     ("Edit costs", "A radio start (mJ)", "A radio start", "0 to 1,000,000"),
     ("Edit costs", "Drawing a page (mJ)", "Drawing a page", "0 to 1,000,000"),

@@ -103,6 +103,9 @@ test "a file that breaks a rule is refused, and changes nothing" {
     ("\{", "<"),
     (`"slack":10`, `"slack":480`),
     (`"period":480`, `"period":0`),
+    (`"slack":10`, `"slack":10,"most_slack":480`),
+    (`"slack":10`, `"slack":10,"due_range":{"earliest":30,"latest":10}`),
+    (`"slack":10`, `"slack":10,"due_range":{"earliest":30}`),
     (`"Mail"`, `"Sync"`),
     (`"start":32700`, `"start":86399`),
     (`"power":100,`, `"power":1000,`),

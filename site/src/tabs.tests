@@ -2,7 +2,7 @@
 import json
 import test_tabs { BrowserTab, css }
 import ./helpers { open_day, text_of }
-import ./rules/chores { Chore }
+import ./rules/chores { Chore, DueRange }
 import ./rules/examples { Example }
 import ./rules/reading { Sitting }
 import ./rules/samples { small_day }
@@ -119,7 +119,16 @@ fn expect_one_change_each(button: Str, newest: Setup, entries: [Entry]) {
 test "the chore's form changes just the fields that were changed in it" {
   var newest = small_day
   newest.chores = [
-    Chore { name: "Clock", period: 99, slack: 9, first_due: 9, needs_radio: true, work: 9 },
+    Chore {
+      name: "Clock",
+      period: 99,
+      slack: 9,
+      first_due: 9,
+      needs_radio: true,
+      work: 9,
+      most_slack: 19,
+      due_range: DueRange { earliest: 5, latest: 29 },
+    },
   ]
   expect_one_change_each("Edit Clock", newest, [
     Entry { label: "Name", typed: "Watch", before: "Clock", after: "Watch" },
@@ -128,6 +137,9 @@ test "the chore's form changes just the fields that were changed in it" {
     Entry { ..entry("First due", "first_due", 9, 7), typed: "00:07" },
     entry("Energy a run (mJ)", "work", 9, 7),
     Entry { label: "Needs the radio", typed: "", before: "true", after: "true" },
+    entry("Most slack (minutes)", "most_slack", 19, 17),
+    Entry { ..entry("Earliest first due", "earliest", 5, 7), typed: "00:07" },
+    Entry { ..entry("Latest first due", "latest", 29, 27), typed: "00:27" },
   ])
 }
 

@@ -6,8 +6,14 @@ pub type Period = Int where 1 <= it <= minutes_in_day, "Give from 1 to 1,440 min
 pub type Slack = Int where 0 <= it < minutes_in_day, "Give from 0 to 1,439 minutes."
 pub type Millijoules = Int where 0 <= it <= 1_000_000, "Give from 0 to 1,000,000 mJ."
 
+// Both ends are included.
+pub data DueRange { earliest: MinuteOfDay, latest: MinuteOfDay } where earliest <= latest
+
 // A chore is due at `first_due`, and then every `period` minutes until midnight. Each time, it may
 // start up to `slack` minutes late, but it has to start before it's due again.
+//
+// `most_slack` and `due_range` are the limits within which a search may change `slack` and
+// `first_due`. Without one, it leaves that setting alone. They don't bind an edit by hand.
 pub data Chore {
   name: Name,
   period: Period,
@@ -15,7 +21,9 @@ pub data Chore {
   first_due: MinuteOfDay = 0,
   needs_radio: Bool = false,
   work: Millijoules = 0,
-} where slack < period
+  most_slack: Slack? = none,
+  due_range: DueRange? = none,
+} where slack < period and (most_slack else 0) < period
 
 // How many times it's due in a day.
 pub spec fn Chore.times_due(self) -> Int { (1439 - @first_due) / @period + 1 }

@@ -1,6 +1,6 @@
 // Changes that a person asks for, and the reasons for which one can be refused.
 import unicode
-import ./chores { Chore, Millijoules, Name, Period, Slack }
+import ./chores { Chore, DueRange, Millijoules, Name, Period, Slack }
 import ./clock { day, minute, minutes_text, parse_time, time_text }
 import ./reading { Pace, Pages, Sitting, is_turned, page_turns }
 import ./setup { Setup, max_chores, max_pages }
@@ -14,6 +14,9 @@ pub type Refusal =
   | bad_name
   | name_taken
   | too_much_slack(period: Int)
+  | too_high_a_limit(period: Int)
+  | half_a_range
+  | backwards_range
   | too_many_chores
   | not_deeper(deeper: Depth, lighter: Depth)
 
@@ -25,6 +28,9 @@ pub table message_for(refusal: Refusal) -> Text {
   :bad_name                    => "Give the chore a short name."
   :name_taken                  => "Another chore has that name."
   :too_much_slack(period)      => "It has to start before it's due again, so it can be up to {minutes_text(period - 1)} late."
+  :too_high_a_limit(period)    => "The most slack has to be below the period, so it can be up to {minutes_text(period - 1)}."
+  :half_a_range                => "Give both the earliest and the latest first due, or leave both blank."
+  :backwards_range             => "The earliest first due can't be after the latest."
   :too_many_chores             => "A day can have up to {max_chores} chores."
   :not_deeper(deeper, lighter) => "{deeper.label} has to draw less power than {lighter.label}, and cost at least as much to enter and leave."
 }
@@ -69,6 +75,9 @@ pub data ChoreDraft {
   first_due: Text = "00:00",
   needs_radio: Bool = false,
   work: Millijoules? = 50,
+  most_slack: Slack? = none,
+  earliest_due: Text = "",
+  latest_due: Text = "",
 }
 
 pub fn ChoreDraft.of(chore: Chore) -> ChoreDraft {
@@ -79,6 +88,9 @@ pub fn ChoreDraft.of(chore: Chore) -> ChoreDraft {
     first_due: time_text(chore.first_due * minute),
     needs_radio: chore.needs_radio,
     work: chore.work,
+    most_slack: chore.most_slack,
+    earliest_due: chore.due_range.map(range => time_text(range.earliest * minute)) else "",
+    latest_due: chore.due_range.map(range => time_text(range.latest * minute)) else "",
   }
 }
 
@@ -96,6 +108,9 @@ pub fn ChoreDraft.caught_up(self, opened: ChoreDraft, newest: ChoreDraft) -> Cho
     first_due: updated(@first_due, opened.first_due, newest.first_due),
     needs_radio: updated(@needs_radio, opened.needs_radio, newest.needs_radio),
     work: updated(@work, opened.work, newest.work),
+    most_slack: updated(@most_slack, opened.most_slack, newest.most_slack),
+    earliest_due: updated(@earliest_due, opened.earliest_due, newest.earliest_due),
+    latest_due: updated(@latest_due, opened.latest_due, newest.latest_due),
   }
 }
 
@@ -104,7 +119,25 @@ pub fn ChoreDraft.to_chore(self) -> Chore {
   first_due = parse_time(@first_due) else fail Refusal.blank_field
   (some(period), some(slack), some(work)) = (@period, @slack, @work) else fail Refusal.blank_field
   if slack >= period { fail Refusal.too_much_slack(period) }
-  Chore { name, period, slack, first_due, needs_radio: @needs_radio, work }
+  if @most_slack is some(most) and most >= period { fail Refusal.too_high_a_limit(period) }
+  Chore {
+    name,
+    period,
+    slack,
+    first_due,
+    needs_radio: @needs_radio,
+    work,
+    most_slack: @most_slack,
+    due_range: @to_due_range(),
+  }
+}
+
+fn ChoreDraft.to_due_range(self) -> DueRange? {
+  if @earliest_due.is_empty() and @latest_due.is_empty() { return none }
+  earliest = parse_time(@earliest_due) else fail Refusal.half_a_range
+  latest = parse_time(@latest_due) else fail Refusal.half_a_range
+  if earliest > latest { fail Refusal.backwards_range }
+  DueRange { earliest, latest }
 }
 
 // Puts the chore in place of the one called `replaced`, or at the end if there's no such chore.

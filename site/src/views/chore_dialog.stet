@@ -84,6 +84,7 @@ view ChoreForm(replaced: Text?, first: ChoreDraft, on.close) {
       <label>
         <input type="checkbox" role="switch" checked={edit @draft.needs_radio}/>"Needs the radio"
       </label>
+      <LimitFields draft={edit @draft} on.problem={@problem = value}/>
       if not @problem.is_empty() { <p class="alert danger" role="alert">{@problem}</p> }
       <footer>
         if replaced is some(name) {
@@ -103,4 +104,35 @@ view ChoreForm(replaced: Text?, first: ChoreDraft, on.close) {
       </footer>
     </form>
   </dialog.AlertDialog>
+}
+
+view LimitFields(edit draft: ChoreDraft, on.problem: Text) {
+  <fieldset>
+    <legend>"Limits for the search"</legend>
+    <small class="muted">
+      "It leaves a setting alone if its limit is blank. Your own edits aren't bound."
+    </small>
+    <div class="field-grid">
+      <label>"Earliest first due" <input type="time" value={edit @draft.earliest_due}/></label>
+      <label>"Latest first due" <input type="time" value={edit @draft.latest_due}/></label>
+      <label>
+        "Most slack (minutes)"
+        <input
+          inputmode="numeric"
+          value={edit @draft.most_slack}
+          on.invalid.prevent={on.problem(wanted_in("Most slack", :slack))}
+        />
+      </label>
+      // Some browsers make it hard to empty a time field.
+      <button
+        type="button"
+        on.click={
+          (@draft.most_slack, @draft.earliest_due, @draft.latest_due) = (none, "", "")
+          on.problem("")
+        }
+      >
+        "Clear the limits"
+      </button>
+    </div>
+  </fieldset>
 }

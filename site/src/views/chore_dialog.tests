@@ -86,3 +86,65 @@ test "saving a form keeps the slack that another tab set while it was open" {
   first.click("Save")
   expect first.value("Minutes that it may be late") == "77"
 }
+
+fn type_limits(tab: BrowserTab, limits: [Str]) {
+  for i, field in limit_fields { tab.type(field, limits[i]) }
+}
+
+const limit_fields: List<Text> = ["Most slack (minutes)", "Earliest first due", "Latest first due"]
+
+fn saved_limits(tab: BrowserTab) -> List<Text> {
+  tab.click("Edit Flush logs")
+  limits = limit_fields.map(field => tab.value(field))
+  tab.click("Cancel")
+  limits
+}
+
+test "limits that make no sense are refused, and the form says why" {
+  tab = open_tab("/")
+  tab.click("Edit Flush logs")
+  half_filled = "Give both the earliest and the latest first due, or leave both blank."
+  for (most, earliest, latest, reason) in [
+    ("60", "", "", "The most slack has to be below the period, so it can be up to 59 min."),
+    ("", "00:30", "00:10", "The earliest first due can't be after the latest."),
+    ("", "00:30", "", half_filled),
+    ("", "", "00:10", half_filled),
+  ] {
+    type_limits(tab, [most, earliest, latest])
+    expect problem_on_saving(tab) == reason
+  }
+
+  type_limits(tab, ["59", "", ""])
+  tab.type("May be late (minutes)", "5")
+  tab.type("Every (minutes)", "30")
+  expect problem_on_saving(tab)
+    == "The most slack has to be below the period, so it can be up to 29 min."
+  tab.click("Cancel")
+  expect tab.is_disabled("Undo")
+}
+
+// The chore's own slack is 40, and it's first due at 00:25, so it's outside some of these.
+test "limits survive a reload, and a trip through a file" {
+  limits: List<Text> = each(["0", "00:10", "00:10"], ["59", "", ""], ["", "00:00", "23:59"])
+  tab = open_tab("/")
+  tab.click("Edit Flush logs")
+  type_limits(tab, limits.map(limit => limit[..]))
+  tab.click("Save")
+  tab.reload()
+  expect saved_limits(tab) == limits
+
+  tab.click("Save this day to a file")
+  other = open_tab("/", browser: "another")
+  other.add_file("mine.json", "application/json", tab.downloads()[0].body)
+  other.type(css("input[type=file]"), "mine.json")
+  expect saved_limits(other) == limits
+}
+
+test "limits are cleared by one button" {
+  tab = open_tab("/")
+  expect saved_limits(tab) == ["40", "00:00", "00:59"]
+  tab.click("Edit Flush logs")
+  tab.click("Clear the limits")
+  tab.click("Save")
+  expect saved_limits(tab) == ["", "", ""]
+}
