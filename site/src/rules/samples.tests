@@ -7,7 +7,8 @@
 //   Mail         02:00 to 02:00  02:00    Its deadline forces wakeup 2, and starts the radio.
 //   Clock        09:00 to 09:10  09:05    It joins the first of three page turns, 30 s apart.
 //   Clock        17:00 to 17:10  17:10    Its deadline forces wakeup 6.
-import ./chores { Chore }
+import ./chores { Chore, DueRange }
+import ./examples { Example }
 import ./reading { Sitting }
 import ./setup { Hardware, Setup }
 import ./sleep { SleepState, SleepStates }
@@ -53,3 +54,11 @@ pub const late_day = Setup {
   ],
   sittings: [Sitting { start: 85_800, pages: 1, pace: 1 }],
 }
+
+// An hourly chore that can't be late, needs no radio and costs nothing to run.
+pub fn hourly(name: Str, first_due: Int) -> Chore { Chore { name, period: 60, slack: 0, first_due } }
+
+pub fn between(earliest: Int, latest: Int) -> DueRange { DueRange { earliest, latest } }
+
+// A day with the examples' costs, and no reading.
+pub fn day_of(chores: [Chore]) -> Setup { Setup { ..Example.blank.setup(), chores } }
