@@ -11,6 +11,7 @@ import ./views/loosener { Loosener }
 import ./views/overview { Overview }
 import ./views/page_turns { PageTurns }
 import ./views/reasons { Reasons }
+import ./views/savings { Savings }
 import ./views/scoreboard { Scoreboard }
 import ./views/timeline { Legend, Timeline, ZoomButtons }
 import ./views/toolbar { Toolbar }
@@ -37,6 +38,7 @@ view Page() {
       </div>
       <div class="pile sidebar"><Loosener/><PageTurns/></div>
     </div>
+    <Savings/>
     <div class="with-sidebar"><ChoreTable/><EnergyBill/></div>
     <ChoreDialog/>
     if commands.shows_help { <Help/> }

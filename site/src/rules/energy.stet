@@ -116,6 +116,10 @@ pub fn totals(setup: Setup, plan: Plan) -> Totals {
   }
 }
 
+pub fn days_text(figures: Totals) -> Text {
+  figures.battery_days.map(days => "{days.to_fixed(1)} days") else "no limit"
+}
+
 // Gives "840 mJ" or "12.5 J".
 pub fn energy_text(microjoules: Int) -> Text {
   joules = F64(microjoules) / 1_000_000.0

@@ -1,6 +1,6 @@
 // The day's four main figures, each beside what it would be without sharing.
 import ../bench
-import ../rules/energy { Totals, energy_text }
+import ../rules/energy { Totals, days_text, energy_text }
 
 table Figure | label: Str {
   timers     | "Timer wakeups"
@@ -16,7 +16,7 @@ fn Figure.text(self, totals: Totals) -> Text {
     :timers => totals.timers.with_commas()
     :radio => totals.radio_starts.with_commas()
     :energy => energy_text(totals.energy)
-    :battery => totals.battery_days.map(days => "{days.to_fixed(1)} days") else "no limit"
+    :battery => days_text(totals)
   }
 }
 

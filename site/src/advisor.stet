@@ -1,0 +1,71 @@
+// The search for battery life. It runs in a worker, so that the page stays usable.
+import worker
+import ./bench
+import ./rules/search { Progress, Ranking, Search }
+import ./rules/setup { Setup }
+
+// That takes under a tenth of a second, even with the fullest day.
+const trials_at_a_time = 32
+
+pub type Stage =
+  | idle
+  | searching(Progress)
+  | stopped
+  | no_worker
+  | suggested(Ranking)
+  | applied
+  | outdated
+
+pub var stage = Stage.idle
+
+// The day that `stage` is about.
+var studied: Setup? = none
+
+task drop_old_results {
+  restart on bench.current
+
+  if @studied is some(day) and day != bench.current {
+    end_with(if @stage is :applied { :idle } else { :outdated })
+  }
+}
+
+fn end_with(last: Stage) {
+  suggest.stop()
+  (@stage, @studied) = (last, none)
+}
+
+pub fn stop() { end_with(:stopped) }
+pub fn discard() { end_with(:idle) }
+
+pub action suggest() {
+  restart if running
+
+  day = bench.newest()
+  @studied = day
+  ranking = await rank(day) else return end_with(:no_worker)
+  @stage = :suggested(ranking)
+}
+
+// This is none if the browser couldn't load the worker.
+fn rank(day: Setup) -> Ranking? {
+  var progress = Progress { tried: 0, total: 1 }
+  @stage = :searching(progress)
+  var remote = try await worker.keep(() => Search(day))
+  while progress.tried < progress.total {
+    progress = await remote.run((edit search) => search.advance(trials_at_a_time))
+    @stage = :searching(progress)
+  }
+
+  await remote.run((edit search) => search.ranking())
+}
+
+data DayChanged {}
+
+// A tab that was frozen only finds out here that another has changed the day.
+pub fn apply(better: Setup) {
+  bench.change(day => if @studied == day { better } else { fail DayChanged {} }) catch _ {
+    return end_with(:outdated)
+  }
+
+  (@stage, @studied) = (:applied, better)
+}

@@ -1,0 +1,1 @@
+.chore { overflow-wrap: anywhere; white-space: normal }

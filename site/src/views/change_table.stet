@@ -1,0 +1,75 @@
+// Changes that a search found, each with the figures that it gives.
+import fields
+import extra/data_table
+import ../advisor
+import ../rules/changes { Setting }
+import ../rules/clock { minute, minutes_text, time_text }
+import ../rules/energy { days_text, energy_text }
+import ../rules/search { Suggestion }
+
+data Row {
+  position: Int,
+  chore: Text,
+  change: Text,
+  saved: Text,
+  timers: Int,
+  radio_starts: Int,
+  energy: Text,
+  life: Text,
+}
+
+Row is fields.Fields
+
+fn value_text(setting: Setting, minutes: Int) -> Text {
+  match setting {
+    :first_due => time_text(minutes * minute)
+    :slack => minutes_text(minutes)
+  }
+}
+
+fn row_for(found: Suggestion, position: Int) -> Row {
+  setting = found.change.setting
+  Row {
+    position,
+    chore: found.day.chores[found.change.chore].name,
+    change: "{setting.label} {value_text(setting, found.was)} to {value_text(setting, found.change.value)}",
+    saved: energy_text(found.saved),
+    timers: found.totals.timers,
+    radio_starts: found.totals.radio_starts,
+    energy: energy_text(found.totals.energy),
+    life: days_text(found.totals),
+  }
+}
+
+// The order is part of the answer, so the table can't be sorted.
+pub view ChangeTable(label: Str, changes: [Suggestion]) {
+  live rows = List.filled_by(changes.size, i => row_for(changes[i], i))
+  live columns = [
+    data_table.column("chore", "Chore", sortable: false),
+    data_table.column("change", "Change", sortable: false),
+    data_table.column("saved", "Saves", sortable: false, numeric: true),
+    data_table.column("timers", "Timers", sortable: false, numeric: true),
+    data_table.column("radio_starts", "Radio starts", sortable: false, numeric: true),
+    data_table.column("energy", "Energy a day", sortable: false, numeric: true),
+    data_table.column("life", "Battery life", sortable: false, numeric: true),
+    data_table.actions_column("Apply", width: 88),
+  ]
+  live table = data_table.table(@rows, row => "{row.position}", @columns)
+
+  <data_table.Table table={@table} label={label}>
+    view cell(row, field) {
+      match field {
+        "chore" => <span class="chore">{row.chore}</span>
+        "actions" => <button
+          class="small"
+          aria-label="Apply to {row.chore}: {row.change}"
+          on.click={advisor.apply(changes[row.position].day)}
+        >
+          "Apply"
+        </button>
+        else => "{@table.cell_text(row, field)}"
+      }
+    }
+  </data_table.Table>
+  if @table.page_count > 1 { <data_table.Footer table={@table} label={label}/> }
+}

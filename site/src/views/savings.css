@@ -1,0 +1,8 @@
+#savings { outline: none; scroll-margin: 0.75rem }
+hgroup, p { margin: 0 }
+.controls { display: flex; flex-wrap: wrap; align-items: end; gap: 0.75rem 2rem }
+.searching { display: grid; grid-template-columns: minmax(0, 30rem) auto; align-items: center; justify-content: start; gap: 0 1rem }
+progress { width: 100% }
+
+/* It stays in the page while it's empty, so that a screen reader announces what's put in it. */
+[role="status"]:empty { position: absolute }

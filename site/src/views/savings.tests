@@ -1,0 +1,146 @@
+import json
+import test_tabs { BrowserTab, becomes_true, css, open_tab, wait }
+import ../helpers { open_day, position, text_of }
+import ../rules/chores { Chore }
+import ../rules/examples { Example }
+import ../rules/reading { Sitting }
+import ../rules/samples { between, day_of, hourly }
+import ../rules/setup { Setup }
+
+with test_tabs
+
+const commuter_figures = "204 | 39 | 610.9 J | 32.7 days"
+const outdated = "The day has changed, so that search no longer applies. Search again."
+
+fn figures(tab: BrowserTab) -> Text { text_of(tab, ".scoreboard strong") }
+fn status(tab: BrowserTab) -> Text { text_of(tab, "#savings > [role=status]") }
+
+fn rows(tab: BrowserTab) -> List<Text> {
+  tab.texts(css("#savings tbody td:nth-child(-n+7)")).chunks(7).map(cells => cells.join(", "))
+}
+
+fn suggest(tab: BrowserTab) {
+  tab.click("Suggest changes")
+  expect becomes_true(1m, () => not tab.is_visible("Stop"))
+}
+
+test "the commuter's suggestions are listed, and applying one is one step to undo" {
+  tab = open_tab("/")
+  suggest(tab)
+  expect rows(tab) == [
+    "Battery gauge, Slack 2 min to 8 min, 68.9 J, 137, 39, 542.0 J, 36.9 days",
+    "Fetch deliveries, Slack 5 min to 22 min, 52.4 J, 181, 32, 558.5 J, 35.8 days",
+    "Battery gauge, First due 00:04 to 00:11, 44.7 J, 161, 39, 566.2 J, 35.3 days",
+    "Sync progress, Slack 25 min to 30 min, 28.0 J, 204, 32, 582.9 J, 34.3 days",
+    "Panel temperature, First due 00:07 to 00:06, 22.6 J, 182, 39, 588.3 J, 34.0 days",
+    "Panel temperature, Slack 8 min to 11 min, 22.6 J, 182, 39, 588.3 J, 34.0 days",
+    "Fetch deliveries, First due 00:20 to 00:12, 20.6 J, 181, 40, 590.3 J, 33.8 days",
+  ]
+  expect figures(tab) == commuter_figures and tab.is_disabled("Undo")
+
+  tab.click("Apply to Sync progress: Slack 25 min to 30 min")
+  expect figures(tab) == "204 | 32 | 582.9 J | 34.3 days" and rows(tab).is_empty()
+  expect status(tab) == "Applied. The battery life is now 34.3 days, and Undo takes that back."
+  tab.click("Undo")
+  expect figures(tab) == commuter_figures and tab.is_disabled("Undo") and status(tab) == ""
+}
+
+test "an empty list says that nothing helps enough, if there are limits" {
+  tab = open_day(day_of([
+    Chore { ..hourly("A", 30), due_range: each(between(10, 1439), between(60, 70)) },
+  ]))
+  suggest(tab)
+  expect status(tab)
+    == "Nothing helps enough. No allowed change saves more than 1.50 J, which is what entering and leaving Hibernate costs."
+}
+
+// As the page saved it before chores had limits.
+const older_day: Str = embed "golden/commuter_without_limits.json"
+
+test "an older day has no limits, and a limit binds the search but not the slider" {
+  tab = open_tab("/")
+  tab.store(:local, "day", older_day)
+  tab.reload()
+  expect figures(tab) == commuter_figures and status(tab).starts_with("No limits are set")
+  suggest(tab)
+  expect status(tab).starts_with("No limits are set") and rows(tab).is_empty()
+
+  tab.click("Edit Fetch deliveries")
+  tab.type("May be late (minutes)", "8")
+  tab.type("Most slack (minutes)", "8")
+  tab.click("Save")
+  expect figures(tab).contains("615.7 J")
+  suggest(tab)
+  expect rows(tab).size == 1
+    and rows(tab)[0].starts_with("Fetch deliveries, Slack 8 min to 7 min, 5.58 J, ")
+  tab.type("Minutes that it may be late", "59")
+  expect text_of(tab, "#loosener .setting b") == "May be 59 min late"
+}
+
+test "a search shows its progress, leaves the page usable, and can be stopped" {
+  tab = open_tab("/")
+  tab.click("Suggest changes")
+  expect becomes_true(1s, () => text_of(tab, ".searching small").ends_with(" of 685"))
+  tried = tab.attribute(css("progress"), "value")
+  tab.click("Next wakeup")
+  wait(30ms)
+  expect position(tab) == "07:25 Wakeup 68 of 278"
+    and tab.attribute(css("progress"), "value") != tried
+  tab.click("Stop")
+  wait(10s)
+  expect status(tab) == "The search was stopped." and rows(tab).is_empty()
+  suggest(tab)
+  expect rows(tab).size == 7
+}
+
+test "a change to the day ends a search, and takes away its results" {
+  tab = open_tab("/")
+  if each(true, false) { suggest(tab) } else { tab.click("Suggest changes") }
+  if each(true, false) {
+    tab.click("Add page turns")
+  } else {
+    tab.store(:local, "day", json.encode(Example.untuned.setup()))
+  }
+
+  wait(10s)
+  expect status(tab) == outdated and rows(tab).is_empty()
+}
+
+test "a tab that missed another's save can't apply a suggestion over it" {
+  tab = open_tab("/")
+  suggest(tab)
+  theirs = json.encode(Example.untuned.setup())
+  tab.store(:local, "day", theirs, is_heard: false)
+  tab.click("Apply to Battery gauge: Slack 2 min to 8 min")
+  expect tab.stored(:local, "day") == theirs and status(tab) == outdated
+}
+
+test "a search starts from the newest day, even in a tab that hasn't heard of it" {
+  tab = open_tab("/")
+  day = day_of([hourly("A", 30), Chore { ..hourly("B", 0), slack: 10, most_slack: 45 }])
+  tab.store(:local, "day", json.encode(day), is_heard: false)
+  suggest(tab)
+  expect rows(tab) == ["B, Slack 10 min to 30 min, 42.0 J, 24, 0, 78.1 J, 256.0 days"]
+}
+
+// Each of these can join the next, or move to another's time.
+test "the longest list that a day can have is all there, on two pages" {
+  chores = List.filled_by(16, i => Chore {
+    name: "Chore {i}",
+    period: 1440,
+    slack: 0,
+    first_due: 600 + i * 15,
+    most_slack: 15,
+    due_range: between(840, 840),
+  })
+
+  var day = day_of(chores)
+  day.sittings.push(Sitting { start: 840 * 60, pages: 1, pace: 1 })
+  tab = open_day(day)
+  suggest(tab)
+  expect status(tab).starts_with("32 suggestions.") and rows(tab).size == 25
+  tab.click("Next page")
+  expect rows(tab).size == 7
+  tab.click("Apply to Chore 15: Slack 0 min to 15 min")
+  expect tab.stored(:local, "day") == json.encode(day.with_slack(15, 15))
+}
