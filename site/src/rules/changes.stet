@@ -56,13 +56,14 @@ pub fn Change.made_to(self, day: Setup) -> Setup {
   proved require is_allowed(day, self)
   claim day.differs_only_in_chores(result) and result.chores.size == day.chores.size
   claim every index, chore in day.chores {
-    result.chores[index] == if index != @chore {
-      chore
-    } else if @setting == :slack {
-      Chore { ..chore, slack: @value }
-    } else {
-      Chore { ..chore, first_due: @value }
-    }
+    result.chores[index]
+      == if index != @chore {
+        chore
+      } else if @setting == :slack {
+        Chore { ..chore, slack: @value }
+      } else {
+        Chore { ..chore, first_due: @value }
+      }
   }
 
   var chores = copy day.chores

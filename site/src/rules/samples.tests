@@ -56,7 +56,9 @@ pub const late_day = Setup {
 }
 
 // An hourly chore that can't be late, needs no radio and costs nothing to run.
-pub fn hourly(name: Str, first_due: Int) -> Chore { Chore { name, period: 60, slack: 0, first_due } }
+pub fn hourly(name: Str, first_due: Int) -> Chore {
+  Chore { name, period: 60, slack: 0, first_due }
+}
 
 pub fn between(earliest: Int, latest: Int) -> DueRange { DueRange { earliest, latest } }
 

@@ -140,25 +140,42 @@ pub fn plain_suggestions(day: Setup) -> List<(Setup, Int)> {
   found.sorted_by(it => -it.1)
 }
 
-// Limits for a sketched day's chores. Some leave out the present value, and some would lose runs.
+// Four chores are built from few values, so that savings often tie. Some limits leave out the
+// present value, and some would gain or lose runs. The reading and the costs come from `rest`.
 type Few = Int where 0 <= it < 4
-pub data LimitSketch { most_slack: Few, before: Few, width: Few }
-pub data LimitedSketch { day: Sketch, limits: [LimitSketch; 5] }
+
+pub data LimitedChore {
+  period: Few,
+  slack: Few,
+  first_due: Few,
+  needs_radio: Bool,
+  most_slack: Few,
+  before: Few,
+  width: Few,
+}
+
+pub data LimitedSketch { chores: [LimitedChore; 4], rest: Sketch }
 
 pub fn LimitedSketch.setup(self) -> Setup {
-  var day = @day.setup()
-  for i, edit chore in day.chores {
-    limits = @limits[i]
-    if limits.most_slack < 3 {
-      chore.most_slack = min([35, 60, 0][limits.most_slack], chore.period - 1)
+  chores = List.filled_by(4, i => {
+    sketch = @chores[i]
+    period = [120, 60, 1440, 90][sketch.period]
+    first_due = [1400, 20, 40, 0][sketch.first_due] + i * 10
+    earliest = max(0, first_due - [30, 45, 0, -5][sketch.before])
+    latest = min(earliest + [60, 90, 0, 0][sketch.width], 1439)
+    Chore {
+      name: "Chore {i}",
+      period,
+      slack: [0, 10, 5, 40][sketch.slack],
+      first_due,
+      needs_radio: sketch.needs_radio,
+      work: 10,
+      most_slack: if sketch.most_slack == 3 { none } else { [35, 59, 0][sketch.most_slack] },
+      due_range: if sketch.width == 3 { none } else { between(earliest, latest) },
     }
+  })
 
-    if limits.width == 3 { continue }
-    earliest = (chore.first_due - [20, 45, 0, -5][limits.before]).clamp(0, 1439)
-    chore.due_range = between(earliest, min(earliest + [40, 90, 0][limits.width], 1439))
-  }
-
-  day
+  Setup { ..@rest.setup(), chores }
 }
 
 test "the suggestions are a plain search's, with a simulated device's counts" (

@@ -5,7 +5,6 @@ import ../rules/chores { Chore }
 import ../rules/examples { Example }
 import ../rules/reading { Sitting }
 import ../rules/samples { between, day_of, hourly }
-import ../rules/setup { Setup }
 
 with test_tabs
 
