@@ -1,6 +1,7 @@
 // The search for battery life. It runs in a worker, so that the page stays usable.
 import worker
 import ./bench
+import ./rules/proposal { Days, Proposal }
 import ./rules/search { Progress, Ranking, Search }
 import ./rules/setup { Setup }
 
@@ -9,10 +10,11 @@ const trials_at_a_time = 32
 
 pub type Stage =
   | idle
-  | searching(Progress)
+  | searching(progress: Progress, so_far: Proposal?)
   | stopped
   | no_worker
   | suggested(Ranking)
+  | proposed(Proposal)
   | applied
   | outdated
 
@@ -30,30 +32,38 @@ task drop_old_results {
 }
 
 fn end_with(last: Stage) {
-  suggest.stop()
+  run_search.stop()
   (@stage, @studied) = (last, none)
 }
 
+pub fn suggest() { run_search(none) }
+pub fn propose(target: Days) { run_search(target) }
 pub fn stop() { end_with(:stopped) }
 pub fn discard() { end_with(:idle) }
 
-pub action suggest() {
+action run_search(target: Days?) {
   restart if running
 
   day = bench.newest()
   @studied = day
-  ranking = await rank(day) else return end_with(:no_worker)
-  @stage = :suggested(ranking)
+  @stage = await results_for(day, target) else :no_worker
+}
+
+fn results_for(day: Setup, target: Days?) -> Stage? {
+  days = target else return :suggested(try await rank(day, none))
+  var so_far = Proposal(day, days)
+  while so_far.outcome() is none { so_far.extend(try await rank(so_far.day, so_far)) }
+  :proposed(so_far)
 }
 
 // This is none if the browser couldn't load the worker.
-fn rank(day: Setup) -> Ranking? {
+fn rank(day: Setup, so_far: Proposal?) -> Ranking? {
   var progress = Progress { tried: 0, total: 1 }
-  @stage = :searching(progress)
+  @stage = :searching(progress, so_far)
   var remote = try await worker.keep(() => Search(day))
   while progress.tried < progress.total {
     progress = await remote.run((edit search) => search.advance(trials_at_a_time))
-    @stage = :searching(progress)
+    @stage = :searching(progress, so_far)
   }
 
   await remote.run((edit search) => search.ranking())

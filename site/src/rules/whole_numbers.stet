@@ -1,5 +1,6 @@
 // What the forms' whole-number fields take, to tell someone who has typed something else.
 import ./chores { Millijoules, Period, Slack }
+import ./proposal { Days }
 import ./reading { Pace, Pages }
 import ./setup { MilliwattHours }
 import ./sleep { Microwatts }
@@ -12,6 +13,7 @@ pub table Whole   | least: Int | most: Int {
   microwatts      | 0          | 10_000_000
   pages           | 1          | 500
   pace            | 1          | 3600
+  days | 1 | 10_000
 }
 
 pub fn wanted_in(field: Str, kind: Whole) -> Text {
@@ -29,6 +31,7 @@ test "each range is the one that its field's type allows" {
     :microwatts => Microwatts.of(number) is not none
     :pages => Pages.of(number) is not none
     :pace => Pace.of(number) is not none
+    :days => Days.of(number) is not none
   }
 
   expect fits == (kind.least <= number <= kind.most)

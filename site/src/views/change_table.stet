@@ -41,10 +41,11 @@ fn row_for(found: Suggestion, position: Int) -> Row {
   }
 }
 
-// The order is part of the answer, so the table can't be sorted.
-pub view ChangeTable(label: Str, changes: [Suggestion]) {
+// The order is part of the answer, so the table can't be sorted. Each of a proposal's steps builds
+// on the one before, so they can't be applied singly.
+pub view ChangeTable(label: Str, changes: [Suggestion], are_steps: Bool) {
   live rows = List.filled_by(changes.size, i => row_for(changes[i], i))
-  live columns = [
+  live columns: List<data_table.Column> = [
     data_table.column("chore", "Chore", sortable: false),
     data_table.column("change", "Change", sortable: false),
     data_table.column("saved", "Saves", sortable: false, numeric: true),
@@ -52,14 +53,14 @@ pub view ChangeTable(label: Str, changes: [Suggestion]) {
     data_table.column("radio_starts", "Radio starts", sortable: false, numeric: true),
     data_table.column("energy", "Energy a day", sortable: false, numeric: true),
     data_table.column("life", "Battery life", sortable: false, numeric: true),
-    data_table.actions_column("Apply", width: 88),
   ]
-  live table = data_table.table(@rows, row => "{row.position}", @columns)
+  live shown = if are_steps { @columns } else { @columns + [data_table.actions_column("Apply", width: 88)] }
+  live table = data_table.table(@rows, row => "{row.position}", @shown)
 
   <data_table.Table table={@table} label={label}>
     view cell(row, field) {
       match field {
-        "chore" => <span class="chore">{row.chore}</span>
+        "chore" => <span class="chore">if are_steps { "{row.position + 1}. " } {row.chore}</span>
         "actions" => <button
           class="small"
           aria-label="Apply to {row.chore}: {row.change}"

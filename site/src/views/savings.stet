@@ -4,7 +4,9 @@ import ../advisor
 import ../bench
 import ../rules/changes { has_limits }
 import ../rules/energy { days_text, energy_text }
+import ../rules/proposal { Days, Proposal }
 import ../rules/search { Progress, Ranking, too_little }
+import ../rules/whole_numbers { wanted_in }
 import ./change_table { ChangeTable }
 
 const no_limits =
@@ -20,12 +22,22 @@ pub view Savings() {
       <button class="primary" on.click={advisor.suggest()}>
         <Icon name={icons.search}/>"Suggest changes"
       </button>
+      <TargetForm/>
     </div>
     <p role="status">{@message}</p>
     match advisor.stage {
-      :searching(progress) => <Searching progress={progress}/>
+      :searching(progress, _) => <Searching progress={progress}/>
       :suggested(ranking) => if not ranking.suggestions.is_empty() {
-        <ChangeTable label="Suggestions" changes={ranking.suggestions}/>
+        <ChangeTable label="Suggestions" changes={ranking.suggestions} are_steps={false}/>
+      }
+      :proposed(proposal) => if not proposal.steps.is_empty() {
+        <ChangeTable label="Proposed steps" changes={proposal.steps} are_steps={true}/>
+        <div class="row">
+          <button class="primary" on.click={advisor.apply(proposal.day)}>
+            "Apply the proposal"
+          </button>
+          <button on.click={advisor.discard()}>"Discard"</button>
+        </div>
       }
       else => {}
     }
@@ -34,10 +46,13 @@ pub view Savings() {
 
 live message: Text = match advisor.stage {
   :idle => if has_limits(bench.current) { "" } else { no_limits }
-  :searching(_) => "Searching…"
+  :searching(_, none) => "Searching…"
+  :searching(_, some(so_far)) =>
+    "Searching for step {so_far.steps.size + 1}, from {days_text(so_far.totals)}…"
   :stopped => "The search was stopped."
   :no_worker => "The search couldn't be loaded. Check your connection, and try again."
   :suggested(ranking) => verdict_on(ranking)
+  :proposed(proposal) => outcome_of(proposal)
   :applied =>
     "Applied. The battery life is now {days_text(bench.totals)}, and Undo takes that back."
   :outdated => "The day has changed, so that search no longer applies. Search again."
@@ -50,6 +65,40 @@ fn verdict_on(ranking: Ranking) -> Text {
   }
 
   "{ranking.suggestions.size.with_noun("suggestion", "suggestions")}. Each row's figures are for that change alone."
+}
+
+fn outcome_of(proposal: Proposal) -> Text {
+  target = "The target of {proposal.target.with_noun("day", "days")}"
+  (life, steps) = (days_text(proposal.totals), proposal.steps.size.with_noun("step", "steps"))
+  match proposal.outcome() else panic("only a finished proposal is shown") {
+    :already_met => "{target} is already met, at {life}. There's nothing to apply."
+    :reached => "{target} is reached in {steps}, at {life}."
+    :missed => {
+      if not has_limits(proposal.day) { return "{target} is missed. {no_limits}" }
+      short = if life == "{proposal.target}.0 days" { "just under {life}" } else { life }
+      when = if proposal.steps.is_empty() { "" } else { " after {steps}" }
+      "{target} is missed{when}, at {short}. From there no single change helps enough, but it may still be possible with several at once, or with wider limits."
+    }
+  }
+}
+
+view TargetForm() {
+  var target: Days? = none
+  var is_refused = false
+
+  <form
+    on.submit={if @target is some(days) { advisor.propose(days) } else { @is_refused = true }}
+    on.input={@is_refused = false}
+  >
+    <label>
+      "Target life (days)"
+      <input inputmode="numeric" value={edit @target} on.invalid.prevent={@is_refused = true}/>
+    </label>
+    <button>"Propose steps"</button>
+    if @is_refused {
+      <p class="danger" role="alert">{wanted_in("Target life", :days)}</p>
+    }
+  </form>
 }
 
 view Searching(progress: Progress) {

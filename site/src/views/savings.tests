@@ -1,5 +1,5 @@
 import json
-import test_tabs { BrowserTab, becomes_true, css, open_tab, wait }
+import test_tabs { BrowserTab, becomes_true, css, open_tab, role, wait }
 import ../helpers { open_day, position, text_of }
 import ../rules/chores { Chore }
 import ../rules/examples { Example }
@@ -142,4 +142,106 @@ test "the longest list that a day can have is all there, on two pages" {
   expect rows(tab).size == 7
   tab.click("Apply to Chore 15: Slack 0 min to 15 min")
   expect tab.stored(:local, "day") == json.encode(day.with_slack(15, 15))
+}
+
+fn propose(tab: BrowserTab, days: Str) {
+  tab.type("Target life (days)", days)
+  tab.click("Propose steps")
+  expect becomes_true(1m, () => not tab.is_visible("Stop"))
+}
+
+// The day takes 610.8865 J at first, and then 541.9625, 480.8425 and 475.2065.
+const commuter_steps: List<Text> = [
+  "1. Battery gauge, Slack 2 min to 8 min, 68.9 J, 137, 39, 542.0 J, 36.9 days",
+  "2. Fetch deliveries, Slack 5 min to 28 min, 61.1 J, 114, 32, 480.8 J, 41.6 days",
+  "3. Battery gauge, First due 00:04 to 00:06, 5.64 J, 114, 32, 475.2 J, 42.0 days",
+]
+
+test "a proposal changes nothing until it's applied, and one Undo takes back all its steps" {
+  (days, count, verdict, after) = each(
+    ("40", 2, "is reached in 2 steps, at 41.6 days.", "114 | 32 | 480.8 J | 41.6 days"),
+    ("42", 3, "is reached in 3 steps, at 42.0 days.", "114 | 32 | 475.2 J | 42.0 days"),
+    (
+      "45",
+      3,
+      "is missed after 3 steps, at 42.0 days. From there no single change helps enough, but it may still be possible with several at once, or with wider limits.",
+      "114 | 32 | 475.2 J | 42.0 days",
+    ),
+  )
+
+  tab = open_tab("/")
+  propose(tab, days)
+  expect status(tab) == "The target of {days} days {verdict}"
+  expect rows(tab) == commuter_steps[..count] and tab.count(css("#savings tbody button")) == 0
+  expect figures(tab) == commuter_figures and tab.stored(:local, "day") is none
+
+  tab.click("Apply the proposal")
+  expect figures(tab) == after and not tab.is_visible("Apply the proposal")
+  tab.click("Undo")
+  expect figures(tab) == commuter_figures and tab.is_disabled("Undo")
+}
+
+test "a proposal can be discarded, and a target that's met has nothing to apply" {
+  tab = open_tab("/")
+  propose(tab, "40")
+  tab.click("Discard")
+  expect rows(tab).is_empty() and figures(tab) == commuter_figures and tab.is_disabled("Undo")
+  propose(tab, "30")
+  expect status(tab)
+    == "The target of 30 days is already met, at 32.7 days. There's nothing to apply."
+  expect not tab.is_visible("Apply the proposal")
+}
+
+// 78.06 J a day gives 255.96 days.
+test "a miss says if it only rounds to the target, or if there are no limits" {
+  tab = open_day(day_of([Chore { ..hourly("A", 30), most_slack: 0 }]))
+  propose(tab, "256")
+  expect status(tab).starts_with("The target of 256 days is missed, at just under 256.0 days.")
+  expect not tab.is_visible("Apply the proposal")
+  tab.store(:local, "day", older_day)
+  propose(tab, "10000")
+  expect status(tab).starts_with("The target of 10,000 days is missed. No limits are set")
+}
+
+test "a target has to be from 1 to 10,000 whole days" {
+  tab = open_tab("/")
+  for typed in ["", "0", "0.5", "10001"] {
+    propose(tab, typed)
+    expect tab.texts(role(:alert)) == ["“Target life” takes a whole number from 1 to 10,000."]
+    expect status(tab) == ""
+  }
+
+  propose(tab, "1")
+  expect tab.count(role(:alert)) == 0
+    and status(tab).starts_with("The target of 1 day is already met")
+}
+
+test "a proposal can be stopped between its steps, or replaced by another search" {
+  tab = open_tab("/")
+  tab.type("Target life (days)", "45")
+  tab.click("Propose steps")
+  expect becomes_true(1m, () => status(tab) == "Searching for step 2, from 36.9 days…")
+  is_stopped = each(true, false)
+  tab.click(if is_stopped { "Stop" } else { "Suggest changes" })
+  wait(1m)
+  expect rows(tab).size == if is_stopped { 0 } else { 7 }
+  expect not tab.is_visible("Apply the proposal") and figures(tab) == commuter_figures
+}
+
+test "a proposal can't bring back a chore that another tab deleted" {
+  first = open_tab("/")
+  propose(first, "40")
+  is_heard = each(true, false)
+  second = open_tab("/", browser: if is_heard { "tab" } else { "another" })
+  second.click("Edit Battery gauge")
+  second.click("Delete")
+  theirs = second.stored(:local, "day")
+  if not is_heard {
+    first.store(:local, "day", theirs.map(text => text[..]), is_heard: false)
+    first.click("Apply the proposal")
+  }
+
+  wait(1s)
+  expect status(first) == outdated and not first.is_visible("Apply the proposal")
+  expect first.stored(:local, "day") == theirs and not first.is_visible("Edit Battery gauge")
 }
