@@ -7,6 +7,7 @@ import ./views/chore_dialog { ChoreDialog }
 import ./views/chore_table { ChoreTable }
 import ./views/energy_bill { EnergyBill }
 import ./views/help { Help }
+import ./views/limits { Limits }
 import ./views/loosener { Loosener }
 import ./views/overview { Overview }
 import ./views/page_turns { PageTurns }
@@ -38,7 +39,7 @@ view Page() {
       </div>
       <div class="pile sidebar"><Loosener/><PageTurns/></div>
     </div>
-    <Savings/>
+    <div class="with-sidebar"><Savings/><Limits/></div>
     <div class="with-sidebar"><ChoreTable/><EnergyBill/></div>
     <ChoreDialog/>
     if commands.shows_help { <Help/> }

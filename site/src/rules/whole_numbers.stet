@@ -13,7 +13,7 @@ pub table Whole   | least: Int | most: Int {
   microwatts      | 0          | 10_000_000
   pages           | 1          | 500
   pace            | 1          | 3600
-  days | 1 | 10_000
+  days            | 1          | 10_000
 }
 
 pub fn wanted_in(field: Str, kind: Whole) -> Text {

@@ -1,11 +1,11 @@
 // Changes that a search found, each with the figures that it gives.
 import fields
 import extra/data_table
-import ../advisor
 import ../rules/changes { Setting }
 import ../rules/clock { minute, minutes_text, time_text }
 import ../rules/energy { days_text, energy_text }
 import ../rules/search { Suggestion }
+import ../rules/setup { Setup }
 
 data Row {
   position: Int,
@@ -43,7 +43,7 @@ fn row_for(found: Suggestion, position: Int) -> Row {
 
 // The order is part of the answer, so the table can't be sorted. Each of a proposal's steps builds
 // on the one before, so they can't be applied singly.
-pub view ChangeTable(label: Str, changes: [Suggestion], are_steps: Bool) {
+pub view ChangeTable(label: Str, changes: [Suggestion], are_steps: Bool, on.apply: Setup) {
   live rows = List.filled_by(changes.size, i => row_for(changes[i], i))
   live columns: List<data_table.Column> = [
     data_table.column("chore", "Chore", sortable: false),
@@ -54,17 +54,24 @@ pub view ChangeTable(label: Str, changes: [Suggestion], are_steps: Bool) {
     data_table.column("energy", "Energy a day", sortable: false, numeric: true),
     data_table.column("life", "Battery life", sortable: false, numeric: true),
   ]
-  live shown = if are_steps { @columns } else { @columns + [data_table.actions_column("Apply", width: 88)] }
+  live shown = if are_steps {
+    @columns
+  } else {
+    @columns + [data_table.actions_column("Apply", width: 88)]
+  }
+
   live table = data_table.table(@rows, row => "{row.position}", @shown)
 
   <data_table.Table table={@table} label={label}>
     view cell(row, field) {
       match field {
-        "chore" => <span class="chore">if are_steps { "{row.position + 1}. " } {row.chore}</span>
+        "chore" => <span class="chore">
+          if are_steps { "{row.position + 1}. " } {row.chore}
+        </span>
         "actions" => <button
           class="small"
           aria-label="Apply to {row.chore}: {row.change}"
-          on.click={advisor.apply(changes[row.position].day)}
+          on.click={on.apply(changes[row.position].day)}
         >
           "Apply"
         </button>

@@ -21,6 +21,10 @@ pub view Help() {
           "A deeper sleep draws less power, but costs more to enter and leave. It's chosen only if the gap repays that."
         </li>
       </ol>
+      <p>
+        <b>"To find more battery life, "</b>
+        "give chores limits. The page tries each slack and first-due time within them, one change at a time, and lists those that save the most energy. For a target, it takes the best change again and again."
+      </p>
       <p class="muted">
         "Chores take no time here, and the plan knows when pages will be turned. A real device has to guess that, so it would do somewhat worse. An edit plans the whole day again."
       </p>

@@ -4,6 +4,7 @@ import ../rules/chores { Chore }
 import ../rules/clock { minutes_text }
 import ../rules/loosening { Level }
 import ./chore_dialog { add_chore }
+import ./savings { go_to_savings }
 
 pub fn start_loosening(name: Str) {
   bench.choose(name)
@@ -56,6 +57,10 @@ view Controls(index: Size, chore: Chore) {
     <span>{minutes_text(chore.period - 1)}</span>
   </p>
   <Advice levels={@levels} name={chore.name}/>
+  <small class="muted">
+    "This counts only wakeups. "
+    <button class="link" on.click={go_to_savings()}>"Search by energy"</button>
+  </small>
 }
 
 // The drawing is 100 by 100. The most wakeups are at the top, and none at all at the bottom.

@@ -1,9 +1,11 @@
-#savings { outline: none; scroll-margin: 0.75rem }
+#savings { align-content: start; outline: none; scroll-margin: 0.75rem }
 hgroup, p { margin: 0 }
 .controls { display: flex; flex-wrap: wrap; align-items: end; gap: 0.75rem 2rem }
 form { display: flex; flex-flow: row wrap; align-items: end; gap: 0.5rem; margin: 0 }
 form label { width: 8.5rem; gap: 0.15rem; margin: 0; font-size: 0.8rem; font-weight: 400; color: var(--muted-foreground) }
-form input { width: 100%; min-width: 0 }
+form input { width: 100%; min-width: 0; font-size: 1rem }
+form button { align-self: end }
+form p { flex-basis: 100% }
 .searching { display: grid; grid-template-columns: minmax(0, 30rem) auto; align-items: center; justify-content: start; gap: 0 1rem }
 progress { width: 100% }
 

@@ -6,17 +6,31 @@ import ../rules/changes { has_limits }
 import ../rules/energy { days_text, energy_text }
 import ../rules/proposal { Days, Proposal }
 import ../rules/search { Progress, Ranking, too_little }
+import ../rules/setup { Setup }
 import ../rules/whole_numbers { wanted_in }
 import ./change_table { ChangeTable }
 
 const no_limits =
   "No limits are set, so there's nothing to search. Edit a chore to say how far it could change."
 
+pub fn go_to_savings() {
+  Window.focus("savings")
+  Window.scroll_to("savings")
+}
+
+// A long table goes away when it's used, which on a phone would leave the person far below it.
+fn apply(better: Setup) {
+  advisor.apply(better)
+  Window.scroll_into_view("savings")
+}
+
 pub view Savings() {
   <section class="sheet stack" id="savings" tabindex="-1">
     <hgroup>
       <h2>"Find more battery life"</h2>
-      <p class="muted">"Tries every slack and first-due time that the chores' limits allow."</p>
+      <p class="muted">
+        "Tries every slack and first-due time that the chores' limits allow. Ask for the best single changes, or for steps toward a target."
+      </p>
     </hgroup>
     <div class="controls">
       <button class="primary" on.click={advisor.suggest()}>
@@ -28,17 +42,26 @@ pub view Savings() {
     match advisor.stage {
       :searching(progress, _) => <Searching progress={progress}/>
       :suggested(ranking) => if not ranking.suggestions.is_empty() {
-        <ChangeTable label="Suggestions" changes={ranking.suggestions} are_steps={false}/>
+        <ChangeTable
+          label="Suggestions"
+          changes={ranking.suggestions}
+          are_steps={false}
+          on.apply={apply(value)}
+        />
       }
       :proposed(proposal) => if not proposal.steps.is_empty() {
         <ChangeTable label="Proposed steps" changes={proposal.steps} are_steps={true}/>
         <div class="row">
-          <button class="primary" on.click={advisor.apply(proposal.day)}>
-            "Apply the proposal"
-          </button>
+          <button class="primary" on.click={apply(proposal.day)}>"Apply the proposal"</button>
           <button on.click={advisor.discard()}>"Discard"</button>
         </div>
       }
+      // The second click of a double click on Apply could land here.
+      :applied => <div>
+        <button on.click={if event.click_count <= 1 { bench.undo() }}>
+          "Take it back"
+        </button>
+      </div>
       else => {}
     }
   </section>
@@ -53,8 +76,7 @@ live message: Text = match advisor.stage {
   :no_worker => "The search couldn't be loaded. Check your connection, and try again."
   :suggested(ranking) => verdict_on(ranking)
   :proposed(proposal) => outcome_of(proposal)
-  :applied =>
-    "Applied. The battery life is now {days_text(bench.totals)}, and Undo takes that back."
+  :applied => "Applied. The battery life is now {days_text(bench.totals)}."
   :outdated => "The day has changed, so that search no longer applies. Search again."
 }
 

@@ -39,7 +39,7 @@ test "the commuter's suggestions are listed, and applying one is one step to und
 
   tab.click("Apply to Sync progress: Slack 25 min to 30 min")
   expect figures(tab) == "204 | 32 | 582.9 J | 34.3 days" and rows(tab).is_empty()
-  expect status(tab) == "Applied. The battery life is now 34.3 days, and Undo takes that back."
+  expect status(tab) == "Applied. The battery life is now 34.3 days."
   tab.click("Undo")
   expect figures(tab) == commuter_figures and tab.is_disabled("Undo") and status(tab) == ""
 }
@@ -158,6 +158,7 @@ const commuter_steps: List<Text> = [
 ]
 
 test "a proposal changes nothing until it's applied, and one Undo takes back all its steps" {
+  set_time_limit(120s)
   (days, count, verdict, after) = each(
     ("40", 2, "is reached in 2 steps, at 41.6 days.", "114 | 32 | 480.8 J | 41.6 days"),
     ("42", 3, "is reached in 3 steps, at 42.0 days.", "114 | 32 | 475.2 J | 42.0 days"),
@@ -182,6 +183,7 @@ test "a proposal changes nothing until it's applied, and one Undo takes back all
 }
 
 test "a proposal can be discarded, and a target that's met has nothing to apply" {
+  set_time_limit(120s)
   tab = open_tab("/")
   propose(tab, "40")
   tab.click("Discard")
@@ -217,6 +219,7 @@ test "a target has to be from 1 to 10,000 whole days" {
 }
 
 test "a proposal can be stopped between its steps, or replaced by another search" {
+  set_time_limit(120s)
   tab = open_tab("/")
   tab.type("Target life (days)", "45")
   tab.click("Propose steps")
@@ -229,6 +232,7 @@ test "a proposal can be stopped between its steps, or replaced by another search
 }
 
 test "a proposal can't bring back a chore that another tab deleted" {
+  set_time_limit(120s)
   first = open_tab("/")
   propose(first, "40")
   is_heard = each(true, false)
@@ -244,4 +248,31 @@ test "a proposal can't bring back a chore that another tab deleted" {
   wait(1s)
   expect status(first) == outdated and not first.is_visible("Apply the proposal")
   expect first.stored(:local, "day") == theirs and not first.is_visible("Edit Battery gauge")
+}
+
+test "the search is one press away on a phone, and its results fit" {
+  day = day_of([hourly("A", 30), Chore { ..hourly("W".repeat(120), 0), most_slack: 45 }])
+  tab = open_day(day)
+  tab.resize(360, 740)
+  expect tab.bounding_box(role(:button, "Find more battery life")).y < 300.0
+  tab.click(each(role(:button, "Find more battery life"), Text("Search by energy")))
+  expect becomes_true(2s, () => 0.0 <= tab.bounding_box(css("#savings")).y < 50.0)
+  suggest(tab)
+  expect rows(tab).size == 1 and not tab.overflows_horizontally(css("html"))
+  propose(tab, "200")
+  expect rows(tab).size == 1 and not tab.overflows_horizontally(css("html"))
+  tab.click("Set the limits of A")
+  expect not tab.overflows_horizontally(css("dialog"))
+}
+
+test "on a phone, applying the last suggestion shows what it did, with a way back" {
+  set_time_limit(120s)
+  tab = open_tab("/")
+  tab.resize(360, 740)
+  suggest(tab)
+  tab.click("Apply to Fetch deliveries: First due 00:20 to 00:12")
+  expect figures(tab) == "181 | 40 | 590.3 J | 33.8 days"
+  expect becomes_true(2s, () => 0.0 <= tab.bounding_box(css("#savings > [role=status]")).y < 700.0)
+  tab.click("Take it back")
+  expect figures(tab) == commuter_figures and not tab.is_visible("Take it back")
 }

@@ -10,6 +10,7 @@ import ../bench
 import ../commands
 import ../rules/examples { Example }
 import ../rules/setup { Setup }
+import ./savings { go_to_savings }
 
 const max_file_size = 1_000_000
 
@@ -73,6 +74,9 @@ pub view Toolbar() {
       </p>
     </hgroup>
     <div class="tools">
+      <button class="savings" on.click={go_to_savings()}>
+        <Icon name={icons.battery_plus}/>"Find more battery life"
+      </button>
       <button
         class="icon ghost"
         aria-label="Undo"
