@@ -1,6 +1,7 @@
 // The search for battery life. It runs in a worker, so that the page stays usable.
 import worker
 import ./bench
+import ./rules/energy { Totals }
 import ./rules/proposal { Days, Proposal }
 import ./rules/search { Progress, Ranking, Search }
 import ./rules/setup { Setup }
@@ -8,9 +9,12 @@ import ./rules/setup { Setup }
 // That takes under a tenth of a second, even with the fullest day.
 const trials_at_a_time = 32
 
+// How far a proposal has got.
+pub data SoFar { steps: Int, totals: Totals }
+
 pub type Stage =
   | idle
-  | searching(progress: Progress, so_far: Proposal?)
+  | searching(progress: Progress, so_far: SoFar?)
   | stopped
   | no_worker
   | suggested(Ranking)
@@ -51,13 +55,17 @@ action run_search(target: Days?) {
 
 fn results_for(day: Setup, target: Days?) -> Stage? {
   days = target else return :suggested(try await rank(day, none))
-  var so_far = Proposal(day, days)
-  while so_far.outcome() is none { so_far.extend(try await rank(so_far.day, so_far)) }
-  :proposed(so_far)
+  var built = Proposal(day, days)
+  while built.outcome() is none {
+    so_far = SoFar { steps: built.steps.size, totals: built.totals }
+    built.extend(try await rank(built.day, so_far))
+  }
+
+  :proposed(built)
 }
 
 // This is none if the browser couldn't load the worker.
-fn rank(day: Setup, so_far: Proposal?) -> Ranking? {
+fn rank(day: Setup, so_far: SoFar?) -> Ranking? {
   var progress = Progress { tried: 0, total: 1 }
   @stage = :searching(progress, so_far)
   var remote = try await worker.keep(() => Search(day))

@@ -71,7 +71,7 @@ live message: Text = match advisor.stage {
   :idle => if has_limits(bench.current) { "" } else { no_limits }
   :searching(_, none) => "Searching…"
   :searching(_, some(so_far)) =>
-    "Searching for step {so_far.steps.size + 1}, from {days_text(so_far.totals)}…"
+    "Searching for step {so_far.steps + 1}, from {days_text(so_far.totals)}…"
   :stopped => "The search was stopped."
   :no_worker => "The search couldn't be loaded. Check your connection, and try again."
   :suggested(ranking) => verdict_on(ranking)
