@@ -22,10 +22,14 @@ pub spec fn is_allowed(day: Setup, change: Change) -> Bool {
   chore = day.chores.get(change.chore) else return false
   match change.setting {
     :slack => chore.most_slack is some(most) and 0 <= change.value <= most
-    :first_due => chore.due_range is some(range)
-      and range.earliest <= change.value <= range.latest
-      and Chore { ..chore, first_due: change.value }.times_due() == chore.times_due()
+    :first_due => can_move_to(chore, change.value)
   }
+}
+
+spec fn can_move_to(chore: Chore, first_due: Int) -> Bool {
+  chore.due_range is some(range)
+    and range.earliest <= first_due <= range.latest
+    and Chore { ..chore, first_due }.times_due() == chore.times_due()
 }
 
 pub fn has_limits(day: Setup) -> Bool {
@@ -37,19 +41,44 @@ pub fn allowed_changes(day: Setup) -> List<Change> {
 
   var found = List<Change>()
   for index, chore in day.chores {
-    if chore.most_slack is some(most) {
-      for value in 0..most + 1 { found.push(Change { chore: index, setting: :slack, value }) }
+    invariant every change: Change {
+      found.has(change) == (change.chore < index and is_allowed(day, change))
     }
 
-    range = chore.due_range else continue
-    repeats = (1439 - chore.first_due) / chore.period
-    for value in range.earliest..range.latest + 1 {
-      if (1439 - value) / chore.period != repeats { continue }
-      found.push(Change { chore: index, setting: :first_due, value })
-    }
+    found.extend(changes_to(index, :slack, slacks_for(chore)))
+    found.extend(changes_to(index, :first_due, moves_for(chore)))
   }
 
   found
+}
+
+fn changes_to(chore: Size, setting: Setting, values: [Int]) -> List<Change> {
+  claim every it: Change {
+    result.has(it) == (it.chore == chore and it.setting == setting and values.has(it.value))
+  }
+
+  values.map(value => Change { chore, setting, value })
+}
+
+fn slacks_for(chore: Chore) -> List<Int> {
+  claim every value: Int {
+    result.has(value) == (chore.most_slack is some(most) and 0 <= value <= most)
+  }
+
+  most = chore.most_slack else return []
+  slacks = List.filled_by(most + 1, value => value)
+  prove every value in 0..=most { slacks[value] == value }
+  slacks
+}
+
+fn moves_for(chore: Chore) -> List<Int> {
+  claim every value: Int { result.has(value) == can_move_to(chore, value) }
+
+  range = chore.due_range else return []
+  repeats = (1439 - chore.first_due) / chore.period
+  times = List.filled_by(range.latest - range.earliest + 1, i => range.earliest + i)
+  prove every time in range.earliest..=range.latest { times[time - range.earliest] == time }
+  times.filter(time => (1439 - time) / chore.period == repeats)
 }
 
 pub fn Change.made_to(self, day: Setup) -> Setup {

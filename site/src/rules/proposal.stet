@@ -1,6 +1,7 @@
 // A way toward a battery life, which takes the top suggestion at each step.
+import ./changes { Change }
 import ./energy { Totals }
-import ./search { Ranking, Suggestion, totals_of }
+import ./search { Ranking, Suggestion, is_suggested_for, is_top_for, is_worth_making, totals_of }
 import ./setup { Setup }
 
 pub type Days = Int where 1 <= it <= 10_000, "Give from 1 to 10,000 days."
@@ -17,13 +18,43 @@ pub type Proposal {
   pub readonly totals: Totals,
   is_stuck: Bool,
 }
+  claim identical(@day, day_after(@start, @steps, @steps.size))
+    and identical(@totals, totals_of(@day))
+  claim every i, step in @steps { is_step_from(day_after(@start, @steps, i), step, @target) }
+  claim if @is_stuck {
+    every change: Change { not is_worth_making(@day, change) }
+  }
+
+pub spec fn day_after(start: Setup, steps: [Suggestion], count: Int) -> Setup {
+  require 0 <= count <= steps.size
+
+  if count == 0 { start } else { steps[count - 1].day }
+}
+
+// A step is taken only from a day that falls short, and is that day's top suggestion.
+spec fn is_step_from(day: Setup, step: Suggestion, target: Days) -> Bool {
+  not lasts(day, target) and is_top_for(day, step)
+}
+
+// A milliwatt-hour is 3,600,000 microjoules.
+spec fn lasts(day: Setup, days: Days) -> Bool {
+  totals_of(day).energy * days <= day.hardware.battery * 3_600_000
+}
 
 pub fn Proposal.new(start: Setup, target: Days) -> Proposal {
+  claim identical(result.start, start) and result.target == target
+
   Proposal { start, target, steps: [], day: start, totals: totals_of(start), is_stuck: false }
 }
 
 // This is none while it needs another step.
 pub fn Proposal.outcome(self) -> Outcome? {
+  claim (result == :already_met) == lasts(@start, @target)
+  claim (result == :reached) == (lasts(@day, @target) and not lasts(@start, @target))
+  claim if result == :missed {
+    every change: Change { not is_worth_making(@day, change) }
+  }
+
   // Whole microjoules are compared, so that no rounding can decide it.
   if @totals.energy <= @day.hardware.battery * 3_600_000 / @target {
     return if @steps.is_empty() { :already_met } else { :reached }
@@ -34,8 +65,12 @@ pub fn Proposal.outcome(self) -> Outcome? {
 
 pub fn Proposal.extend(edit self, ranking: Ranking) {
   require ranking.day == @day and @outcome() is none
+  claim identical(@start, old @start) and @target == old @target
 
-  match ranking.suggestions.first() {
+  // Energy can't fall for ever, so a proposal comes to an end.
+  claim @outcome() is not none or @totals.energy < old @totals.energy
+
+  match ranking.top() {
     some(top) => {
       @steps.push(top)
       (@day, @totals) = (top.day, top.totals)
