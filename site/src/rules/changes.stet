@@ -66,9 +66,7 @@ fn slacks_for(chore: Chore) -> List<Int> {
   }
 
   most = chore.most_slack else return []
-  slacks = List.filled_by(most + 1, value => value)
-  prove every value in 0..=most { slacks[value] == value }
-  slacks
+  List.filled_by(most + 1, value => value)
 }
 
 fn moves_for(chore: Chore) -> List<Int> {
