@@ -13,6 +13,7 @@ A page for battery engineers. It merges an e-reader's background timers into sha
 - **Loosen a timer** with the slider. The chart above it shows the wakeups at every slack, and the figures at the top say what your last change did.
 - **Add page turns** from the form, or by clicking their lane. Chores join those wakeups for free.
 - **See which chores cost the most** in the table, where you can also add, edit and delete them. The costs of waking and sleeping are under "Edit costs".
+- **Find more battery life** with the button of that name, which leads to the best single changes, and to steps toward a target.
 
 Changes can be undone until the page is reloaded, or another tab changes the day. A run of moves of one chore's slider is one change. The browser keeps one day, which its tabs share, and a form saves just the fields that you changed in it. A day can also be saved to a file, and the page asks before an example or a file replaces your only copy. The examples' figures are plausible, but weren't measured on a device.
 
@@ -24,13 +25,9 @@ Changes can be undone until the page is reloaded, or another tab changes the day
 
 **A target** is a battery life of 1 to 10,000 whole days. The page proposes the top suggestion, then the top one for the resulting day, and so on, until the unrounded life reaches the target or there's none. Changing one setting at a time can miss what two changes together would save, so a miss doesn't show that the target is impossible.
 
-The day stays untouched until a suggestion or a proposal is applied, which is one step to undo. A search shows its progress, can be stopped, and leaves the page usable. Once the day changes, here or in another tab, old results can't be applied.
+The day stays untouched until a suggestion or a proposal is applied, which is one step to undo. A search shows its progress, can be stopped, and leaves the page usable. Once the day changes, here or in another tab, old results can't be applied, even if that change is undone. The page shows one search's results at a time.
 
-These must always hold:
-
-- Applying a suggestion or a proposal gives exactly the figures that it showed, and each step lowers the energy.
-- The search sets a slack or a first-due time only within its limits, changes nothing else, and never changes a chore's number of runs.
-- No allowed change of one setting saves more than the top suggestion.
+It plans the whole day for every allowed value. In Chromium, the commuter's 685 took under half a second. A day with eight chores due every minute, eight daily ones with the widest limits, and 2,000 pages took about 70 s. A target takes one such search for each step.
 
 ## The rules that it keeps
 
@@ -61,17 +58,24 @@ Of the figures, each beside its code:
 
 Of edits: adding, changing or removing a chore, setting its slack, and adding or removing a spell of reading each change nothing else. Once its form has been read, a spell or a chore is refused just when it doesn't fit in the day, adds no page turn, or takes a new name that another chore has, in any case of letters. Which of those reasons is given is only tested.
 
+Of the search, on the types in [search.stet](site/src/rules/search.stet) and [proposal.stet](site/src/rules/proposal.stet), and in [search_harms.stet](site/src/rules/search_harms.stet):
+
+- **A suggestion or a proposal carries a day that has exactly its figures,** and each step lowers the energy. That Apply stores that day, and refuses once the day has changed, is only tested.
+- **It sets a slack or a first-due time only within its limits,** changes nothing else, and never changes a chore's number of runs, however many steps it takes.
+- **No allowed change of one setting saves more than the top suggestion.** Every setting that could save enough is listed once, with its best value, and ties and ranks are as above.
+- **Each step of a proposal is the top suggestion** for a day that still falls short. It says "already met" or "reached" just when that's so, and "missed" only when no allowed change saves enough.
+
 ### Where the proofs stop
 
 - They cover the functions in site/src/rules/, and not the page that calls them. The bill and the table are proved right when they're given a day and that day's plan. That the page passes them those, and draws what they return, is only tested.
-- The figures and the edits are proved right whenever they return. That they never panic is only tested.
+- The figures, the edits and the search are proved right whenever they return. That they never panic, and that a search ends, is only tested.
 - They take some of Stet's library on trust, and suppose that memory doesn't run out.
 
 **Checked at run time:** a day from a file or from the browser's storage is checked against the limits below as it's read, and the page says if it can't be used.
 
-**Only tested:** battery life, how figures are rounded and worded, what the three cards are told about each step, reading the forms' fields, saving, Undo, keeping other tabs' work, and all that the page draws or says.
+**Only tested:** battery life, how figures are rounded and worded, what the three cards are told about each step, reading the forms' fields and refusing bad limits, the examples' limits, a search's progress and stopping it, saving, Undo, keeping other tabs' work, and all that the page draws or says.
 
-The tests compare each step, the bill and the table with [a simulated device](site/src/rules/device.tests), which runs a second at a time and shares no planning code, on generated days that crowd around midnight. They do the same with the page's counts through generated sessions of edits and Undo, and read its figures and drawings back against days that were worked out by hand. [tabs.tests](site/src/tabs.tests) tries each kind of edit, and each field of the two dialogs, against another tab's changes.
+The tests compare each step, the bill and the table with [a simulated device](site/src/rules/device.tests), which runs a second at a time and shares no planning code, on generated days that crowd around midnight. They do the same with the page's counts through generated sessions of edits and Undo, and read its figures and drawings back against days that were worked out by hand. [tabs.tests](site/src/tabs.tests) tries each kind of edit, and each field of the two dialogs, against another tab's changes. Suggestions and proposals are compared with [a plain search](site/src/rules/search.tests), on generated days whose savings often tie.
 
 ## Limits of the model
 
@@ -92,10 +96,11 @@ The tests compare each step, the bill and the table with [a simulated device](si
 
 ## The code
 
-site/src/rules/ has the plain functions and their claims, with no vars or views, and its proofs/ has the longer lemmas. bench.stet holds the day that's being edited, player.stet the place in it, and views/ draws them.
+site/src/rules/ has the plain functions and their claims, with no vars or views, and its proofs/ has the longer lemmas. bench.stet holds the day that's being edited, player.stet the place in it, advisor.stet the search, which it runs in a worker, and views/ draws them.
 
 It uses Stet's look, data table, undo, dialogs, menus, toasts, tooltips, shortcuts, file button and icons. It leaves these parts:
 
 - extra/zoomable scales a picture both ways, while the timeline stretches only time and follows the present step.
 - extra/data_table's grid saves a cell at a time, while the sleep states are only valid together, so they're fields in a form.
+- widgets/range_slider can't be left blank, and a first-due range needs exact minutes out of 1,440, so that's two time fields.
 - widgets/combobox isn't needed to pick from at most 16 chores, so that's a plain select.
