@@ -7,15 +7,26 @@ A page for battery engineers. It merges an e-reader's background timers into sha
     stet test           # runs its tests, some of them in Chromium
     stet release        # writes the site to site/dist
 
+## Open question for the owner
+
+**Should "Sleep between pages" hold even in a gap that's too short to repay it?** The ticket spends every gap between pages in the chosen state, but SPEC.md allows a deeper sleep only when the gap repays it. The page keeps SPEC.md's rule. With the examples' costs, Suspend needs 1 min 2 s, so pages that are 55 s apart get Doze even on Suspend. Firmware that suspended regardless would use a little more than the page shows.
+
 ## Using it
 
 - **Step through the day** with the buttons or the arrow keys, play it, or drag along the strip that shows all of it. Three cards give the reasons for each step.
 - **Loosen a timer** with the slider. The chart above it shows the wakeups at every slack, and the figures at the top say what your last change did.
 - **Add page turns** from the form, or by clicking their lane. Chores join those wakeups for free.
 - **See which chores cost the most** in the table, where you can also add, edit and delete them. The costs of waking and sleeping are under "Edit costs".
+- **Set the sleep between pages,** also under "Edit costs", to see what quick page turns cost.
 - **Find more battery life** with the button of that name, which leads to the best single changes, and to steps toward a target.
 
 Changes can be undone until the page is reloaded, or another tab changes the day. A run of moves of one chore's slider is one change. The browser keeps one day, which its tabs share, and a form saves just the fields that you changed in it. A day can also be saved to a file, and the page asks before an example or a file replaces your only copy. The examples' figures are plausible, but weren't measured on a device.
+
+## Sleep between pages
+
+The choices are Automatic, Idle, Doze and Suspend. Automatic takes the cheapest depth in every gap, and the examples and days that were saved without the setting have it. With any other, the device spends each gap between pages in that state, even where a deeper one would cost less. If the gap is too short to repay that state, it takes the cheapest of the lighter ones, as rule 3 requires. The card "Choose a sleep" says which happened, and names the cheapest depth if that's another.
+
+A gap is between pages if it lies within any one spell of reading, from its first page turn to its last, ends included. A timer during a spell makes two such gaps, and a spell of one page has none. Every figure and the search follow the setting, and the search never changes it.
 
 ## Searching for battery life
 
@@ -35,7 +46,9 @@ These are proved for every day that can be entered. They're claims on `Setup.pla
 
 1. **Every chore occurrence is served exactly once, within its window.** It's served at a wakeup, and with the radio on if it needs that.
 2. **The device never wakes for a timer unless a deadline requires it.** Each timer wakeup is at the deadline of an occurrence whose window has no other wakeup and no page turn in it. The other wakeups are just the page turns that were entered.
-3. **A deeper sleep is chosen only when the gap repays entering and leaving it,** compared with each lighter one. The depth that's chosen is the cheapest for its gap.
+3. **A deeper sleep is chosen only when the gap repays entering and leaving it,** compared with each lighter one. The depth that's chosen is the cheapest for its gap, among those that "Sleep between pages" allows there.
+4. **Between pages, the device never sleeps deeper than the setting.**
+5. **The setting moves no wakeup, radio start or run of a chore,** and changes the sleep in no other gap. On Automatic, every gap has its cheapest depth.
 
 ### Also proved
 
