@@ -46,6 +46,44 @@ pub fn page_turns(sittings: [Sitting]) -> List<Int> {
   turns
 }
 
+// Whether a gap lies within one sitting, from its first page turn to its last. The empty gap before
+// a page at 00:00 doesn't.
+pub fn is_between_pages(sittings: [Sitting], from: Int, to: Int) -> Bool {
+  from < to and sittings.any(sitting => sitting.start <= from and to <= sitting.last_turn())
+}
+
+data Span { start: Int, end: Int }
+
+// A day can have thousands of gaps and of sittings, and a search plans it thousands of times. So
+// this leaves out each sitting that lies within an earlier one, which lets the rest be bisected.
+pub type Spans { rising: List<Span> }
+  claim every later in 0..@rising.size {
+    every earlier in 0..later {
+      @rising[earlier].start <= @rising[later].start and @rising[earlier].end < @rising[later].end
+    }
+  }
+
+pub fn Spans.new(sittings: [Sitting]) -> Spans {
+  claim every from: Int {
+    every to: Int {
+      result.cover(from, to) == is_between_pages(sittings, from, to)
+    }
+  }
+
+  var rising = List<Span>()
+  for sitting in sittings.sorted_by(it => it.start) {
+    span = Span { start: sitting.start, end: sitting.last_turn() }
+    if span.end > (rising.last()?.end else -1) { rising.push(span) }
+  }
+
+  Spans { rising }
+}
+
+pub fn Spans.cover(self, from: Int, to: Int) -> Bool {
+  begun = @rising.partition_point(span => span.start <= from)
+  from < to and begun > 0 and to <= @rising[begun - 1].end
+}
+
 // One more sitting leaves the page turns as they were only if the day has all of its own already.
 pub proof fn adds_nothing_if_turned(before: [Sitting], after: [Sitting], added: Sitting) {
   require identical(after, before + [added])
@@ -68,4 +106,24 @@ test "the first and last seconds of the day can have page turns" {
   first = Sitting { start: 0, pages: 1, pace: 1 }
   last = Sitting { start: 86_398, pages: 2, pace: 1 }
   expect page_turns([last, first, first]) == [0, 86_398, 86_399]
+}
+
+// These are out of order. One lies within another, two overlap, and two have a single page.
+test "a gap is between pages only if one sitting has all of it" {
+  sittings = [(50, 2, 30), (0, 1, 5), (20, 2, 10), (10, 3, 25), (90, 1, 5)].map(
+    ((start, pages, pace)) => Sitting { start, pages, pace }
+  )
+  (from, to, is_between) = each(
+    (0, 0, false),
+    (0, 10, false),
+    (10, 20, true),
+    (30, 60, true),
+    (50, 80, true),
+    (49, 61, false),
+    (80, 90, false),
+    (90, 95, false),
+  )
+
+  expect is_between_pages(sittings, from, to) == is_between
+  expect Spans(sittings).cover(from, to) == is_between
 }

@@ -56,17 +56,21 @@ pub spec fn repays(deeper: SleepState, lighter: SleepState, gap: Int) -> Bool {
   (lighter.power - deeper.power) * gap > (deeper.round_trip - lighter.round_trip) * 1000
 }
 
-// The cheapest depth for a gap of this many seconds. A tie goes to the lighter one.
-pub fn SleepStates.depth_for(self, gap: GapLength) -> Depth {
+// The cheapest depth for a gap of this many seconds, down to `deepest`. A tie goes to the lighter
+// one.
+pub fn SleepStates.depth_for(self, gap: GapLength, deepest: Depth = :hibernate) -> Depth {
+  claim not result.is_deeper_than(deepest)
   claim every lighter: Depth {
     if result.is_deeper_than(lighter) { repays(@at(result), @at(lighter), gap) }
   }
 
-  claim every other: Depth { @cost(result, gap) <= @cost(other, gap) }
+  claim every other: Depth {
+    other.is_deeper_than(deepest) or @cost(result, gap) <= @cost(other, gap)
+  }
 
   var best = Depth.idle
   for depth in Depth.all {
-    if @cost(depth, gap) < @cost(best, gap) { best = depth }
+    if not depth.is_deeper_than(deepest) and @cost(depth, gap) < @cost(best, gap) { best = depth }
   }
 
   best
