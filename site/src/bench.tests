@@ -109,6 +109,7 @@ test "a file that breaks a rule is refused, and changes nothing" {
     (`"Mail"`, `"Sync"`),
     (`"start":32700`, `"start":86399`),
     (`"power":100,`, `"power":1000,`),
+    (`"automatic"`, `"hibernate"`),
   ] {
     tab = open_day(Example.blank.setup())
     choose_file(tab, good.replace(right, wrong))

@@ -4,6 +4,7 @@ import ./chores { Chore }
 import ./reading { Sitting }
 import ./samples { small_day }
 import ./setup { Hardware, Setup }
+import ./sleep { PageSleep }
 
 pub data Job { chore: Int, due: Int, deadline: Int, needs_radio: Bool }
 
@@ -78,8 +79,12 @@ type Few = Int where 0 <= it < 8
 data ChoreSketch { period: Few, slack: Few, first_due: Few, needs_radio: Bool, work: u8 }
 data SittingSketch { start: Few, offset: Few, pages: Few, pace: Few }
 
-pub data Sketch { chores: List<ChoreSketch>, sittings: List<SittingSketch>, hardware: Hardware? }
-  where chores.size <= 5 and sittings.size <= 3
+pub data Sketch {
+  chores: List<ChoreSketch>,
+  sittings: List<SittingSketch>,
+  hardware: Hardware?,
+  between_pages: PageSleep,
+} where chores.size <= 5 and sittings.size <= 3
 
 const sketched_minutes = [1400, 1410, 1420, 1430, 1439, 0, 10, 1200]
 
@@ -103,5 +108,9 @@ pub fn Sketch.setup(self) -> Setup {
     Sitting { start, pages: min(sketch.pages + 1, (86_399 - start) / pace + 1), pace }
   })
 
-  Setup { chores, sittings, hardware: @hardware else small_day.hardware }
+  Setup {
+    chores,
+    sittings,
+    hardware: Hardware { ..(@hardware else small_day.hardware), between_pages: @between_pages },
+  }
 }

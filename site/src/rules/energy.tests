@@ -1,9 +1,9 @@
 import ./chores { Chore }
 import ./device { Sketch, live_through }
 import ./examples { Example }
-import ./samples { late_day, small_day }
+import ./samples { late_day, small_day, with_page_sleep }
 import ./setup { Hardware }
-import ./sleep { SleepState }
+import ./sleep { PageSleep, SleepState }
 
 test "each use of a small day's energy" {
   plan = small_day.plan()
@@ -71,6 +71,20 @@ test "a device that spends nothing has no limit to its battery life" {
 // depth.
 data Meter { uses: List<Int>, seconds: List<Int> }
 
+// The depth that the firmware asks for from one wakeup until the next, if it asks for one.
+fn fixed_depth(setup: Setup, now: Int, until: Int) -> Int? {
+  for sitting in setup.sittings {
+    for page in 1..sitting.pages {
+      turned_at = sitting.start + page * sitting.pace
+      if turned_at - sitting.pace <= now and until <= turned_at {
+        return ["Idle", "Doze", "Suspend"].find(setup.hardware.between_pages.label)
+      }
+    }
+  }
+
+  none
+}
+
 fn metered(setup: Setup) -> Meter {
   (costs, diary) = (setup.hardware, live_through(setup))
   states = [costs.sleep.idle, costs.sleep.doze, costs.sleep.suspend, costs.sleep.hibernate]
@@ -85,7 +99,10 @@ fn metered(setup: Setup) -> Meter {
   for until in diary.map(waking => waking.time) + [86_400] {
     if until <= now { continue }
     prices = states.map(state => state.round_trip * 1000 + state.power * (until - now))
-    depth = prices.find_where(price => prices.min() == price) else panic("one is the cheapest")
+    var depth = fixed_depth(setup, now, until) else 3
+
+    // A depth is given up unless it beats every lighter one.
+    while prices[..depth].any(price => price <= prices[depth]) { depth -= 1 }
     uses[4] += states[depth].round_trip * 1000
     for second in now..until {
       if second >= 86_400 { break }
@@ -116,7 +133,9 @@ test "the bill is what a meter on a simulated device reads" (sketch: Sketch) {
   expect_bill_as_metered(sketch.setup())
 }
 
-test "so is each example's" (example: Example) { expect_bill_as_metered(example.setup()) }
+test "so is each example's, on each setting" {
+  expect_bill_as_metered(with_page_sleep(each(Example.all).setup(), each(PageSleep.all)))
+}
 
 expect [0, 999, 1500, 999_499, 999_500, 9_995_000].map(energy_text)
   == ["0 J", "999 µJ", "2 mJ", "999 mJ", "1.00 J", "10.0 J"]

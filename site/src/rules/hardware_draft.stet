@@ -2,7 +2,7 @@
 import ./chores { Millijoules }
 import ./edits { Refusal, updated }
 import ./setup { Hardware, MilliwattHours }
-import ./sleep { Depth, Microwatts, SleepState, SleepStates }
+import ./sleep { Depth, Microwatts, PageSleep, SleepState, SleepStates }
 
 pub data StateDraft { power: Microwatts?, round_trip: Millijoules? }
 
@@ -13,6 +13,7 @@ pub data HardwareDraft {
   page_turn: Millijoules?,
   battery: MilliwattHours?,
   states: List<StateDraft>,
+  between_pages: PageSleep,
 }
 
 pub fn HardwareDraft.of(hardware: Hardware) -> HardwareDraft {
@@ -23,6 +24,7 @@ pub fn HardwareDraft.of(hardware: Hardware) -> HardwareDraft {
     page_turn: hardware.page_turn,
     battery: hardware.battery,
     states: states.map(state => StateDraft { power: state.power, round_trip: state.round_trip }),
+    between_pages: hardware.between_pages,
   }
 }
 
@@ -40,6 +42,7 @@ pub fn HardwareDraft.caught_up(
       @states.size,
       i => @states[i].caught_up(opened.states[i], newest.states[i]),
     ),
+    between_pages: updated(@between_pages, opened.between_pages, newest.between_pages),
   }
 }
 
@@ -57,6 +60,7 @@ pub fn HardwareDraft.to_hardware(self) -> Hardware {
     page_turn: @page_turn else fail Refusal.blank_field,
     battery: @battery else fail Refusal.blank_field,
     sleep: @to_sleep_states(),
+    between_pages: @between_pages,
   }
 }
 

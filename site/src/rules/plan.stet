@@ -4,6 +4,7 @@ import ./chores { Chore, Occurrence, is_as_urgent, is_called_for }
 import ./clock { day }
 import ./fewest { is_fewest }
 import ./radio { RadioStart }
+import ./reading { Sitting, Spans }
 import ./sleep { Depth, SleepStates, repays }
 import ./wakeups { Wakeup, is_in_order, is_needed, is_rising }
 
@@ -169,6 +170,16 @@ fn gaps_around(chosen: [Wakeup], states: SleepStates) -> List<Gap> {
     to = if i == chosen.size { max(from, day) } else { chosen[i].time }
     Gap { from, to, depth: states.depth_for(to - from) }
   })
+}
+
+// Lightens each sleep between pages that's deeper than `deepest`.
+pub fn Plan.limit_sleep(edit self, sittings: [Sitting], states: SleepStates, deepest: Depth) {
+  spans = Spans(sittings)
+  for edit gap in @gaps {
+    if gap.depth.is_deeper_than(deepest) and spans.cover(gap.from, gap.to) {
+      gap.depth = states.depth_for(gap.length(), deepest: deepest)
+    }
+  }
 }
 
 pub fn Plan.timer_count(self) -> Int {

@@ -11,7 +11,7 @@ import ./chores { Chore, DueRange }
 import ./examples { Example }
 import ./reading { Sitting }
 import ./setup { Hardware, Setup }
-import ./sleep { SleepState, SleepStates }
+import ./sleep { PageSleep, SleepState, SleepStates }
 
 // Doze pays after 10 s, suspend after 100 s and hibernate after 1,000 s.
 pub const round_states = SleepStates {
@@ -64,3 +64,7 @@ pub fn between(earliest: Int, latest: Int) -> DueRange { DueRange { earliest, la
 
 // A day with the examples' costs, and no reading.
 pub fn day_of(chores: [Chore]) -> Setup { Setup { ..Example.blank.setup(), chores } }
+
+pub fn with_page_sleep(day: Setup, between_pages: PageSleep) -> Setup {
+  Setup { ..day, hardware: Hardware { ..day.hardware, between_pages } }
+}

@@ -2,9 +2,9 @@
 import json { Json }
 import ./chores { Chore, Millijoules, Occurrence, is_called_for }
 import ./fewest { is_fewest }
-import ./plan { Plan, is_fairly_blamed, is_prompt, is_repaid, is_served, is_unavoidable }
-import ./reading { Sitting, is_turned, page_turns }
-import ./sleep { SleepStates }
+import ./plan { Gap, Plan, is_fairly_blamed, is_prompt, is_repaid, is_served, is_unavoidable }
+import ./reading { Sitting, is_between_pages, is_turned, page_turns }
+import ./sleep { Depth, PageSleep, SleepStates }
 import ./wakeups { Wakeup }
 
 // The page plans the day afresh at each move of a slider, and these keep that quick.
@@ -19,6 +19,7 @@ pub data Hardware {
   page_turn: Millijoules,
   battery: MilliwattHours,
   sleep: SleepStates,
+  between_pages: PageSleep = :automatic,
 }
 
 pub data Setup { chores: List<Chore>, sittings: List<Sitting>, hardware: Hardware }
@@ -74,12 +75,27 @@ pub fn Setup.plan(self) -> Plan {
   // The most urgent occurrence takes the blame.
   claim is_fairly_blamed(result)
 
-  // Rule 3: a deeper sleep is chosen only if its gap repays it, and no depth would cost less.
+  // Rule 3: a deeper sleep is chosen only if its gap repays it, and no depth that's allowed there
+  // would cost less.
   claim every gap in result.gaps {
-    is_repaid(gap, @hardware.sleep) and gap.depth == @hardware.sleep.depth_for(gap.to - gap.from)
+    is_repaid(gap, @hardware.sleep)
+      and gap.depth == @hardware.sleep.depth_for(gap.to - gap.from, deepest: @deepest_in(gap))
   }
 
-  Plan(@chores, page_turns(@sittings), @hardware.sleep)
+  var planned = Plan(@chores, page_turns(@sittings), @hardware.sleep)
+  if @hardware.between_pages != :automatic {
+    planned.limit_sleep(@sittings, @hardware.sleep, @hardware.between_pages.deepest)
+  }
+
+  planned
+}
+
+pub spec fn Setup.deepest_in(self, gap: Gap) -> Depth {
+  if is_between_pages(@sittings, gap.from, gap.to) {
+    @hardware.between_pages.deepest
+  } else {
+    :hibernate
+  }
 }
 
 // Whether this is the day's own plan. The bill and the table are claimed only if they're given

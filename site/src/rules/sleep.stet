@@ -18,6 +18,14 @@ pub table Depth | label: Str {
 
 pub fn Depth.is_deeper_than(self, other: Depth) -> Bool { Int(self) > Int(other) }
 
+// How the device sleeps between pages. It goes to `deepest` if the gap repays that, and no further.
+pub table PageSleep | label: Str  | deepest: Depth {
+  automatic         | "Automatic" | :hibernate
+  idle              | "Idle"      | :idle
+  doze              | "Doze"      | :doze
+  suspend           | "Suspend"   | :suspend
+}
+
 // `round_trip` is the energy that it takes to enter the state and to leave it again.
 pub data SleepState { power: Microwatts, round_trip: Millijoules }
 
