@@ -1,6 +1,6 @@
 import json
 import test_tabs { BrowserTab, css, open_tab, role, wait }
-import ./helpers { open_day, open_example, text_of, timers }
+import ./helpers { open_day, open_example, set_page_sleep, text_of, timers }
 import ./rules/samples { late_day, small_day }
 
 with test_tabs
@@ -95,6 +95,20 @@ test "a day that's saved to a file opens again" {
   choose_example(tab, "A blank day")
   choose_file(tab, text)
   expect text_of(tab, ".scoreboard strong") == "3 | 1 | 23.9 J | 150.7 days"
+}
+
+test "the sleep between pages survives a reload, and a trip through a file" {
+  tab = open_tab("/")
+  set_page_sleep(tab, "Idle")
+  tab.reload()
+  expect text_of(tab, ".scoreboard strong") == "204 | 39 | 696.5 J | 28.7 days"
+  tab.click("Save this day to a file")
+  text = tab.downloads()[0].text()
+  choose_example(tab, "A blank day")
+  choose_file(tab, text)
+  expect text_of(tab, ".scoreboard strong") == "204 | 39 | 696.5 J | 28.7 days"
+  tab.click("Edit costs")
+  expect tab.value("Sleep between pages") == "idle"
 }
 
 test "a file that breaks a rule is refused, and changes nothing" {

@@ -23,6 +23,12 @@ pub fn open_day(day: Setup = small_day) -> BrowserTab {
   tab
 }
 
+pub fn set_page_sleep(tab: BrowserTab, label: Str) {
+  tab.click("Edit costs")
+  tab.type("Sleep between pages", label)
+  tab.click("Save")
+}
+
 pub fn timers(tab: BrowserTab) -> Text { tab.texts(css(".scoreboard strong"))[0] }
 
 // The chore table's rows, without their buttons.

@@ -1,7 +1,7 @@
 // Tabs share one day, and none may lose what another has saved.
 import json
-import test_tabs { BrowserTab, css }
-import ./helpers { open_day, text_of }
+import test_tabs { BrowserTab, css, open_tab }
+import ./helpers { open_day, set_page_sleep, text_of }
 import ./rules/chores { Chore, DueRange }
 import ./rules/examples { Example }
 import ./rules/reading { Sitting }
@@ -108,7 +108,7 @@ fn expect_one_change_each(button: Str, newest: Setup, entries: [Entry]) {
   for it in entries {
     tab.store(:local, "day", json.encode(small_day))
     tab.click(button)
-    expect tab.count(css("dialog input:not([disabled])")) == entries.size
+    expect tab.count(css("dialog input:not([disabled]), dialog select")) == entries.size
     tab.store(:local, "day", theirs)
     if it.typed.is_empty() { tab.click(it.label) } else { tab.type(it.label, it.typed) }
     tab.click("Save")
@@ -148,6 +148,7 @@ test "so does the form for costs" {
   var newest = Example.blank.setup()
   newest.hardware.page_turn = 333
   newest.hardware.sleep.doze.round_trip = 66
+  newest.hardware.between_pages = :doze
   expect_one_change_each("Edit costs", newest, [
     entry("A wakeup (mJ)", "wakeup", 250, 7),
     entry("A radio start (mJ)", "radio_start", 4000, 7),
@@ -160,7 +161,20 @@ test "so does the form for costs" {
     entry("Suspend round trip", "round_trip", 400, 407),
     entry("Hibernate power", "power", 400, 407),
     entry("Hibernate round trip", "round_trip", 1500, 1507),
+    Entry { label: "Sleep between pages", typed: "Idle", before: `:"doze"`, after: `:"idle"` },
   ])
+}
+
+test "one tab's new battery and another's sleep between pages are both kept" {
+  (first, second) = (open_day(), open_tab("/"))
+  first.click("Edit costs")
+  set_page_sleep(second, "Doze")
+  first.type("Battery (mWh)", "2000")
+  first.click("Save")
+
+  var expected = small_day
+  (expected.hardware.battery, expected.hardware.between_pages) = (2000, :doze)
+  expect stored_day(first) == expected
 }
 
 test "if the two tabs' changes don't fit together, the form shows both and says why" {

@@ -1,5 +1,5 @@
-import test_tabs { css }
-import ../helpers { open_day, text_of }
+import test_tabs { css, open_tab }
+import ../helpers { open_day, set_page_sleep, text_of }
 import ../rules/chores { Chore }
 import ../rules/samples { late_day, small_day }
 import ../rules/setup { Hardware, Setup }
@@ -99,4 +99,38 @@ test "figures that are missing or out of order aren't saved" {
   expect tab.is_disabled("Undo")
   tab.click("Edit costs")
   expect tab.value("Suspend power") == "1000"
+}
+
+// As the page saved it before it had this setting.
+const older_day: Str = embed "golden/commuter_without_limits.json"
+
+test "the commuter's day opens on Automatic, as does an older one, and Doze costs a little more" {
+  tab = open_tab("/")
+  if each(false, true) {
+    tab.store(:local, "day", older_day)
+    tab.reload()
+  }
+
+  expect text_of(tab, ".scoreboard strong") == "204 | 39 | 610.9 J | 32.7 days"
+  tab.click("Edit costs")
+  expect tab.texts(css("dialog option")) == ["Automatic", "Idle", "Doze", "Suspend"]
+  expect tab.value("Sleep between pages") == "automatic"
+  tab.type("Sleep between pages", "Doze")
+  tab.click("Save")
+  expect text_of(tab, ".scoreboard strong") == "204 | 39 | 611.7 J | 32.7 days"
+  expect text_of(tab, "#bill .depth-doze") == "Doze 1 h 7 min 25 s"
+}
+
+test "idling between pages shows in every figure, and is one step to undo" {
+  tab = open_tab("/")
+  set_page_sleep(tab, "Idle")
+  expect text_of(tab, ".scoreboard strong") == "204 | 39 | 696.5 J | 28.7 days"
+  expect tab.texts(css(".unshared"))[2] == "929.1 J if none ran late"
+  expect tab.texts(css("#bill .depths li"))[..2] == ["Idle 1 h 7 min 25 s", "Doze 0 min"]
+
+  tab.click("Undo")
+  expect text_of(tab, ".scoreboard strong") == "204 | 39 | 610.9 J | 32.7 days"
+  expect tab.is_disabled("Undo")
+  tab.click("Edit costs")
+  expect tab.value("Sleep between pages") == "automatic"
 }

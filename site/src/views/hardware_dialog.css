@@ -3,3 +3,4 @@
 .states input { width: 100%; min-width: 0; padding-inline: 0.45rem }
 .depth { padding-left: 0.4rem; border-left: 5px solid var(--depth) }
 .break-even { font-size: 0.86rem }
+#between-pages { margin-top: -0.6rem }

@@ -5,7 +5,7 @@ import ../rules/clock { length_text }
 import ../rules/edits { message_for }
 import ../rules/hardware_draft { HardwareDraft, StateDraft }
 import ../rules/setup { Setup }
-import ../rules/sleep { Depth }
+import ../rules/sleep { Depth, PageSleep }
 import ../rules/whole_numbers { wanted_in }
 
 pub view HardwareDialog(on.close) {
@@ -80,6 +80,15 @@ pub view HardwareDialog(on.close) {
           />
         }
       </div>
+      <label>
+        "Sleep between pages"
+        <select aria-describedby="between-pages" value={edit @draft.between_pages}>
+          for choice in PageSleep.all { <option value={choice.name}>{choice.label}</option> }
+        </select>
+      </label>
+      <small class="muted" id="between-pages">
+        "Automatic takes the cheapest. With another, the device sleeps no deeper during a spell of reading, and lighter only if a gap is too short to repay it."
+      </small>
       if not @problem.is_empty() { <p class="alert danger" role="alert">{@problem}</p> }
       <footer>
         <button type="button" on.click={on.close()}>"Cancel"</button>
