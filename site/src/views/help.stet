@@ -18,7 +18,7 @@ pub view Help() {
         </li>
         <li>
           <b>"Choose a sleep. "</b>
-          "A deeper sleep draws less power, but costs more to enter and leave. It's chosen only if the gap repays that."
+          "A deeper sleep draws less power, but costs more to enter and leave. It's chosen only if the gap repays that. During a spell of reading, it's also no deeper than “Sleep between pages”, which is set under “Edit costs”."
         </li>
       </ol>
       <p>

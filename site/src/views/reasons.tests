@@ -1,8 +1,11 @@
 import test_tabs { BrowserTab, css }
 import ../helpers { open_day, open_example, style_percent, text_of }
 import ../rules/chores { Chore }
-import ../rules/samples { small_day }
+import ../rules/examples { Example }
+import ../rules/reading { Sitting }
+import ../rules/samples { small_day, with_page_sleep }
 import ../rules/setup { Setup }
+import ../rules/sleep { SleepState }
 
 with test_tabs
 
@@ -47,6 +50,42 @@ test "a page turn carries a chore, and leaves a gap that's too short for a deep 
   expect style_percent(tab, ".chosen .trip", "width") == "11.1"
   tab.click("Next wakeup")
   expect text_of(tab, "#gather p") == "No chore joins it."
+}
+
+test "a gap between pages gives the setting as its reason, and names a cheaper depth" {
+  tab = open_day(with_page_sleep(Example.commuter.setup(), :doze))
+  tab.type("Time of day", "63600")
+  expect text_of(tab, "#sleep p")
+    == "It's 1 min 10 s until the next wakeup, and “Sleep between pages” is set to Doze. Suspend would be cheapest, at 575 mJ."
+  expect text_of(tab, "#sleep .chosen") == "Doze 620 mJ"
+  expect tab.count(css(`.sleep .depth-doze[data-tip="Doze for 1 min 10 s"]`)) > 0
+  expect tab.count(css(`.sleep [data-tip="Suspend for 1 min 10 s"]`)) == 0
+
+  // The gap from 17:30 leads up to the spell's first page.
+  tab.click("Previous wakeup")
+  expect text_of(tab, "#sleep p")
+    .starts_with("It's 10 min until the next wakeup, and Hibernate costs least.")
+
+  tab.type("Time of day", "28200")
+  expect text_of(tab, "#sleep p")
+    == "It's 55 s until the next wakeup, and “Sleep between pages” is set to Doze."
+}
+
+test "a gap that's too short to repay the setting says so" {
+  var day = with_page_sleep(small_day, :suspend)
+  tab = open_day(day)
+  tab.type("Time of day", "32700")
+  expect text_of(tab, "#sleep p")
+    == "It's 30 s until the next wakeup, and “Sleep between pages” is set to Suspend. That needs 1 min 41 s to repay entering and leaving it, so this gap is in Doze."
+  expect text_of(tab, "#sleep .chosen") == "Doze 180 mJ"
+  tab.close()
+
+  // With these costs Hibernate pays sooner than Suspend does, but it's deeper than the setting.
+  day.hardware.sleep.suspend = SleepState { power: 3900, round_trip: 1200 }
+  day.sittings = [Sitting { start: 32_700, pages: 2, pace: 600 }]
+  slow = open_day(day)
+  slow.type("Time of day", "32700")
+  expect text_of(slow, "#sleep p").ends_with("is in Doze. Hibernate would be cheapest, at 1.32 J.")
 }
 
 test "the two ends of the day" {

@@ -3,10 +3,12 @@ import ../bench
 import ../player
 import ../rules/clock { length_text }
 import ../rules/energy { energy_text }
+import ../rules/reading { is_between_pages }
 import ../rules/sleep { Depth }
 
 live gap = bench.plan.gaps[player.step]
 live states = bench.current.hardware.sleep
+live setting = bench.current.hardware.between_pages
 
 fn cost_at(depth: Depth) -> Int { @states.cost(depth, @gap.length()) }
 
@@ -20,9 +22,7 @@ fn bar_percent(microjoules: Int) -> F64 {
 
 pub view SleepChoice() {
   live is_last = player.step == player.last_step
-  live next_to_pay = Depth.all
-    .filter(depth => depth.is_deeper_than(@gap.depth))
-    .min_by(depth => @states.break_even(depth))
+  live follows_setting = @setting != :automatic and is_between_pages(bench.current.sittings, @gap.from, @gap.to)
 
   if @gap.length() == 0 {
     <p>
@@ -37,14 +37,8 @@ pub view SleepChoice() {
 
   <p>
     until = if @is_last { "midnight" } else { "the next wakeup" }
-    "It's {length_text(@gap.length())} until {until}, and "
-    <b>{@gap.depth.label}</b>
-    " costs least."
-    if @next_to_pay is some(deeper) {
-      " {deeper.label} would need {length_text(@states.break_even(deeper))} to repay entering and leaving it."
-    } else {
-      " It repays entering and leaving after {length_text(@states.break_even(@gap.depth))}."
-    }
+    "It's {length_text(@gap.length())} until {until}"
+    if @follows_setting { <BySetting/> } else { <ByCost/> }
   </p>
   <ul>
     for depth in Depth.all {
@@ -59,4 +53,36 @@ pub view SleepChoice() {
     }
   </ul>
   <small>"Striped: entering and leaving. Faded: off the scale."</small>
+}
+
+view ByCost() {
+  live next_to_pay = Depth.all
+    .filter(depth => depth.is_deeper_than(@gap.depth))
+    .min_by(depth => @states.break_even(depth))
+
+  ", and "
+  <b>{@gap.depth.label}</b>
+  " costs least."
+  if @next_to_pay is some(deeper) {
+    " {deeper.label} would need {length_text(@states.break_even(deeper))} to repay entering and leaving it."
+  } else {
+    " It repays entering and leaving after {length_text(@states.break_even(@gap.depth))}."
+  }
+}
+
+view BySetting() {
+  live cheapest = @states.depth_for(@gap.length())
+
+  ", and “Sleep between pages” is set to "
+  if @gap.depth == @setting.deepest {
+    <b>{@setting.label}</b>
+    "."
+  } else {
+    "{@setting.label}. That needs {length_text(@states.break_even(@setting.deepest))} to repay entering and leaving it, so this gap is in "
+    <b>{@gap.depth.label}</b>
+    "."
+  }
+  if @cheapest != @gap.depth {
+    " {@cheapest.label} would be cheapest, at {energy_text(cost_at(@cheapest))}."
+  }
 }
