@@ -32,7 +32,7 @@ fn row_for(found: Suggestion, position: Int) -> Row {
   Row {
     position,
     chore: found.day.chores[found.change.chore].name,
-    change: "{setting.label} {value_text(setting, found.was)} to {value_text(setting, found.change.value)}",
+    change: "{setting.label} {value_text(setting, found.was)} → {value_text(setting, found.change.value)}",
     saved: energy_text(found.saved),
     timers: found.totals.timers,
     radio_starts: found.totals.radio_starts,

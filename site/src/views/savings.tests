@@ -27,17 +27,17 @@ test "the commuter's suggestions are listed, and applying one is one step to und
   tab = open_tab("/")
   suggest(tab)
   expect rows(tab) == [
-    "Battery gauge, Slack 2 min to 8 min, 68.9 J, 137, 39, 542.0 J, 36.9 days",
-    "Fetch deliveries, Slack 5 min to 22 min, 52.4 J, 181, 32, 558.5 J, 35.8 days",
-    "Battery gauge, First due 00:04 to 00:11, 44.7 J, 161, 39, 566.2 J, 35.3 days",
-    "Sync progress, Slack 25 min to 30 min, 28.0 J, 204, 32, 582.9 J, 34.3 days",
-    "Panel temperature, First due 00:07 to 00:06, 22.6 J, 182, 39, 588.3 J, 34.0 days",
-    "Panel temperature, Slack 8 min to 11 min, 22.6 J, 182, 39, 588.3 J, 34.0 days",
-    "Fetch deliveries, First due 00:20 to 00:12, 20.6 J, 181, 40, 590.3 J, 33.8 days",
+    "Battery gauge, Slack 2 min → 8 min, 68.9 J, 137, 39, 542.0 J, 36.9 days",
+    "Fetch deliveries, Slack 5 min → 22 min, 52.4 J, 181, 32, 558.5 J, 35.8 days",
+    "Battery gauge, First due 00:04 → 00:11, 44.7 J, 161, 39, 566.2 J, 35.3 days",
+    "Sync progress, Slack 25 min → 30 min, 28.0 J, 204, 32, 582.9 J, 34.3 days",
+    "Panel temperature, First due 00:07 → 00:06, 22.6 J, 182, 39, 588.3 J, 34.0 days",
+    "Panel temperature, Slack 8 min → 11 min, 22.6 J, 182, 39, 588.3 J, 34.0 days",
+    "Fetch deliveries, First due 00:20 → 00:12, 20.6 J, 181, 40, 590.3 J, 33.8 days",
   ]
   expect figures(tab) == commuter_figures and tab.is_disabled("Undo")
 
-  tab.click("Apply to Sync progress: Slack 25 min to 30 min")
+  tab.click("Apply to Sync progress: Slack 25 min → 30 min")
   expect figures(tab) == "204 | 32 | 582.9 J | 34.3 days" and rows(tab).is_empty()
   expect status(tab) == "Applied. The battery life is now 34.3 days."
   tab.click("Undo")
@@ -71,7 +71,7 @@ test "an older day has no limits, and a limit binds the search but not the slide
   expect figures(tab).contains("615.7 J")
   suggest(tab)
   expect rows(tab).size == 1
-    and rows(tab)[0].starts_with("Fetch deliveries, Slack 8 min to 7 min, 5.58 J, ")
+    and rows(tab)[0].starts_with("Fetch deliveries, Slack 8 min → 7 min, 5.58 J, ")
   tab.type("Minutes that it may be late", "59")
   expect text_of(tab, "#loosener .setting b") == "May be 59 min late"
 }
@@ -110,7 +110,7 @@ test "a tab that missed another's save can't apply a suggestion over it" {
   suggest(tab)
   theirs = json.encode(Example.untuned.setup())
   tab.store(:local, "day", theirs, is_heard: false)
-  tab.click("Apply to Battery gauge: Slack 2 min to 8 min")
+  tab.click("Apply to Battery gauge: Slack 2 min → 8 min")
   expect tab.stored(:local, "day") == theirs and status(tab) == outdated
 }
 
@@ -119,7 +119,7 @@ test "a search starts from the newest day, even in a tab that hasn't heard of it
   day = day_of([hourly("A", 30), Chore { ..hourly("B", 0), slack: 10, most_slack: 45 }])
   tab.store(:local, "day", json.encode(day), is_heard: false)
   suggest(tab)
-  expect rows(tab) == ["B, Slack 10 min to 30 min, 42.0 J, 24, 0, 78.1 J, 256.0 days"]
+  expect rows(tab) == ["B, Slack 10 min → 30 min, 42.0 J, 24, 0, 78.1 J, 256.0 days"]
 }
 
 // Each of these can join the next, or move to another's time.
@@ -140,7 +140,7 @@ test "the longest list that a day can have is all there, on two pages" {
   expect status(tab).starts_with("32 suggestions.") and rows(tab).size == 25
   tab.click("Next page")
   expect rows(tab).size == 7
-  tab.click("Apply to Chore 15: Slack 0 min to 15 min")
+  tab.click("Apply to Chore 15: Slack 0 min → 15 min")
   expect tab.stored(:local, "day") == json.encode(day.with_slack(15, 15))
 }
 
@@ -152,9 +152,9 @@ fn propose(tab: BrowserTab, days: Str) {
 
 // The day takes 610.8865 J at first, and then 541.9625, 480.8425 and 475.2065.
 const commuter_steps: List<Text> = [
-  "1. Battery gauge, Slack 2 min to 8 min, 68.9 J, 137, 39, 542.0 J, 36.9 days",
-  "2. Fetch deliveries, Slack 5 min to 28 min, 61.1 J, 114, 32, 480.8 J, 41.6 days",
-  "3. Battery gauge, First due 00:04 to 00:06, 5.64 J, 114, 32, 475.2 J, 42.0 days",
+  "1. Battery gauge, Slack 2 min → 8 min, 68.9 J, 137, 39, 542.0 J, 36.9 days",
+  "2. Fetch deliveries, Slack 5 min → 28 min, 61.1 J, 114, 32, 480.8 J, 41.6 days",
+  "3. Battery gauge, First due 00:04 → 00:06, 5.64 J, 114, 32, 475.2 J, 42.0 days",
 ]
 
 test "a proposal changes nothing until it's applied, and one Undo takes back all its steps" {
@@ -270,7 +270,7 @@ test "on a phone, applying the last suggestion shows what it did, with a way bac
   tab = open_tab("/")
   tab.resize(360, 740)
   suggest(tab)
-  tab.click("Apply to Fetch deliveries: First due 00:20 to 00:12")
+  tab.click("Apply to Fetch deliveries: First due 00:20 → 00:12")
   expect figures(tab) == "181 | 40 | 590.3 J | 33.8 days"
   expect becomes_true(2s, () => 0.0 <= tab.bounding_box(css("#savings > [role=status]")).y < 700.0)
   tab.click("Take it back")
