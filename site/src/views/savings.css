@@ -6,6 +6,7 @@ form label { width: 8.5rem; gap: 0.15rem; margin: 0; font-size: 0.8rem; font-wei
 form input { width: 100%; min-width: 0; font-size: 1rem }
 form button { align-self: end }
 form p { flex-basis: 100% }
+.empty { flex: 1; align-content: center; justify-content: center; border: 1px dashed var(--rule); border-radius: 8px }
 .searching { display: grid; grid-template-columns: minmax(0, 30rem) auto; align-items: center; justify-content: start; gap: 0 1rem }
 progress { width: 100% }
 

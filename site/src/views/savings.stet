@@ -40,6 +40,9 @@ pub view Savings() {
     </div>
     <p role="status">{@message}</p>
     match advisor.stage {
+      :idle => <p class="empty">
+        "Suggestions or proposed steps will appear here, each with what it saves and the battery life that it gives. The day stays as it is until you apply them."
+      </p>
       :searching(progress, _) => <Searching progress={progress}/>
       :suggested(ranking) => if not ranking.suggestions.is_empty() {
         <ChangeTable

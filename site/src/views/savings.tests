@@ -276,3 +276,11 @@ test "on a phone, applying the last suggestion shows what it did, with a way bac
   tab.click("Take it back")
   expect figures(tab) == commuter_figures and not tab.is_visible("Take it back")
 }
+
+test "until there's a search, the panel says what will appear in it" {
+  tab = open_tab("/")
+  expect text_of(tab, "#savings .empty")
+    .starts_with("Suggestions or proposed steps will appear here")
+  tab.click("Suggest changes")
+  expect tab.count(css("#savings .empty")) == 0
+}
