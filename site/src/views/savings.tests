@@ -1,6 +1,6 @@
 import json
 import test_tabs { BrowserTab, becomes_true, css, open_tab, role, wait }
-import ../helpers { open_day, position, text_of }
+import ../helpers { open_day, position, set_page_sleep, text_of }
 import ../rules/chores { Chore }
 import ../rules/examples { Example }
 import ../rules/reading { Sitting }
@@ -192,6 +192,26 @@ test "a proposal can be discarded, and a target that's met has nothing to apply"
   expect status(tab)
     == "The target of 30 days is already met, at 32.7 days. There's nothing to apply."
   expect not tab.is_visible("Apply the proposal")
+}
+
+// Idling between pages adds 85.585 J to each of the days in `commuter_steps`.
+test "a proposal follows the sleep between pages, and leaves it as it was" {
+  set_time_limit(120s)
+  tab = open_tab("/")
+  set_page_sleep(tab, "Idle")
+  propose(tab, "40")
+  expect status(tab).starts_with("The target of 40 days is missed after 3 steps, at 35.6 days.")
+
+  propose(tab, "35")
+  expect status(tab) == "The target of 35 days is reached in 2 steps, at 35.3 days."
+  expect rows(tab) == [
+    "1. Battery gauge, Slack 2 min → 8 min, 68.9 J, 137, 39, 627.5 J, 31.8 days",
+    "2. Fetch deliveries, Slack 5 min → 28 min, 61.1 J, 114, 32, 566.4 J, 35.3 days",
+  ]
+  tab.click("Apply the proposal")
+  expect figures(tab) == "114 | 32 | 566.4 J | 35.3 days"
+  tab.click("Edit costs")
+  expect tab.value("Sleep between pages") == "idle"
 }
 
 // 78.06 J a day gives 255.96 days.
