@@ -3,9 +3,9 @@
 import ./chores { Chore, Occurrence, is_called_for }
 import ./fewest { is_any_within }
 import ./plan { Plan }
-import ./reading { page_turns }
-import ./setup { Setup }
-import ./sleep { Depth, GapLength, SleepStates }
+import ./reading { Sitting, page_turns }
+import ./setup { Hardware, Setup }
+import ./sleep { Depth, GapLength, SleepStates, repays }
 import ./wakeups { is_rising }
 
 // No other set of timers could serve the day's chores with fewer wakeups.
@@ -76,12 +76,81 @@ pub proof fn depths_are_as_entered(states: SleepStates, gap: GapLength) {
 }
 
 // Going to sleep never takes more from the battery than staying idle would have.
-pub proof fn sleep_never_loses_energy(states: SleepStates, gap: GapLength) {
-  claim states.cost(states.depth_for(gap), gap) <= states.idle.power * gap
+pub proof fn sleep_never_loses_energy(states: SleepStates, gap: GapLength, deepest: Depth) {
+  claim states.cost(states.depth_for(gap, deepest: deepest), gap) <= states.idle.power * gap
 }
 
-// A longer gap never gets a lighter sleep.
-pub proof fn longer_sleep_is_no_lighter(states: SleepStates, short: GapLength, long: GapLength) {
+// Under the same limit, a longer gap never gets a lighter sleep.
+pub proof fn longer_sleep_is_no_lighter(
+  states: SleepStates,
+  short: GapLength,
+  long: GapLength,
+  deepest: Depth,
+) {
   require short <= long
-  claim not states.depth_for(short).is_deeper_than(states.depth_for(long))
+  claim not states.depth_for(short, deepest: deepest)
+    .is_deeper_than(states.depth_for(long, deepest: deepest))
+}
+
+spec fn is_during(sitting: Sitting, from: Int, to: Int) -> Bool {
+  sitting.start <= from and to <= sitting.start + (sitting.pages - 1) * sitting.pace
+}
+
+// A reader never waits for the device to wake from a deeper sleep than the one that was set.
+pub proof fn page_turns_stay_quick(setup: Setup, plan: Plan) {
+  require setup.has_plan(plan)
+  claim every gap in plan.gaps {
+    if setup.sittings.any(sitting => is_during(sitting, gap.from, gap.to)) {
+      match setup.hardware.between_pages {
+        :automatic => true
+        :idle => gap.depth is :idle
+        :doze => gap.depth is :idle | :doze
+        :suspend => gap.depth is :idle | :doze | :suspend
+      }
+    }
+  }
+}
+
+// Nor does the device sleep more lightly than was set, in a gap that's long enough to repay it.
+pub proof fn the_setting_is_used(setup: Setup, plan: Plan, set: Depth) {
+  require setup.has_plan(plan)
+  require (setup.hardware.between_pages, set) is (:idle, :idle)
+    | (:doze, :doze)
+    | (:suspend, :suspend)
+  claim every gap in plan.gaps {
+    is_repaid = every lighter: Depth {
+      if set.is_deeper_than(lighter) {
+        repays(setup.hardware.sleep.at(set), setup.hardware.sleep.at(lighter), gap.to - gap.from)
+      }
+    }
+
+    if is_repaid and setup.sittings.any(sitting => is_during(sitting, gap.from, gap.to)) {
+      gap.depth == set
+    }
+  }
+}
+
+// Two days that differ only in the setting differ only in how deeply they sleep between pages.
+pub proof fn the_setting_moves_nothing(setup: Setup, plan: Plan, other: Setup, replanned: Plan) {
+  require setup.has_plan(plan) and other.has_plan(replanned)
+  require identical(other.chores, setup.chores) and identical(other.sittings, setup.sittings)
+  require other.hardware
+    == Hardware { ..setup.hardware, between_pages: other.hardware.between_pages }
+  claim replanned.wakeups == plan.wakeups
+    and replanned.radio_starts == plan.radio_starts
+    and replanned.runs == plan.runs
+    and replanned.gaps.size == plan.gaps.size
+  claim every i, gap in plan.gaps {
+    replanned.gaps[i] == gap or setup.sittings.any(sitting => is_during(sitting, gap.from, gap.to))
+  }
+}
+
+// On Automatic, no gap would cost less at another depth, whether or not it's between pages.
+pub proof fn automatic_is_the_cheapest(setup: Setup, plan: Plan, rival: Depth) {
+  require setup.has_plan(plan) and setup.hardware.between_pages == :automatic
+  claim every gap in plan.gaps {
+    gap.depth == setup.hardware.sleep.depth_for(gap.to - gap.from)
+      and setup.hardware.sleep.cost(gap.depth, gap.to - gap.from)
+        <= setup.hardware.sleep.cost(rival, gap.to - gap.from)
+  }
 }

@@ -71,7 +71,23 @@ pub fn Spans.new(sittings: [Sitting]) -> Spans {
   }
 
   var rising = List<Span>()
-  for sitting in sittings.sorted_by(it => it.start) {
+  by_start = sittings.sorted_by(it => it.start)
+  for done, sitting in by_start {
+    invariant every later in 0..rising.size {
+      every earlier in 0..later {
+        rising[earlier].start <= rising[later].start and rising[earlier].end < rising[later].end
+      }
+    }
+
+    // Each span is a sitting's, and each sitting lies within a span.
+    invariant every kept in rising {
+      any it in by_start[..done] { it.start == kept.start and it.last_turn() == kept.end }
+    }
+
+    invariant every it in by_start[..done] {
+      any kept in rising { kept.start <= it.start and it.last_turn() <= kept.end }
+    }
+
     span = Span { start: sitting.start, end: sitting.last_turn() }
     if span.end > (rising.last()?.end else -1) { rising.push(span) }
   }
@@ -80,6 +96,8 @@ pub fn Spans.new(sittings: [Sitting]) -> Spans {
 }
 
 pub fn Spans.cover(self, from: Int, to: Int) -> Bool {
+  claim result == (from < to and @rising.any(span => span.start <= from and to <= span.end))
+
   begun = @rising.partition_point(span => span.start <= from)
   from < to and begun > 0 and to <= @rising[begun - 1].end
 }

@@ -21,6 +21,7 @@ proof fn dropping_saves_at_most_those_forced(chore: Size, setup: Setup, plan: Pl
   spec found = plan.runs.map(run => run.occurrence)
   spec spared = plan.wakeups.count(wakeup => is_forced_by_another(wakeup, chore, plan))
   prove spared == plan.timer_count() - timers_forced_by(chore, plan)
+  prove every run in plan.runs { chores.is_called_for(setup.chores, run.occurrence) }
   prove fewest.keep_the_rules(plan.wakeups, found, setup.chores, turns)
   prove every rival: List<Int> {
     if fewest.is_enough(rival, setup.chores.without(chore), turns) { spared <= rival.size }

@@ -75,7 +75,10 @@ proof fn gaps_fill_the_time(gaps: [Gap]) {
 
 proof fn gaps_beat_idling(gaps: [Gap], states: SleepStates) {
   require is_unbroken(gaps)
-  require every gap in gaps { gap.depth == states.depth_for(gap.to - gap.from) }
+  require every gap in gaps {
+    states.cost(gap.depth, gap.to - gap.from) <= states.cost(:idle, gap.to - gap.from)
+  }
+
   claim gaps.sum(gap => states.at(gap.depth).round_trip * 1000)
       + gaps.sum(gap => states.at(gap.depth).power * seconds_today(gap))
     <= states.idle.power * gaps[gaps.size - 1].to
