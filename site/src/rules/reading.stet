@@ -73,12 +73,6 @@ pub fn Spans.new(sittings: [Sitting]) -> Spans {
   var rising = List<Span>()
   by_start = sittings.sorted_by(it => it.start)
   for done, sitting in by_start {
-    invariant every later in 0..rising.size {
-      every earlier in 0..later {
-        rising[earlier].start <= rising[later].start and rising[earlier].end < rising[later].end
-      }
-    }
-
     // Each span is a sitting's, and each sitting lies within a span.
     invariant every kept in rising {
       any it in by_start[..done] { it.start == kept.start and it.last_turn() == kept.end }

@@ -26,6 +26,7 @@ proof fn dropping_saves_at_most_those_forced(chore: Size, setup: Setup, plan: Pl
   prove every rival: List<Int> {
     if fewest.is_enough(rival, setup.chores.without(chore), turns) { spared <= rival.size }
   } by {
+    // The rival serves each of the other chores, though dropping one has moved some in the list.
     prove every index, other in setup.chores {
       index == chore or fewest.is_covered(other, rival, turns)
     } by {

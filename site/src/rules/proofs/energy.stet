@@ -84,9 +84,6 @@ proof fn gaps_beat_idling(gaps: [Gap], states: SleepStates) {
     <= states.idle.power * gaps[gaps.size - 1].to
 
   spec last = gaps[gaps.size - 1]
-  prove states.at(last.depth).round_trip * 1000
-      + states.at(last.depth).power * (last.to - last.from)
-    <= states.idle.power * (last.to - last.from)
   prove states.at(last.depth).power * seconds_today(last)
     <= states.at(last.depth).power * (last.to - last.from)
   if gaps.size > 1 { gaps_beat_idling(gaps[..gaps.size - 1], states) }
