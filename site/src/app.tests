@@ -1,9 +1,9 @@
 import json
 import test_tabs { css, open_tab, role }
-import ./helpers { open_day, position, timers }
+import ./helpers { open_day, position, text_of, timers }
 import ./rules/chores { Chore }
 import ./rules/reading { Sitting }
-import ./rules/samples { small_day }
+import ./rules/samples { small_day, with_page_sleep }
 import ./rules/setup { Setup }
 
 with test_tabs
@@ -50,6 +50,19 @@ test "the most chores and page turns that a day can have" {
   expect timers(tab) == "{1440 - 4 * 167}"
   tab.type("Time of day", "86400")
   expect position(tab).ends_with("Wakeup 2772 of 2772")
+}
+
+// Each spell has 20 s between its two pages, and some of those are split by a timer.
+test "the most spells that can have a gap between pages" {
+  set_time_limit(120s)
+  chores = List.filled_by(16, i => Chore { name: "Chore {i}", period: 1 + i, slack: i / 2 })
+  sittings = List.filled_by(1000, i => Sitting { start: i * 85, pages: 2, pace: 20 })
+  var day = Setup { ..small_day, chores, sittings }
+
+  // Doze pays in any gap, so only the setting leaves the device idle.
+  day.hardware.sleep.doze.round_trip = 0
+  tab = open_day(with_page_sleep(day, :idle))
+  expect text_of(tab, "#bill .depth-idle") == "Idle 5 h 33 min 20 s"
 }
 
 test "a stray click beside a form keeps what was typed, and Escape still cancels it" {
