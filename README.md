@@ -38,16 +38,16 @@ A gap is between pages if it lies within any one spell of reading, from its firs
 
 The day stays untouched until a suggestion or a proposal is applied, which is one step to undo. A search shows its progress, can be stopped, and leaves the page usable. Once the day changes, here or in another tab, old results can't be applied, even if that change is undone. The page shows one search's results at a time.
 
-It plans the whole day for every allowed value. In Chromium, the commuter's 685 took under half a second. A day with eight chores due every minute, eight daily ones with the widest limits, and 2,000 pages took about 70 s. A target takes one such search for each step.
+It plans the whole day for every allowed value. In Chromium, the commuter's 685 took under half a second. A day with eight chores due every minute, eight daily ones with the widest limits, and 2,000 pages took about 70 s. With 1,000 spells of reading, a fixed sleep between pages made such a search about a quarter slower. A target takes one such search for each step.
 
 ## The rules that it keeps
 
-These are proved for every day that can be entered. They're claims on `Setup.plan` in [setup.stet](site/src/rules/setup.stet), which the page calls, and are about the chores, spells of reading and costs as they were entered.
+These are proved for every day that can be entered. They're claims on `Setup.plan` in [setup.stet](site/src/rules/setup.stet), which the page calls, or for the last two, claims about it in [harms.stet](site/src/rules/harms.stet). They're about the chores, spells of reading and costs as they were entered.
 
 1. **Every chore occurrence is served exactly once, within its window.** It's served at a wakeup, and with the radio on if it needs that.
 2. **The device never wakes for a timer unless a deadline requires it.** Each timer wakeup is at the deadline of an occurrence whose window has no other wakeup and no page turn in it. The other wakeups are just the page turns that were entered.
 3. **A deeper sleep is chosen only when the gap repays entering and leaving it,** compared with each lighter one. The depth that's chosen is the cheapest for its gap, among those that "Sleep between pages" allows there.
-4. **Between pages, the device never sleeps deeper than the setting.**
+4. **Between pages, the device never sleeps deeper than the setting.** It sleeps in just that state whenever the gap repays it.
 5. **The setting moves no wakeup, radio start or run of a chore,** and changes the sleep in no other gap. On Automatic, every gap has its cheapest depth.
 
 ### Also proved
@@ -59,7 +59,7 @@ Of the plan, in [harms.stet](site/src/rules/harms.stet) and beside the code:
 - The radio starts only at the last wakeup in the window of a chore that still needs it.
 - A timer is blamed on the most urgent occurrence whose window it's in, and a radio start on the most urgent that uses it. Ties are settled as below.
 - More page turns never add a timer wakeup, and nor does a wider window or dropping a chore.
-- Over a gap, sleeping never costs more than staying idle, and a longer gap never gets a lighter sleep.
+- Over a gap, sleeping never costs more than staying idle, and a longer gap never gets a lighter sleep, unless the setting limits only the longer one.
 - Making a plan always ends, and never panics.
 
 Of the figures, each beside its code:
@@ -86,15 +86,16 @@ Of the search, on the types in [search.stet](site/src/rules/search.stet) and [pr
 
 **Checked at run time:** a day from a file or from the browser's storage is checked against the limits below as it's read, and the page says if it can't be used.
 
-**Only tested:** battery life, how figures are rounded and worded, what the three cards are told about each step, reading the forms' fields and refusing bad limits, the examples' limits, a search's progress and stopping it, saving, Undo, keeping other tabs' work, and all that the page draws or says.
+**Only tested:** battery life, how figures are rounded and worded, what the three cards are told about each step, reading the forms' fields and refusing bad limits, the examples' limits, a search's progress and stopping it, saving, opening older days on Automatic, Undo, keeping other tabs' work, and all that the page draws or says.
 
-The tests compare each step, the bill and the table with [a simulated device](site/src/rules/device.tests), which runs a second at a time and shares no planning code, on generated days that crowd around midnight. They do the same with the page's counts through generated sessions of edits and Undo, and read its figures and drawings back against days that were worked out by hand. [tabs.tests](site/src/tabs.tests) tries each kind of edit, and each field of the two dialogs, against another tab's changes. Suggestions and proposals are compared with [a plain search](site/src/rules/search.tests), on generated days whose savings often tie.
+The tests compare each step, the bill and the table with [a simulated device](site/src/rules/device.tests), which runs a second at a time and shares no planning code, on generated days that crowd around midnight and have each setting for the sleep between pages. They do the same with the page's counts through generated sessions of edits and Undo, and read its figures and drawings back against days that were worked out by hand. [tabs.tests](site/src/tabs.tests) tries each kind of edit, and each field of the two dialogs, against another tab's changes. Suggestions and proposals are compared with [a plain search](site/src/rules/search.tests), on generated days whose savings often tie.
 
 ## Limits of the model
 
 - **The day is planned alone,** so a window that crosses midnight can't join tomorrow's wakeups. An hourly chore that can't be late, and another at half past that may be 40 minutes late, get 25 timers where a device that ran every day would need 24. The second is blamed for one, and battery life counts it daily. A sleep across midnight has its whole round trip on today's bill, though its gap only repays that tomorrow.
 - **No timer wakes the device just to share the radio.** Rule 2 forbids it, and that can be dear. Take a half-hourly chore that can't be late, and hourly radio chores at :00 and :10 that may each be 20 minutes late. They get 48 radio starts, where an extra wakeup at :15 would leave 24. With [the tests' costs](site/src/rules/samples.tests), that's 319 J a day against 229 J.
 - **Sleep is chosen knowing when pages will be turned,** so rule 3 holds for the gap that really follows. A real device has to guess, so battery life here is a little hopeful.
+- **A spell of reading has to add a page turn,** so one can't be added just to make the gap between two others count as between pages.
 - **A crash may lose the last saves.** A browser that's killed can lose its last minute of them, and if two tabs save within milliseconds, one save may be lost.
 
 ## What the brief left open
@@ -116,4 +117,4 @@ It uses Stet's look, data table, undo, dialogs, menus, toasts, tooltips, shortcu
 - extra/zoomable scales a picture both ways, while the timeline stretches only time and follows the present step.
 - extra/data_table's grid saves a cell at a time, while the sleep states are only valid together, so they're fields in a form.
 - widgets/range_slider can't be left blank, and a first-due range needs exact minutes out of 1,440, so that's two time fields.
-- widgets/combobox isn't needed to pick from at most 16 chores, so that's a plain select.
+- widgets/combobox isn't needed to pick from at most 16 chores, or four kinds of sleep, so those are plain selects.
