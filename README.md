@@ -9,7 +9,7 @@ A page for battery engineers. It merges an e-reader's background timers into sha
 
 ## Open question for the owner
 
-**Should "Sleep between pages" hold even in a gap that's too short to repay it?** The ticket spends every gap between pages in the chosen state, but SPEC.md allows a deeper sleep only when the gap repays it. The page keeps SPEC.md's rule. With the examples' costs, Suspend needs 1 min 2 s, so pages that are 55 s apart get Doze even on Suspend. Firmware that suspended regardless would use a little more than the page shows.
+**Should "Sleep between pages" hold even in a gap that's too short to repay it?** The ticket spends every gap between pages in the chosen state, but SPEC.md allows a deeper sleep only when the gap repays it. The page keeps SPEC.md's rule. With the examples' costs, Suspend needs 1 min 2 s, so pages that are 55 s apart get Doze even on Suspend. Firmware that suspended regardless would use more than the page shows: under 1% more on the commuter's day, but a quarter more on a day of just 300 pages, 20 s apart.
 
 ## Using it
 
@@ -32,7 +32,7 @@ A gap is between pages if it lies within any one spell of reading, from its firs
 
 **Limits.** A chore's form has two optional limits: the most slack that it could be given, which has to be below its period, and the earliest and latest that it could be first due. Ends are included, and blank leaves that setting alone. They bind the search, and never an edit by hand. Days that were saved without them open with them blank.
 
-**Suggestions.** For each chore and each of those two settings, the page finds the allowed whole minute that gives the day the least energy, with all else unchanged. A tighter slack counts too, and a move has to keep the chore's number of runs. Ties go to the value nearest the present one, and then the lower. It's listed only if it saves more than entering and leaving Hibernate once costs, since where midnight falls can make that much difference. The list is ranked by energy saved, then moves before slacks, and then the chore that was added first.
+**Suggestions.** For each chore and each of those two settings, the page finds the allowed whole minute that gives the day the least energy, with all else unchanged. A tighter slack counts too, and a move has to keep the chore's number of runs. Ties go to the value nearest the present one, and then the lower. It's listed only if it saves more than entering and leaving Hibernate once costs, since where midnight falls can make that much difference. Midnight can make more than that too, as "The day is planned alone" says below. The list is ranked by energy saved, then moves before slacks, and then the chore that was added first.
 
 **A target** is a battery life of 1 to 10,000 whole days. The page proposes the top suggestion, then the top one for the resulting day, and so on, until the unrounded life reaches the target or there's none. Changing one setting at a time can miss what two changes together would save, so a miss doesn't show that the target is impossible.
 
@@ -42,57 +42,65 @@ It plans the whole day for every allowed value. In Chromium, the commuter's 685 
 
 ## The rules that it keeps
 
-These are proved for every day that can be entered. They're claims on `Setup.plan` in [setup.stet](site/src/rules/setup.stet), which the page calls, or for the last two, claims about it in [harms.stet](site/src/rules/harms.stet). They're about the chores, spells of reading and costs as they were entered.
+These are proved of the plan for any chores, spells of reading and costs that can be entered. The first three are claimed in [setup.stet](site/src/rules/setup.stet), and the last two in [harms.stet](site/src/rules/harms.stet).
 
 1. **Every chore occurrence is served exactly once, within its window.** It's served at a wakeup, and with the radio on if it needs that.
 2. **The device never wakes for a timer unless a deadline requires it.** Each timer wakeup is at the deadline of an occurrence whose window has no other wakeup and no page turn in it. The other wakeups are just the page turns that were entered.
 3. **A deeper sleep is chosen only when the gap repays entering and leaving it,** compared with each lighter one. The depth that's chosen is the cheapest for its gap, among those that "Sleep between pages" allows there.
-4. **Between pages, the device never sleeps deeper than the setting.** It sleeps in just that state whenever the gap repays it.
+4. **Between pages, the device never sleeps deeper than the setting.** It sleeps in that state whenever the gap repays it, and more lightly otherwise.
 5. **The setting moves no wakeup, radio start or run of a chore,** and changes the sleep in no other gap. On Automatic, every gap has its cheapest depth.
 
 ### Also proved
 
 Of the plan, in [harms.stet](site/src/rules/harms.stet) and beside the code:
 
-- No other set of timers could serve the day's chores with fewer wakeups, and no other choice among the plan's wakeups could start the radio fewer times.
+- No other timers could serve the day's chores with fewer wakeups. With those wakeups, the radio couldn't start fewer times.
 - A chore joins the first wakeup in its window, or the first radio start if it needs the radio.
 - The radio starts only at the last wakeup in the window of a chore that still needs it.
-- A timer is blamed on the most urgent occurrence whose window it's in, and a radio start on the most urgent that uses it. Ties are settled as below.
+- A timer is blamed on the most urgent chore that's waiting then, and a radio start on the most urgent that uses it. "What the brief left open" says how ties are settled.
 - More page turns never add a timer wakeup, and nor does a wider window or dropping a chore.
-- Over a gap, sleeping never costs more than staying idle, and a longer gap never gets a lighter sleep, unless the setting limits only the longer one.
+- Sleeping through a gap never costs more than staying idle.
+- A longer gap never gets a lighter sleep than a shorter one, unless "Sleep between pages" holds it back.
 - Making a plan always ends, and never panics.
 
 Of the figures, each beside its code:
 
 - **The bill** charges once for each wakeup, radio start, run, page turn and trip into sleep, even after midnight, and for just today's 24 hours of sleep. Its total is the sum of those lines.
 - **The table of chores** has each one's runs, and the wakeups and radio starts that are blamed on it, which add up to the day's. "Saved if dropped" is just how many fewer timers the day needs without it, and is never more than it forces.
-- **The slack chart** has the fewest timers that the day needs at every slack, including those that it doesn't try.
+- **The slack chart** has the fewest timers that the day needs at every slack.
 - **A break-even time** is exactly the shortest gap in which its depth beats every lighter one.
 
-Of edits: adding, changing or removing a chore, setting its slack, and adding or removing a spell of reading each change nothing else. Once its form has been read, a spell or a chore is refused just when it doesn't fit in the day, adds no page turn, or takes a new name that another chore has, in any case of letters. Which of those reasons is given is only tested.
+Of edits, in [edits.stet](site/src/rules/edits.stet):
+
+- **An edit to one chore or spell of reading changes no other,** and no cost.
+- **A spell whose fields are valid is refused just when** it runs past midnight, takes the day over 2,000 pages, or adds no page turn.
+- **A chore whose fields are valid is refused just when** it would be the 17th, or its new name is another chore's, ignoring capitals.
+
+That a form changes only the fields that you changed isn't proved, and has a known bug: if another tab renames a chore while its form is open, Save adds a second copy, and Delete does nothing ([REVIEWS.md](REVIEWS.md)).
 
 Of the search, on the types in [search.stet](site/src/rules/search.stet) and [proposal.stet](site/src/rules/proposal.stet), and in [search_harms.stet](site/src/rules/search_harms.stet):
 
-- **A suggestion or a proposal carries a day that has exactly its figures,** and each step lowers the energy. That Apply stores that day, and refuses once the day has changed, is only tested.
-- **It sets a slack or a first-due time only within its limits,** changes nothing else, and never changes a chore's number of runs, however many steps it takes.
+- **A suggestion's or a step's figures are those of the day that it would give,** and each lowers the energy. That Apply gives you that day, and refuses once yours has changed, is only tested.
+- **The search sets a slack or a first-due time only within its limits,** changes nothing else, and never changes a chore's number of runs, however many steps it takes.
 - **No allowed change of one setting saves more than the top suggestion.** Every setting that could save enough is listed once, with its best value, and ties and ranks are as above.
-- **Each step of a proposal is the top suggestion** for a day that still falls short. It says "already met" or "reached" just when that's so, and "missed" only when no allowed change saves enough.
+- **Each step of a proposal is the top suggestion** for a day that still falls short. It says "already met" or "reached" just when that's so, and "missed" only when no single further change saves enough.
 
 ### Where the proofs stop
 
-- They cover the functions in site/src/rules/, and not the page that calls them. The bill and the table are proved right when they're given a day and that day's plan. That the page passes them those, and draws what they return, is only tested.
+- They're about one day, planned alone, and the fewest wakeups aren't always the least energy. So a device that runs day after day may do better than the plan, and may gain nothing from a suggestion. "Limits of the model" has examples.
+- They cover the calculations, and not the page around them. That it hands them the right day and plan, and shows what they return, is only tested.
 - The figures, the edits and the search are proved right whenever they return. That they never panic, and that a search ends, is only tested.
 - They take some of Stet's library on trust, and suppose that memory doesn't run out.
 
 **Checked at run time:** a day from a file or from the browser's storage is checked against the limits below as it's read, and the page says if it can't be used.
 
-**Only tested:** battery life, how figures are rounded and worded, what the three cards are told about each step, reading the forms' fields and refusing bad limits, the examples' limits, a search's progress and stopping it, saving, opening older days on Automatic, Undo, keeping other tabs' work, and all that the page draws or says.
+**Only tested:** the battery life that's shown, how figures are rounded and worded, what the three cards say about each step, reading and checking the forms' fields, the reason that's given for a refusal, the examples' limits, a search's progress and stopping it, saving, opening older days on Automatic, Undo, keeping other tabs' work, and all that the page draws or says.
 
 The tests compare each step, the bill and the table with [a simulated device](site/src/rules/device.tests), which runs a second at a time and shares no planning code, on generated days that crowd around midnight and have each setting for the sleep between pages. They do the same with the page's counts through generated sessions of edits and Undo, and read its figures and drawings back against days that were worked out by hand. [tabs.tests](site/src/tabs.tests) tries each kind of edit, and each field of the two dialogs, against another tab's changes. Suggestions and proposals are compared with [a plain search](site/src/rules/search.tests), on generated days whose savings often tie.
 
 ## Limits of the model
 
-- **The day is planned alone,** so a window that crosses midnight can't join tomorrow's wakeups. An hourly chore that can't be late, and another at half past that may be 40 minutes late, get 25 timers where a device that ran every day would need 24. The second is blamed for one, and battery life counts it daily. A sleep across midnight has its whole round trip on today's bill, though its gap only repays that tomorrow.
+- **The day is planned alone,** so a window that crosses midnight can't join tomorrow's wakeups. An hourly chore that can't be late, and another at half past that may be 40 minutes late, get 25 timers where a device that ran every day would need 24. The second is blamed for one, and battery life counts it daily. The search can likewise offer to save a wakeup and a radio start that such a device already shares across midnight. A sleep across midnight has its whole round trip on today's bill, though its gap only repays that tomorrow.
 - **No timer wakes the device just to share the radio.** Rule 2 forbids it, and that can be dear. Take a half-hourly chore that can't be late, and hourly radio chores at :00 and :10 that may each be 20 minutes late. They get 48 radio starts, where an extra wakeup at :15 would leave 24. With [the tests' costs](site/src/rules/samples.tests), that's 319 J a day against 229 J.
 - **Sleep is chosen knowing when pages will be turned,** so rule 3 holds for the gap that really follows. A real device has to guess, so battery life here is a little hopeful.
 - **A spell of reading has to add a page turn,** so one can't be added just to make the gap between two others count as between pages.
