@@ -31,6 +31,15 @@ pub fn set_page_sleep(tab: BrowserTab, label: Str) {
 
 pub fn timers(tab: BrowserTab) -> Text { tab.texts(css(".scoreboard strong"))[0] }
 
+// The timers, radio starts, energy and battery life.
+pub fn figures(tab: BrowserTab) -> Text { text_of(tab, ".scoreboard strong") }
+
+// Clicks wherever the pointer is, whatever has come to be under it.
+pub fn click_here(tab: BrowserTab) {
+  tab.pointer_down()
+  tab.pointer_up()
+}
+
 // The chore table's rows, without their buttons.
 pub fn chore_rows(tab: BrowserTab) -> List<Text> {
   tab.texts(css("#chores tbody td:nth-child(-n+7)")).chunks(7).map(cells => cells.join(", "))
