@@ -1,5 +1,5 @@
-import test_tabs { BrowserTab, becomes_true, css }
-import ../helpers { open_day, open_example, position }
+import test_tabs { BrowserTab, becomes_true, css, open_tab, wait }
+import ../helpers { click_here, open_day, open_example, position }
 import ../rules/samples { late_day, small_day }
 
 with test_tabs
@@ -101,4 +101,31 @@ test "a long name is shown in full, and each lane stays beside its name" {
 
   expect lanes[1].height == 26.0 and lanes[2].height > 26.0
   expect tab.bounding_box(css(".names .depths")).y == tab.bounding_box(css(".sleep")).y
+}
+
+// Clicks a point of the timeline, which is given as fractions of its size, in a browser of its own.
+// Returns the day that's then saved, and all that the page says.
+fn after_clicks(clicks: Int, width: Int, hours: Str, across: F64, down: F64) -> (Text?, Text) {
+  tab = open_tab("/", browser: "{clicks} clicks")
+  tab.resize(width, 1200)
+  tab.click(hours)
+  wait(1s)
+  box = tab.bounding_box(css(".timeline"))
+  tab.point_at(css(".timeline"), box.width * across, box.height * down)
+  for _ in 0..clicks {
+    click_here(tab)
+    wait(300ms)
+  }
+
+  (tab.stored(:local, "day"), tab.screen())
+}
+
+test "anywhere on the timeline, a double or triple click leaves the page as one click does" {
+  set_time_limit(5m)
+  (width, hours, clicks) = each((1400, "3 h", 2), (1400, "9 h", 3), (375, "1 h", 2))
+
+  // These are the axis, a name, a chore's lane, two places among the page turns, and the sleep.
+  (across, down) = each((0.9, 0.03), (0.1, 0.3), (0.5, 0.3), (0.45, 0.78), (0.95, 0.78), (0.8, 0.9))
+  expect after_clicks(clicks, width, hours, across, down)
+    == after_clicks(1, width, hours, across, down)
 }
