@@ -1,4 +1,4 @@
-.timeline { display: grid; grid-template-columns: clamp(6.5rem, 16%, 10.5rem) minmax(0, 1fr); --lane: 26px; --axis: 22px }
+.timeline { display: grid; grid-template-columns: clamp(6.5rem, 16%, 10.5rem) minmax(0, 1fr); --lane: 26px; --axis: 22px; user-select: none }
 
 /* The names and the lanes share their rows, so a lane grows with a name that wraps. */
 .names, .frame, .strip { display: grid; grid-row: span var(--rows); grid-template: subgrid / minmax(0, 1fr) }

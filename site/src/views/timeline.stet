@@ -1,6 +1,7 @@
 // A few hours in detail: a lane of windows for each chore, and the sleep below them.
 import icons { Icon }
 import ../bench
+import ../clicks
 import ../player
 import ../rules/camera { Camera, Zoom }
 import ../rules/clock { length_text, time_text }
@@ -24,6 +25,15 @@ live drawn_runs: List<(Size, Run)> = {
 
 fn percent(seconds: Int) -> F64 { @frame.percent(seconds) }
 
+// A click is for the innermost thing that it hits. It slides the strip, so the rest of a double
+// click is for nothing.
+fn takes(click: PointerEvent) -> Bool {
+  click.stop_propagation()
+  is_first = not clicks.is_repeat(click)
+  clicks.note(click)
+  is_first
+}
+
 pub view ZoomButtons() {
   <div class="segmented" role="group" aria-label="Hours in view">
     for choice in Zoom.all {
@@ -46,7 +56,7 @@ pub view Timeline() {
         role="presentation"
         style.width="{F64(@frame.end) * 100.0 / F64(@frame.span)}%"
         style.translate="{-percent(@frame.left)}%"
-        on.click={player.seek(@frame.time_at(event.x / event.width))}
+        on.click={if takes(event) { player.seek(@frame.time_at(event.x / event.width)) }}
       >
         <WakeupLines/>
         <Axis/>
@@ -135,10 +145,7 @@ view PageLane() {
   <svg
     class="lane pages"
     role="presentation"
-    on.click={
-      event.stop_propagation()
-      turn_page_near(@frame.time_at(event.x / event.width))
-    }
+    on.click={if takes(event) { turn_page_near(@frame.time_at(event.x / event.width)) }}
   >
     for wakeup in bench.plan.wakeups key wakeup.time {
       if wakeup.is_timer() or not @frame.draws(wakeup.time, wakeup.time) { continue }
@@ -148,10 +155,7 @@ view PageLane() {
         cy="13"
         r="3"
         role="presentation"
-        on.click={
-          event.stop_propagation()
-          player.seek(wakeup.time)
-        }
+        on.click={if takes(event) { player.seek(wakeup.time) }}
       />
     }
   </svg>
