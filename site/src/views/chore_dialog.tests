@@ -1,5 +1,5 @@
 import test_tabs { BrowserTab, css, open_tab, role, wait }
-import ../helpers { chore_rows, open_day, open_example, text_of, timers }
+import ../helpers { chore_rows, figures, open_day, open_example, text_of, timers }
 
 with test_tabs
 
@@ -65,15 +65,52 @@ test "deleting the chore that's being loosened saves what the table said, and ca
   expect timers(tab) == "3"
 }
 
-test "an edit isn't lost if another tab deletes its chore meanwhile" {
-  first = open_day()
-  first.click("Edit Log")
-  second = open_tab("/")
-  second.click("Edit Log")
-  second.click("Delete")
-  wait(1s)
+const chore_gone = "Another tab has renamed or deleted “Fetch deliveries”, so nothing was changed."
+
+// Opens a chore's form in two tabs, and types a new energy in the first.
+fn two_forms() -> (BrowserTab, BrowserTab) {
+  (first, second) = (open_tab("/"), open_tab("/"))
+  for tab in [first, second] { tab.click("Edit Fetch deliveries") }
+  first.type("Energy a run (mJ)", "700")
+  (first, second)
+}
+
+test "a form whose chore another tab has renamed changes nothing, and keeps what was typed" {
+  (first, second) = two_forms()
+  second.type("Name", "Fetch books")
+  second.click("Save")
+  first.click(each("Save", "Delete"))
+  expect text_of(first, "dialog [role=alert]") == chore_gone
+  expect first.value("Energy a run (mJ)") == "700"
+
+  first.click("Cancel")
+  for tab in [first, second] {
+    expect chore_rows(tab).size == 9 and figures(tab) == "204 | 39 | 610.9 J | 32.7 days"
+  }
+
+  first.click("Edit Fetch books")
+  expect first.value("Energy a run (mJ)") == "600"
+  first.type("Energy a run (mJ)", "700")
   first.click("Save")
-  expect text_of(first, ".names button") == "Clock | Sync | Mail | Log"
+  expect figures(first) == "204 | 39 | 613.3 J | 32.6 days"
+}
+
+test "so does one whose chore another tab has deleted" {
+  (first, second) = two_forms()
+  second.click("Delete")
+  first.click(each("Save", "Delete"))
+  expect text_of(first, "dialog [role=alert]") == chore_gone
+  expect first.value("Energy a run (mJ)") == "700"
+  first.click("Cancel")
+  expect chore_rows(first).size == 8 and figures(first) == "181 | 32 | 544.1 J | 36.7 days"
+}
+
+test "if the other tab only changed the chore, the day has both changes" {
+  (first, second) = two_forms()
+  second.type("May be late (minutes)", "28")
+  second.click("Save")
+  first.click("Save")
+  expect figures(first) == "181 | 32 | 560.9 J | 35.6 days"
 }
 
 test "saving a form keeps the slack that another tab set while it was open" {
