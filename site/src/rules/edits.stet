@@ -152,6 +152,15 @@ pub fn with_chore(setup: Setup, chore: Chore, replaced: Text?) -> Setup {
         == if setup.chores.any(other => replaced == other.name) { [] } else { [chore] }
   }
 
+  // Only a new chore makes the list longer, and an edit that succeeds was to a chore that's there.
+  claim if succeeds {
+    match replaced {
+      none => result.chores.size == setup.chores.size + 1
+      some(name) =>
+        result.chores.size == setup.chores.size and setup.chores.any(other => other.name == name)
+    }
+  }
+
   // Any chore that the day has can be changed, if it keeps its name.
   claim if replaced == chore.name and setup.chores.any(other => other.name == chore.name) {
     succeeds
@@ -188,6 +197,9 @@ pub fn without_chore(setup: Setup, name: Str) -> Setup {
   claim every index, chore in setup.chores {
     if chore.name == name { result.chores == setup.chores.without(index) }
   }
+
+  // It never seems to have worked when it deleted nothing.
+  claim if succeeds { result.chores.size < setup.chores.size }
 
   // Another tab may have deleted it already.
   claim if setup.chores.all(chore => chore.name != name) { result.chores == setup.chores }
