@@ -74,9 +74,10 @@ Of edits, in [edits.stet](site/src/rules/edits.stet):
 
 - **An edit to one chore or spell of reading changes no other,** and no cost.
 - **A spell whose fields are valid is refused just when** it runs past midnight, takes the day over 2,000 pages, or adds no page turn.
-- **A chore whose fields are valid is refused just when** it would be the 17th, or its new name is another chore's, ignoring capitals.
+- **A chore whose fields are valid is refused just when** it would be the 17th, its new name is another chore's, ignoring capitals, or the day no longer has the name that its form was opened on.
+- **Editing a chore never adds one,** and deleting one is refused just when the day no longer has its name.
 
-That a form changes only the fields that you changed isn't proved, and has a known bug: if another tab renames a chore while its form is open, Save adds a second copy, and Delete does nothing ([REVIEWS.md](REVIEWS.md)).
+That a form changes only the fields that you changed, and stays open when it's refused, is only tested.
 
 Of the search, on the types in [search.stet](site/src/rules/search.stet) and [proposal.stet](site/src/rules/proposal.stet), and in [search_harms.stet](site/src/rules/search_harms.stet):
 
@@ -104,6 +105,7 @@ The tests compare each step, the bill and the table with [a simulated device](si
 - **No timer wakes the device just to share the radio.** Rule 2 forbids it, and that can be dear. Take a half-hourly chore that can't be late, and hourly radio chores at :00 and :10 that may each be 20 minutes late. They get 48 radio starts, where an extra wakeup at :15 would leave 24. With [the tests' costs](site/src/rules/samples.tests), that's 319 J a day against 229 J.
 - **Sleep is chosen knowing when pages will be turned,** so rule 3 holds for the gap that really follows. A real device has to guess, so battery life here is a little hopeful.
 - **A spell of reading has to add a page turn,** so one can't be added just to make the gap between two others count as between pages.
+- **A form knows its chore by name.** If another tab renames or deletes the chore, Save and Delete change nothing and say why, and the form stays open with what you typed. If another chore has been given that name by then, they act on that one.
 - **A crash may lose the last saves.** A browser that's killed can lose its last minute of them, and if two tabs save within milliseconds, one save may be lost.
 
 ## What the brief left open

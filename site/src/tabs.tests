@@ -11,12 +11,20 @@ import ./rules/setup { Setup }
 with test_tabs
 
 // What another tab does. Some of these move or remove the row that this tab goes on to change.
-type Elsewhere = drop_log | drop_clock | quicken_clock | read_earlier | stop_reading | cheapen_radio
+type Elsewhere =
+  | drop_log
+  | drop_clock
+  | rename_clock
+  | quicken_clock
+  | read_earlier
+  | stop_reading
+  | cheapen_radio
 
 fn Elsewhere.done_to(self, take day: Setup) -> Setup {
   match self {
     :drop_log => day.chores.retain(chore => chore.name != "Log")
     :drop_clock => day.chores.retain(chore => chore.name != "Clock")
+    :rename_clock => day.chores[1].name = "clock"
     :quicken_clock => day.chores[1] = Chore { name: "Clock", period: 240, slack: 1 }
     :read_earlier => day.sittings.insert(0, Sitting { start: 60, pages: 1, pace: 1 })
     :stop_reading => day.sittings.clear()
@@ -26,7 +34,7 @@ fn Elsewhere.done_to(self, take day: Setup) -> Setup {
   day
 }
 
-type Here = slide | add_chore | delete_clock | read | unread | edit_costs | undo | redo
+type Here = slide | add_chore | edit_clock | delete_clock | read | unread | edit_costs | undo | redo
 
 // Takes the step on the page, and returns what it should make of the newest day.
 fn Here.take_in(self, tab: BrowserTab, take day: Setup) -> Setup {
@@ -42,6 +50,14 @@ fn Here.take_in(self, tab: BrowserTab, take day: Setup) -> Setup {
       tab.type("Name", "Ping")
       tab.click("Save")
       day.chores.push(Chore { name: "Ping", period: 30, slack: 5, work: 50 })
+    }
+    :edit_clock => {
+      tab.click("Edit Clock")
+      tab.type("Energy a run (mJ)", "7")
+      tab.click("Save")
+      for edit chore in day.chores {
+        if chore.name == "Clock" { chore.work = 7 }
+      }
     }
     :delete_clock => {
       tab.click("Edit Clock")

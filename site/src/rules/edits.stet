@@ -13,6 +13,7 @@ pub type Refusal =
   | already_turned
   | bad_name
   | name_taken
+  | chore_gone(name: Text)
   | too_much_slack(period: Int)
   | too_high_a_limit(period: Int)
   | half_a_range
@@ -27,6 +28,7 @@ pub table message_for(refusal: Refusal) -> Text {
   :already_turned              => "The day already has those page turns."
   :bad_name                    => "Give the chore a short name."
   :name_taken                  => "Another chore has that name."
+  :chore_gone(name)            => "Another tab has renamed or deleted “{name}”, so nothing was changed."
   :too_much_slack(period)      => "It has to start before it's due again, so it can be up to {minutes_text(period - 1)} late."
   :too_high_a_limit(period)    => "The most slack has to be below the period, so it can be up to {minutes_text(period - 1)}."
   :half_a_range                => "Give both the earliest and the latest first due, or leave both blank."
@@ -140,7 +142,12 @@ fn ChoreDraft.to_due_range(self) -> DueRange? {
   DueRange { earliest, latest }
 }
 
-// Puts the chore in place of the one called `replaced`, or at the end if there's no such chore.
+// A form knows its chore by name, and the day may no longer have that name.
+pub fn place_of(setup: Setup, name: Str) -> Size {
+  setup.chores.find_where(chore => chore.name == name) else fail Refusal.chore_gone(name)
+}
+
+// Puts the chore in place of the one called `replaced`, or at the end if that's none.
 pub fn with_chore(setup: Setup, chore: Chore, replaced: Text?) -> Setup {
   // No other chore is changed or moved, since their order settles ties of blame.
   claim if succeeds {
@@ -148,8 +155,7 @@ pub fn with_chore(setup: Setup, chore: Chore, replaced: Text?) -> Setup {
       and (every index, other in setup.chores {
         result.chores.get(index) == if replaced == other.name { chore } else { other }
       })
-      and result.chores[setup.chores.size..]
-        == if setup.chores.any(other => replaced == other.name) { [] } else { [chore] }
+      and result.chores[setup.chores.size..] == if replaced is none { [chore] } else { [] }
   }
 
   // Only a new chore makes the list longer, and an edit that succeeds was to a chore that's there.
@@ -161,30 +167,31 @@ pub fn with_chore(setup: Setup, chore: Chore, replaced: Text?) -> Setup {
     }
   }
 
-  // Any chore that the day has can be changed, if it keeps its name.
-  claim if replaced == chore.name and setup.chores.any(other => other.name == chore.name) {
+  // A chore that's gone can't be changed. Any that the day has can be, if it keeps its name.
+  claim if replaced is not none and setup.chores.all(other => replaced != other.name) {
+    fails
+  } else if replaced == chore.name {
     succeeds
   } else {
     fails
       == (setup.chores.any(
         other => replaced != other.name
           and unicode.name_key(other.name) == unicode.name_key(chore.name)
-      ) or (setup.chores.size == 16 and not setup.chores.any(other => replaced == other.name)))
+      ) or (setup.chores.size == 16 and replaced is none))
+  }
+
+  var listed = copy setup.chores
+  match replaced {
+    some(name) => listed[place_of(setup, name)] = chore
+    none => listed.push(chore)
   }
 
   // A day from a file may have both "Clock" and "clock", so only a new name is compared.
-  place = setup.chores.find_where(other => replaced == other.name)
-  if place is none or replaced != chore.name {
+  if replaced != chore.name {
     key = unicode.name_key(chore.name)
     if setup.chores.any(other => replaced != other.name and unicode.name_key(other.name) == key) {
       fail Refusal.name_taken
     }
-  }
-
-  var listed = copy setup.chores
-  match place {
-    some(index) => listed[index] = chore
-    none => listed.push(chore)
   }
 
   if listed.size > max_chores { fail Refusal.too_many_chores }
@@ -192,17 +199,18 @@ pub fn with_chore(setup: Setup, chore: Chore, replaced: Text?) -> Setup {
 }
 
 pub fn without_chore(setup: Setup, name: Str) -> Setup {
+  claim fails == setup.chores.all(chore => chore.name != name)
+
   // It leaves the day that "Saved if dropped" is about.
-  claim setup.differs_only_in_chores(result)
-  claim every index, chore in setup.chores {
-    if chore.name == name { result.chores == setup.chores.without(index) }
+  claim if succeeds {
+    setup.differs_only_in_chores(result) and every index, chore in setup.chores {
+      if chore.name == name { result.chores == setup.chores.without(index) }
+    }
   }
 
   // It never seems to have worked when it deleted nothing.
   claim if succeeds { result.chores.size < setup.chores.size }
 
-  // Another tab may have deleted it already.
-  claim if setup.chores.all(chore => chore.name != name) { result.chores == setup.chores }
-
-  Setup { ..setup, chores: setup.chores.filter(chore => chore.name != name) }
+  index = place_of(setup, name)
+  Setup { ..setup, chores: setup.chores[..index] + setup.chores[index + 1..] }
 }

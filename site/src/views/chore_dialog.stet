@@ -29,8 +29,8 @@ view ChoreForm(replaced: Text?, first: ChoreDraft, on.close) {
   var problem = ""
 
   fn catch_up(day: Setup) {
-    chore = day.chores.first_where(it => replaced == it.name) else return
-    newest = ChoreDraft.of(chore)
+    name = replaced else return
+    newest = ChoreDraft.of(day.chores[edits.place_of(day, name)])
     (@draft, @opened) = (@draft.caught_up(@opened, newest), newest)
   }
 
@@ -41,6 +41,11 @@ view ChoreForm(replaced: Text?, first: ChoreDraft, on.close) {
     })
 
     bench.choose(@draft.to_chore().name)
+    on.close()
+  }
+
+  fn delete(name: Str) {
+    bench.change(day => edits.without_chore(day, name))
     on.close()
   }
 
@@ -91,10 +96,7 @@ view ChoreForm(replaced: Text?, first: ChoreDraft, on.close) {
           <button
             type="button"
             class="ghost danger delete"
-            on.click={
-              bench.change(day => edits.without_chore(day, name))
-              on.close()
-            }
+            on.click={delete(name) catch refusal { @problem = message_for(refusal) }}
           >
             "Delete"
           </button>
