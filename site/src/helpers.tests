@@ -1,5 +1,5 @@
 import json
-import test_tabs { BrowserTab, css, open_tab }
+import test_tabs { BrowserTab, css, open_blank_tab, open_tab }
 import ./rules/samples { small_day }
 import ./rules/setup { Setup }
 
@@ -20,6 +20,17 @@ pub fn open_day(day: Setup = small_day) -> BrowserTab {
   tab = open_tab("/")
   tab.store(:local, "day", json.encode(day))
   tab.reload()
+  tab
+}
+
+// The commuter's day on a phone, with a change to redo.
+pub fn open_phone() -> BrowserTab {
+  tab = open_blank_tab()
+  tab.add_touch_screen()
+  tab.resize(375, 667)
+  tab.visit("/")
+  tab.click("3 min saves 22")
+  tab.click("Undo")
   tab
 }
 

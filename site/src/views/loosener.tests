@@ -1,6 +1,7 @@
-import test_tabs { css }
+import test_tabs { BrowserTab, css }
 import ../helpers {
-  chore_rows, open_day, open_example, path, position, style_percent, text_of, timers,
+  chore_rows, figures, open_day, open_example, open_phone, path, position, style_percent, text_of,
+  timers,
 }
 import ../rules/chores { Chore }
 import ../rules/samples { small_day }
@@ -124,4 +125,35 @@ test "a slide that ends where it began leaves Undo and Redo as they were" {
   tab.click("Undo")
   for slack in ["7", "10"] { tab.type(slider, slack) }
   expect tab.is_disabled("Undo") and tab.is_enabled("Redo")
+}
+
+fn along(tab: BrowserTab, share: F64) -> F64 { tab.bounding_box(slider).width * share }
+
+test "a swipe that starts on the slider just scrolls the page" {
+  tab = open_phone()
+  tab.finger_down(slider, along(tab, 0.75), 12.0)
+  top = tab.bounding_box(slider).y
+  tab.finger_move(slider, along(tab, 0.75), -150.0)
+  tab.finger_up()
+  expect tab.bounding_box(slider).y < top - 100.0
+  expect tab.value(slider) == "2" and figures(tab) == "204 | 39 | 610.9 J | 32.7 days"
+  expect tab.is_disabled("Undo")
+  tab.click("Redo")
+  expect figures(tab) == "182 | 39 | 591.9 J | 33.8 days"
+}
+
+test "a tap or a sideways drag sets the slack, and is one step to undo" {
+  (tab, is_drag) = (open_phone(), each(false, true))
+  tab.finger_down(slider, along(tab, if is_drag { 0.2 } else { 0.75 }), 12.0)
+  if is_drag {
+    tab.finger_move(slider, along(tab, 0.75), 12.0)
+
+    // The figures follow a drag, and don't wait for its end.
+    expect timers(tab) == "137"
+  }
+
+  tab.finger_up()
+  expect tab.value(slider) == "8" and figures(tab) == "137 | 39 | 542.0 J | 36.9 days"
+  tab.click("Undo")
+  expect tab.value(slider) == "2" and tab.is_disabled("Undo")
 }
