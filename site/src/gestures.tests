@@ -1,0 +1,47 @@
+// A gesture that's meant for one thing mustn't work whatever else it happens to land on.
+import test_tabs { BrowserTab, becomes_true, css, wait }
+import ./helpers { open_phone }
+
+with test_tabs
+
+const slack_slider = "Minutes that it may be late"
+
+// Scrolls the page until the target's top is this far down the window.
+fn scroll_until(tab: BrowserTab, target: Str, top: F64) {
+  tab.hover(target)
+  tab.scroll_by(target, 0.0, tab.bounding_box(target).y - top)
+  wait(1s)
+}
+
+test "wherever a swipe starts, scrolling leaves the page as it was" {
+  set_time_limit(5m)
+  target = each(slack_slider, "Time of day", css(".frame"), "11 min saves 89", "Add page turns")
+
+  // The page has something to redo, and a search's results.
+  tab = open_phone()
+  tab.set_frame_rate(10)
+  tab.click("Suggest changes")
+  expect becomes_true(60s, () => tab.has_text(css("#savings"), "that change alone"))
+  before = (tab.stored(:local, "day"), tab.screen())
+
+  // Each is where the finger lands, how far it wobbles sideways, and then where it goes.
+  for (share, wobble, across, down) in [
+    (0.75, 0.0, 0.0, -100.0),
+    (0.05, 0.0, 0.0, 100.0),
+    (0.2, 0.0, 0.0, -100.0),
+    (0.5, 10.0, 10.0, -100.0),
+    (0.9, 0.0, -90.0, 100.0),
+    (0.5, 0.0, 100.0, -100.0),
+  ] {
+    scroll_until(tab, target, 200.0)
+    (x, y) = (tab.bounding_box(target).width * share, 12.0)
+    tab.finger_down(target, x, y)
+    top = tab.bounding_box(target).y
+    if wobble != 0.0 { tab.finger_move(target, x + wobble, y) }
+    tab.finger_move(target, x + across, y + down)
+    tab.finger_up()
+    wait(1s)
+    expect tab.bounding_box(target).y != top
+    expect (tab.stored(:local, "day"), tab.screen()) == before
+  }
+}
