@@ -31,7 +31,7 @@ test "wherever a swipe starts, scrolling leaves the page as it was" {
     (0.2, 0.0, 0.0, -100.0),
     (0.5, 10.0, 10.0, -100.0),
     (0.9, 0.0, -90.0, 100.0),
-    (0.5, 0.0, 100.0, -100.0),
+    (0.5, 0.0, 95.0, -100.0),
   ] {
     scroll_until(tab, target, 200.0)
     (x, y) = (tab.bounding_box(target).width * share, 12.0)

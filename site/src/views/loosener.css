@@ -11,7 +11,7 @@ svg { display: block; width: 100%; height: 6rem; overflow: visible }
 .marker { position: absolute; width: 12px; height: 12px; translate: -50% -50%; border: 2px solid var(--sheet); border-radius: 50%; background: var(--ink) }
 .marker b { position: absolute; bottom: 9px; left: 50%; translate: -50%; padding: 0 0.2rem; border-radius: 3px; background: var(--sheet); font-size: 0.82rem; line-height: 1.2 }
 
-input { width: 100%; margin: 0 }
+.slack { width: 100%; margin: 0 }
 .setting { display: flex; align-items: baseline; justify-content: space-between; gap: 0.5rem; margin-top: -0.4rem }
 .advice { display: flex; flex-wrap: wrap; align-items: center; gap: 0.4rem; min-height: 2rem; outline: none }
 .advice button { flex: 1 }

@@ -5,6 +5,7 @@ import ../rules/clock { minutes_text }
 import ../rules/loosening { Level }
 import ./chore_dialog { add_chore }
 import ./savings { go_to_savings }
+import ./steady_slider { SteadySlider }
 
 pub fn start_loosening(name: Str) {
   bench.choose(name)
@@ -36,15 +37,15 @@ view Controls(index: Size, chore: Chore) {
     }
   </select>
   <Chart levels={@levels} chore={chore}/>
-  <input
-    type="range"
+  <SteadySlider
+    class="slack"
     id="slack"
     key={chore.name}
     aria-label="Minutes that it may be late"
     min="0"
     max={chore.period - 1}
-    value={Int(chore.slack)}
-    on.input={bench.slide_to(chore.name, value)}
+    position={chore.slack}
+    on.slide={bench.slide_to(chore.name, value)}
     // These keys move the slider, so the page's shortcuts mustn't hear them.
     on.keydown.left={event.stop_propagation()}
     on.keydown.right={event.stop_propagation()}

@@ -11,10 +11,10 @@ svg { display: block; width: 100%; height: 42px; overflow: visible }
 .needle::before { content: ""; position: absolute; top: -3px; left: -4px; border: 5px solid transparent; border-top: 7px solid var(--deadline) }
 
 /* The slider is unseen, and its thumb has no width, so that its scale is the drawing's. */
-input { position: absolute; inset: 0; width: 100%; height: 100%; margin: 0; padding: 0; opacity: 0; cursor: ew-resize; appearance: none }
-input::-webkit-slider-thumb { appearance: none; width: 1px; height: 60px; border: 0 }
-input::-moz-range-thumb { width: 1px; height: 60px; border: 0 }
-.overview:has(input:focus-visible) { outline: 2px solid var(--ring); outline-offset: 4px; border-radius: 2px }
+.seek { position: absolute; inset: 0; width: 100%; height: 100%; margin: 0; padding: 0; opacity: 0; cursor: ew-resize; appearance: none }
+.seek::-webkit-slider-thumb { appearance: none; width: 1px; height: 60px; border: 0 }
+.seek::-moz-range-thumb { width: 1px; height: 60px; border: 0 }
+.overview:has(.seek:focus-visible) { outline: 2px solid var(--ring); outline-offset: 4px; border-radius: 2px }
 
 .hours { position: relative; height: 1.2rem; margin-top: 3px; font-size: 0.72rem; color: var(--muted-foreground); pointer-events: none }
 .hours span { position: absolute; translate: -50% }

@@ -4,6 +4,7 @@ import ../player
 import ../rules/clock { hour, time_text }
 import ../rules/plan { Plan }
 import ../rules/sleep { Depth }
+import ./steady_slider { SteadySlider }
 import ./timeline
 
 // The drawing's x is in seconds. Each kind of mark is one path, since a day can have thousands.
@@ -48,14 +49,14 @@ pub view Overview() {
       style.right="{max(0.0, 100.0 - percent(timeline.frame.left + timeline.frame.span))}%"
     ></div>
     <div class="needle" style.left="{percent(player.now)}%"></div>
-    <input
-      type="range"
+    <SteadySlider
+      class="seek"
       aria-label="Time of day"
       aria-valuetext={time_text(player.now)}
       min="0"
       max={bench.plan.end()}
-      value={player.now}
-      on.input={player.seek(value)}
+      position={player.now}
+      on.slide={player.seek(value)}
     />
     <div class="hours" aria-hidden="true">
       for time in 0..=bench.plan.end() by 3 * hour {
