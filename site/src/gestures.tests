@@ -1,6 +1,6 @@
 // A gesture that's meant for one thing mustn't work whatever else it happens to land on.
 import test_tabs { BrowserTab, becomes_true, css, wait }
-import ./helpers { open_phone }
+import ./helpers { click_here, open_phone }
 
 with test_tabs
 
@@ -44,4 +44,45 @@ test "wherever a swipe starts, scrolling leaves the page as it was" {
     expect tab.bounding_box(target).y != top
     expect (tab.stored(:local, "day"), tab.screen()) == before
   }
+}
+
+// Clicks or taps a point of the window, which is within the target.
+fn press_at(tab: BrowserTab, target: Str, x: F64, y: F64, by_finger: Bool) {
+  box = tab.bounding_box(target)
+  if by_finger {
+    tab.finger_down(target, x - box.x, y - box.y)
+    tab.finger_up()
+  } else {
+    tab.point_at(target, x - box.x, y - box.y)
+    click_here(tab)
+  }
+}
+
+test "a double click that closes a form doesn't work what was behind it" {
+  set_time_limit(5m)
+  target = each(slack_slider, css(".frame"), "11 min saves 89", "Add page turns")
+  by_finger = each(false, true)
+
+  // This finds where Cancel will be, and puts the target there.
+  tab = open_phone()
+  tab.set_frame_rate(10)
+  tab.click("Edit costs")
+  wait(1s)
+  cancel = tab.bounding_box("Cancel")
+  (x, y) = (cancel.x + cancel.width / 2.0, cancel.y + cancel.height / 2.0)
+  tab.press("escape")
+  scroll_until(tab, target, y - 10.0)
+  before = (tab.stored(:local, "day"), tab.screen())
+
+  tab.fire_event("Edit costs", "click")
+  wait(1s)
+  press_at(tab, "Cancel", x, y, by_finger)
+  wait(150ms)
+  press_at(tab, target, x, y, by_finger)
+  expect (tab.stored(:local, "day"), tab.screen()) == before
+
+  // A click of its own, in the same place, does work it.
+  wait(1s)
+  press_at(tab, target, x, y, by_finger)
+  expect (tab.stored(:local, "day"), tab.screen()) != before
 }
