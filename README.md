@@ -15,10 +15,12 @@ A page for battery engineers. It merges an e-reader's background timers into sha
 
 - **Step through the day** with the buttons or the arrow keys, play it, or drag along the strip that shows all of it. Three cards give the reasons for each step.
 - **Loosen a timer** with the slider. The chart above it shows the wakeups at every slack, and the figures at the top say what your last change did. By touch, a tap or a sideways drag sets it, and a swipe that scrolls the page moves neither it nor the day's strip.
-- **Add page turns** from the form, or by clicking their lane. Chores join those wakeups for free. A double click on the timeline does just what one click does. That's any two clicks in one place within half a second, or that the browser counts as double.
+- **Add page turns** from the form, or by clicking their lane. Chores join those wakeups for free.
 - **See which chores cost the most** in the table, where you can also add, edit and delete them. The costs of waking and sleeping are under "Edit costs".
 - **Set the sleep between pages,** also under "Edit costs", to see what quick page turns cost.
 - **Find more battery life** with the button of that name, which leads to the best single changes, and to steps toward a target.
+
+A double click on the timeline does just what one click does, and one that closes a form doesn't work what was behind it. On the timeline, that's any two clicks or taps in one place within half a second, or that the browser counts as double.
 
 Changes can be undone until the page is reloaded, or another tab changes the day. A run of moves of one chore's slider is one change. The browser keeps one day, which its tabs share, and a form saves just the fields that you changed in it. A day can also be saved to a file, and the page asks before an example or a file replaces your only copy. The examples' figures are plausible, but weren't measured on a device.
 

@@ -2,6 +2,7 @@ import widgets/dialog
 import widgets/toasts
 import widgets/tooltips
 import ./bench
+import ./clicks
 import ./commands
 import ./views/chore_dialog { ChoreDialog }
 import ./views/chore_table { ChoreTable }
@@ -19,7 +20,12 @@ import ./views/toolbar { Toolbar }
 import ./views/transport { Transport }
 
 view Page() {
-  <main class="desk" on.keydown={commands.press(event)}>
+  <main
+    class="desk"
+    on.keydown={commands.press(event)}
+    on.pointerdown={clicks.press(event)}
+    on.pointerup={clicks.release(event)}
+  >
     <Toolbar/>
     if bench.is_unreadable {
       <p class="alert danger" role="alert">

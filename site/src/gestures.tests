@@ -8,8 +8,8 @@ const slack_slider = "Minutes that it may be late"
 
 // Scrolls the page until the target's top is this far down the window.
 fn scroll_until(tab: BrowserTab, target: Str, top: F64) {
-  tab.hover(target)
-  tab.scroll_by(target, 0.0, tab.bounding_box(target).y - top)
+  tab.hover(css("h1"))
+  tab.scroll_by(css("h1"), 0.0, tab.bounding_box(target).y - top)
   wait(1s)
 }
 
@@ -58,27 +58,37 @@ fn press_at(tab: BrowserTab, target: Str, x: F64, y: F64, by_finger: Bool) {
   }
 }
 
+// Opens the form without scrolling the page, and returns where the middle of its Save is.
+fn open_costs(tab: BrowserTab) -> (F64, F64) {
+  tab.fire_event("Edit costs", "click")
+  wait(1s)
+  tab.hover("Save")
+  box = tab.bounding_box("Save")
+  (box.x + box.width / 2.0, box.y + box.height / 2.0)
+}
+
 test "a double click that closes a form doesn't work what was behind it" {
   set_time_limit(5m)
-  target = each(slack_slider, css(".frame"), "11 min saves 89", "Add page turns")
+  target = each(slack_slider, css(".lane.pages"), "11 min saves 89", "Add page turns")
   by_finger = each(false, true)
 
-  // This finds where Cancel will be, and puts the target there.
+  // This finds where Save will be, and puts the target there.
   tab = open_phone()
   tab.set_frame_rate(10)
-  tab.click("Edit costs")
-  wait(1s)
-  cancel = tab.bounding_box("Cancel")
-  (x, y) = (cancel.x + cancel.width / 2.0, cancel.y + cancel.height / 2.0)
+  (x, y) = open_costs(tab)
   tab.press("escape")
   scroll_until(tab, target, y - 10.0)
   before = (tab.stored(:local, "day"), tab.screen())
 
-  tab.fire_event("Edit costs", "click")
-  wait(1s)
-  press_at(tab, "Cancel", x, y, by_finger)
-  wait(150ms)
-  press_at(tab, target, x, y, by_finger)
+  expect open_costs(tab) == (x, y)
+  if by_finger {
+    press_at(tab, "Save", x, y, by_finger)
+    wait(150ms)
+    press_at(tab, target, x, y, by_finger)
+  } else {
+    tab.double_click("Save")
+  }
+
   expect (tab.stored(:local, "day"), tab.screen()) == before
 
   // A click of its own, in the same place, does work it.

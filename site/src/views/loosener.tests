@@ -1,7 +1,7 @@
 import test_tabs { BrowserTab, css }
 import ../helpers {
-  chore_rows, figures, open_day, open_example, open_phone, path, position, style_percent, text_of,
-  timers,
+  chore_rows, click_here, figures, open_day, open_example, open_phone, path, position,
+  style_percent, text_of, timers,
 }
 import ../rules/chores { Chore }
 import ../rules/samples { small_day }
@@ -156,4 +156,15 @@ test "a tap or a sideways drag sets the slack, and is one step to undo" {
   expect tab.value(slider) == "8" and figures(tab) == "137 | 39 | 542.0 J | 36.9 days"
   tab.click("Undo")
   expect tab.value(slider) == "2" and tab.is_disabled("Undo")
+}
+
+test "the mouse can click the slider, and at once drag it from there" {
+  tab = open_example("A commuter's day")
+  tab.point_at(slider, along(tab, 0.71), 12.0)
+  click_here(tab)
+  expect timers(tab) == "137"
+  tab.pointer_down()
+  tab.point_at(slider, along(tab, 0.71) - 18.0, 12.0)
+  tab.pointer_up()
+  expect text_of(tab, ".setting b") == "May be 7 min late"
 }

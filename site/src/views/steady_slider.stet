@@ -1,20 +1,21 @@
 // A slider that a scroll can't move. The browser's own takes a value as soon as a finger lands on
-// it, so that value is held back until the finger lifts or is plainly dragging.
+// it, so that value is held back until the finger lifts or is plainly dragging. Nor is it moved by
+// the rest of a double click that began on something else, such as a form that then closed.
+import ../clicks
 
 // A browser has chosen whether to scroll before a finger has gone this many pixels.
 const drag_distance = 20.0
 
+fn is_drag(from: PointerEvent, to: PointerEvent) -> Bool {
+  (across, down) = (to.client_x - from.client_x, to.client_y - from.client_y)
+  to.id == from.id and across.abs() > max(drag_distance, 2.0 * down.abs())
+}
+
 pub view SteadySlider(position: Int, on.slide: Int, ...input) {
-  var landed = PointerEvent {}
   var is_holding = false
   var held: Int? = none
 
   live shown = @held else position
-
-  fn is_drag(moved: PointerEvent) -> Bool {
-    (across, down) = (moved.client_x - @landed.client_x, moved.client_y - @landed.client_y)
-    moved.id == @landed.id and across.abs() > max(drag_distance, 2.0 * down.abs())
-  }
 
   fn forget() { (@is_holding, @held) = (false, none) }
 
@@ -23,17 +24,24 @@ pub view SteadySlider(position: Int, on.slide: Int, ...input) {
     forget()
   }
 
+  // The page doesn't hear this release, so a press that soon follows still moves the slider.
+  fn lift(release: PointerEvent) {
+    if clicks.is_repeat() { return }
+    release.stop_propagation()
+    accept()
+  }
+
   // A scroll cancels the pointer, but the slider can go on following the touch until that ends.
   <input
     type="range"
     style.touch-action="pan-y"
     value={@shown}
     on.input={if @is_holding { @held = value } else { on.slide(value) }}
-    on.pointerdown={@landed = event}
-    on.pointermove={if is_drag(event) { accept() }}
-    on.pointerup={accept()}
-    on.pointercancel={@held = none}
+    on.mousedown={if clicks.is_repeat() { event.prevent_default() }}
     on.touchstart={@is_holding = true}
+    on.pointermove={if is_drag(clicks.pressed, event) { accept() }}
+    on.pointerup={lift(event)}
+    on.pointercancel={@held = none}
     on.touchend={forget()}
     on.touchcancel={forget()}
     ...

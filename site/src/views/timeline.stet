@@ -29,9 +29,7 @@ fn percent(seconds: Int) -> F64 { @frame.percent(seconds) }
 // click is for nothing.
 fn takes(click: PointerEvent) -> Bool {
   click.stop_propagation()
-  is_first = not clicks.is_repeat(click)
-  clicks.note(click)
-  is_first
+  click.click_count <= 1 and not clicks.is_repeat()
 }
 
 pub view ZoomButtons() {
