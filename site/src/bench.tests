@@ -1,6 +1,6 @@
 import json
 import test_tabs { BrowserTab, css, open_tab, role, wait }
-import ./helpers { open_day, open_example, set_page_sleep, text_of, timers }
+import ./helpers { figures, open_day, open_example, set_page_sleep, text_of, timers }
 import ./rules/samples { late_day, small_day }
 
 with test_tabs
@@ -140,6 +140,27 @@ test "a look at an example in a second tab doesn't cost the day that was entered
   second.close()
   wait(1s)
   expect timers(first) == "3"
+}
+
+test "a download doesn't count as a copy, until it's opened" {
+  tab = open_tab("/")
+  tab.click("Edit Fetch deliveries")
+  tab.type("Energy a run (mJ)", "700")
+  tab.click("Save")
+  tab.click("Save this day to a file")
+  text = tab.downloads()[0].text()
+  choose_example(tab, "Three timers")
+  expect tab.is_visible("Replace it")
+  tab.click("Cancel")
+  expect figures(tab) == "204 | 39 | 613.3 J | 32.6 days"
+
+  tab.reload()
+  choose_example(tab, "A commuter's day")
+  tab.click("Replace it")
+  choose_file(tab, text)
+  expect figures(tab) == "204 | 39 | 613.3 J | 32.6 days"
+  choose_example(tab, "Three timers")
+  expect timers(tab) == "32"
 }
 
 type Origin = example | opened_file | saved_file | edited_file | edited_example | other_tab
