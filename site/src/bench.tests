@@ -187,3 +187,60 @@ test "a day is replaced without asking just when an example or a file still has 
   if is_only_copy { tab.click("Cancel") }
   expect (tab.stored(:local, "day") == before) == is_only_copy
 }
+
+type Errand =
+  | change_slack
+  | download
+  | example
+  | file(is_late: Bool)
+  | undo
+  | reload
+  | change_elsewhere
+
+type Errands = List<(Errand, Bool)> where it.size <= 8
+
+fn kept_day(tab: BrowserTab) -> Setup {
+  json.decode<Setup>(tab.stored(:local, "day") else return Example.commuter.setup())
+}
+
+// Each errand comes with the answer to give if the page asks.
+test "whatever came before, only an example or the file last opened is replaced unasked" (
+  errands: Errands,
+) {
+  set_time_limit(5m)
+  tab = open_day()
+  var last_file: Setup? = none
+  for (errand, agrees) in errands + [(:example, false)] {
+    had = kept_day(tab)
+    var wanted: Setup? = none
+    match errand {
+      :change_slack => tab.type("Minutes that it may be late", if agrees { "0" } else { "1" })
+      :download => tab.click("Save this day to a file")
+      :example => {
+        wanted = Example.three_timers.setup()
+        choose_example(tab, "Three timers")
+      }
+      :file(is_late) => {
+        wanted = if is_late { late_day } else { small_day }
+        choose_file(tab, json.encode(wanted))
+      }
+      :undo => if tab.is_enabled("Undo") { tab.click("Undo") }
+      :reload => {
+        tab.reload()
+        last_file = none
+      }
+      :change_elsewhere =>
+        tab.store(:local, "day", json.encode(small_day.with_slack(0, 1)), is_heard: agrees)
+    }
+
+    next = wanted else continue
+    is_safe = had == next or last_file == had or Example.all.any(it => it.setup() == had)
+    expect tab.is_visible("Replace it") == not is_safe
+    if not is_safe {
+      tab.click(if agrees { "Replace it" } else { "Cancel" })
+    }
+
+    expect kept_day(tab) == if is_safe or agrees { next } else { had }
+    if errand is :file(_) and (is_safe or agrees) { last_file = next }
+  }
+}
