@@ -22,7 +22,7 @@ A page for battery engineers. It merges an e-reader's background timers into sha
 
 A double click on the timeline does just what one click does, and one that closes a form doesn't work what was behind it. On the timeline, that's any two clicks or taps in one place within half a second, or that the browser counts as double.
 
-Changes can be undone until the page is reloaded, or another tab changes the day. A run of moves of one chore's slider is one change. The browser keeps one day, which its tabs share, and a form saves just the fields that you changed in it. A day can also be saved to a file, and the page asks before an example or a file replaces your only copy. The examples' figures are plausible, but weren't measured on a device.
+Changes can be undone until the page is reloaded, or another tab changes the day. A run of moves of one chore's slider is one change. The browser keeps one day, which its tabs share, and a form saves just the fields that you changed in it. A day can also be saved to a file. The page asks before an example or a file replaces any day but an unchanged example, or the day that this tab last opened from a file, unchanged. The examples' figures are plausible, but weren't measured on a device.
 
 ## Sleep between pages
 
@@ -108,6 +108,7 @@ The tests compare each step, the bill and the table with [a simulated device](si
 - **Sleep is chosen knowing when pages will be turned,** so rule 3 holds for the gap that really follows. A real device has to guess, so battery life here is a little hopeful.
 - **A spell of reading has to add a page turn,** so one can't be added just to make the gap between two others count as between pages.
 - **A form knows its chore by name.** If another tab renames or deletes the chore, Save and Delete change nothing and say why, and the form stays open with what you typed. If another chore has been given that name by then, they act on that one.
+- **The page can't tell whether a download was kept,** so a download never counts as a copy, and it still asks before replacing that day. A reload also makes it forget which file was last opened, so it asks about that day too.
 - **A crash may lose the last saves.** A browser that's killed can lose its last minute of them, and if two tabs save within milliseconds, one save may be lost.
 
 ## What the brief left open

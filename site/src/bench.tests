@@ -93,6 +93,7 @@ test "a day that's saved to a file opens again" {
   tab.click("Save this day to a file")
   text = tab.downloads()[0].text()
   choose_example(tab, "A blank day")
+  tab.click("Replace it")
   choose_file(tab, text)
   expect text_of(tab, ".scoreboard strong") == "3 | 1 | 23.9 J | 150.7 days"
 }
@@ -105,6 +106,7 @@ test "the sleep between pages survives a reload, and a trip through a file" {
   tab.click("Save this day to a file")
   text = tab.downloads()[0].text()
   choose_example(tab, "A blank day")
+  tab.click("Replace it")
   choose_file(tab, text)
   expect text_of(tab, ".scoreboard strong") == "204 | 39 | 696.5 J | 28.7 days"
   tab.click("Edit costs")
@@ -165,7 +167,7 @@ test "a download doesn't count as a copy, until it's opened" {
 
 type Origin = example | opened_file | saved_file | edited_file | edited_example | other_tab
 
-test "a day is replaced without asking just when an example or a file still has it" {
+test "a day is replaced without asking just when an example or an opened file still has it" {
   (origin, opens_file) = (each(Origin.all), each(false, true))
   tab = open_tab("/")
   if origin is :opened_file | :edited_file { choose_file(tab, json.encode(small_day)) }
@@ -182,7 +184,7 @@ test "a day is replaced without asking just when an example or a file still has 
     choose_example(tab, "A blank day")
   }
 
-  is_only_copy = origin is :edited_file | :edited_example | :other_tab
+  is_only_copy = origin is :saved_file | :edited_file | :edited_example | :other_tab
   expect tab.is_visible("Replace it") == is_only_copy
   if is_only_copy { tab.click("Cancel") }
   expect (tab.stored(:local, "day") == before) == is_only_copy

@@ -14,7 +14,8 @@ import ./savings { go_to_savings }
 
 const max_file_size = 1_000_000
 
-// The day that was last opened from a file or saved to one.
+// The day that was last opened from a file. A download doesn't count, since the page isn't told
+// whether it was kept.
 var filed: Setup? = none
 
 fn has_another_copy(day: Setup) -> Bool {
@@ -25,7 +26,7 @@ fn may_replace(had: Setup, name: Str) -> Bool {
   if has_another_copy(had) { return true }
   await dialog.confirm(
     "Replace your day with “{name}”?",
-    detail: "Undo only brings it back until this tab is closed or reloaded. To keep it, save it to a file first.",
+    detail: "Undo only brings it back until this tab is closed or reloaded. To keep it, save it to a file first. The page asks even then, since it can't tell whether a download was kept.",
     accept: "Replace it",
     is_destructive: true,
   )
@@ -62,7 +63,6 @@ action open_example(example: Example) {
 
 fn save_file() {
   Files.download(File([json.pretty(json.encode(bench.current))], "e-reader-day.json"))
-  @filed = bench.current
 }
 
 pub view Toolbar() {
