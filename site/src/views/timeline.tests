@@ -1,6 +1,10 @@
+import json
 import test_tabs { BrowserTab, becomes_true, css, open_tab, wait }
-import ../helpers { click_here, open_day, open_example, position }
-import ../rules/samples { late_day, small_day }
+import ../helpers { click_here, figures, open_day, open_example, position }
+import ../rules/examples { Example }
+import ../rules/reading { Sitting }
+import ../rules/samples { day_of, hourly, late_day, small_day, with_page_sleep }
+import ../rules/setup { Setup }
 
 with test_tabs
 
@@ -152,4 +156,34 @@ test "two quick clicks in different places both count, but a double tap that wob
   }
 
   expect tab.count(css("#reading li")) == spells
+}
+
+// 300 pages, 20 s apart, from 08:00.
+pub const long_read = Setup {
+  ..day_of([hourly("Tick", 0)]),
+  sittings: [Sitting { start: 28_800, pages: 300, pace: 20 }],
+}
+
+test "the figures of a long spell of quick pages" {
+  expect figures(open_day(long_read)) == "22 | 0 | 302.9 J | 66.0 days"
+  expect figures(open_day(with_page_sleep(long_read, :idle))).contains("| 416.6 J |")
+}
+
+// Takes a picture for test/timeline_pixels.mjs, since a test here can't read one. Returns where
+// things are in it, and what the plan has.
+pub fn picture(name: Str, day: Setup, width: Int, hours: Str, time: Int) -> Text {
+  tab = open_day(day)
+  tab.resize(width, 1400)
+  tab.click(hours)
+  tab.type("Time of day", "{time}")
+  wait(1s)
+  tab.screenshot(name)
+
+  plan = day.plan()
+  boxes = [".frame", ".sleep", ".sleep .now", ".lane.pages", ".key.page", ".depths div"].flat_map(
+    selector => tab.bounding_boxes(css(selector)).map(box => (box.x, box.y, box.width, box.height))
+  )
+  gaps = plan.gaps.map(gap => (gap.from, gap.to, Int(gap.depth)))
+  turns = plan.wakeups.filter(wakeup => not wakeup.is_timer()).map(wakeup => wakeup.time)
+  json.encode((boxes, gaps, turns))
 }
