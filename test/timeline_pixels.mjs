@@ -5,15 +5,20 @@ import { execFileSync } from "node:child_process";
 import { readFileSync } from "node:fs";
 import { inflateSync } from "node:zlib";
 
-const commuter = "Example.commuter.setup()";
-const scenes = [
-  { day: commuter, width: 375, hours: "3 h", time: 26_280 },
-  { day: commuter, width: 375, hours: "9 h", time: 26_280 },
-  { day: commuter, width: 1400, hours: "9 h", time: 26_280 },
-  ...["long_read", "with_page_sleep(long_read, :idle)"].flatMap((day) =>
-    [375, 1400].map((width) => ({ day, width, hours: "9 h", time: 25_200 })),
-  ),
+// The days are named as in timeline.tests. Each is seen from before its reading, and from within it.
+const days = [
+  { day: "commuter", times: [26_280, 28_800] },
+  { day: "long_read", times: [25_200, 32_400] },
+  { day: "with_page_sleep(long_read, :idle)", times: [25_200] },
+  { day: "crowded_day", times: [30_000] },
 ];
+const scenes = days.flatMap(({ day, times }) =>
+  times.flatMap((time) =>
+    [375, 1400].flatMap((width) =>
+      ["1 h", "3 h", "9 h"].map((hours) => ({ day, width, hours, time })),
+    ),
+  ),
+);
 
 // Returns a function that gives a pixel's color. Chromium writes 8-bit RGB or RGBA.
 function readPng(path) {

@@ -1,6 +1,7 @@
 import json
 import test_tabs { BrowserTab, becomes_true, css, open_tab, wait }
 import ../helpers { click_here, figures, open_day, open_example, position }
+import ../rules/chores { Chore }
 import ../rules/examples { Example }
 import ../rules/reading { Sitting }
 import ../rules/samples { day_of, hourly, late_day, small_day, with_page_sleep }
@@ -158,10 +159,23 @@ test "two quick clicks in different places both count, but a double tap that wob
   expect tab.count(css("#reading li")) == spells
 }
 
+pub const commuter = Example.commuter.setup()
+
 // 300 pages, 20 s apart, from 08:00.
 pub const long_read = Setup {
   ..day_of([hourly("Tick", 0)]),
   sittings: [Sitting { start: 28_800, pages: 300, pace: 20 }],
+}
+
+// The most pages that a day can have, at several paces, among the most frequent timers.
+pub const crowded_day = Setup {
+  ..day_of([Chore { name: "Tick", period: 1, slack: 0 }]),
+  sittings: [
+    Sitting { start: 24_000, pages: 500, pace: 7 },
+    Sitting { start: 28_800, pages: 500, pace: 1 },
+    Sitting { start: 30_000, pages: 500, pace: 3 },
+    Sitting { start: 32_000, pages: 500, pace: 37 },
+  ],
 }
 
 test "the figures of a long spell of quick pages" {
