@@ -57,12 +57,16 @@ function faultsIn(colorAt, [boxes, gaps, turns]) {
   const xOf = (time) => sleep.x + (sleep.width * time) / gaps.at(-1)[1];
   const isInFrame = (x) => frame.x + 2 <= x && x < frame.x + frame.width - 2;
 
-  // The keys beside the lane give each depth's color, and how far down its bar hangs.
+  // The keys beside the lane give each depth's color, and how far down its bar hangs. Below a bar,
+  // the wakeups' lines may only tint the sheet.
   const depthColors = depthKeys.map((key) => colorAt(key.x + key.width - 3, key.y + 7));
+  const sheet = colorAt(depthKeys[0].x, depthKeys[0].y);
   const shows = (x, depth) =>
-    depthKeys.every(
-      (key, row) => isLike(colorAt(x, key.y + 7), depthColors[depth], 4) === row <= depth,
-    );
+    depthKeys.every((key, row) => {
+      const color = colorAt(x, key.y + 7);
+      const isBar = isLike(color, depthColors[depth], 4);
+      return row <= depth ? isBar : !isBar && isLike(color, sheet, 110);
+    });
 
   // A line a pixel wide may part two sleeps, so long as such lines are well apart.
   const faults = [];

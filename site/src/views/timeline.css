@@ -24,11 +24,10 @@ button.name { min-height: 0; padding: 0; border-radius: 0; font: inherit; justif
 .lane.chosen { background: color-mix(in srgb, var(--deadline) 6%, transparent) }
 
 .strip > .wakeups { position: absolute; height: 100% }
-.wakeups line { stroke: var(--ink); opacity: 0.3 }
-.wakeups .turn { stroke: var(--reader) }
-.wakeups .later { stroke-dasharray: 2 3; opacity: 0.25 }
-.wakeups .turn:not(.now) { opacity: 0.18 }
-.wakeups .now { stroke: var(--deadline); stroke-width: 2; opacity: 1 }
+.wakeups g { stroke: var(--ink); opacity: 0.3 }
+.wakeups g.turn { stroke: var(--reader); opacity: 0.18 }
+.wakeups .later { stroke-dasharray: 2 3 }
+.wakeups .now { stroke: var(--deadline); stroke-width: 2 }
 .wakeups .now.turn { stroke: var(--reader) }
 
 .run { --mark: var(--ink); --tint: 13%; color: var(--mark) }
@@ -46,10 +45,12 @@ button.name { min-height: 0; padding: 0; border-radius: 0; font: inherit; justif
 
 .pages { cursor: copy }
 .pages:hover { background: color-mix(in srgb, var(--reader) 10%, transparent) }
-.pages circle { fill: var(--reader); stroke: var(--sheet); cursor: pointer }
+/* Marks can be under a pixel apart, so an outline in the sheet's color would paint out the others. */
+.pages circle { fill: var(--reader); stroke: transparent; cursor: pointer }
 .pages .now { r: 6.5px }
 
-.sleep rect { fill: var(--depth); stroke: var(--sheet); stroke-width: 1 }
+/* Each pixel goes to one gap. A gap that's wide enough to spare its last leaves it clear, as a line. */
+.sleep .gap { fill: var(--depth); shape-rendering: crispEdges; width: max(var(--length) - 1px, min(var(--length), 12px)) }
 .sleep .now { fill: none; stroke: var(--deadline); stroke-width: 2.5 }
 
 .legend { display: flex; flex-wrap: wrap; gap: 0.2rem 1rem; margin: 0; padding: 0; list-style: none; font-size: 0.78rem; color: var(--muted-foreground) }

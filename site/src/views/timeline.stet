@@ -7,7 +7,7 @@ import ../rules/camera { Camera, Zoom }
 import ../rules/clock { length_text, time_text }
 import ../rules/plan { Run }
 import ../rules/sleep { Depth }
-import ../rules/steps { Standing, standing }
+import ../rules/steps { Standing, standing, wakeup_at }
 import ./page_turns { turn_page_near }
 
 var zoom = if Window.size().0 < 600 { Zoom.close } else { Zoom.usual }
@@ -97,22 +97,30 @@ view Axis() {
   </svg>
 }
 
+// Each kind is faded as a group, so that lines that crowd together don't add up to a solid block.
 view WakeupLines() {
   <svg class="wakeups">
-    for wakeup in bench.plan.wakeups key wakeup.time {
-      if not @frame.draws(wakeup.time, wakeup.time) { continue }
-      x = percent(wakeup.time)
-      <line
-        class.turn={not wakeup.is_timer()}
-        class.now={player.step > 0 and wakeup.time == player.now}
-        class.later={player.step == 0 or wakeup.time > player.now}
-        x1="{x}%"
-        x2="{x}%"
-        y1="18"
-        y2="100%"
-      />
+    for are_timers in [false, true] {
+      <g class.turn={not are_timers}>
+        for wakeup in bench.plan.wakeups key wakeup.time {
+          if wakeup.is_timer() != are_timers or not @frame.draws(wakeup.time, wakeup.time) {
+            continue
+          }
+          <WakeupLine
+            time={wakeup.time}
+            class.later={player.step == 0 or wakeup.time > player.now}
+          />
+        }
+      </g>
+    }
+    if wakeup_at(bench.plan, player.step) is some(wakeup) {
+      <WakeupLine time={wakeup.time} class="now" class.turn={not wakeup.is_timer()}/>
     }
   </svg>
+}
+
+view WakeupLine(time: Int, ...line) {
+  <line x1="{percent(time)}%" x2="{percent(time)}%" y1="18" y2="100%" .../>
 }
 
 view ChoreLane(chore: Int) {
@@ -167,7 +175,8 @@ view SleepLane() {
     for step, gap in bench.plan.gaps key step {
       if not @frame.draws(gap.from, gap.to) { continue }
       <rect
-        class="depth-{gap.depth.name}"
+        class="gap depth-{gap.depth.name}"
+        style.--length="{percent(gap.length())}%"
         x="{percent(gap.from)}%"
         width="{percent(gap.length())}%"
         height={height_of(gap.depth)}
