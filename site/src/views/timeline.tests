@@ -201,3 +201,24 @@ pub fn picture(name: Str, day: Setup, width: Int, hours: Str, time: Int) -> Text
   turns = plan.wakeups.filter(wakeup => not wakeup.is_timer()).map(wakeup => wakeup.time)
   json.encode((boxes, gaps, turns))
 }
+
+// The time labels that show in the frame. It fails if the frame's edge cuts one.
+fn whole_labels(tab: BrowserTab) -> List<Text> {
+  wait(1s)
+  (edges, labels) = (tab.bounding_box(css(".frame")), tab.texts(css(".axis text")))
+  var whole = List<Text>()
+  for i, box in tab.bounding_boxes(css(".axis text")) {
+    if not box.overlaps(edges) { continue }
+    expect edges.x <= box.x and box.x + box.width <= edges.x + edges.width
+    whole.push(labels[i])
+  }
+
+  whole
+}
+
+test "a time label that the edge would cut is left out" {
+  tab = open_tab("/")
+  tab.resize(1400, 900)
+  tab.click("Go to 17:40")
+  expect whole_labels(tab) == ["17:00", "17:30", "18:00", "18:30", "19:00"]
+}
