@@ -222,3 +222,18 @@ test "a time label that the edge would cut is left out" {
   tab.click("Go to 17:40")
   expect whole_labels(tab) == ["17:00", "17:30", "18:00", "18:30", "19:00"]
 }
+
+// The day has a wakeup each minute, so a label comes to rest at each distance from the edges.
+test "at any width, zoom and time, each time label is whole or absent, and some are there" {
+  set_time_limit(5m)
+  tab = open_day(day_of([Chore { name: "Tick", period: 1, slack: 0 }]))
+  tab.resize(each(320, 700, 1400), 900)
+  tab.set_reduced_motion(true)
+  tab.set_frame_rate(4)
+  choice = each(Zoom.all)
+  tab.click(choice.label)
+  for time in [0, 86_400] + List.filled_by(20, i => 43_200 + i * choice.tick / 10) {
+    tab.type("Time of day", "{time}")
+    expect not whole_labels(tab).is_empty()
+  }
+}
