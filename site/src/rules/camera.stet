@@ -30,6 +30,11 @@ pub fn Camera.draws(self, from: Int, to: Int) -> Bool {
   to >= @left - @span / 2 and from <= @left + @span * 3 / 2
 }
 
+// How far a time is from the nearer of the frame's edges, whether it's inside or outside.
+pub fn Camera.distance_to_edge(self, time: Int) -> Int {
+  min((time - @left).abs(), (time - @left - @span).abs())
+}
+
 // A time or a length, as a percentage of the strip.
 pub fn Camera.percent(self, seconds: Int) -> F64 { F64(seconds) * 100.0 / F64(@end) }
 

@@ -17,8 +17,9 @@ button.name { min-height: 0; padding: 0; border-radius: 0; font: inherit; justif
 .strip { position: relative; cursor: pointer; transition: translate 0.35s ease, width 0.35s ease }
 @media (prefers-reduced-motion: reduce) { .strip { transition: none } }
 .strip > svg { display: block; position: relative; width: 100%; max-width: none; overflow: visible }
-.axis { height: var(--axis) }
-.axis text { font-size: 0.72rem; text-anchor: middle; fill: var(--muted-foreground) }
+.axis { position: relative; height: var(--axis); font-size: 0.72rem; line-height: 16px; color: var(--muted-foreground) }
+.axis div { position: absolute; translate: -50%; text-align: center; container-type: inline-size }
+@container (max-width: 2.25rem) { .axis span { display: none } }
 @media (max-width: 40rem) { .axis .minor { display: none } }
 .lane { height: var(--lane); min-height: 100%; box-shadow: inset 0 1px color-mix(in srgb, var(--rule) 45%, transparent) }
 .lane.chosen { background: color-mix(in srgb, var(--deadline) 6%, transparent) }

@@ -86,15 +86,21 @@ view Names() {
   </div>
 }
 
+// Each label is centered in a box that reaches to the frame's nearer edge, and only shows if it
+// fits.
 view Axis() {
-  <svg class="axis">
+  <div class="axis">
     for time in 0..=@frame.end by @zoom.tick {
       if not @frame.draws(time, time) { continue }
-      <text class.minor={time / @zoom.tick % 2 == 1} x="{percent(time)}%" y="12">
-        {time_text(time)}
-      </text>
+      <div
+        class.minor={time / @zoom.tick % 2 == 1}
+        style.left="{percent(time)}%"
+        style.width="{percent(2 * @frame.distance_to_edge(time))}%"
+      >
+        <span>{time_text(time)}</span>
+      </div>
     }
-  </svg>
+  </div>
 }
 
 // Each kind is faded as a group, so that lines that crowd together don't add up to a solid block.

@@ -79,8 +79,12 @@ fn is_in_frame(tab: BrowserTab, selector: Str) -> Bool {
 test "the axis, the gaps and the tooltips give the right times" {
   tab = open_example("Three timers")
   tab.type("Time of day", "4200")
-  expect tab.texts(css(".axis text"))[..3] == ["00:00", "00:30", "01:00"]
-  expect minutes(tab, ".axis text:nth-of-type(3)", "x") == 60
+  wait(1s)
+
+  // The edge would cut 00:00.
+  expect tab.texts(css(".axis span"))[..3] == ["00:30", "01:00", "01:30"]
+  (strip, label) = (tab.bounding_box(css(".strip")), tab.bounding_box(css("span", text: "01:00")))
+  expect ((label.x + label.width / 2.0 - strip.x) / strip.width * 1440.0).round() == 60.0
   expect tab.attribute(css(".run.waiting"), "data-tip")
     == "Due 00:40, deadline 02:20, runs at 02:10"
 
@@ -205,9 +209,9 @@ pub fn picture(name: Str, day: Setup, width: Int, hours: Str, time: Int) -> Text
 // The time labels that show in the frame. It fails if the frame's edge cuts one.
 fn whole_labels(tab: BrowserTab) -> List<Text> {
   wait(1s)
-  (edges, labels) = (tab.bounding_box(css(".frame")), tab.texts(css(".axis text")))
+  (edges, labels) = (tab.bounding_box(css(".frame")), tab.texts(css(".axis span")))
   var whole = List<Text>()
-  for i, box in tab.bounding_boxes(css(".axis text")) {
+  for i, box in tab.bounding_boxes(css(".axis span")) {
     if not box.overlaps(edges) { continue }
     expect edges.x <= box.x and box.x + box.width <= edges.x + edges.width
     whole.push(labels[i])
