@@ -4,16 +4,12 @@ A page for battery engineers. It merges an e-reader's background timers into sha
 
     stet run --watch    # serves it at http://127.0.0.1:8080
     stet prove          # proves its claims
-    stet test           # runs its tests, some of them in Chromium
+    stet test           # runs its tests, some in Chromium; --scripts checks pictures too
     stet release        # writes the site to site/dist
-
-## Open question for the owner
-
-**Should "Sleep between pages" hold even in a gap that's too short to repay it?** The ticket spends every gap between pages in the chosen state, but SPEC.md allows a deeper sleep only when the gap repays it. The page keeps SPEC.md's rule. With the examples' costs, Suspend needs 1 min 2 s, so pages that are 55 s apart get Doze even on Suspend. Firmware that suspended regardless would use more than the page shows: under 1% more on the commuter's day, but a quarter more on a day of just 300 pages, 20 s apart.
 
 ## Using it
 
-- **Step through the day** with the buttons or the arrow keys, play it, or drag along the strip that shows all of it. Three cards give the reasons for each step.
+- **Step through the day** with the buttons or the arrow keys, play it, or drag along the strip that shows all of it. Three cards give the reasons for each step. At every zoom, the timeline shows each sleep's depth and each page turn, and where several depths share a pixel, it shows one of them. A time label that the edge would cut is left out.
 - **Loosen a timer** with the slider. The chart above it shows the wakeups at every slack, and the figures at the top say what your last change did. By touch, a tap or a sideways drag sets it, and a swipe that scrolls the page moves neither it nor the day's strip.
 - **Add page turns** from the form, or by clicking their lane. Chores join those wakeups for free.
 - **See which chores cost the most** in the table, where you can also add, edit and delete them. The costs of waking and sleeping are under "Edit costs".
@@ -97,19 +93,31 @@ Of the search, on the types in [search.stet](site/src/rules/search.stet) and [pr
 
 **Checked at run time:** a day from a file or from the browser's storage is checked against the limits below as it's read, and the page says if it can't be used.
 
-**Only tested:** the battery life that's shown, how figures are rounded and worded, what the three cards say about each step, reading and checking the forms' fields, the reason that's given for a refusal, the examples' limits, a search's progress and stopping it, saving, opening older days on Automatic, Undo, keeping other tabs' work, and all that the page draws or says.
+**Only tested:** the battery life that's shown, how figures are rounded and worded, what the three cards say about each step, reading and checking the forms' fields, the reason that's given for a refusal, the examples' limits, a search's progress and stopping it, saving, opening older days on Automatic, Undo, keeping other tabs' work, asking before a day is replaced, double clicks and touch, and all that the page draws or says.
 
 The tests compare each step, the bill and the table with [a simulated device](site/src/rules/device.tests), which runs a second at a time and shares no planning code, on generated days that crowd around midnight and have each setting for the sleep between pages. They do the same with the page's counts through generated sessions of edits and Undo, and read its figures and drawings back against days that were worked out by hand. [tabs.tests](site/src/tabs.tests) tries each kind of edit, and each field of the two dialogs, against another tab's changes. Suggestions and proposals are compared with [a plain search](site/src/rules/search.tests), on generated days whose savings often tie.
+
+[gestures.tests](site/src/gestures.tests) swipes from each kind of control, and double-clicks a form's button over each. Touch is emulated in Chromium, and hasn't been tried on a real phone. [A script](test/timeline_pixels.mjs) compares pictures of the timeline with the plan, a column of pixels at a time, at each zoom and two widths.
 
 ## Limits of the model
 
 - **The day is planned alone,** so a window that crosses midnight can't join tomorrow's wakeups. An hourly chore that can't be late, and another at half past that may be 40 minutes late, get 25 timers where a device that ran every day would need 24. The second is blamed for one, and battery life counts it daily. The search can likewise offer to save a wakeup and a radio start that such a device already shares across midnight. A sleep across midnight has its whole round trip on today's bill, though its gap only repays that tomorrow.
 - **No timer wakes the device just to share the radio.** Rule 2 forbids it, and that can be dear. Take a half-hourly chore that can't be late, and hourly radio chores at :00 and :10 that may each be 20 minutes late. They get 48 radio starts, where an extra wakeup at :15 would leave 24. With [the tests' costs](site/src/rules/samples.tests), that's 319 J a day against 229 J.
+- **A gap between pages that's too short to repay "Sleep between pages" takes the cheapest lighter sleep,** as rule 3 requires. With the examples' costs, Suspend needs 1 min 2 s, so pages that are 55 s apart get Doze even on Suspend. Firmware that suspended regardless would use more than the page shows: 613.6 J against 610.9 J on the commuter's day, but 334.7 J against 265.9 J, or a quarter more, on a day of just 300 pages, 20 s apart.
 - **Sleep is chosen knowing when pages will be turned,** so rule 3 holds for the gap that really follows. A real device has to guess, so battery life here is a little hopeful.
 - **A spell of reading has to add a page turn,** so one can't be added just to make the gap between two others count as between pages.
+
+## Limits of the page
+
 - **A form knows its chore by name.** If another tab renames or deletes the chore, Save and Delete change nothing and say why, and the form stays open with what you typed. If another chore has been given that name by then, they act on that one.
 - **The page can't tell whether a download was kept,** so a download never counts as a copy, and it still asks before replacing that day. A reload also makes it forget which file was last opened, so it asks about that day too.
 - **A crash may lose the last saves.** A browser that's killed can lose its last minute of them, and if two tabs save within milliseconds, one save may be lost.
+
+Three findings in [REVIEWS.md](REVIEWS.md) are left as they are:
+
+- **The costs form at 360 px** shows only the first digit of each sleep state's power and round trip.
+- **A half-typed time stays after "Clear the limits",** and blocks Save until it's deleted by hand.
+- **A file's unknown fields are ignored,** so a misspelled `needs_radio` opens with no warning, and its chore loses the radio.
 
 ## What the brief left open
 
@@ -123,7 +131,7 @@ The tests compare each step, the bill and the table with [a simulated device](si
 
 ## The code
 
-site/src/rules/ has the plain functions and their claims, with no vars or views, and its proofs/ has the longer lemmas. bench.stet holds the day that's being edited, player.stet the place in it, advisor.stet the search, which it runs in a worker, and views/ draws them.
+site/src/rules/ has the plain functions and their claims, with no vars or views, and its proofs/ has the longer lemmas. bench.stet holds the day that's being edited, player.stet the place in it, advisor.stet the search, which it runs in a worker, and views/ draws them. clicks.stet tells the rest of a double click from a click of its own.
 
 It uses Stet's look, data table, undo, dialogs, menus, toasts, tooltips, shortcuts, file button and icons. It leaves these parts:
 
