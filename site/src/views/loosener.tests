@@ -142,6 +142,17 @@ test "a swipe that starts on the slider just scrolls the page" {
   expect figures(tab) == "182 | 39 | 591.9 J | 33.8 days"
 }
 
+test "a swipe with two fingers doesn't set the slack either, whether or not the page scrolls" {
+  tab = open_phone()
+  tab.finger_down(slider, along(tab, 0.75), 12.0)
+  tab.finger_down(css("#loosener .plot"), 50.0, 50.0, finger: 2)
+  tab.finger_move(slider, along(tab, 0.75), -100.0)
+  tab.finger_move(css("#loosener .plot"), 50.0, -60.0, finger: 2)
+  tab.finger_up()
+  tab.finger_up(finger: 2)
+  expect tab.value(slider) == "2" and timers(tab) == "204" and tab.is_enabled("Redo")
+}
+
 test "a tap or a sideways drag sets the slack, and is one step to undo" {
   (tab, is_drag) = (open_phone(), each(false, true))
   tab.finger_down(slider, along(tab, if is_drag { 0.2 } else { 0.75 }), 12.0)
