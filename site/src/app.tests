@@ -1,6 +1,6 @@
 import json
-import test_tabs { css, open_tab, role }
-import ./helpers { open_day, position, text_of, timers }
+import test_tabs { css, role }
+import ./helpers { click_here, each_figure, open_day, open_example, position, text_of, timers }
 import ./rules/chores { Chore }
 import ./rules/reading { Sitting }
 import ./rules/samples { small_day, with_page_sleep }
@@ -11,10 +11,8 @@ with test_tabs
 // Every 3 hours, the gauge forces three wakeups and the logs force one. The logs' other run and the
 // sync join those. Left unshared, that's 24 + 16 + 8 wakeups.
 test "an example's figures are shown beside those without sharing" {
-  tab = open_tab("/")
-  tab.click("Examples")
-  tab.click("Three timers")
-  expect tab.texts(css(".scoreboard strong"))[..2] == ["32", "8"]
+  tab = open_example("Three timers")
+  expect each_figure(tab)[..2] == ["32", "8"]
   expect tab.texts(css(".unshared"))[..2] == ["48 if none ran late", "8 if none ran late"]
 }
 
@@ -71,8 +69,7 @@ test "a stray click beside a form keeps what was typed, and Escape still cancels
     tab.click(button)
     tab.type(field, "777")
     tab.point_at(css("dialog"), -100.0, 5.0)
-    tab.pointer_down()
-    tab.pointer_up()
+    click_here(tab)
     expect tab.count(css("dialog")) == 1 and tab.value(field) == "777"
     tab.press("escape")
     expect tab.count(css("dialog")) == 0 and tab.is_disabled("Undo")

@@ -1,23 +1,16 @@
 import json
 import test_tabs { BrowserTab, css, open_tab, role, wait }
-import ./helpers { figures, open_day, open_example, set_page_sleep, text_of, timers }
+import ./helpers {
+  choose_example, choose_file, figures, open_day, open_example, set_page_sleep, slack_slider,
+  stored_day, text_of, timers,
+}
 import ./rules/samples { late_day, small_day }
 
 with test_tabs
 
-fn choose_example(tab: BrowserTab, label: Str) {
-  tab.click("Examples")
-  tab.click(label)
-}
-
-fn choose_file(tab: BrowserTab, text: Str) {
-  tab.add_file("mine.json", "application/json", text.bytes)
-  tab.type(css("input[type=file]"), "mine.json")
-}
-
 test "a saved day is there after a reload, with its figures" {
   tab = open_day()
-  expect text_of(tab, ".scoreboard strong") == "3 | 1 | 23.9 J | 150.7 days"
+  expect figures(tab) == "3 | 1 | 23.9 J | 150.7 days"
   choose_example(tab, "Three timers")
   tab.click("Replace it")
   tab.reload()
@@ -61,7 +54,7 @@ test "the page goes on working when the browser's storage is full" {
   expect timers(tab) == "32"
 
   // The next edit builds on that, and not on the older day that's still stored.
-  tab.type("Minutes that it may be late", "30")
+  tab.type(slack_slider, "30")
   expect timers(tab) == "24"
   tab.click("Undo")
   expect timers(tab) == "32"
@@ -84,7 +77,7 @@ test "a tab that's open when the stored day is damaged goes on with its own" {
   tab = open_day()
   tab.store(:local, "day", "damaged")
   expect text_of(tab, ".alert").contains("can't be read, so it isn't the one shown")
-  tab.type("Minutes that it may be late", "0")
+  tab.type(slack_slider, "0")
   expect tab.stored(:local, "day") == json.encode(small_day.with_slack(1, 0))
 }
 
@@ -95,20 +88,20 @@ test "a day that's saved to a file opens again" {
   choose_example(tab, "A blank day")
   tab.click("Replace it")
   choose_file(tab, text)
-  expect text_of(tab, ".scoreboard strong") == "3 | 1 | 23.9 J | 150.7 days"
+  expect figures(tab) == "3 | 1 | 23.9 J | 150.7 days"
 }
 
 test "the sleep between pages survives a reload, and a trip through a file" {
   tab = open_tab("/")
   set_page_sleep(tab, "Idle")
   tab.reload()
-  expect text_of(tab, ".scoreboard strong") == "204 | 39 | 696.5 J | 28.7 days"
+  expect figures(tab) == "204 | 39 | 696.5 J | 28.7 days"
   tab.click("Save this day to a file")
   text = tab.downloads()[0].text()
   choose_example(tab, "A blank day")
   tab.click("Replace it")
   choose_file(tab, text)
-  expect text_of(tab, ".scoreboard strong") == "204 | 39 | 696.5 J | 28.7 days"
+  expect figures(tab) == "204 | 39 | 696.5 J | 28.7 days"
   tab.click("Edit costs")
   expect tab.value("Sleep between pages") == "idle"
 }
@@ -201,10 +194,6 @@ type Errand =
 
 type Errands = List<(Errand, Bool)> where it.size <= 8
 
-fn kept_day(tab: BrowserTab) -> Setup {
-  json.decode<Setup>(tab.stored(:local, "day") else return Example.commuter.setup())
-}
-
 // Each errand comes with the answer to give if the page asks.
 test "whatever came before, only an example or the file last opened is replaced unasked" (
   errands: Errands,
@@ -213,10 +202,10 @@ test "whatever came before, only an example or the file last opened is replaced 
   tab = open_day()
   var last_file: Setup? = none
   for (errand, agrees) in errands + [(:example, false)] {
-    had = kept_day(tab)
+    had = stored_day(tab)
     var wanted: Setup? = none
     match errand {
-      :change_slack => tab.type("Minutes that it may be late", if agrees { "0" } else { "1" })
+      :change_slack => tab.type(slack_slider, if agrees { "0" } else { "1" })
       :download => tab.click("Save this day to a file")
       :example => {
         wanted = Example.three_timers.setup()
@@ -242,7 +231,7 @@ test "whatever came before, only an example or the file last opened is replaced 
       tab.click(if agrees { "Replace it" } else { "Cancel" })
     }
 
-    expect kept_day(tab) == if is_safe or agrees { next } else { had }
+    expect stored_day(tab) == if is_safe or agrees { next } else { had }
     if errand is :file(_) and (is_safe or agrees) { last_file = next }
   }
 }

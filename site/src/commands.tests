@@ -1,9 +1,7 @@
 import test_tabs { css, role, wait }
-import ./helpers { open_day, position }
+import ./helpers { open_day, position, slack_slider }
 
 with test_tabs
-
-const slider = "Minutes that it may be late"
 
 test "the keys step, rewind and play" {
   tab = open_day()
@@ -24,12 +22,12 @@ test "the keys step, rewind and play" {
 test "the arrows move the slack slider when it has the focus, and the keys undo that" {
   tab = open_day()
   tab.type("Time of day", "7200")
-  tab.press_in(slider, "left")
-  expect tab.value(slider) == "9" and position(tab) == "02:00 Wakeup 2 of 6"
-  tab.press_in(slider, "ctrl+z")
-  expect tab.value(slider) == "10"
-  tab.press_in(slider, "ctrl+shift+z")
-  expect tab.value(slider) == "9"
+  tab.press_in(slack_slider, "left")
+  expect tab.value(slack_slider) == "9" and position(tab) == "02:00 Wakeup 2 of 6"
+  tab.press_in(slack_slider, "ctrl+z")
+  expect tab.value(slack_slider) == "10"
+  tab.press_in(slack_slider, "ctrl+shift+z")
+  expect tab.value(slack_slider) == "9"
 }
 
 test "the arrows step by wakeups on the day's strip, and are left alone in a field" {
@@ -54,7 +52,7 @@ test "the help opens and closes" {
 
 test "the keyboard can find out what the badge beside a figure means" {
   tab = open_day()
-  tab.type(slider, "0")
+  tab.type(slack_slider, "0")
   tab.press_in("Examples", "tab")
   wait(1s)
   expect tab.texts(role(:tooltip)) == ["The effect of your last change"]
@@ -63,6 +61,6 @@ test "the keyboard can find out what the badge beside a figure means" {
 // The timeline's own tooltips say nothing that stepping through the cards doesn't.
 test "Tab reaches every tooltip outside the timeline" {
   tab = open_day()
-  tab.type(slider, "0")
+  tab.type(slack_slider, "0")
   expect tab.texts(css("[data-tip]:not(.frame *, button, [tabindex='0'])")) == []
 }

@@ -1,10 +1,8 @@
 // A gesture that's meant for one thing mustn't work whatever else it happens to land on.
 import test_tabs { BrowserTab, becomes_true, css, wait }
-import ./helpers { click_here, open_phone }
+import ./helpers { click_here, open_phone, slack_slider }
 
 with test_tabs
-
-const slack_slider = "Minutes that it may be late"
 
 // Scrolls the page until the target's top is this far down the window.
 fn scroll_until(tab: BrowserTab, target: Str, top: F64) {

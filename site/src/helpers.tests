@@ -1,25 +1,25 @@
+// What the page's tests share. The days that they use are in rules/samples.tests.
 import json
 import test_tabs { BrowserTab, css, open_blank_tab, open_tab }
 import ./rules/samples { small_day }
 import ./rules/setup { Setup }
 
-pub fn open_example(label: Str) -> BrowserTab {
-  tab = open_tab("/")
-  tab.click("Examples")
-  tab.click(label)
-  tab
-}
+pub const slack_slider = "Minutes that it may be late"
+pub const commuter_figures = "204 | 39 | 610.9 J | 32.7 days"
 
-pub fn text_of(tab: BrowserTab, selector: Str) -> Text { tab.texts(css(selector)).join(" | ") }
-
-pub fn position(tab: BrowserTab) -> Text { text_of(tab, ".position") }
-
-pub fn path(tab: BrowserTab, selector: Str) -> Text { tab.attribute(css(selector), "d") else "" }
+// The commuter's day, as the page saved it before it had limits or a sleep between pages.
+pub const older_day: Str = embed "golden/commuter_without_limits.json"
 
 pub fn open_day(day: Setup = small_day) -> BrowserTab {
   tab = open_tab("/")
   tab.store(:local, "day", json.encode(day))
   tab.reload()
+  tab
+}
+
+pub fn open_example(label: Str) -> BrowserTab {
+  tab = open_tab("/")
+  choose_example(tab, label)
   tab
 }
 
@@ -34,16 +34,21 @@ pub fn open_phone() -> BrowserTab {
   tab
 }
 
+pub fn choose_example(tab: BrowserTab, label: Str) {
+  tab.click("Examples")
+  tab.click(label)
+}
+
+pub fn choose_file(tab: BrowserTab, text: Str) {
+  tab.add_file("mine.json", "application/json", text.bytes)
+  tab.type(css("input[type=file]"), "mine.json")
+}
+
 pub fn set_page_sleep(tab: BrowserTab, label: Str) {
   tab.click("Edit costs")
   tab.type("Sleep between pages", label)
   tab.click("Save")
 }
-
-pub fn timers(tab: BrowserTab) -> Text { tab.texts(css(".scoreboard strong"))[0] }
-
-// The timers, radio starts, energy and battery life.
-pub fn figures(tab: BrowserTab) -> Text { text_of(tab, ".scoreboard strong") }
 
 // Clicks wherever the pointer is, whatever has come to be under it.
 pub fn click_here(tab: BrowserTab) {
@@ -51,10 +56,29 @@ pub fn click_here(tab: BrowserTab) {
   tab.pointer_up()
 }
 
-// The chore table's rows, without their buttons.
-pub fn chore_rows(tab: BrowserTab) -> List<Text> {
-  tab.texts(css("#chores tbody td:nth-child(-n+7)")).chunks(7).map(cells => cells.join(", "))
+pub fn stored_day(tab: BrowserTab) -> Setup {
+  json.decode<Setup>(tab.stored(:local, "day") else panic("no day is stored"))
 }
+
+pub fn text_of(tab: BrowserTab, selector: Str) -> Text { tab.texts(css(selector)).join(" | ") }
+
+// The timers, radio starts, energy and battery life.
+pub fn each_figure(tab: BrowserTab) -> List<Text> { tab.texts(css(".scoreboard strong")) }
+
+pub fn figures(tab: BrowserTab) -> Text { each_figure(tab).join(" | ") }
+pub fn timers(tab: BrowserTab) -> Text { each_figure(tab)[0] }
+pub fn position(tab: BrowserTab) -> Text { text_of(tab, ".position") }
+pub fn form_problem(tab: BrowserTab) -> Text { text_of(tab, "dialog [role=alert]") }
+
+// Each table has seven columns, and then its buttons.
+fn rows_in(tab: BrowserTab, section: Str) -> List<Text> {
+  tab.texts(css("{section} tbody td:nth-child(-n+7)")).chunks(7).map(cells => cells.join(", "))
+}
+
+pub fn chore_rows(tab: BrowserTab) -> List<Text> { rows_in(tab, "#chores") }
+pub fn search_rows(tab: BrowserTab) -> List<Text> { rows_in(tab, "#savings") }
+
+pub fn path(tab: BrowserTab, selector: Str) -> Text { tab.attribute(css(selector), "d") else "" }
 
 // A percentage in an element's style, to one decimal place.
 pub fn style_percent(tab: BrowserTab, selector: Str, property: Str) -> Text {

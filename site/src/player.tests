@@ -1,5 +1,5 @@
 import test_tabs { css, wait }
-import ./helpers { open_day, open_example, path, position, style_percent }
+import ./helpers { choose_example, open_day, open_example, path, position, style_percent }
 import ./rules/samples { late_day }
 
 with test_tabs
@@ -39,8 +39,7 @@ test "a step by hand pauses the playing" {
 test "a day that's emptied while it plays has nowhere to go" {
   tab = open_example("Three timers")
   tab.click("Play")
-  tab.click("Examples")
-  tab.click("A blank day")
+  choose_example(tab, "A blank day")
   wait(2s)
   expect position(tab) == "00:00 Start of the day"
   expect tab.is_disabled("Play") and tab.is_disabled("Next wakeup")

@@ -1,15 +1,13 @@
 // Whole sessions of editing, in which the page is compared with a simulated device after each edit.
 import json
 import test_tabs { BrowserTab, css }
-import ./helpers { chore_rows, open_day }
+import ./helpers { chore_rows, each_figure, open_day, slack_slider }
 import ./rules/chores { Chore }
 import ./rules/device { Sketch, Waking, live_through }
 import ./rules/reading { Sitting }
 import ./rules/setup { Setup }
 
 with test_tabs
-
-const slider = "Minutes that it may be late"
 
 type Pick = Int where 0 <= it < 6
 
@@ -52,7 +50,7 @@ fn Desk.slide(edit self, index: Int, slack: Int, tab: BrowserTab) {
   var chores = copy @days[@at].chores
   name = copy chores[index].name
   tab.click("Choose {name}")
-  tab.type(slider, "{slack}")
+  tab.type(slack_slider, "{slack}")
   chores[index].slack = slack
   @record(Setup { ..@days[@at], chores }, sliding: name)
 }
@@ -74,7 +72,7 @@ fn Desk.make(edit self, change: Edit, tab: BrowserTab) {
     :take_offer => if tab.count(css(".advice button")) > 0 {
       name = tab.value("Chore to loosen")
       tab.click(css(".advice button:first-of-type"))
-      slack = tab.value(slider).to_int() else panic("a slider holds a number")
+      slack = tab.value(slack_slider).to_int() else panic("a slider holds a number")
       for edit chore in chores {
         if chore.name == name { chore.slack = slack }
       }
@@ -117,7 +115,7 @@ fn timers_and_starts(diary: [Waking]) -> List<Int> {
 
 fn expect_figures_of(day: Setup, tab: BrowserTab) {
   diary = live_through(day)
-  expect tab.texts(css(".scoreboard strong"))[..2] == timers_and_starts(diary).map(n => "{n}")
+  expect each_figure(tab)[..2] == timers_and_starts(diary).map(n => "{n}")
   expect tab.count(css("#reading li")) == day.sittings.size
 
   punctual = Setup { ..day, chores: day.chores.map(chore => Chore { ..chore, slack: 0 }) }
@@ -127,14 +125,14 @@ fn expect_figures_of(day: Setup, tab: BrowserTab) {
   rows = chore_rows(tab)
   for index, chore in day.chores {
     others = Setup { ..day, chores: day.chores.filter(other => other != chore) }
-    figures = [
+    counts = [
       diary.sum(waking => waking.served.count(job => job.chore == index)),
       diary.count(waking => waking.timer_for?.chore == index),
       diary.size - live_through(others).size,
       diary.count(waking => waking.radio_for?.chore == index),
     ]
     expect rows.any(
-      row => row.starts_with("{chore.name},") and row.ends_with(figures.map(n => ", {n}").join(""))
+      row => row.starts_with("{chore.name},") and row.ends_with(counts.map(n => ", {n}").join(""))
     )
   }
 }

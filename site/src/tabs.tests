@@ -1,7 +1,7 @@
 // Tabs share one day, and none may lose what another has saved.
 import json
 import test_tabs { BrowserTab, css, open_tab }
-import ./helpers { open_day, set_page_sleep, text_of }
+import ./helpers { form_problem, open_day, set_page_sleep, slack_slider, stored_day }
 import ./rules/chores { Chore, DueRange }
 import ./rules/examples { Example }
 import ./rules/reading { Sitting }
@@ -40,7 +40,7 @@ type Here = slide | add_chore | edit_clock | delete_clock | read | unread | edit
 fn Here.take_in(self, tab: BrowserTab, take day: Setup) -> Setup {
   match self {
     :slide => {
-      tab.type("Minutes that it may be late", "240")
+      tab.type(slack_slider, "240")
       for edit chore in day.chores {
         if chore.name == "Clock" and chore.period > 240 { chore.slack = 240 }
       }
@@ -86,17 +86,13 @@ fn Here.take_in(self, tab: BrowserTab, take day: Setup) -> Setup {
   day
 }
 
-fn stored_day(tab: BrowserTab) -> Setup {
-  json.decode<Setup>(tab.stored(:local, "day") else panic("no day is stored"))
-}
-
 test "every edit is made to the newest day, even by a tab that hasn't heard of it" {
   set_time_limit(5m)
   (elsewhere, here) = (each(Elsewhere.all), each(Here.all))
 
   // This leaves something to undo and something to redo.
   tab = open_day()
-  tab.type("Minutes that it may be late", "11")
+  tab.type(slack_slider, "11")
   tab.click("Add page turns")
   tab.click("Undo")
 
@@ -199,7 +195,7 @@ test "if the two tabs' changes don't fit together, the form shows both and says 
   tab.store(:local, "day", json.encode(Elsewhere.quicken_clock.done_to(small_day)))
   tab.type("May be late (minutes)", "300")
   tab.click("Save")
-  expect text_of(tab, "dialog [role=alert]").ends_with("up to 3 h 59 min late.")
+  expect form_problem(tab).ends_with("up to 3 h 59 min late.")
   expect tab.value("Every (minutes)") == "240"
   tab.type("Every (minutes)", "480")
   tab.click("Save")

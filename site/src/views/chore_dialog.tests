@@ -1,11 +1,14 @@
 import test_tabs { BrowserTab, css, open_tab, role, wait }
-import ../helpers { chore_rows, figures, open_day, open_example, text_of, timers }
+import ../helpers {
+  choose_file, chore_rows, commuter_figures, figures, form_problem, open_day, open_example,
+  slack_slider, text_of, timers,
+}
 
 with test_tabs
 
 fn problem_on_saving(tab: BrowserTab) -> Text {
   tab.click("Save")
-  text_of(tab, "dialog [role=alert]")
+  form_problem(tab)
 }
 
 test "a new chore is planned, listed and ready to loosen" {
@@ -80,12 +83,12 @@ test "a form whose chore another tab has renamed changes nothing, and keeps what
   second.type("Name", "Fetch books")
   second.click("Save")
   first.click(each("Save", "Delete"))
-  expect text_of(first, "dialog [role=alert]") == chore_gone
+  expect form_problem(first) == chore_gone
   expect first.value("Energy a run (mJ)") == "700"
 
   first.click("Cancel")
   for tab in [first, second] {
-    expect chore_rows(tab).size == 9 and figures(tab) == "204 | 39 | 610.9 J | 32.7 days"
+    expect chore_rows(tab).size == 9 and figures(tab) == commuter_figures
   }
 
   first.click("Edit Fetch books")
@@ -99,7 +102,7 @@ test "so does one whose chore another tab has deleted" {
   (first, second) = two_forms()
   second.click("Delete")
   first.click(each("Save", "Delete"))
-  expect text_of(first, "dialog [role=alert]") == chore_gone
+  expect form_problem(first) == chore_gone
   expect first.value("Energy a run (mJ)") == "700"
   first.click("Cancel")
   expect chore_rows(first).size == 8 and figures(first) == "181 | 32 | 544.1 J | 36.7 days"
@@ -117,11 +120,11 @@ test "saving a form keeps the slack that another tab set while it was open" {
   first = open_day()
   first.click("Edit Clock")
   second = open_tab("/")
-  second.type("Minutes that it may be late", "77")
+  second.type(slack_slider, "77")
   wait(1s)
   first.type("Energy a run (mJ)", "3")
   first.click("Save")
-  expect first.value("Minutes that it may be late") == "77"
+  expect first.value(slack_slider) == "77"
 }
 
 fn type_limits(tab: BrowserTab, limits: [Str]) {
@@ -172,8 +175,7 @@ test "limits survive a reload, and a trip through a file" {
 
   tab.click("Save this day to a file")
   other = open_tab("/", browser: "another")
-  other.add_file("mine.json", "application/json", tab.downloads()[0].body)
-  other.type(css("input[type=file]"), "mine.json")
+  choose_file(other, tab.downloads()[0].text())
   expect saved_limits(other) == limits
 }
 

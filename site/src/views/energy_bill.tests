@@ -1,5 +1,8 @@
 import test_tabs { css, open_tab }
-import ../helpers { open_day, set_page_sleep, text_of }
+import ../helpers {
+  commuter_figures, each_figure, figures, form_problem, older_day, open_day, set_page_sleep,
+  text_of,
+}
 import ../rules/chores { Chore }
 import ../rules/samples { late_day, small_day }
 import ../rules/setup { Hardware, Setup }
@@ -33,7 +36,7 @@ test "a wakeup at 24:30 is on today's bill, but the half hour before it isn't" {
     "Staying asleep 8.64 J",
   ]
   expect text_of(tab, "#bill .depth-hibernate") == "Hibernate 24 h"
-  expect text_of(tab, ".scoreboard strong") == "1 | 1 | 17.8 J | 201.8 days"
+  expect figures(tab) == "1 | 1 | 17.8 J | 201.8 days"
 }
 
 // Each minute has a wakeup, a radio start and 16 runs, at 1,000 J each. The page's JavaScript has
@@ -51,7 +54,7 @@ test "the dearest chores that can be entered are still added up" {
 
   hardware = Hardware { ..small_day.hardware, wakeup: most, radio_start: most }
   tab = open_day(Setup { chores, sittings: [], hardware })
-  expect text_of(tab, ".scoreboard strong") == "1,440 | 1,440 | 25920432.0 J | 0.0 days"
+  expect figures(tab) == "1,440 | 1,440 | 25920432.0 J | 0.0 days"
 }
 
 // At 3,060 mJ, hibernating ties with suspending over the 50 minutes after the first wakeup.
@@ -80,7 +83,7 @@ test "each cost goes to its own line of the bill" {
   tab.click("Save")
   expect tab.texts(css("#bill .uses li"))[..4]
     == ["Waking up 6.00 J", "Starting the radio 70 mJ", "Doing chores 1.50 J", "Drawing pages 3 mJ"]
-  expect tab.texts(css(".scoreboard strong"))[2..] == ["22.9 J", "15.7 days"]
+  expect each_figure(tab)[2..] == ["22.9 J", "15.7 days"]
 }
 
 test "figures that are missing or out of order aren't saved" {
@@ -89,20 +92,17 @@ test "figures that are missing or out of order aren't saved" {
   tab.type("Suspend power", "4000")
   expect text_of(tab, ".break-even") == "– | – | – | –"
   tab.click("Save")
-  expect text_of(tab, "dialog [role=alert]")
+  expect form_problem(tab)
     == "Suspend has to draw less power than Doze, and cost at least as much to enter and leave."
   tab.type("Suspend power", "")
   tab.click("Save")
-  expect text_of(tab, "dialog [role=alert]") == "Fill in every field."
+  expect form_problem(tab) == "Fill in every field."
 
   tab.press("escape")
   expect tab.is_disabled("Undo")
   tab.click("Edit costs")
   expect tab.value("Suspend power") == "1000"
 }
-
-// As the page saved it before it had this setting.
-const older_day: Str = embed "golden/commuter_without_limits.json"
 
 test "the commuter's day opens on Automatic, as does an older one, and Doze costs a little more" {
   tab = open_tab("/")
@@ -111,25 +111,25 @@ test "the commuter's day opens on Automatic, as does an older one, and Doze cost
     tab.reload()
   }
 
-  expect text_of(tab, ".scoreboard strong") == "204 | 39 | 610.9 J | 32.7 days"
+  expect figures(tab) == commuter_figures
   tab.click("Edit costs")
   expect tab.texts(css("dialog option")) == ["Automatic", "Idle", "Doze", "Suspend"]
   expect tab.value("Sleep between pages") == "automatic"
   tab.type("Sleep between pages", "Doze")
   tab.click("Save")
-  expect text_of(tab, ".scoreboard strong") == "204 | 39 | 611.7 J | 32.7 days"
+  expect figures(tab) == "204 | 39 | 611.7 J | 32.7 days"
   expect text_of(tab, "#bill .depth-doze") == "Doze 1 h 7 min 25 s"
 }
 
 test "idling between pages shows in every figure, and is one step to undo" {
   tab = open_tab("/")
   set_page_sleep(tab, "Idle")
-  expect text_of(tab, ".scoreboard strong") == "204 | 39 | 696.5 J | 28.7 days"
+  expect figures(tab) == "204 | 39 | 696.5 J | 28.7 days"
   expect tab.texts(css(".unshared"))[2] == "929.1 J if none ran late"
   expect tab.texts(css("#bill .depths li"))[..2] == ["Idle 1 h 7 min 25 s", "Doze 0 min"]
 
   tab.click("Undo")
-  expect text_of(tab, ".scoreboard strong") == "204 | 39 | 610.9 J | 32.7 days"
+  expect figures(tab) == commuter_figures
   expect tab.is_disabled("Undo")
   tab.click("Edit costs")
   expect tab.value("Sleep between pages") == "automatic"

@@ -1,15 +1,13 @@
 import test_tabs { BrowserTab, css }
 import ../helpers {
-  chore_rows, click_here, figures, open_day, open_example, open_phone, path, position,
-  style_percent, text_of, timers,
+  choose_example, chore_rows, click_here, commuter_figures, figures, open_day, open_example,
+  open_phone, path, position, slack_slider, style_percent, text_of, timers,
 }
 import ../rules/chores { Chore }
 import ../rules/samples { small_day }
 import ../rules/setup { Setup }
 
 with test_tabs
-
-const slider = "Minutes that it may be late"
 
 test "the costliest chore is offered first, with a chart of what its slack is worth" {
   tab = open_day(small_day.with_slack(1, 0))
@@ -19,7 +17,7 @@ test "the costliest chore is offered first, with a chart of what its slack is wo
   expect text_of(tab, ".marker") == "4"
 
   tab.click("5 min saves 1")
-  expect text_of(tab, ".marker") == "3" and tab.value(slider) == "5"
+  expect text_of(tab, ".marker") == "3" and tab.value(slack_slider) == "5"
   expect text_of(tab, ".advice") == "Letting it start any later saves no wakeups."
   expect chore_rows(tab)[0] == "Clock, 8 h, 5 min, 3, 2, 1, 0"
 }
@@ -29,7 +27,7 @@ test "the costliest chore is offered first, with a chart of what its slack is wo
 test "the figures say how the last change moved them" {
   tab = open_day()
   expect tab.count(css(".shift")) == 0
-  tab.type(slider, "0")
+  tab.type(slack_slider, "0")
   expect text_of(tab, ".shift.danger") == "+1 | +830 mJ | −5.1"
   tab.click("Undo")
   expect text_of(tab, ".shift.success") == "−1 | −830 mJ | +5.1"
@@ -37,27 +35,27 @@ test "the figures say how the last change moved them" {
 
 test "a whole slide is one step to undo, but another chore's is a step of its own" {
   tab = open_day()
-  for slack in ["7", "3", "0"] { tab.type(slider, slack) }
+  for slack in ["7", "3", "0"] { tab.type(slack_slider, slack) }
   tab.click("Choose Log")
-  tab.type(slider, "5")
+  tab.type(slack_slider, "5")
   expect timers(tab) == "5"
   tab.click("Undo")
   expect timers(tab) == "4"
   tab.click("Undo")
   expect timers(tab) == "3" and tab.is_disabled("Undo")
 
-  tab.type(slider, "5")
+  tab.type(slack_slider, "5")
   tab.click("Undo")
-  expect tab.value(slider) == "60"
+  expect tab.value(slack_slider) == "60"
 }
 
 test "the slider keeps its chore when another becomes the costliest, and the clock keeps its place" {
   tab = open_example("Three timers")
   tab.type("Time of day", "36600")
   expect position(tab) == "10:10 Wakeup 15 of 32"
-  tab.type(slider, "59")
+  tab.type(slack_slider, "59")
   expect tab.value("Chore to loosen") == "Battery gauge"
-  tab.type(slider, "10")
+  tab.type(slack_slider, "10")
   expect position(tab) == "10:10 Wakeup 15 of 32"
 }
 
@@ -65,9 +63,9 @@ test "the chore that forces a wakeup can be loosened from its card" {
   tab = open_day()
   tab.type("Time of day", "7200")
   tab.click("Loosen Mail…")
-  expect tab.value("Chore to loosen") == "Mail" and tab.is_focused(slider)
+  expect tab.value("Chore to loosen") == "Mail" and tab.is_focused(slack_slider)
   tab.click("Loosen Sync")
-  expect tab.value(slider) == "120" and tab.attribute(slider, "max") == "1439"
+  expect tab.value(slack_slider) == "120" and tab.attribute(slack_slider, "max") == "1439"
 }
 
 test "a chore that's due every minute has no slack to give" {
@@ -83,7 +81,7 @@ test "a chore that's due every minute has no slack to give" {
 // With 20 minutes, the gauge shares one wakeup in every four with the logs.
 test "the marker sits on the chart at the present slack" {
   tab = open_example("Three timers")
-  tab.type(slider, "30")
+  tab.type(slack_slider, "30")
   expect timers(tab) == "24"
   expect style_percent(tab, ".marker", "left") == "50.8"
     and style_percent(tab, ".marker", "top") == "25.0"
@@ -102,10 +100,9 @@ test "the next gain and the greatest are offered, and each saves what it says" {
 test "a radio start that's added is counted against the change, but another day isn't compared" {
   tab = open_day()
   tab.click("Choose Sync")
-  tab.type(slider, "10")
+  tab.type(slack_slider, "10")
   expect text_of(tab, ".shift.danger").starts_with("+1 | +5.00 J")
-  tab.click("Examples")
-  tab.click("Three timers")
+  choose_example(tab, "Three timers")
   tab.click("Replace it")
   expect tab.count(css(".shift")) == 0
 }
@@ -123,20 +120,20 @@ test "a slide that ends where it began leaves Undo and Redo as they were" {
   tab = open_day()
   tab.click("Add page turns")
   tab.click("Undo")
-  for slack in ["7", "10"] { tab.type(slider, slack) }
+  for slack in ["7", "10"] { tab.type(slack_slider, slack) }
   expect tab.is_disabled("Undo") and tab.is_enabled("Redo")
 }
 
-fn along(tab: BrowserTab, share: F64) -> F64 { tab.bounding_box(slider).width * share }
+fn along(tab: BrowserTab, share: F64) -> F64 { tab.bounding_box(slack_slider).width * share }
 
 test "a swipe that starts on the slider just scrolls the page" {
   tab = open_phone()
-  tab.finger_down(slider, along(tab, 0.75), 12.0)
-  top = tab.bounding_box(slider).y
-  tab.finger_move(slider, along(tab, 0.75), -150.0)
+  tab.finger_down(slack_slider, along(tab, 0.75), 12.0)
+  top = tab.bounding_box(slack_slider).y
+  tab.finger_move(slack_slider, along(tab, 0.75), -150.0)
   tab.finger_up()
-  expect tab.bounding_box(slider).y < top - 100.0
-  expect tab.value(slider) == "2" and figures(tab) == "204 | 39 | 610.9 J | 32.7 days"
+  expect tab.bounding_box(slack_slider).y < top - 100.0
+  expect tab.value(slack_slider) == "2" and figures(tab) == commuter_figures
   expect tab.is_disabled("Undo")
   tab.click("Redo")
   expect figures(tab) == "182 | 39 | 591.9 J | 33.8 days"
@@ -144,38 +141,38 @@ test "a swipe that starts on the slider just scrolls the page" {
 
 test "a swipe with two fingers doesn't set the slack either, whether or not the page scrolls" {
   tab = open_phone()
-  tab.finger_down(slider, along(tab, 0.75), 12.0)
+  tab.finger_down(slack_slider, along(tab, 0.75), 12.0)
   tab.finger_down(css("#loosener .plot"), 50.0, 50.0, finger: 2)
-  tab.finger_move(slider, along(tab, 0.75), -100.0)
+  tab.finger_move(slack_slider, along(tab, 0.75), -100.0)
   tab.finger_move(css("#loosener .plot"), 50.0, -60.0, finger: 2)
   tab.finger_up()
   tab.finger_up(finger: 2)
-  expect tab.value(slider) == "2" and timers(tab) == "204" and tab.is_enabled("Redo")
+  expect tab.value(slack_slider) == "2" and timers(tab) == "204" and tab.is_enabled("Redo")
 }
 
 test "a tap or a sideways drag sets the slack, and is one step to undo" {
   (tab, is_drag) = (open_phone(), each(false, true))
-  tab.finger_down(slider, along(tab, if is_drag { 0.2 } else { 0.75 }), 12.0)
+  tab.finger_down(slack_slider, along(tab, if is_drag { 0.2 } else { 0.75 }), 12.0)
   if is_drag {
-    tab.finger_move(slider, along(tab, 0.75), 12.0)
+    tab.finger_move(slack_slider, along(tab, 0.75), 12.0)
 
     // The figures follow a drag, and don't wait for its end.
     expect timers(tab) == "137"
   }
 
   tab.finger_up()
-  expect tab.value(slider) == "8" and figures(tab) == "137 | 39 | 542.0 J | 36.9 days"
+  expect tab.value(slack_slider) == "8" and figures(tab) == "137 | 39 | 542.0 J | 36.9 days"
   tab.click("Undo")
-  expect tab.value(slider) == "2" and tab.is_disabled("Undo")
+  expect tab.value(slack_slider) == "2" and tab.is_disabled("Undo")
 }
 
 test "the mouse can click the slider, and at once drag it from there" {
   tab = open_example("A commuter's day")
-  tab.point_at(slider, along(tab, 0.71), 12.0)
+  tab.point_at(slack_slider, along(tab, 0.71), 12.0)
   click_here(tab)
   expect timers(tab) == "137"
   tab.pointer_down()
-  tab.point_at(slider, along(tab, 0.71) - 18.0, 12.0)
+  tab.point_at(slack_slider, along(tab, 0.71) - 18.0, 12.0)
   tab.pointer_up()
   expect text_of(tab, ".setting b") == "May be 7 min late"
 }

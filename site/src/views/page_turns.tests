@@ -1,5 +1,7 @@
 import test_tabs { BrowserTab, css, open_tab, role, wait }
-import ../helpers { click_here, figures, open_day, open_example, position, text_of, timers }
+import ../helpers {
+  click_here, commuter_figures, figures, open_day, open_example, position, text_of, timers,
+}
 
 with test_tabs
 
@@ -74,7 +76,7 @@ test "a double click on the lane turns just the page that was pointed at" {
   expect spells(tab) == "07:50 | 08:46 | 17:40 | 22:10" and position(tab).starts_with("08:46 ")
   expect figures(tab) == "203 | 39 | 611.2 J | 32.7 days"
   tab.click("Undo")
-  expect figures(tab) == "204 | 39 | 610.9 J | 32.7 days" and tab.is_disabled("Undo")
+  expect figures(tab) == commuter_figures and tab.is_disabled("Undo")
 }
 
 test "two separate clicks on the lane turn two pages" {

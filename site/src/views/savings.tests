@@ -1,6 +1,9 @@
 import json
 import test_tabs { BrowserTab, becomes_true, css, open_tab, role, wait }
-import ../helpers { open_day, position, set_page_sleep, text_of }
+import ../helpers {
+  commuter_figures, figures, older_day, open_day, position, search_rows, set_page_sleep,
+  slack_slider, text_of,
+}
 import ../rules/chores { Chore }
 import ../rules/examples { Example }
 import ../rules/reading { Sitting }
@@ -8,15 +11,9 @@ import ../rules/samples { between, day_of, hourly }
 
 with test_tabs
 
-const commuter_figures = "204 | 39 | 610.9 J | 32.7 days"
 const outdated = "The day has changed, so that search no longer applies. Search again."
 
-fn figures(tab: BrowserTab) -> Text { text_of(tab, ".scoreboard strong") }
 fn status(tab: BrowserTab) -> Text { text_of(tab, "#savings > [role=status]") }
-
-fn rows(tab: BrowserTab) -> List<Text> {
-  tab.texts(css("#savings tbody td:nth-child(-n+7)")).chunks(7).map(cells => cells.join(", "))
-}
 
 fn suggest(tab: BrowserTab) {
   tab.click("Suggest changes")
@@ -26,7 +23,7 @@ fn suggest(tab: BrowserTab) {
 test "the commuter's suggestions are listed, and applying one is one step to undo" {
   tab = open_tab("/")
   suggest(tab)
-  expect rows(tab) == [
+  expect search_rows(tab) == [
     "Battery gauge, Slack 2 min → 8 min, 68.9 J, 137, 39, 542.0 J, 36.9 days",
     "Fetch deliveries, Slack 5 min → 22 min, 52.4 J, 181, 32, 558.5 J, 35.8 days",
     "Battery gauge, First due 00:04 → 00:11, 44.7 J, 161, 39, 566.2 J, 35.3 days",
@@ -38,7 +35,7 @@ test "the commuter's suggestions are listed, and applying one is one step to und
   expect figures(tab) == commuter_figures and tab.is_disabled("Undo")
 
   tab.click("Apply to Sync progress: Slack 25 min → 30 min")
-  expect figures(tab) == "204 | 32 | 582.9 J | 34.3 days" and rows(tab).is_empty()
+  expect figures(tab) == "204 | 32 | 582.9 J | 34.3 days" and search_rows(tab).is_empty()
   expect status(tab) == "Applied. The battery life is now 34.3 days."
   tab.click("Undo")
   expect figures(tab) == commuter_figures and tab.is_disabled("Undo") and status(tab) == ""
@@ -53,16 +50,13 @@ test "an empty list says that nothing helps enough, if there are limits" {
     == "Nothing helps enough. No allowed change saves more than 1.50 J, which is what entering and leaving Hibernate costs."
 }
 
-// As the page saved it before chores had limits.
-const older_day: Str = embed "golden/commuter_without_limits.json"
-
 test "an older day has no limits, and a limit binds the search but not the slider" {
   tab = open_tab("/")
   tab.store(:local, "day", older_day)
   tab.reload()
   expect figures(tab) == commuter_figures and status(tab).starts_with("No limits are set")
   suggest(tab)
-  expect status(tab).starts_with("No limits are set") and rows(tab).is_empty()
+  expect status(tab).starts_with("No limits are set") and search_rows(tab).is_empty()
 
   tab.click("Edit Fetch deliveries")
   tab.type("May be late (minutes)", "8")
@@ -70,9 +64,9 @@ test "an older day has no limits, and a limit binds the search but not the slide
   tab.click("Save")
   expect figures(tab).contains("615.7 J")
   suggest(tab)
-  expect rows(tab).size == 1
-    and rows(tab)[0].starts_with("Fetch deliveries, Slack 8 min → 7 min, 5.58 J, ")
-  tab.type("Minutes that it may be late", "59")
+  expect search_rows(tab).size == 1
+    and search_rows(tab)[0].starts_with("Fetch deliveries, Slack 8 min → 7 min, 5.58 J, ")
+  tab.type(slack_slider, "59")
   expect text_of(tab, "#loosener .setting b") == "May be 59 min late"
 }
 
@@ -87,9 +81,9 @@ test "a search shows its progress, leaves the page usable, and can be stopped" {
     and tab.attribute(css("progress"), "value") != tried
   tab.click("Stop")
   wait(10s)
-  expect status(tab) == "The search was stopped." and rows(tab).is_empty()
+  expect status(tab) == "The search was stopped." and search_rows(tab).is_empty()
   suggest(tab)
-  expect rows(tab).size == 7
+  expect search_rows(tab).size == 7
 }
 
 test "a change to the day ends a search, and takes away its results" {
@@ -102,7 +96,7 @@ test "a change to the day ends a search, and takes away its results" {
   }
 
   wait(10s)
-  expect status(tab) == outdated and rows(tab).is_empty()
+  expect status(tab) == outdated and search_rows(tab).is_empty()
 }
 
 test "a tab that missed another's save can't apply a suggestion over it" {
@@ -119,7 +113,7 @@ test "a search starts from the newest day, even in a tab that hasn't heard of it
   day = day_of([hourly("A", 30), Chore { ..hourly("B", 0), slack: 10, most_slack: 45 }])
   tab.store(:local, "day", json.encode(day), is_heard: false)
   suggest(tab)
-  expect rows(tab) == ["B, Slack 10 min → 30 min, 42.0 J, 24, 0, 78.1 J, 256.0 days"]
+  expect search_rows(tab) == ["B, Slack 10 min → 30 min, 42.0 J, 24, 0, 78.1 J, 256.0 days"]
 }
 
 // Each of these can join the next, or move to another's time.
@@ -137,9 +131,9 @@ test "the longest list that a day can have is all there, on two pages" {
   day.sittings.push(Sitting { start: 840 * 60, pages: 1, pace: 1 })
   tab = open_day(day)
   suggest(tab)
-  expect status(tab).starts_with("32 suggestions.") and rows(tab).size == 25
+  expect status(tab).starts_with("32 suggestions.") and search_rows(tab).size == 25
   tab.click("Next page")
-  expect rows(tab).size == 7
+  expect search_rows(tab).size == 7
   tab.click("Apply to Chore 15: Slack 0 min → 15 min")
   expect tab.stored(:local, "day") == json.encode(day.with_slack(15, 15))
 }
@@ -173,7 +167,8 @@ test "a proposal changes nothing until it's applied, and one Undo takes back all
   tab = open_tab("/")
   propose(tab, days)
   expect status(tab) == "The target of {days} days {verdict}"
-  expect rows(tab) == commuter_steps[..count] and tab.count(css("#savings tbody button")) == 0
+  expect search_rows(tab) == commuter_steps[..count]
+    and tab.count(css("#savings tbody button")) == 0
   expect figures(tab) == commuter_figures and tab.stored(:local, "day") is none
 
   tab.click("Apply the proposal")
@@ -187,7 +182,9 @@ test "a proposal can be discarded, and a target that's met has nothing to apply"
   tab = open_tab("/")
   propose(tab, "40")
   tab.click("Discard")
-  expect rows(tab).is_empty() and figures(tab) == commuter_figures and tab.is_disabled("Undo")
+  expect search_rows(tab).is_empty()
+    and figures(tab) == commuter_figures
+    and tab.is_disabled("Undo")
   propose(tab, "30")
   expect status(tab)
     == "The target of 30 days is already met, at 32.7 days. There's nothing to apply."
@@ -204,7 +201,7 @@ test "a proposal follows the sleep between pages, and leaves it as it was" {
 
   propose(tab, "35")
   expect status(tab) == "The target of 35 days is reached in 2 steps, at 35.3 days."
-  expect rows(tab) == [
+  expect search_rows(tab) == [
     "1. Battery gauge, Slack 2 min → 8 min, 68.9 J, 137, 39, 627.5 J, 31.8 days",
     "2. Fetch deliveries, Slack 5 min → 28 min, 61.1 J, 114, 32, 566.4 J, 35.3 days",
   ]
@@ -247,7 +244,7 @@ test "a proposal can be stopped between its steps, or replaced by another search
   is_stopped = each(true, false)
   tab.click(if is_stopped { "Stop" } else { "Suggest changes" })
   wait(1m)
-  expect rows(tab).size == if is_stopped { 0 } else { 7 }
+  expect search_rows(tab).size == if is_stopped { 0 } else { 7 }
   expect not tab.is_visible("Apply the proposal") and figures(tab) == commuter_figures
 }
 
@@ -278,9 +275,9 @@ test "the search is one press away on a phone, and its results fit" {
   tab.click(each(role(:button, "Find more battery life"), Text("Search by energy")))
   expect becomes_true(2s, () => 0.0 <= tab.bounding_box(css("#savings")).y < 50.0)
   suggest(tab)
-  expect rows(tab).size == 1 and not tab.overflows_horizontally(css("html"))
+  expect search_rows(tab).size == 1 and not tab.overflows_horizontally(css("html"))
   propose(tab, "200")
-  expect rows(tab).size == 1 and not tab.overflows_horizontally(css("html"))
+  expect search_rows(tab).size == 1 and not tab.overflows_horizontally(css("html"))
   tab.click("Set the limits of A")
   expect not tab.overflows_horizontally(css("dialog"))
 }
