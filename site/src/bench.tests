@@ -1,8 +1,8 @@
 import json
-import test_tabs { BrowserTab, css, open_tab, role, wait }
+import test_tabs { BrowserTab, css, open_tab }
 import ./helpers {
-  choose_example, choose_file, figures, open_day, open_example, set_page_sleep, slack_slider,
-  stored_day, text_of, timers,
+  choose_example, choose_file, figures, open_day, set_page_sleep, slack_slider, stored_day, text_of,
+  timers,
 }
 import ./rules/samples { late_day, small_day }
 
@@ -27,23 +27,6 @@ test "Undo brings back the day that an example replaced, even if it's chosen twi
   expect timers(tab) == "3" and tab.is_disabled("Undo")
   tab.click("Redo")
   expect timers(tab) == "32" and tab.is_disabled("Redo")
-}
-
-test "two tabs share the day, and neither can undo the other's work" {
-  first = open_example("Three timers")
-  second = open_tab("/")
-  choose_example(second, "A blank day")
-  wait(1s)
-  expect timers(first) == "0" and first.is_disabled("Undo")
-}
-
-test "a tab that slept through another's work adds to it, and doesn't replace it" {
-  tab = open_day()
-  tab.store(:local, "day", json.encode(late_day), is_heard: false)
-  tab.click("Add page turns")
-  tab.reload()
-  expect text_of(tab, ".names button") == "Backup | Index | Sync"
-  expect text_of(tab, "#reading li .link") == "09:05 | 23:50"
 }
 
 test "the page goes on working when the browser's storage is full" {
@@ -126,15 +109,6 @@ test "a file that breaks a rule is refused, and changes nothing" {
     expect timers(tab) == "0"
     tab.close()
   }
-}
-
-test "a look at an example in a second tab doesn't cost the day that was entered" {
-  first = open_day()
-  second = open_tab("/")
-  choose_example(second, "Three timers")
-  second.close()
-  wait(1s)
-  expect timers(first) == "3"
 }
 
 test "a download doesn't count as a copy, until it's opened" {

@@ -1,6 +1,9 @@
 // A gesture that's meant for one thing mustn't work whatever else it happens to land on.
-import test_tabs { BrowserTab, becomes_true, css, wait }
-import ./helpers { click_here, open_phone, slack_slider }
+import test_tabs { BrowserTab, becomes_true, css, open_tab, wait }
+import ./helpers {
+  click_here, click_lane_at, commuter_figures, figures, open_day, open_example, open_phone,
+  position, slack_slider, text_of, timers,
+}
 
 with test_tabs
 
@@ -93,4 +96,151 @@ test "a double click that closes a form doesn't work what was behind it" {
   wait(1s)
   press_at(tab, target, x, y, by_finger)
   expect (tab.stored(:local, "day"), tab.screen()) != before
+}
+
+test "a double click adds or removes just one spell of reading" {
+  tab = open_day()
+  tab.type("Time of day", "4200")
+  tab.double_click("Add page turns")
+  expect tab.count(css("#reading li")) == 2
+  tab.double_click("Remove the reading at 01:10")
+  expect text_of(tab, "#reading li span") == "3 pages, 30 s each"
+}
+
+fn spells(tab: BrowserTab) -> Text { text_of(tab, "#reading li .link") }
+
+test "a double click on the lane turns just the page that was pointed at" {
+  tab = open_tab("/")
+  tab.resize(1400, 900)
+  click_lane_at(tab, 526.0)
+  wait(each(80ms, 150ms, 250ms))
+  click_here(tab)
+  expect spells(tab) == "07:50 | 08:46 | 17:40 | 22:10" and position(tab).starts_with("08:46 ")
+  expect figures(tab) == "203 | 39 | 611.2 J | 32.7 days"
+  tab.click("Undo")
+  expect figures(tab) == commuter_figures and tab.is_disabled("Undo")
+}
+
+test "two separate clicks on the lane turn two pages" {
+  tab = open_tab("/")
+  tab.resize(1400, 900)
+  click_lane_at(tab, 526.0)
+  wait(2s)
+  click_here(tab)
+  expect spells(tab) == "07:50 | 08:46 | 10:14 | 17:40 | 22:10"
+  expect figures(tab) == "202 | 39 | 611.5 J | 32.7 days"
+}
+
+test "a double click on a page turn just goes there" {
+  tab = open_tab("/")
+  tab.resize(1400, 900)
+  click_lane_at(tab, 470.0, y: 13.0)
+  wait(each(80ms, 150ms, 250ms))
+  click_here(tab)
+  expect spells(tab) == "07:50 | 17:40 | 22:10" and position(tab).starts_with("07:50 ")
+  expect tab.is_disabled("Undo")
+}
+
+// Clicks a point of the timeline, which is given as fractions of its size, in a browser of its own.
+// Returns the day that's then saved, and all that the page says.
+fn after_clicks(count: Int, width: Int, hours: Str, across: F64, down: F64) -> (Text?, Text) {
+  tab = open_tab("/", browser: "{count} clicks")
+  tab.resize(width, 1200)
+  tab.set_frame_rate(10)
+  tab.click(hours)
+  wait(1s)
+  box = tab.bounding_box(css(".timeline"))
+  tab.point_at(css(".timeline"), box.width * across, box.height * down)
+  for _ in 0..count {
+    click_here(tab)
+    wait(300ms)
+  }
+
+  // Any press hides a tooltip, so the pointer is moved off whatever has one.
+  tab.hover(css("h1"))
+  wait(1s)
+  (tab.stored(:local, "day"), tab.screen())
+}
+
+test "anywhere on the timeline, a double or triple click leaves the page as one click does" {
+  set_time_limit(5m)
+  (width, hours, count) = each((1400, "3 h", 2), (1400, "9 h", 3), (375, "1 h", 2))
+
+  // These are the axis, a name, a chore's lane, two places among the page turns, and the sleep.
+  (across, down) = each((0.9, 0.03), (0.1, 0.3), (0.5, 0.3), (0.45, 0.78), (0.95, 0.78), (0.8, 0.9))
+  expect after_clicks(count, width, hours, across, down)
+    == after_clicks(1, width, hours, across, down)
+}
+
+test "two quick clicks in different places both count, but a double tap that wobbles is one" {
+  (by_finger, spell_count) = each((false, 5), (true, 4))
+  tab = open_tab("/")
+  wait(1s)
+  down = tab.bounding_box(css(".lane.pages")).y + 5.0
+  for across in [800.0, 810.0] {
+    if by_finger {
+      tab.finger_down(css("html"), across, down)
+      tab.finger_up()
+    } else {
+      tab.point_at(css("html"), across, down)
+      click_here(tab)
+    }
+
+    wait(200ms)
+  }
+
+  expect tab.count(css("#reading li")) == spell_count
+}
+
+fn along(tab: BrowserTab, share: F64) -> F64 { tab.bounding_box(slack_slider).width * share }
+
+test "a swipe that starts on the slider just scrolls the page" {
+  tab = open_phone()
+  tab.finger_down(slack_slider, along(tab, 0.75), 12.0)
+  top = tab.bounding_box(slack_slider).y
+  tab.finger_move(slack_slider, along(tab, 0.75), -150.0)
+  tab.finger_up()
+  expect tab.bounding_box(slack_slider).y < top - 100.0
+  expect tab.value(slack_slider) == "2" and figures(tab) == commuter_figures
+  expect tab.is_disabled("Undo")
+  tab.click("Redo")
+  expect figures(tab) == "182 | 39 | 591.9 J | 33.8 days"
+}
+
+test "a swipe with two fingers doesn't set the slack either, whether or not the page scrolls" {
+  tab = open_phone()
+  tab.finger_down(slack_slider, along(tab, 0.75), 12.0)
+  tab.finger_down(css("#loosener .plot"), 50.0, 50.0, finger: 2)
+  tab.finger_move(slack_slider, along(tab, 0.75), -100.0)
+  tab.finger_move(css("#loosener .plot"), 50.0, -60.0, finger: 2)
+  tab.finger_up()
+  tab.finger_up(finger: 2)
+  expect tab.value(slack_slider) == "2" and timers(tab) == "204" and tab.is_enabled("Redo")
+}
+
+test "a tap or a sideways drag sets the slack, and is one step to undo" {
+  (tab, is_drag) = (open_phone(), each(false, true))
+  tab.finger_down(slack_slider, along(tab, if is_drag { 0.2 } else { 0.75 }), 12.0)
+  if is_drag {
+    tab.finger_move(slack_slider, along(tab, 0.75), 12.0)
+
+    // The figures follow a drag, and don't wait for its end.
+    expect timers(tab) == "137"
+  }
+
+  tab.finger_up()
+  expect tab.value(slack_slider) == "8" and figures(tab) == "137 | 39 | 542.0 J | 36.9 days"
+  tab.click("Undo")
+  expect tab.value(slack_slider) == "2" and tab.is_disabled("Undo")
+}
+
+test "the mouse can click the slider, and at once drag it from there" {
+  tab = open_example("A commuter's day")
+  tab.point_at(slack_slider, along(tab, 0.71), 12.0)
+  click_here(tab)
+  expect timers(tab) == "137"
+  tab.pointer_down()
+  tab.point_at(slack_slider, along(tab, 0.71) - 18.0, 12.0)
+  tab.pointer_up()
+  expect text_of(tab, ".setting b") == "May be 7 min late"
 }

@@ -1,11 +1,12 @@
 // What the page's tests share. The days that they use are in rules/samples.tests.
 import json
-import test_tabs { BrowserTab, css, open_blank_tab, open_tab }
+import test_tabs { BrowserTab, becomes_true, css, open_blank_tab, open_tab, wait }
 import ./rules/samples { small_day }
 import ./rules/setup { Setup }
 
 pub const slack_slider = "Minutes that it may be late"
 pub const commuter_figures = "204 | 39 | 610.9 J | 32.7 days"
+pub const outdated_status = "The day has changed, so that search no longer applies. Search again."
 
 // The commuter's day, as the page saved it before it had limits or a sleep between pages.
 pub const older_day: Str = embed "golden/commuter_without_limits.json"
@@ -50,10 +51,29 @@ pub fn set_page_sleep(tab: BrowserTab, label: Str) {
   tab.click("Save")
 }
 
+pub fn suggest(tab: BrowserTab) {
+  tab.click("Suggest changes")
+  expect becomes_true(1m, () => not tab.is_visible("Stop"))
+}
+
+pub fn propose(tab: BrowserTab, days: Str) {
+  tab.type("Target life (days)", days)
+  tab.click("Propose steps")
+  expect becomes_true(1m, () => not tab.is_visible("Stop"))
+}
+
 // Clicks wherever the pointer is, whatever has come to be under it.
 pub fn click_here(tab: BrowserTab) {
   tab.pointer_down()
   tab.pointer_up()
+}
+
+// The lane's dots are 13 px down.
+pub fn click_lane_at(tab: BrowserTab, minutes: F64, y: F64 = 5.0) {
+  wait(1s)
+  lane = tab.bounding_box(css(".lane.pages"))
+  tab.point_at(css(".lane.pages"), lane.width * minutes / 1440.0, y)
+  click_here(tab)
 }
 
 pub fn stored_day(tab: BrowserTab) -> Setup {
@@ -77,6 +97,8 @@ fn rows_in(tab: BrowserTab, section: Str) -> List<Text> {
 
 pub fn chore_rows(tab: BrowserTab) -> List<Text> { rows_in(tab, "#chores") }
 pub fn search_rows(tab: BrowserTab) -> List<Text> { rows_in(tab, "#savings") }
+
+pub fn search_status(tab: BrowserTab) -> Text { text_of(tab, "#savings > [role=status]") }
 
 pub fn path(tab: BrowserTab, selector: Str) -> Text { tab.attribute(css(selector), "d") else "" }
 

@@ -1,11 +1,15 @@
 // Tabs share one day, and none may lose what another has saved.
 import json
-import test_tabs { BrowserTab, css, open_tab }
-import ./helpers { form_problem, open_day, set_page_sleep, slack_slider, stored_day }
+import test_tabs { BrowserTab, css, open_tab, wait }
+import ./helpers {
+  choose_example, chore_rows, commuter_figures, figures, form_problem, open_day, open_example,
+  outdated_status, propose, search_rows, search_status, set_page_sleep, slack_slider, stored_day,
+  suggest, text_of, timers,
+}
 import ./rules/chores { Chore, DueRange }
 import ./rules/examples { Example }
 import ./rules/reading { Sitting }
-import ./rules/samples { small_day }
+import ./rules/samples { day_of, hourly, late_day, small_day }
 import ./rules/setup { Setup }
 
 with test_tabs
@@ -200,4 +204,125 @@ test "if the two tabs' changes don't fit together, the form shows both and says 
   tab.type("Every (minutes)", "480")
   tab.click("Save")
   expect (stored_day(tab).chores[1].period, stored_day(tab).chores[1].slack) == (480, 300)
+}
+
+const chore_gone = "Another tab has renamed or deleted “Fetch deliveries”, so nothing was changed."
+
+// Opens a chore's form in two tabs, and types a new energy in the first.
+fn two_forms() -> (BrowserTab, BrowserTab) {
+  (first, second) = (open_tab("/"), open_tab("/"))
+  for tab in [first, second] { tab.click("Edit Fetch deliveries") }
+  first.type("Energy a run (mJ)", "700")
+  (first, second)
+}
+
+test "a form whose chore another tab has renamed changes nothing, and keeps what was typed" {
+  (first, second) = two_forms()
+  second.type("Name", "Fetch books")
+  second.click("Save")
+  first.click(each("Save", "Delete"))
+  expect form_problem(first) == chore_gone
+  expect first.value("Energy a run (mJ)") == "700"
+
+  first.click("Cancel")
+  for tab in [first, second] {
+    expect chore_rows(tab).size == 9 and figures(tab) == commuter_figures
+  }
+
+  first.click("Edit Fetch books")
+  expect first.value("Energy a run (mJ)") == "600"
+  first.type("Energy a run (mJ)", "700")
+  first.click("Save")
+  expect figures(first) == "204 | 39 | 613.3 J | 32.6 days"
+}
+
+test "so does one whose chore another tab has deleted" {
+  (first, second) = two_forms()
+  second.click("Delete")
+  first.click(each("Save", "Delete"))
+  expect form_problem(first) == chore_gone
+  expect first.value("Energy a run (mJ)") == "700"
+  first.click("Cancel")
+  expect chore_rows(first).size == 8 and figures(first) == "181 | 32 | 544.1 J | 36.7 days"
+}
+
+test "if the other tab only changed the chore, the day has both changes" {
+  (first, second) = two_forms()
+  second.type("May be late (minutes)", "28")
+  second.click("Save")
+  first.click("Save")
+  expect figures(first) == "181 | 32 | 560.9 J | 35.6 days"
+}
+
+test "saving a form keeps the slack that another tab set while it was open" {
+  first = open_day()
+  first.click("Edit Clock")
+  second = open_tab("/")
+  second.type(slack_slider, "77")
+  wait(1s)
+  first.type("Energy a run (mJ)", "3")
+  first.click("Save")
+  expect first.value(slack_slider) == "77"
+}
+
+test "two tabs share the day, and neither can undo the other's work" {
+  first = open_example("Three timers")
+  second = open_tab("/")
+  choose_example(second, "A blank day")
+  wait(1s)
+  expect timers(first) == "0" and first.is_disabled("Undo")
+}
+
+test "a tab that slept through another's work adds to it, and doesn't replace it" {
+  tab = open_day()
+  tab.store(:local, "day", json.encode(late_day), is_heard: false)
+  tab.click("Add page turns")
+  tab.reload()
+  expect text_of(tab, ".names button") == "Backup | Index | Sync"
+  expect text_of(tab, "#reading li .link") == "09:05 | 23:50"
+}
+
+test "a look at an example in a second tab doesn't cost the day that was entered" {
+  first = open_day()
+  second = open_tab("/")
+  choose_example(second, "Three timers")
+  second.close()
+  wait(1s)
+  expect timers(first) == "3"
+}
+
+test "a search starts from the newest day, even in a tab that hasn't heard of it" {
+  tab = open_tab("/")
+  day = day_of([hourly("A", 30), Chore { ..hourly("B", 0), slack: 10, most_slack: 45 }])
+  tab.store(:local, "day", json.encode(day), is_heard: false)
+  suggest(tab)
+  expect search_rows(tab) == ["B, Slack 10 min → 30 min, 42.0 J, 24, 0, 78.1 J, 256.0 days"]
+}
+
+test "a tab that missed another's save can't apply a suggestion over it" {
+  tab = open_tab("/")
+  suggest(tab)
+  theirs = json.encode(Example.untuned.setup())
+  tab.store(:local, "day", theirs, is_heard: false)
+  tab.click("Apply to Battery gauge: Slack 2 min → 8 min")
+  expect tab.stored(:local, "day") == theirs and search_status(tab) == outdated_status
+}
+
+test "a proposal can't bring back a chore that another tab deleted" {
+  set_time_limit(120s)
+  first = open_tab("/")
+  propose(first, "40")
+  is_heard = each(true, false)
+  second = open_tab("/", browser: if is_heard { "tab" } else { "another" })
+  second.click("Edit Battery gauge")
+  second.click("Delete")
+  theirs = second.stored(:local, "day")
+  if not is_heard {
+    first.store(:local, "day", theirs.map(text => text[..]), is_heard: false)
+    first.click("Apply the proposal")
+  }
+
+  wait(1s)
+  expect search_status(first) == outdated_status and not first.is_visible("Apply the proposal")
+  expect first.stored(:local, "day") == theirs and not first.is_visible("Edit Battery gauge")
 }

@@ -1,8 +1,5 @@
-import test_tabs { BrowserTab, css, open_tab, role, wait }
-import ../helpers {
-  choose_file, chore_rows, commuter_figures, figures, form_problem, open_day, open_example,
-  slack_slider, text_of, timers,
-}
+import test_tabs { BrowserTab, css, open_tab }
+import ../helpers { choose_file, chore_rows, form_problem, open_day, open_example, text_of, timers }
 
 with test_tabs
 
@@ -66,65 +63,6 @@ test "deleting the chore that's being loosened saves what the table said, and ca
   expect timers(tab) == "2" and tab.value("Chore to loosen") == "Clock"
   tab.click("Undo")
   expect timers(tab) == "3"
-}
-
-const chore_gone = "Another tab has renamed or deleted “Fetch deliveries”, so nothing was changed."
-
-// Opens a chore's form in two tabs, and types a new energy in the first.
-fn two_forms() -> (BrowserTab, BrowserTab) {
-  (first, second) = (open_tab("/"), open_tab("/"))
-  for tab in [first, second] { tab.click("Edit Fetch deliveries") }
-  first.type("Energy a run (mJ)", "700")
-  (first, second)
-}
-
-test "a form whose chore another tab has renamed changes nothing, and keeps what was typed" {
-  (first, second) = two_forms()
-  second.type("Name", "Fetch books")
-  second.click("Save")
-  first.click(each("Save", "Delete"))
-  expect form_problem(first) == chore_gone
-  expect first.value("Energy a run (mJ)") == "700"
-
-  first.click("Cancel")
-  for tab in [first, second] {
-    expect chore_rows(tab).size == 9 and figures(tab) == commuter_figures
-  }
-
-  first.click("Edit Fetch books")
-  expect first.value("Energy a run (mJ)") == "600"
-  first.type("Energy a run (mJ)", "700")
-  first.click("Save")
-  expect figures(first) == "204 | 39 | 613.3 J | 32.6 days"
-}
-
-test "so does one whose chore another tab has deleted" {
-  (first, second) = two_forms()
-  second.click("Delete")
-  first.click(each("Save", "Delete"))
-  expect form_problem(first) == chore_gone
-  expect first.value("Energy a run (mJ)") == "700"
-  first.click("Cancel")
-  expect chore_rows(first).size == 8 and figures(first) == "181 | 32 | 544.1 J | 36.7 days"
-}
-
-test "if the other tab only changed the chore, the day has both changes" {
-  (first, second) = two_forms()
-  second.type("May be late (minutes)", "28")
-  second.click("Save")
-  first.click("Save")
-  expect figures(first) == "181 | 32 | 560.9 J | 35.6 days"
-}
-
-test "saving a form keeps the slack that another tab set while it was open" {
-  first = open_day()
-  first.click("Edit Clock")
-  second = open_tab("/")
-  second.type(slack_slider, "77")
-  wait(1s)
-  first.type("Energy a run (mJ)", "3")
-  first.click("Save")
-  expect first.value(slack_slider) == "77"
 }
 
 fn type_limits(tab: BrowserTab, limits: [Str]) {

@@ -1,7 +1,7 @@
-import test_tabs { BrowserTab, css }
+import test_tabs { css }
 import ../helpers {
-  choose_example, chore_rows, click_here, commuter_figures, figures, open_day, open_example,
-  open_phone, path, position, slack_slider, style_percent, text_of, timers,
+  choose_example, chore_rows, open_day, open_example, path, position, slack_slider, style_percent,
+  text_of, timers,
 }
 import ../rules/chores { Chore }
 import ../rules/samples { small_day }
@@ -122,57 +122,4 @@ test "a slide that ends where it began leaves Undo and Redo as they were" {
   tab.click("Undo")
   for slack in ["7", "10"] { tab.type(slack_slider, slack) }
   expect tab.is_disabled("Undo") and tab.is_enabled("Redo")
-}
-
-fn along(tab: BrowserTab, share: F64) -> F64 { tab.bounding_box(slack_slider).width * share }
-
-test "a swipe that starts on the slider just scrolls the page" {
-  tab = open_phone()
-  tab.finger_down(slack_slider, along(tab, 0.75), 12.0)
-  top = tab.bounding_box(slack_slider).y
-  tab.finger_move(slack_slider, along(tab, 0.75), -150.0)
-  tab.finger_up()
-  expect tab.bounding_box(slack_slider).y < top - 100.0
-  expect tab.value(slack_slider) == "2" and figures(tab) == commuter_figures
-  expect tab.is_disabled("Undo")
-  tab.click("Redo")
-  expect figures(tab) == "182 | 39 | 591.9 J | 33.8 days"
-}
-
-test "a swipe with two fingers doesn't set the slack either, whether or not the page scrolls" {
-  tab = open_phone()
-  tab.finger_down(slack_slider, along(tab, 0.75), 12.0)
-  tab.finger_down(css("#loosener .plot"), 50.0, 50.0, finger: 2)
-  tab.finger_move(slack_slider, along(tab, 0.75), -100.0)
-  tab.finger_move(css("#loosener .plot"), 50.0, -60.0, finger: 2)
-  tab.finger_up()
-  tab.finger_up(finger: 2)
-  expect tab.value(slack_slider) == "2" and timers(tab) == "204" and tab.is_enabled("Redo")
-}
-
-test "a tap or a sideways drag sets the slack, and is one step to undo" {
-  (tab, is_drag) = (open_phone(), each(false, true))
-  tab.finger_down(slack_slider, along(tab, if is_drag { 0.2 } else { 0.75 }), 12.0)
-  if is_drag {
-    tab.finger_move(slack_slider, along(tab, 0.75), 12.0)
-
-    // The figures follow a drag, and don't wait for its end.
-    expect timers(tab) == "137"
-  }
-
-  tab.finger_up()
-  expect tab.value(slack_slider) == "8" and figures(tab) == "137 | 39 | 542.0 J | 36.9 days"
-  tab.click("Undo")
-  expect tab.value(slack_slider) == "2" and tab.is_disabled("Undo")
-}
-
-test "the mouse can click the slider, and at once drag it from there" {
-  tab = open_example("A commuter's day")
-  tab.point_at(slack_slider, along(tab, 0.71), 12.0)
-  click_here(tab)
-  expect timers(tab) == "137"
-  tab.pointer_down()
-  tab.point_at(slack_slider, along(tab, 0.71) - 18.0, 12.0)
-  tab.pointer_up()
-  expect text_of(tab, ".setting b") == "May be 7 min late"
 }

@@ -1,8 +1,8 @@
 import json
-import test_tabs { BrowserTab, becomes_true, css, open_tab, role, wait }
+import test_tabs { becomes_true, css, open_tab, role, wait }
 import ../helpers {
-  commuter_figures, figures, older_day, open_day, position, search_rows, set_page_sleep,
-  slack_slider, text_of,
+  commuter_figures, figures, older_day, open_day, outdated_status, position, propose, search_rows,
+  search_status, set_page_sleep, slack_slider, suggest, text_of,
 }
 import ../rules/chores { Chore }
 import ../rules/examples { Example }
@@ -10,15 +10,6 @@ import ../rules/reading { Sitting }
 import ../rules/samples { between, day_of, hourly }
 
 with test_tabs
-
-const outdated = "The day has changed, so that search no longer applies. Search again."
-
-fn status(tab: BrowserTab) -> Text { text_of(tab, "#savings > [role=status]") }
-
-fn suggest(tab: BrowserTab) {
-  tab.click("Suggest changes")
-  expect becomes_true(1m, () => not tab.is_visible("Stop"))
-}
 
 test "the commuter's suggestions are listed, and applying one is one step to undo" {
   tab = open_tab("/")
@@ -36,9 +27,9 @@ test "the commuter's suggestions are listed, and applying one is one step to und
 
   tab.click("Apply to Sync progress: Slack 25 min → 30 min")
   expect figures(tab) == "204 | 32 | 582.9 J | 34.3 days" and search_rows(tab).is_empty()
-  expect status(tab) == "Applied. The battery life is now 34.3 days."
+  expect search_status(tab) == "Applied. The battery life is now 34.3 days."
   tab.click("Undo")
-  expect figures(tab) == commuter_figures and tab.is_disabled("Undo") and status(tab) == ""
+  expect figures(tab) == commuter_figures and tab.is_disabled("Undo") and search_status(tab) == ""
 }
 
 test "an empty list says that nothing helps enough, if there are limits" {
@@ -46,7 +37,7 @@ test "an empty list says that nothing helps enough, if there are limits" {
     Chore { ..hourly("A", 30), due_range: each(between(10, 1439), between(60, 70)) },
   ]))
   suggest(tab)
-  expect status(tab)
+  expect search_status(tab)
     == "Nothing helps enough. No allowed change saves more than 1.50 J, which is what entering and leaving Hibernate costs."
 }
 
@@ -54,9 +45,9 @@ test "an older day has no limits, and a limit binds the search but not the slide
   tab = open_tab("/")
   tab.store(:local, "day", older_day)
   tab.reload()
-  expect figures(tab) == commuter_figures and status(tab).starts_with("No limits are set")
+  expect figures(tab) == commuter_figures and search_status(tab).starts_with("No limits are set")
   suggest(tab)
-  expect status(tab).starts_with("No limits are set") and search_rows(tab).is_empty()
+  expect search_status(tab).starts_with("No limits are set") and search_rows(tab).is_empty()
 
   tab.click("Edit Fetch deliveries")
   tab.type("May be late (minutes)", "8")
@@ -81,7 +72,7 @@ test "a search shows its progress, leaves the page usable, and can be stopped" {
     and tab.attribute(css("progress"), "value") != tried
   tab.click("Stop")
   wait(10s)
-  expect status(tab) == "The search was stopped." and search_rows(tab).is_empty()
+  expect search_status(tab) == "The search was stopped." and search_rows(tab).is_empty()
   suggest(tab)
   expect search_rows(tab).size == 7
 }
@@ -96,24 +87,7 @@ test "a change to the day ends a search, and takes away its results" {
   }
 
   wait(10s)
-  expect status(tab) == outdated and search_rows(tab).is_empty()
-}
-
-test "a tab that missed another's save can't apply a suggestion over it" {
-  tab = open_tab("/")
-  suggest(tab)
-  theirs = json.encode(Example.untuned.setup())
-  tab.store(:local, "day", theirs, is_heard: false)
-  tab.click("Apply to Battery gauge: Slack 2 min → 8 min")
-  expect tab.stored(:local, "day") == theirs and status(tab) == outdated
-}
-
-test "a search starts from the newest day, even in a tab that hasn't heard of it" {
-  tab = open_tab("/")
-  day = day_of([hourly("A", 30), Chore { ..hourly("B", 0), slack: 10, most_slack: 45 }])
-  tab.store(:local, "day", json.encode(day), is_heard: false)
-  suggest(tab)
-  expect search_rows(tab) == ["B, Slack 10 min → 30 min, 42.0 J, 24, 0, 78.1 J, 256.0 days"]
+  expect search_status(tab) == outdated_status and search_rows(tab).is_empty()
 }
 
 // Each of these can join the next, or move to another's time.
@@ -131,17 +105,11 @@ test "the longest list that a day can have is all there, on two pages" {
   day.sittings.push(Sitting { start: 840 * 60, pages: 1, pace: 1 })
   tab = open_day(day)
   suggest(tab)
-  expect status(tab).starts_with("32 suggestions.") and search_rows(tab).size == 25
+  expect search_status(tab).starts_with("32 suggestions.") and search_rows(tab).size == 25
   tab.click("Next page")
   expect search_rows(tab).size == 7
   tab.click("Apply to Chore 15: Slack 0 min → 15 min")
   expect tab.stored(:local, "day") == json.encode(day.with_slack(15, 15))
-}
-
-fn propose(tab: BrowserTab, days: Str) {
-  tab.type("Target life (days)", days)
-  tab.click("Propose steps")
-  expect becomes_true(1m, () => not tab.is_visible("Stop"))
 }
 
 // The day takes 610.8865 J at first, and then 541.9625, 480.8425 and 475.2065.
@@ -166,7 +134,7 @@ test "a proposal changes nothing until it's applied, and one Undo takes back all
 
   tab = open_tab("/")
   propose(tab, days)
-  expect status(tab) == "The target of {days} days {verdict}"
+  expect search_status(tab) == "The target of {days} days {verdict}"
   expect search_rows(tab) == commuter_steps[..count]
     and tab.count(css("#savings tbody button")) == 0
   expect figures(tab) == commuter_figures and tab.stored(:local, "day") is none
@@ -186,7 +154,7 @@ test "a proposal can be discarded, and a target that's met has nothing to apply"
     and figures(tab) == commuter_figures
     and tab.is_disabled("Undo")
   propose(tab, "30")
-  expect status(tab)
+  expect search_status(tab)
     == "The target of 30 days is already met, at 32.7 days. There's nothing to apply."
   expect not tab.is_visible("Apply the proposal")
 }
@@ -197,10 +165,11 @@ test "a proposal follows the sleep between pages, and leaves it as it was" {
   tab = open_tab("/")
   set_page_sleep(tab, "Idle")
   propose(tab, "40")
-  expect status(tab).starts_with("The target of 40 days is missed after 3 steps, at 35.6 days.")
+  expect search_status(tab)
+    .starts_with("The target of 40 days is missed after 3 steps, at 35.6 days.")
 
   propose(tab, "35")
-  expect status(tab) == "The target of 35 days is reached in 2 steps, at 35.3 days."
+  expect search_status(tab) == "The target of 35 days is reached in 2 steps, at 35.3 days."
   expect search_rows(tab) == [
     "1. Battery gauge, Slack 2 min → 8 min, 68.9 J, 137, 39, 627.5 J, 31.8 days",
     "2. Fetch deliveries, Slack 5 min → 28 min, 61.1 J, 114, 32, 566.4 J, 35.3 days",
@@ -215,11 +184,12 @@ test "a proposal follows the sleep between pages, and leaves it as it was" {
 test "a miss says if it only rounds to the target, or if there are no limits" {
   tab = open_day(day_of([Chore { ..hourly("A", 30), most_slack: 0 }]))
   propose(tab, "256")
-  expect status(tab).starts_with("The target of 256 days is missed, at just under 256.0 days.")
+  expect search_status(tab)
+    .starts_with("The target of 256 days is missed, at just under 256.0 days.")
   expect not tab.is_visible("Apply the proposal")
   tab.store(:local, "day", older_day)
   propose(tab, "10000")
-  expect status(tab).starts_with("The target of 10,000 days is missed. No limits are set")
+  expect search_status(tab).starts_with("The target of 10,000 days is missed. No limits are set")
 }
 
 test "a target has to be from 1 to 10,000 whole days" {
@@ -227,12 +197,12 @@ test "a target has to be from 1 to 10,000 whole days" {
   for typed in ["", "0", "0.5", "10001"] {
     propose(tab, typed)
     expect tab.texts(role(:alert)) == ["“Target life” takes a whole number from 1 to 10,000."]
-    expect status(tab) == ""
+    expect search_status(tab) == ""
   }
 
   propose(tab, "1")
   expect tab.count(role(:alert)) == 0
-    and status(tab).starts_with("The target of 1 day is already met")
+    and search_status(tab).starts_with("The target of 1 day is already met")
 }
 
 test "a proposal can be stopped between its steps, or replaced by another search" {
@@ -240,31 +210,12 @@ test "a proposal can be stopped between its steps, or replaced by another search
   tab = open_tab("/")
   tab.type("Target life (days)", "45")
   tab.click("Propose steps")
-  expect becomes_true(1m, () => status(tab) == "Searching for step 2, from 36.9 days…")
+  expect becomes_true(1m, () => search_status(tab) == "Searching for step 2, from 36.9 days…")
   is_stopped = each(true, false)
   tab.click(if is_stopped { "Stop" } else { "Suggest changes" })
   wait(1m)
   expect search_rows(tab).size == if is_stopped { 0 } else { 7 }
   expect not tab.is_visible("Apply the proposal") and figures(tab) == commuter_figures
-}
-
-test "a proposal can't bring back a chore that another tab deleted" {
-  set_time_limit(120s)
-  first = open_tab("/")
-  propose(first, "40")
-  is_heard = each(true, false)
-  second = open_tab("/", browser: if is_heard { "tab" } else { "another" })
-  second.click("Edit Battery gauge")
-  second.click("Delete")
-  theirs = second.stored(:local, "day")
-  if not is_heard {
-    first.store(:local, "day", theirs.map(text => text[..]), is_heard: false)
-    first.click("Apply the proposal")
-  }
-
-  wait(1s)
-  expect status(first) == outdated and not first.is_visible("Apply the proposal")
-  expect first.stored(:local, "day") == theirs and not first.is_visible("Edit Battery gauge")
 }
 
 test "the search is one press away on a phone, and its results fit" {

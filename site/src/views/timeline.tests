@@ -1,6 +1,6 @@
 import json
 import test_tabs { BrowserTab, becomes_true, css, open_tab, wait }
-import ../helpers { click_here, figures, open_day, open_example, position }
+import ../helpers { figures, open_day, open_example, position }
 import ../rules/chores { Chore }
 import ../rules/examples { Example }
 import ../rules/reading { Sitting }
@@ -110,57 +110,6 @@ test "a long name is shown in full, and each lane stays beside its name" {
 
   expect lanes[1].height == 26.0 and lanes[2].height > 26.0
   expect tab.bounding_box(css(".names .depths")).y == tab.bounding_box(css(".sleep")).y
-}
-
-// Clicks a point of the timeline, which is given as fractions of its size, in a browser of its own.
-// Returns the day that's then saved, and all that the page says.
-fn after_clicks(count: Int, width: Int, hours: Str, across: F64, down: F64) -> (Text?, Text) {
-  tab = open_tab("/", browser: "{count} clicks")
-  tab.resize(width, 1200)
-  tab.set_frame_rate(10)
-  tab.click(hours)
-  wait(1s)
-  box = tab.bounding_box(css(".timeline"))
-  tab.point_at(css(".timeline"), box.width * across, box.height * down)
-  for _ in 0..count {
-    click_here(tab)
-    wait(300ms)
-  }
-
-  // Any press hides a tooltip, so the pointer is moved off whatever has one.
-  tab.hover(css("h1"))
-  wait(1s)
-  (tab.stored(:local, "day"), tab.screen())
-}
-
-test "anywhere on the timeline, a double or triple click leaves the page as one click does" {
-  set_time_limit(5m)
-  (width, hours, count) = each((1400, "3 h", 2), (1400, "9 h", 3), (375, "1 h", 2))
-
-  // These are the axis, a name, a chore's lane, two places among the page turns, and the sleep.
-  (across, down) = each((0.9, 0.03), (0.1, 0.3), (0.5, 0.3), (0.45, 0.78), (0.95, 0.78), (0.8, 0.9))
-  expect after_clicks(count, width, hours, across, down)
-    == after_clicks(1, width, hours, across, down)
-}
-
-test "two quick clicks in different places both count, but a double tap that wobbles is one" {
-  (by_finger, spells) = each((false, 5), (true, 4))
-  tab = open_tab("/")
-  wait(1s)
-  down = tab.bounding_box(css(".lane.pages")).y + 5.0
-  for across in [800.0, 810.0] {
-    if by_finger {
-      tab.finger_down(css("html"), across, down)
-      tab.finger_up()
-    } else {
-      tab.point_at(css("html"), across, down)
-      click_here(tab)
-    }
-
-    wait(200ms)
-  }
-
-  expect tab.count(css("#reading li")) == spells
 }
 
 pub const commuter = Example.commuter.setup()
