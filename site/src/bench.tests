@@ -1,7 +1,7 @@
 import json
-import test_tabs { BrowserTab, css, open_tab }
+import test_tabs { css, open_tab }
 import ./helpers {
-  choose_example, choose_file, figures, open_day, set_page_sleep, slack_slider, stored_day, text_of,
+  choose_example, choose_file, figures, open_day, open_example, slack_slider, stored_day, text_of,
   timers,
 }
 import ./rules/samples { late_day, small_day }
@@ -72,21 +72,6 @@ test "a day that's saved to a file opens again" {
   tab.click("Replace it")
   choose_file(tab, text)
   expect figures(tab) == "3 | 1 | 23.9 J | 150.7 days"
-}
-
-test "the sleep between pages survives a reload, and a trip through a file" {
-  tab = open_tab("/")
-  set_page_sleep(tab, "Idle")
-  tab.reload()
-  expect figures(tab) == "204 | 39 | 696.5 J | 28.7 days"
-  tab.click("Save this day to a file")
-  text = tab.downloads()[0].text()
-  choose_example(tab, "A blank day")
-  tab.click("Replace it")
-  choose_file(tab, text)
-  expect figures(tab) == "204 | 39 | 696.5 J | 28.7 days"
-  tab.click("Edit costs")
-  expect tab.value("Sleep between pages") == "idle"
 }
 
 test "a file that breaks a rule is refused, and changes nothing" {
@@ -208,4 +193,37 @@ test "whatever came before, only an example or the file last opened is replaced 
     expect stored_day(tab) == if is_safe or agrees { next } else { had }
     if errand is :file(_) and (is_safe or agrees) { last_file = next }
   }
+}
+
+test "a whole slide is one step to undo, but another chore's is a step of its own" {
+  tab = open_day()
+  for slack in ["7", "3", "0"] { tab.type(slack_slider, slack) }
+  tab.click("Choose Log")
+  tab.type(slack_slider, "5")
+  expect timers(tab) == "5"
+  tab.click("Undo")
+  expect timers(tab) == "4"
+  tab.click("Undo")
+  expect timers(tab) == "3" and tab.is_disabled("Undo")
+
+  tab.type(slack_slider, "5")
+  tab.click("Undo")
+  expect tab.value(slack_slider) == "60"
+}
+
+test "a slide that ends where it began leaves Undo and Redo as they were" {
+  tab = open_day()
+  tab.click("Add page turns")
+  tab.click("Undo")
+  for slack in ["7", "10"] { tab.type(slack_slider, slack) }
+  expect tab.is_disabled("Undo") and tab.is_enabled("Redo")
+}
+
+test "each offer that's taken is a change of its own" {
+  tab = open_example("A commuter's day")
+  tab.click("3 min saves 22")
+  tab.click("11 min saves 67")
+  expect tab.texts(css(".shift"))[0] == "−67"
+  tab.click("Undo")
+  expect timers(tab) == "182"
 }

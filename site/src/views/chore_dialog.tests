@@ -1,4 +1,4 @@
-import test_tabs { BrowserTab, css, open_tab }
+import test_tabs { BrowserTab, open_tab }
 import ../helpers { choose_file, chore_rows, form_problem, open_day, open_example, text_of, timers }
 
 with test_tabs

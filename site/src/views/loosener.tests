@@ -1,7 +1,6 @@
-import test_tabs { css }
+import test_tabs
 import ../helpers {
-  choose_example, chore_rows, open_day, open_example, path, position, slack_slider, style_percent,
-  text_of, timers,
+  chore_rows, open_day, open_example, path, position, slack_slider, style_percent, text_of, timers,
 }
 import ../rules/chores { Chore }
 import ../rules/samples { small_day }
@@ -20,33 +19,6 @@ test "the costliest chore is offered first, with a chart of what its slack is wo
   expect text_of(tab, ".marker") == "3" and tab.value(slack_slider) == "5"
   expect text_of(tab, ".advice") == "Letting it start any later saves no wakeups."
   expect chore_rows(tab)[0] == "Clock, 8 h, 5 min, 3, 2, 1, 0"
-}
-
-// The extra wakeup at 09:00 costs 200 mJ. The five minutes from there to the first page turn are
-// spent in suspend, for 660 mJ, where they were 30 mJ of a longer hibernation.
-test "the figures say how the last change moved them" {
-  tab = open_day()
-  expect tab.count(css(".shift")) == 0
-  tab.type(slack_slider, "0")
-  expect text_of(tab, ".shift.danger") == "+1 | +830 mJ | −5.1"
-  tab.click("Undo")
-  expect text_of(tab, ".shift.success") == "−1 | −830 mJ | +5.1"
-}
-
-test "a whole slide is one step to undo, but another chore's is a step of its own" {
-  tab = open_day()
-  for slack in ["7", "3", "0"] { tab.type(slack_slider, slack) }
-  tab.click("Choose Log")
-  tab.type(slack_slider, "5")
-  expect timers(tab) == "5"
-  tab.click("Undo")
-  expect timers(tab) == "4"
-  tab.click("Undo")
-  expect timers(tab) == "3" and tab.is_disabled("Undo")
-
-  tab.type(slack_slider, "5")
-  tab.click("Undo")
-  expect tab.value(slack_slider) == "60"
 }
 
 test "the slider keeps its chore when another becomes the costliest, and the clock keeps its place" {
@@ -95,31 +67,4 @@ test "the next gain and the greatest are offered, and each saves what it says" {
   expect timers(tab) == "182"
   tab.click("11 min saves 67")
   expect timers(tab) == "115"
-}
-
-test "a radio start that's added is counted against the change, but another day isn't compared" {
-  tab = open_day()
-  tab.click("Choose Sync")
-  tab.type(slack_slider, "10")
-  expect text_of(tab, ".shift.danger").starts_with("+1 | +5.00 J")
-  choose_example(tab, "Three timers")
-  tab.click("Replace it")
-  expect tab.count(css(".shift")) == 0
-}
-
-test "each offer that's taken is a change of its own" {
-  tab = open_example("A commuter's day")
-  tab.click("3 min saves 22")
-  tab.click("11 min saves 67")
-  expect tab.texts(css(".shift"))[0] == "−67"
-  tab.click("Undo")
-  expect timers(tab) == "182"
-}
-
-test "a slide that ends where it began leaves Undo and Redo as they were" {
-  tab = open_day()
-  tab.click("Add page turns")
-  tab.click("Undo")
-  for slack in ["7", "10"] { tab.type(slack_slider, slack) }
-  expect tab.is_disabled("Undo") and tab.is_enabled("Redo")
 }

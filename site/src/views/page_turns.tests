@@ -1,4 +1,4 @@
-import test_tabs { css, role }
+import test_tabs { role }
 import ../helpers { click_lane_at, open_day, open_example, position, text_of, timers }
 
 with test_tabs
