@@ -1,10 +1,10 @@
 import json
 import test_tabs { css, open_tab }
 import ./helpers {
-  choose_example, choose_file, figures, open_day, open_example, slack_slider, stored_day, text_of,
-  timers,
+  choose_example, choose_file, commuter_figures, figures, older_day, open_day, open_example,
+  slack_slider, stored_day, text_of, timers,
 }
-import ./rules/samples { late_day, small_day }
+import ./rules/samples { hourly_day, late_day, small_day }
 
 with test_tabs
 
@@ -15,6 +15,11 @@ test "a saved day is there after a reload, with its figures" {
   tab.click("Replace it")
   tab.reload()
   expect timers(tab) == "32"
+}
+
+test "a day is saved under the field names that it has always had" {
+  expect json.encode(json.decode<Setup>(older_day)).replace(`,"between_pages":"automatic"`, "")
+    == older_day.trim()
 }
 
 test "Undo brings back the day that an example replaced, even if it's chosen twice" {
@@ -94,6 +99,15 @@ test "a file that breaks a rule is refused, and changes nothing" {
     expect timers(tab) == "0"
     tab.close()
   }
+}
+
+test "a file can have 1,000,000 bytes, and no more" {
+  tab = open_tab("/")
+  choose_file(tab, json.encode(hourly_day).pad_end(1_000_001))
+  expect tab.is_visible("“mine.json” isn't a day that this page saved.")
+  expect figures(tab) == commuter_figures
+  choose_file(tab, json.encode(hourly_day).pad_end(1_000_000))
+  expect figures(tab) == "24 | 0 | 76.6 J | 261.0 days"
 }
 
 test "a download doesn't count as a copy, until it's opened" {

@@ -69,10 +69,10 @@ pub fn click_here(tab: BrowserTab) {
 }
 
 // The lane's dots are 13 px down.
-pub fn click_lane_at(tab: BrowserTab, minutes: F64, y: F64 = 5.0) {
+pub fn click_lane_at(tab: BrowserTab, minutes: F64, y: F64 = 5.0, last_minute: F64 = 1440.0) {
   wait(1s)
   lane = tab.bounding_box(css(".lane.pages"))
-  tab.point_at(css(".lane.pages"), lane.width * minutes / 1440.0, y)
+  tab.point_at(css(".lane.pages"), lane.width * minutes / last_minute, y)
   click_here(tab)
 }
 

@@ -2,14 +2,14 @@
 import json
 import test_tabs { BrowserTab, css, open_tab, wait }
 import ./helpers {
-  choose_example, chore_rows, commuter_figures, figures, form_problem, open_day, open_example,
-  outdated_status, propose, search_rows, search_status, set_page_sleep, slack_slider, stored_day,
-  suggest, text_of, timers,
+  choose_example, choose_file, chore_rows, commuter_figures, figures, form_problem, open_day,
+  open_example, outdated_status, propose, search_rows, search_status, set_page_sleep, slack_slider,
+  stored_day, suggest, text_of, timers,
 }
 import ./rules/chores { Chore, DueRange }
 import ./rules/examples { Example }
 import ./rules/reading { Sitting }
-import ./rules/samples { day_of, hourly, late_day, small_day }
+import ./rules/samples { day_of, hourly, hourly_day, late_day, small_day }
 import ./rules/setup { Setup }
 
 with test_tabs
@@ -246,6 +246,19 @@ test "so does one whose chore another tab has deleted" {
   expect chore_rows(first).size == 8 and figures(first) == "181 | 32 | 544.1 J | 36.7 days"
 }
 
+test "a form acts on whichever chore has its name by then" {
+  (first, second) = two_forms()
+  second.type("Name", "Fetch books")
+  second.click("Save")
+  second.click("Edit Set the clock")
+  second.type("Name", "Fetch deliveries")
+  second.click("Save")
+  first.click("Save")
+  expect first.count(css("dialog")) == 0 and figures(first) == "204 | 39 | 615.3 J | 32.5 days"
+  expect stored_day(first).chores[6..8].map(it => "{it.name}, {it.period}, {it.slack}, {it.work}")
+    == ["Fetch books, 60, 5, 600", "Fetch deliveries, 180, 90, 700"]
+}
+
 test "if the other tab only changed the chore, the day has both changes" {
   (first, second) = two_forms()
   second.type("May be late (minutes)", "28")
@@ -289,6 +302,17 @@ test "a look at an example in a second tab doesn't cost the day that was entered
   second.close()
   wait(1s)
   expect timers(first) == "3"
+}
+
+test "only the tab that opened a file knows that the day has a copy" {
+  first = open_tab("/")
+  choose_file(first, json.encode(hourly_day))
+  second = open_tab("/")
+  choose_example(second, "Three timers")
+  expect second.is_visible("Replace it")
+  second.click("Cancel")
+  choose_example(first, "Three timers")
+  expect not first.is_visible("Replace it") and figures(first) == "32 | 8 | 129.1 J | 154.8 days"
 }
 
 test "a search starts from the newest day, even in a tab that hasn't heard of it" {

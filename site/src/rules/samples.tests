@@ -65,6 +65,8 @@ pub fn between(earliest: Int, latest: Int) -> DueRange { DueRange { earliest, la
 // A day with the examples' costs, and no reading.
 pub fn day_of(chores: [Chore]) -> Setup { Setup { ..Example.blank.setup(), chores } }
 
+pub const hourly_day = day_of([hourly("Tick", 0)])
+
 pub fn with_page_sleep(day: Setup, between_pages: PageSleep) -> Setup {
   Setup { ..day, hardware: Hardware { ..day.hardware, between_pages } }
 }

@@ -1,5 +1,8 @@
-import test_tabs { BrowserTab, open_tab }
-import ../helpers { choose_file, chore_rows, form_problem, open_day, open_example, text_of, timers }
+import test_tabs { BrowserTab, css, open_tab }
+import ../helpers {
+  choose_file, chore_rows, commuter_figures, figures, form_problem, open_day, open_example,
+  stored_day, text_of, timers,
+}
 
 with test_tabs
 
@@ -53,6 +56,18 @@ test "each mistake is explained, and leaves the form as it was" {
   expect tab.is_disabled("Undo")
   tab.click("Add a chore")
   expect tab.value("Name") == ""
+}
+
+test "a name can have 120 bytes, and no more" {
+  (letter, most) = each(("W", 120), ("é", 60))
+  tab = open_tab("/")
+  tab.click("Edit Flush logs")
+  tab.type("Name", letter.repeat(most + 1))
+  expect problem_on_saving(tab) == "Give the chore a short name."
+  tab.type("Name", letter.repeat(most))
+  tab.click("Save")
+  expect tab.count(css("dialog")) == 0 and figures(tab) == commuter_figures
+  expect stored_day(tab).chores[4].name == letter.repeat(most)
 }
 
 test "deleting the chore that's being loosened saves what the table said, and can be undone" {

@@ -1,5 +1,7 @@
-import test_tabs { role }
-import ../helpers { click_lane_at, open_day, open_example, position, text_of, timers }
+import test_tabs { css, open_tab, role }
+import ../helpers { click_lane_at, figures, open_day, open_example, position, text_of, timers }
+import ../rules/chores { Chore }
+import ../rules/samples { day_of }
 
 with test_tabs
 
@@ -44,6 +46,26 @@ test "a click on the timeline's lane turns one page there" {
   tab.type("Time of day", "4200")
   click_lane_at(tab, 63.0)
   expect position(tab) == "01:03 Wakeup 1 of 6" and timers(tab) == "2"
+}
+
+test "a click on the lane at a minute that has a page turn just goes there" {
+  tab = open_tab("/")
+  tab.resize(1400, 900)
+  click_lane_at(tab, 470.0)
+  expect position(tab) == "07:50 Wakeup 72 of 278"
+  expect tab.count(css(".toast")) == 0 and tab.is_disabled("Undo")
+}
+
+// The plan runs on to the chore's wakeup at 24:30, and so does the lane.
+test "a click on the lane after midnight is refused" {
+  tab = open_day(day_of([Chore { name: "Late", period: 1440, slack: 90, first_due: 1380 }]))
+  expect figures(tab) == "1 | 0 | 36.3 J | 550.3 days"
+  click_lane_at(tab, 1455.0, last_minute: 1470.0)
+  expect tab.is_visible("Page turns have to be over by midnight.") and tab.is_disabled("Undo")
+  click_lane_at(tab, 1420.0, last_minute: 1470.0)
+  expect text_of(tab, "#reading li .link") == "23:40"
+  expect text_of(tab, "#reading li span") == "1 page"
+  expect figures(tab) == "0 | 0 | 38.1 J | 524.3 days"
 }
 
 // These four spells add up to 2,000 pages, but overlap to make only 503 page turns.

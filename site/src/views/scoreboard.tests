@@ -1,6 +1,7 @@
 import test_tabs { css }
 import ../helpers {
-  choose_example, each_figure, figures, open_day, open_example, slack_slider, text_of,
+  choose_example, each_figure, figures, open_day, open_example, propose, search_status,
+  slack_slider, text_of,
 }
 import ../rules/chores { Chore }
 import ../rules/samples { small_day }
@@ -61,4 +62,18 @@ test "the dearest chores that can be entered are still added up" {
   hardware = Hardware { ..small_day.hardware, wakeup: most, radio_start: most }
   tab = open_day(Setup { chores, sittings: [], hardware })
   expect figures(tab) == "1,440 | 1,440 | 25920432.0 J | 0.0 days"
+}
+
+test "a day that takes no energy has no limit to its battery life, and meets any target" {
+  tab = open_example("A blank day")
+  expect figures(tab) == "0 | 0 | 36.1 J | 554.1 days"
+  tab.click("Edit costs")
+  for depth in ["Doze", "Suspend", "Hibernate"] { tab.type("{depth} round trip", "0") }
+  tab.type("Hibernate power", "0")
+  tab.click("Save")
+  expect figures(tab) == "0 | 0 | 0 J | no limit" and text_of(tab, ".shift") == "−36.1 J"
+  propose(tab, "10000")
+  expect search_status(tab)
+    == "The target of 10,000 days is already met, at no limit. There's nothing to apply."
+  expect not tab.is_visible("Apply the proposal")
 }

@@ -1,10 +1,10 @@
 import json
-import test_tabs { BrowserTab, becomes_true, css, open_tab, wait }
-import ../helpers { figures, open_day, open_example, position }
+import test_tabs { BrowserTab, becomes_true, css, open_blank_tab, open_tab, wait }
+import ../helpers { figures, open_day, open_example, position, text_of }
 import ../rules/chores { Chore }
 import ../rules/examples { Example }
 import ../rules/reading { Sitting }
-import ../rules/samples { day_of, hourly, late_day, small_day, with_page_sleep }
+import ../rules/samples { day_of, hourly_day, late_day, small_day, with_page_sleep }
 import ../rules/setup { Setup }
 
 with test_tabs
@@ -63,6 +63,16 @@ test "the present wakeup stays in the frame at each zoom, and a click seeks" {
   expect position(tab) == "21:45 Wakeup 30 of 32"
 }
 
+test "the first zoom goes by the window's width, and stays when that changes" {
+  (first_width, later_width, hours) = each((599, 1400, "1 h"), (600, 375, "3 h"))
+  tab = open_blank_tab()
+  tab.resize(first_width, 900)
+  tab.visit("/")
+  expect text_of(tab, ".segmented [aria-pressed=true]") == hours
+  tab.resize(later_width, 900)
+  expect text_of(tab, ".segmented [aria-pressed=true]") == hours
+}
+
 test "a wakeup after midnight is in the frame too" {
   tab = open_day(late_day.with_slack(0, 35))
   tab.type("Time of day", "88200")
@@ -116,7 +126,7 @@ pub const commuter = Example.commuter.setup()
 
 // 300 pages, 20 s apart, from 08:00.
 pub const long_read = Setup {
-  ..day_of([hourly("Tick", 0)]),
+  ..hourly_day,
   sittings: [Sitting { start: 28_800, pages: 300, pace: 20 }],
 }
 
