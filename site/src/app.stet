@@ -2,8 +2,8 @@ import widgets/dialog
 import widgets/toasts
 import widgets/tooltips
 import ./bench
-import ./clicks
 import ./commands
+import ./gestures
 import ./views/chore_dialog { ChoreDialog }
 import ./views/chore_table { ChoreTable }
 import ./views/energy_bill { EnergyBill }
@@ -23,8 +23,8 @@ view Page() {
   <main
     class="desk"
     on.keydown={commands.press(event)}
-    on.pointerdown={clicks.press(event)}
-    on.pointerup={clicks.release(event)}
+    on.pointerdown={gestures.note_press(event)}
+    on.pointerup={gestures.note_release(event)}
   >
     <Toolbar/>
     if bench.is_unreadable {

@@ -2,6 +2,7 @@
 import icons { Icon }
 import widgets/toasts
 import ../bench
+import ../gestures
 import ../player
 import ../rules/clock { day, length_text, minute, parse_time, time_text }
 import ../rules/edits { message_for }
@@ -93,7 +94,6 @@ view SittingForm() {
   </form>
 }
 
-// The second click of a double click is ignored, since the next row has moved under it by then.
 view SittingRow(sitting: Sitting) {
   start = time_text(sitting.start)
 
@@ -111,7 +111,7 @@ view SittingRow(sitting: Sitting) {
     <button
       class="icon ghost small"
       aria-label="Remove the reading at {start}"
-      on.click={if event.click_count <= 1 { remove_sitting(sitting) }}
+      on.click={if gestures.button_takes(event) { remove_sitting(sitting) }}
     >
       <Icon name={icons.x}/>
     </button>

@@ -2,6 +2,7 @@
 import icons { Icon }
 import ../advisor
 import ../bench
+import ../gestures
 import ../rules/changes { has_limits }
 import ../rules/energy { days_text, energy_text }
 import ../rules/proposal { Days, Proposal }
@@ -59,9 +60,8 @@ pub view Savings() {
           <button on.click={advisor.discard()}>"Discard"</button>
         </div>
       }
-      // The second click of a double click on Apply could land here.
       :applied => <div>
-        <button on.click={if event.click_count <= 1 { bench.undo() }}>
+        <button on.click={if gestures.button_takes(event) { bench.undo() }}>
           "Take it back"
         </button>
       </div>

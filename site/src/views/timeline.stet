@@ -1,7 +1,7 @@
 // A few hours in detail: a lane of windows for each chore, and the sleep below them.
 import icons { Icon }
 import ../bench
-import ../clicks
+import ../gestures { timeline_takes }
 import ../player
 import ../rules/camera { Camera, Zoom }
 import ../rules/clock { length_text, time_text }
@@ -25,13 +25,6 @@ live drawn_runs: List<(Size, Run)> = {
 
 fn percent(seconds: Int) -> F64 { @frame.percent(seconds) }
 
-// A click is for the innermost thing that it hits. It slides the strip, so the rest of a double
-// click is for nothing.
-fn takes(click: PointerEvent) -> Bool {
-  click.stop_propagation()
-  click.click_count <= 1 and not clicks.is_repeat()
-}
-
 pub view ZoomButtons() {
   <div class="segmented" role="group" aria-label="Hours in view">
     for choice in Zoom.all {
@@ -54,7 +47,7 @@ pub view Timeline() {
         role="presentation"
         style.width="{F64(@frame.end) * 100.0 / F64(@frame.span)}%"
         style.translate="{-percent(@frame.left)}%"
-        on.click={if takes(event) { player.seek(@frame.time_at(event.x / event.width)) }}
+        on.click={if timeline_takes(event) { player.seek(@frame.time_at(event.x / event.width)) }}
       >
         <WakeupLines/>
         <Axis/>
@@ -157,7 +150,7 @@ view PageLane() {
   <svg
     class="lane pages"
     role="presentation"
-    on.click={if takes(event) { turn_page_near(@frame.time_at(event.x / event.width)) }}
+    on.click={if timeline_takes(event) { turn_page_near(@frame.time_at(event.x / event.width)) }}
   >
     for wakeup in bench.plan.wakeups key wakeup.time {
       if wakeup.is_timer() or not @frame.draws(wakeup.time, wakeup.time) { continue }
@@ -167,7 +160,7 @@ view PageLane() {
         cy="13"
         r="3"
         role="presentation"
-        on.click={if takes(event) { player.seek(wakeup.time) }}
+        on.click={if timeline_takes(event) { player.seek(wakeup.time) }}
       />
     }
   </svg>
