@@ -21,15 +21,6 @@ test "a page turn never adds a timer wakeup" (at: Minute) {
   expect more.plan().timer_count() <= small_day.plan().timer_count()
 }
 
-test "a draft of a chore gives the same chore back" {
-  for chore in small_day.chores { expect ChoreDraft.of(chore).to_chore() == chore }
-}
-
-test "so does a draft of any chore, with its name trimmed" (chore: Chore) {
-  named = Chore { ..chore, name: "Sync" }
-  expect ChoreDraft { ..ChoreDraft.of(chore), name: " Sync " }.to_chore() == named
-}
-
 test "a day takes 16 chores, and they can still be edited then" {
   var full = small_day
   for n in 5..=16 {

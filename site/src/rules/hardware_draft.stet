@@ -1,6 +1,7 @@
 // The hardware's figures as they stand in a form, where any of them may still be blank.
 import ./chores { Millijoules }
-import ./edits { Refusal, updated }
+import ./drafts { updated }
+import ./refusals { Refusal }
 import ./setup { Hardware, MilliwattHours }
 import ./sleep { Depth, Microwatts, PageSleep, SleepState, SleepStates }
 

@@ -1,7 +1,9 @@
 // The form in which a chore is added, changed or deleted.
 import widgets/dialog
 import ../bench
-import ../rules/edits { ChoreDraft, message_for }
+import ../rules/chore_draft { ChoreDraft }
+import ../rules/edits
+import ../rules/refusals { message_for }
 import ../rules/setup { Setup }
 import ../rules/whole_numbers { wanted_in }
 

@@ -2,8 +2,8 @@
 import widgets/dialog
 import ../bench
 import ../rules/clock { length_text }
-import ../rules/edits { message_for }
 import ../rules/hardware_draft { HardwareDraft, StateDraft }
+import ../rules/refusals { message_for }
 import ../rules/setup { Setup }
 import ../rules/sleep { Depth, PageSleep }
 import ../rules/whole_numbers { wanted_in }

@@ -5,8 +5,9 @@ import ../bench
 import ../gestures
 import ../player
 import ../rules/clock { day, length_text, minute, parse_time, time_text }
-import ../rules/edits { message_for }
+import ../rules/edits
 import ../rules/reading { Pace, Pages, Sitting }
+import ../rules/refusals { message_for }
 import ../rules/whole_numbers { wanted_in }
 
 // Adds the page turns, and goes to the first of them to show what they did.
