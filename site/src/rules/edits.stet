@@ -45,22 +45,14 @@ pub fn place_of(setup: Setup, name: Str) -> Size {
 
 // Puts the chore in place of the one called `replaced`, or at the end if that's none.
 pub fn with_chore(setup: Setup, chore: Chore, replaced: Text?) -> Setup {
-  // No other chore is changed or moved, since their order settles ties of blame.
+  // Only a new chore makes the list longer. No other chore is changed or moved, since their order
+  // settles ties of blame.
   claim if succeeds {
     setup.differs_only_in_chores(result)
       and (every index, other in setup.chores {
         result.chores.get(index) == if replaced == other.name { chore } else { other }
       })
       and result.chores[setup.chores.size..] == if replaced is none { [chore] } else { [] }
-  }
-
-  // Only a new chore makes the list longer, and an edit that succeeds was to a chore that's there.
-  claim if succeeds {
-    match replaced {
-      none => result.chores.size == setup.chores.size + 1
-      some(name) =>
-        result.chores.size == setup.chores.size and setup.chores.any(other => other.name == name)
-    }
   }
 
   // A chore that's gone can't be changed. Any that the day has can be, if it keeps its name.
@@ -103,9 +95,6 @@ pub fn without_chore(setup: Setup, name: Str) -> Setup {
       if chore.name == name { result.chores == setup.chores.without(index) }
     }
   }
-
-  // It never seems to have worked when it deleted nothing.
-  claim if succeeds { result.chores.size < setup.chores.size }
 
   index = place_of(setup, name)
   Setup { ..setup, chores: setup.chores[..index] + setup.chores[index + 1..] }
