@@ -2,9 +2,9 @@
 import ./clock { MinuteOfDay, minute, minutes_in_day }
 
 pub type Name = Text where not it.is_blank() and it.size <= 120, "Give it a short name."
-pub type Period = Int where 1 <= it <= minutes_in_day, "Give from 1 to 1,440 minutes."
-pub type Slack = Int where 0 <= it < minutes_in_day, "Give from 0 to 1,439 minutes."
-pub type Millijoules = Int where 0 <= it <= 1_000_000, "Give from 0 to 1,000,000 mJ."
+pub type Period = Int where 1 <= it <= minutes_in_day
+pub type Slack = Int where 0 <= it < minutes_in_day
+pub type Millijoules = Int where 0 <= it <= 1_000_000
 
 // Both ends are included.
 pub data DueRange { earliest: MinuteOfDay, latest: MinuteOfDay } where earliest <= latest

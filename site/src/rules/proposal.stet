@@ -4,7 +4,7 @@ import ./energy { Totals }
 import ./search { Ranking, Suggestion, is_suggested_for, is_top_for, is_worth_making, totals_of }
 import ./setup { Setup }
 
-pub type Days = Int where 1 <= it <= 10_000, "Give from 1 to 10,000 days."
+pub type Days = Int where 1 <= it <= 10_000
 
 pub type Outcome = already_met | reached | missed
 

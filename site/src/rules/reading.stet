@@ -2,8 +2,8 @@
 import ./clock { day }
 import ./wakeups { is_rising }
 
-pub type Pages = Int where 1 <= it <= 500, "Give from 1 to 500 pages."
-pub type Pace = Int where 1 <= it <= 3600, "Give from 1 to 3,600 seconds."
+pub type Pages = Int where 1 <= it <= 500
+pub type Pace = Int where 1 <= it <= 3600
 
 // A spell of reading, with a page turn at `start` and then one every `pace` seconds.
 pub data Sitting { start: Int, pages: Pages, pace: Pace }

@@ -11,7 +11,7 @@ import ./wakeups { Wakeup }
 pub const max_chores = 16
 pub const max_pages = 2000
 
-pub type MilliwattHours = Int where 1 <= it <= 1_000_000, "Give from 1 to 1,000,000 mWh."
+pub type MilliwattHours = Int where 1 <= it <= 1_000_000
 
 pub data Hardware {
   wakeup: Millijoules,

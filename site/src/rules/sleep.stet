@@ -3,7 +3,7 @@
 import ./chores { Millijoules }
 import ./clock { day }
 
-pub type Microwatts = Int where 0 <= it <= 10_000_000, "Give from 0 to 10,000,000 µW."
+pub type Microwatts = Int where 0 <= it <= 10_000_000
 
 // Every window closes before the second midnight, so no gap is longer than this.
 pub type GapLength = Int where 0 <= it <= 2 * day

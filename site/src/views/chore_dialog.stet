@@ -2,10 +2,12 @@
 import widgets/dialog
 import ../bench
 import ../rules/chore_draft { ChoreDraft }
+import ../rules/chores { Millijoules, Period, Slack }
 import ../rules/edits
 import ../rules/refusals { message_for }
 import ../rules/setup { Setup }
-import ../rules/whole_numbers { wanted_in }
+import ../rules/whole_numbers { range_of }
+import ./forms { WholeField }
 
 // `replaced` is the name that the chore had when the form was opened, or none for a new one.
 data Editing { replaced: Text?, draft: ChoreDraft }
@@ -62,36 +64,33 @@ view ChoreForm(replaced: Text?, first: ChoreDraft, on.close) {
       <h2>{title}</h2>
       <label>"Name" <input autofocus value={edit @draft.name}/></label>
       <div class="field-grid">
-        <label>
-          "Every (minutes)"
-          <input
-            inputmode="numeric"
-            value={edit @draft.period}
-            on.invalid.prevent={@problem = wanted_in("Every", :period)}
-          />
-        </label>
-        <label>
-          "May be late (minutes)"
-          <input
-            inputmode="numeric"
-            value={edit @draft.slack}
-            on.invalid.prevent={@problem = wanted_in("May be late", :slack)}
-          />
-        </label>
+        <WholeField
+          name="Every"
+          unit="minutes"
+          value={edit @draft.period}
+          range={range_of<Period>}
+          problem={edit @problem}
+        />
+        <WholeField
+          name="May be late"
+          unit="minutes"
+          value={edit @draft.slack}
+          range={range_of<Slack>}
+          problem={edit @problem}
+        />
         <label>"First due" <input type="time" value={edit @draft.first_due}/></label>
-        <label>
-          "Energy a run (mJ)"
-          <input
-            inputmode="numeric"
-            value={edit @draft.work}
-            on.invalid.prevent={@problem = wanted_in("Energy a run", :millijoules)}
-          />
-        </label>
+        <WholeField
+          name="Energy a run"
+          unit="mJ"
+          value={edit @draft.work}
+          range={range_of<Millijoules>}
+          problem={edit @problem}
+        />
       </div>
       <label>
         <input type="checkbox" role="switch" checked={edit @draft.needs_radio}/>"Needs the radio"
       </label>
-      <LimitFields draft={edit @draft} on.problem={@problem = value}/>
+      <LimitFields draft={edit @draft} problem={edit @problem}/>
       if not @problem.is_empty() { <p class="alert danger" role="alert">{@problem}</p> }
       <footer>
         if replaced is some(name) {
@@ -110,7 +109,7 @@ view ChoreForm(replaced: Text?, first: ChoreDraft, on.close) {
   </dialog.AlertDialog>
 }
 
-view LimitFields(edit draft: ChoreDraft, on.problem: Text) {
+view LimitFields(edit draft: ChoreDraft, edit problem: Text) {
   <fieldset>
     <legend>"Limits for the search"</legend>
     <small class="muted">
@@ -119,20 +118,19 @@ view LimitFields(edit draft: ChoreDraft, on.problem: Text) {
     <div class="field-grid">
       <label>"Earliest first due" <input type="time" value={edit @draft.earliest_due}/></label>
       <label>"Latest first due" <input type="time" value={edit @draft.latest_due}/></label>
-      <label>
-        "Most slack (minutes)"
-        <input
-          inputmode="numeric"
-          value={edit @draft.most_slack}
-          on.invalid.prevent={on.problem(wanted_in("Most slack", :slack))}
-        />
-      </label>
+      <WholeField
+        name="Most slack"
+        unit="minutes"
+        value={edit @draft.most_slack}
+        range={range_of<Slack>}
+        problem={edit @problem}
+      />
       // Some browsers make it hard to empty a time field.
       <button
         type="button"
         on.click={
           (@draft.most_slack, @draft.earliest_due, @draft.latest_due) = (none, "", "")
-          on.problem("")
+          @problem = ""
         }
       >
         "Clear the limits"

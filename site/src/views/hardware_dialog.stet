@@ -1,12 +1,14 @@
 // The form for what it costs to wake and to sleep.
 import widgets/dialog
 import ../bench
+import ../rules/chores { Millijoules }
 import ../rules/clock { length_text }
 import ../rules/hardware_draft { HardwareDraft, StateDraft }
 import ../rules/refusals { message_for }
-import ../rules/setup { Setup }
-import ../rules/sleep { Depth, PageSleep }
-import ../rules/whole_numbers { wanted_in }
+import ../rules/setup { MilliwattHours, Setup }
+import ../rules/sleep { Depth, Microwatts, PageSleep }
+import ../rules/whole_numbers { range_of }
+import ./forms { WholeField, WholeInput }
 
 pub view HardwareDialog(on.close) {
   var opened = HardwareDraft.of(bench.current.hardware)
@@ -31,39 +33,35 @@ pub view HardwareDialog(on.close) {
     >
       <h2>"Energy costs"</h2>
       <div class="field-grid">
-        <label>
-          "A wakeup (mJ)"
-          <input
-            autofocus
-            inputmode="numeric"
-            value={edit @draft.wakeup}
-            on.invalid.prevent={@problem = wanted_in("A wakeup", :millijoules)}
-          />
-        </label>
-        <label>
-          "A radio start (mJ)"
-          <input
-            inputmode="numeric"
-            value={edit @draft.radio_start}
-            on.invalid.prevent={@problem = wanted_in("A radio start", :millijoules)}
-          />
-        </label>
-        <label>
-          "Drawing a page (mJ)"
-          <input
-            inputmode="numeric"
-            value={edit @draft.page_turn}
-            on.invalid.prevent={@problem = wanted_in("Drawing a page", :millijoules)}
-          />
-        </label>
-        <label>
-          "Battery (mWh)"
-          <input
-            inputmode="numeric"
-            value={edit @draft.battery}
-            on.invalid.prevent={@problem = wanted_in("Battery", :milliwatt_hours)}
-          />
-        </label>
+        <WholeField
+          autofocus
+          name="A wakeup"
+          unit="mJ"
+          value={edit @draft.wakeup}
+          range={range_of<Millijoules>}
+          problem={edit @problem}
+        />
+        <WholeField
+          name="A radio start"
+          unit="mJ"
+          value={edit @draft.radio_start}
+          range={range_of<Millijoules>}
+          problem={edit @problem}
+        />
+        <WholeField
+          name="Drawing a page"
+          unit="mJ"
+          value={edit @draft.page_turn}
+          range={range_of<Millijoules>}
+          problem={edit @problem}
+        />
+        <WholeField
+          name="Battery"
+          unit="mWh"
+          value={edit @draft.battery}
+          range={range_of<MilliwattHours>}
+          problem={edit @problem}
+        />
       </div>
       <div class="states">
         <small>"Sleep"</small>
@@ -76,7 +74,7 @@ pub view HardwareDialog(on.close) {
             depth={depth}
             state={edit @draft.states[Int(depth)]}
             break_even={break_even_text(@draft, depth)}
-            on.problem={@problem = value}
+            problem={edit @problem}
           />
         }
       </div>
@@ -104,20 +102,24 @@ fn break_even_text(draft: HardwareDraft, depth: Depth) -> Text {
   if depth == :idle { "any gap" } else { length_text(states.break_even(depth)) }
 }
 
-view StateFields(depth: Depth, edit state: StateDraft, break_even: Str, on.problem: Text) {
+view StateFields(depth: Depth, edit state: StateDraft, break_even: Str, edit problem: Text) {
+  (power, round_trip) = ("{depth.label} power", "{depth.label} round trip")
+
   <span class="depth depth-{depth.name}">{depth.label}</span>
-  <input
-    inputmode="numeric"
-    aria-label="{depth.label} power"
+  <WholeInput
+    name={power}
+    aria-label={power}
     value={edit @state.power}
-    on.invalid.prevent={on.problem(wanted_in("{depth.label} power", :microwatts))}
+    range={range_of<Microwatts>}
+    problem={edit @problem}
   />
-  <input
-    inputmode="numeric"
-    aria-label="{depth.label} round trip"
+  <WholeInput
+    name={round_trip}
+    aria-label={round_trip}
     disabled={depth == :idle}
     value={edit @state.round_trip}
-    on.invalid.prevent={on.problem(wanted_in("{depth.label} round trip", :millijoules))}
+    range={range_of<Millijoules>}
+    problem={edit @problem}
   />
   <span class="break-even">{break_even}</span>
 }

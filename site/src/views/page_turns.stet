@@ -8,7 +8,8 @@ import ../rules/clock { day, length_text, minute, parse_time, time_text }
 import ../rules/edits
 import ../rules/reading { Pace, Pages, Sitting }
 import ../rules/refusals { message_for }
-import ../rules/whole_numbers { wanted_in }
+import ../rules/whole_numbers { range_of }
+import ./forms { WholeField }
 
 // Adds the page turns, and goes to the first of them to show what they did.
 fn add_sitting(start: Int, pages: Pages, pace: Pace) {
@@ -74,22 +75,14 @@ view SittingForm() {
 
   <form on.submit={add()} on.input={@problem = ""}>
     <label>"From" <input type="time" value={@start} on.input={@typed_start = value}/></label>
-    <label>
-      "Pages"
-      <input
-        inputmode="numeric"
-        value={edit @pages}
-        on.invalid.prevent={@problem = wanted_in("Pages", :pages)}
-      />
-    </label>
-    <label>
-      "Pace (s)"
-      <input
-        inputmode="numeric"
-        value={edit @pace}
-        on.invalid.prevent={@problem = wanted_in("Pace", :pace)}
-      />
-    </label>
+    <WholeField name="Pages" value={edit @pages} range={range_of<Pages>} problem={edit @problem}/>
+    <WholeField
+      name="Pace"
+      unit="s"
+      value={edit @pace}
+      range={range_of<Pace>}
+      problem={edit @problem}
+    />
     <button aria-label="Add page turns">"Add"</button>
     if not @problem.is_empty() { <p class="danger" role="alert">{@problem}</p> }
   </form>

@@ -8,8 +8,9 @@ import ../rules/energy { days_text, energy_text }
 import ../rules/proposal { Days, Proposal }
 import ../rules/search { Progress, Ranking, too_little }
 import ../rules/setup { Setup }
-import ../rules/whole_numbers { wanted_in }
+import ../rules/whole_numbers { range_of, wanted_in }
 import ./change_table { ChangeTable }
+import ./forms { WholeField }
 
 const no_limits =
   "No limits are set, so there's nothing to search. Edit a chore to say how far it could change."
@@ -107,22 +108,29 @@ fn outcome_of(proposal: Proposal) -> Text {
   }
 }
 
+const target_name = "Target life"
+
 view TargetForm() {
   var target: Days? = none
-  var is_refused = false
+  var problem = ""
 
-  <form
-    on.submit={if @target is some(days) { advisor.propose(days) } else { @is_refused = true }}
-    on.input={@is_refused = false}
-  >
-    <label>
-      "Target life (days)"
-      <input inputmode="numeric" value={edit @target} on.invalid.prevent={@is_refused = true}/>
-    </label>
-    <button>"Propose steps"</button>
-    if @is_refused {
-      <p class="danger" role="alert">{wanted_in("Target life", :days)}</p>
+  fn propose() {
+    match @target {
+      some(days) => advisor.propose(days)
+      none => @problem = wanted_in(target_name, range_of<Days>)
     }
+  }
+
+  <form on.submit={propose()} on.input={@problem = ""}>
+    <WholeField
+      name={target_name}
+      unit="days"
+      value={edit @target}
+      range={range_of<Days>}
+      problem={edit @problem}
+    />
+    <button>"Propose steps"</button>
+    if not @problem.is_empty() { <p class="danger" role="alert">{@problem}</p> }
   </form>
 }
 
