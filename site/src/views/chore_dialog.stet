@@ -1,5 +1,4 @@
 // The form in which a chore is added, changed or deleted.
-import widgets/dialog
 import ../bench
 import ../rules/chore_draft { ChoreDraft }
 import ../rules/chores { Millijoules, Period, Slack }
@@ -7,7 +6,7 @@ import ../rules/edits
 import ../rules/refusals { message_for }
 import ../rules/setup { Setup }
 import ../rules/whole_numbers { range_of }
-import ./forms { WholeField }
+import ./forms { FormDialog, WholeField }
 
 // `replaced` is the name that the chore had when the form was opened, or none for a new one.
 data Editing { replaced: Text?, draft: ChoreDraft }
@@ -55,58 +54,53 @@ view ChoreForm(replaced: Text?, first: ChoreDraft, on.close) {
 
   title = if replaced is none { "Add a chore" } else { "Edit a chore" }
 
-  // A plain Dialog would close at a stray click outside it, and lose what was typed.
-  <dialog.AlertDialog aria-label={title} on.close={on.close()}>
-    <form
-      on.submit={save() catch refusal { @problem = message_for(refusal) }}
-      on.input={@problem = ""}
-    >
-      <h2>{title}</h2>
-      <label>"Name" <input autofocus value={edit @draft.name}/></label>
-      <div class="field-grid">
-        <WholeField
-          name="Every"
-          unit="minutes"
-          value={edit @draft.period}
-          range={range_of<Period>}
-          problem={edit @problem}
-        />
-        <WholeField
-          name="May be late"
-          unit="minutes"
-          value={edit @draft.slack}
-          range={range_of<Slack>}
-          problem={edit @problem}
-        />
-        <label>"First due" <input type="time" value={edit @draft.first_due}/></label>
-        <WholeField
-          name="Energy a run"
-          unit="mJ"
-          value={edit @draft.work}
-          range={range_of<Millijoules>}
-          problem={edit @problem}
-        />
-      </div>
-      <label>
-        <input type="checkbox" role="switch" checked={edit @draft.needs_radio}/>"Needs the radio"
-      </label>
-      <LimitFields draft={edit @draft} problem={edit @problem}/>
-      if not @problem.is_empty() { <p class="alert danger" role="alert">{@problem}</p> }
-      <footer>
-        if replaced is some(name) {
-          <button
-            type="button"
-            class="ghost danger delete"
-            on.click={delete(name) catch refusal { @problem = message_for(refusal) }}
-          >
-            "Delete"
-          </button>
-        }
-        <button type="button" on.click={on.close()}>"Cancel"</button>
-        <button class="primary">"Save"</button>
-      </footer>
-    </form>
-  </dialog.AlertDialog>
+  <FormDialog
+    title={title}
+    problem={edit @problem}
+    on.save={save() catch refusal { @problem = message_for(refusal) }}
+    on.close={on.close()}
+  >
+    <label>"Name" <input autofocus value={edit @draft.name}/></label>
+    <div class="field-grid">
+      <WholeField
+        name="Every"
+        unit="minutes"
+        value={edit @draft.period}
+        range={range_of<Period>}
+        problem={edit @problem}
+      />
+      <WholeField
+        name="May be late"
+        unit="minutes"
+        value={edit @draft.slack}
+        range={range_of<Slack>}
+        problem={edit @problem}
+      />
+      <label>"First due" <input type="time" value={edit @draft.first_due}/></label>
+      <WholeField
+        name="Energy a run"
+        unit="mJ"
+        value={edit @draft.work}
+        range={range_of<Millijoules>}
+        problem={edit @problem}
+      />
+    </div>
+    <label>
+      <input type="checkbox" role="switch" checked={edit @draft.needs_radio}/>"Needs the radio"
+    </label>
+    <LimitFields draft={edit @draft} problem={edit @problem}/>
+    view more_buttons() {
+      if replaced is some(name) {
+        <button
+          type="button"
+          class="ghost danger delete"
+          on.click={delete(name) catch refusal { @problem = message_for(refusal) }}
+        >
+          "Delete"
+        </button>
+      }
+    }
+  </FormDialog>
 }
 
 view LimitFields(edit draft: ChoreDraft, edit problem: Text) {

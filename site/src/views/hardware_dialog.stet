@@ -1,5 +1,4 @@
 // The form for what it costs to wake and to sleep.
-import widgets/dialog
 import ../bench
 import ../rules/chores { Millijoules }
 import ../rules/clock { length_text }
@@ -8,7 +7,7 @@ import ../rules/refusals { message_for }
 import ../rules/setup { MilliwattHours, Setup }
 import ../rules/sleep { Depth, Microwatts, PageSleep }
 import ../rules/whole_numbers { range_of }
-import ./forms { WholeField, WholeInput }
+import ./forms { FormDialog, WholeField, WholeInput }
 
 pub view HardwareDialog(on.close) {
   var opened = HardwareDraft.of(bench.current.hardware)
@@ -25,75 +24,68 @@ pub view HardwareDialog(on.close) {
     on.close()
   }
 
-  // A plain Dialog would close at a stray click outside it, and lose what was typed.
-  <dialog.AlertDialog aria-label="Energy costs" on.close={on.close()}>
-    <form
-      on.submit={save() catch refusal { @problem = message_for(refusal) }}
-      on.input={@problem = ""}
-    >
-      <h2>"Energy costs"</h2>
-      <div class="field-grid">
-        <WholeField
-          autofocus
-          name="A wakeup"
-          unit="mJ"
-          value={edit @draft.wakeup}
-          range={range_of<Millijoules>}
+  <FormDialog
+    title="Energy costs"
+    problem={edit @problem}
+    on.save={save() catch refusal { @problem = message_for(refusal) }}
+    on.close={on.close()}
+  >
+    <div class="field-grid">
+      <WholeField
+        autofocus
+        name="A wakeup"
+        unit="mJ"
+        value={edit @draft.wakeup}
+        range={range_of<Millijoules>}
+        problem={edit @problem}
+      />
+      <WholeField
+        name="A radio start"
+        unit="mJ"
+        value={edit @draft.radio_start}
+        range={range_of<Millijoules>}
+        problem={edit @problem}
+      />
+      <WholeField
+        name="Drawing a page"
+        unit="mJ"
+        value={edit @draft.page_turn}
+        range={range_of<Millijoules>}
+        problem={edit @problem}
+      />
+      <WholeField
+        name="Battery"
+        unit="mWh"
+        value={edit @draft.battery}
+        range={range_of<MilliwattHours>}
+        problem={edit @problem}
+      />
+    </div>
+    <div class="states">
+      <small>"Sleep"</small>
+      <small>"Power (µW)"</small>
+      <small>"Enter and leave (mJ)"</small>
+      <small>"Pays from"</small>
+      for depth in Depth.all {
+        // allow(old-index): There is one state for each depth, and they never move.
+        <StateFields
+          depth={depth}
+          state={edit @draft.states[Int(depth)]}
+          break_even={break_even_text(@draft, depth)}
           problem={edit @problem}
         />
-        <WholeField
-          name="A radio start"
-          unit="mJ"
-          value={edit @draft.radio_start}
-          range={range_of<Millijoules>}
-          problem={edit @problem}
-        />
-        <WholeField
-          name="Drawing a page"
-          unit="mJ"
-          value={edit @draft.page_turn}
-          range={range_of<Millijoules>}
-          problem={edit @problem}
-        />
-        <WholeField
-          name="Battery"
-          unit="mWh"
-          value={edit @draft.battery}
-          range={range_of<MilliwattHours>}
-          problem={edit @problem}
-        />
-      </div>
-      <div class="states">
-        <small>"Sleep"</small>
-        <small>"Power (µW)"</small>
-        <small>"Enter and leave (mJ)"</small>
-        <small>"Pays from"</small>
-        for depth in Depth.all {
-          // allow(old-index): There is one state for each depth, and they never move.
-          <StateFields
-            depth={depth}
-            state={edit @draft.states[Int(depth)]}
-            break_even={break_even_text(@draft, depth)}
-            problem={edit @problem}
-          />
-        }
-      </div>
-      <label>
-        "Sleep between pages"
-        <select aria-describedby="between-pages" value={edit @draft.between_pages}>
-          for choice in PageSleep.all { <option value={choice.name}>{choice.label}</option> }
-        </select>
-      </label>
-      <small class="muted" id="between-pages">
-        "Automatic takes the cheapest. With another, the device sleeps no deeper during a spell of reading, and lighter only if a gap is too short to repay it."
-      </small>
-      if not @problem.is_empty() { <p class="alert danger" role="alert">{@problem}</p> }
-      <footer>
-        <button type="button" on.click={on.close()}>"Cancel"</button>
-        <button class="primary">"Save"</button>
-      </footer>
-    </form>
-  </dialog.AlertDialog>
+      }
+    </div>
+    <label>
+      "Sleep between pages"
+      <select aria-describedby="between-pages" value={edit @draft.between_pages}>
+        for choice in PageSleep.all { <option value={choice.name}>{choice.label}</option> }
+      </select>
+    </label>
+    <small class="muted" id="between-pages">
+      "Automatic takes the cheapest. With another, the device sleeps no deeper during a spell of reading, and lighter only if a gap is too short to repay it."
+    </small>
+  </FormDialog>
 }
 
 // There's no answer while the figures are half typed or out of order.
