@@ -54,8 +54,9 @@ pub fn change<E>(edited: fn(Setup) -> Setup fails E) fails E {
   move_to(next)
 }
 
-// Opens another day, whose figures it would mean nothing to compare with this one's.
-pub fn open(day: Setup) {
+// Puts another day in this one's place, whose figures it would mean nothing to compare. This never
+// asks, so go through copies.stet, which does.
+pub fn replace_day(day: Setup) {
   change(_ => day)
   (@earlier_totals, @chosen_name) = (none, none)
 }
