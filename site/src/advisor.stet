@@ -2,7 +2,7 @@
 import worker
 import ./bench
 import ./rules/energy { Totals }
-import ./rules/proposal { Days, Proposal }
+import ./rules/proposal { TargetDays, Proposal }
 import ./rules/search { Progress, Ranking, Search }
 import ./rules/setup { Setup }
 
@@ -41,11 +41,11 @@ fn end_with(last: Stage) {
 }
 
 pub fn suggest() { run_search(none) }
-pub fn propose(target: Days) { run_search(target) }
+pub fn propose(target: TargetDays) { run_search(target) }
 pub fn stop() { end_with(:stopped) }
 pub fn discard() { end_with(:idle) }
 
-action run_search(target: Days?) {
+action run_search(target: TargetDays?) {
   restart if running
 
   day = bench.newest()
@@ -53,7 +53,7 @@ action run_search(target: Days?) {
   @stage = await results_for(day, target) else :no_worker
 }
 
-fn results_for(day: Setup, target: Days?) -> Stage? {
+fn results_for(day: Setup, target: TargetDays?) -> Stage? {
   days = target else return :suggested(try await rank(day, none))
   var built = Proposal(day, days)
   while built.outcome() is none {

@@ -14,7 +14,7 @@ pub data Camera { left: Int, span: Int, end: Int }
 // Puts `now` a little left of the middle, since what's coming matters more than what's done. At
 // each end of the day there's a margin, so that no mark is cut in half.
 pub fn Camera.new(now: Int, zoom: Zoom, end: Int) -> Camera {
-  require end >= clock.day
+  require end >= clock.seconds_in_day
   claim if 0 <= now <= end { result.left < now < result.left + result.span }
 
   margin = zoom.span / 25

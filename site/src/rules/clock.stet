@@ -2,7 +2,7 @@
 
 pub const minute = 60
 pub const hour = 3600
-pub const day = 86_400
+pub const seconds_in_day = 86_400
 pub const minutes_in_day = 1440
 
 pub type MinuteOfDay = Int where 0 <= it < minutes_in_day, "Give a time from 00:00 to 23:59."
@@ -25,7 +25,7 @@ pub fn minutes_text(minutes: Int) -> Text { length_text(minutes * minute) }
 
 expect time_text(0) == "00:00"
 expect time_text(27_015) == "07:30:15"
-expect time_text(day + 600) == "24:10"
+expect time_text(seconds_in_day + 600) == "24:10"
 expect length_text(40) == "40 s"
 expect length_text(3605) == "1 h 5 s"
 expect minutes_text(65) == "1 h 5 min"

@@ -1,7 +1,7 @@
 // The edits that a person can make to a day's reading and chores, and just when each is refused.
 import unicode
 import ./chores { Chore }
-import ./clock { day }
+import ./clock { seconds_in_day }
 import ./reading { Pace, Pages, Sitting, is_turned, page_turns }
 import ./refusals { Refusal }
 import ./setup { Setup, max_chores, max_pages }
@@ -19,7 +19,7 @@ pub fn with_sitting(setup: Setup, start: Size, pages: Pages, pace: Pace) -> Setu
       or setup.sittings.sum(sitting => sitting.pages) + pages > 2000
       or every page in 0..pages { is_turned(setup.sittings, start + page * pace) })
 
-  if start + (pages - 1) * pace >= day { fail Refusal.past_midnight }
+  if start + (pages - 1) * pace >= seconds_in_day { fail Refusal.past_midnight }
   if setup.sittings.sum(sitting => sitting.pages) + pages > max_pages {
     fail Refusal.too_many_pages
   }

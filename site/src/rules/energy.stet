@@ -1,6 +1,6 @@
 // Where a day's energy goes, in microjoules.
 import ./chores { Chore }
-import ./clock { day }
+import ./clock { seconds_in_day }
 import ./plan { Gap, Plan, Run }
 import ./reading { page_turns }
 import ./setup { Setup }
@@ -69,7 +69,7 @@ pub fn spent_on(purpose: Use, setup: Setup, plan: Plan) -> Int {
 
 // Sleep after midnight goes on tomorrow's bill. Otherwise a chore that's allowed to wait until then
 // would seem to cost energy by making the day longer.
-fn seconds_today(gap: Gap) -> Int { min(gap.to, day) - min(gap.from, day) }
+fn seconds_today(gap: Gap) -> Int { min(gap.to, seconds_in_day) - min(gap.from, seconds_in_day) }
 
 pub fn seconds_at(depth: Depth, plan: Plan) -> Int {
   claim result == time_at(depth, plan.gaps)

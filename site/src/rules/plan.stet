@@ -1,7 +1,7 @@
 // A whole day's plan. The claims on `Plan.new` are the three rules that the page keeps, for any
 // page turns. `Setup.plan` carries them over to the ones that were entered.
 import ./chores { Chore, Occurrence, is_as_urgent, is_called_for }
-import ./clock { day }
+import ./clock { seconds_in_day }
 import ./fewest { is_fewest }
 import ./radio { RadioStart }
 import ./reading { Sitting, Spans, is_between_pages }
@@ -11,7 +11,7 @@ import ./wakeups { Wakeup, is_in_order, is_needed, is_rising }
 // An occurrence, and the time at which it's served.
 pub data Run { occurrence: Occurrence, time: Int }
 
-pub data Gap { from: Int, to: Int, depth: Depth } where 0 <= from <= to <= 2 * day
+pub data Gap { from: Int, to: Int, depth: Depth } where 0 <= from <= to <= 2 * seconds_in_day
 
 pub fn Gap.length(self) -> Int { @to - @from }
 
@@ -34,7 +34,7 @@ pub type Plan {
   claim every start in @radio_starts { start.forced_by < @runs.size }
 
 pub fn Plan.new(listed: [Chore], turns: [Int], states: SleepStates) -> Plan {
-  proved require is_rising(turns) and turns.all(turn => 0 <= turn < day)
+  proved require is_rising(turns) and turns.all(turn => 0 <= turn < seconds_in_day)
   claim never panics
   claim terminates
 
@@ -167,7 +167,7 @@ fn gaps_around(chosen: [Wakeup], states: SleepStates) -> List<Gap> {
 
   List.filled_by(chosen.size + 1, i => {
     from = if i == 0 { 0 } else { chosen[i - 1].time }
-    to = if i == chosen.size { max(from, day) } else { chosen[i].time }
+    to = if i == chosen.size { max(from, seconds_in_day) } else { chosen[i].time }
     Gap { from, to, depth: states.depth_for(to - from) }
   })
 }

@@ -19,7 +19,7 @@ test "a page turn splits a gap, and each part gets its own depth" {
   expect Plan([daily(20, 0)], [1150], round_states).gaps == [
     Gap { from: 0, to: 1150, depth: :hibernate },
     Gap { from: 1150, to: 1200, depth: :doze },
-    Gap { from: 1200, to: day, depth: :hibernate },
+    Gap { from: 1200, to: seconds_in_day, depth: :hibernate },
   ]
 }
 
@@ -30,7 +30,7 @@ test "midnight isn't a deadline" {
 }
 
 test "a day with nothing in it is one long sleep" {
-  expect Plan([], [], round_states).gaps == [Gap { from: 0, to: day, depth: :hibernate }]
+  expect Plan([], [], round_states).gaps == [Gap { from: 0, to: seconds_in_day, depth: :hibernate }]
 }
 
 // Small numbers, so that windows often overlap and deadlines often tie.

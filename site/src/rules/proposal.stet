@@ -4,7 +4,7 @@ import ./energy { Totals }
 import ./search { Ranking, Suggestion, is_suggested_for, is_top_for, is_worth_making, totals_of }
 import ./setup { Setup }
 
-pub type Days = Int where 1 <= it <= 10_000
+pub type TargetDays = Int where 1 <= it <= 10_000
 
 pub type Outcome = already_met | reached | missed
 
@@ -12,7 +12,7 @@ pub type Outcome = already_met | reached | missed
 // that day has turned out to have no suggestions.
 pub type Proposal {
   pub readonly start: Setup,
-  pub readonly target: Days,
+  pub readonly target: TargetDays,
   pub readonly steps: List<Suggestion>,
   pub readonly day: Setup,
   pub readonly totals: Totals,
@@ -32,16 +32,16 @@ pub spec fn day_after(start: Setup, steps: [Suggestion], count: Int) -> Setup {
 }
 
 // A step is taken only from a day that falls short, and is that day's top suggestion.
-spec fn is_step_from(day: Setup, step: Suggestion, target: Days) -> Bool {
+spec fn is_step_from(day: Setup, step: Suggestion, target: TargetDays) -> Bool {
   not lasts(day, target) and is_top_for(day, step)
 }
 
 // A milliwatt-hour is 3,600,000 microjoules.
-spec fn lasts(day: Setup, days: Days) -> Bool {
+spec fn lasts(day: Setup, days: TargetDays) -> Bool {
   totals_of(day).energy * days <= day.hardware.battery * 3_600_000
 }
 
-pub fn Proposal.new(start: Setup, target: Days) -> Proposal {
+pub fn Proposal.new(start: Setup, target: TargetDays) -> Proposal {
   claim identical(result.start, start) and result.target == target
 
   Proposal { start, target, steps: [], day: start, totals: totals_of(start), is_stuck: false }

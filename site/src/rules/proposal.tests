@@ -4,7 +4,7 @@ import ./samples { day_of }
 import ./search { LimitedSketch, plain_suggestions, ranking_of }
 import ./sleep { SleepState }
 
-fn proposal_for(day: Setup, target: Days) -> Proposal {
+fn proposal_for(day: Setup, target: TargetDays) -> Proposal {
   var proposal = Proposal(day, target)
   while proposal.outcome() is none { proposal.extend(ranking_of(proposal.day)) }
   proposal

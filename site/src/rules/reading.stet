@@ -1,5 +1,5 @@
 // Page turns, which wake the device whatever its timers say.
-import ./clock { day }
+import ./clock { seconds_in_day }
 import ./wakeups { is_rising }
 
 pub type Pages = Int where 1 <= it <= 500
@@ -7,7 +7,7 @@ pub type Pace = Int where 1 <= it <= 3600
 
 // A spell of reading, with a page turn at `start` and then one every `pace` seconds.
 pub data Sitting { start: Int, pages: Pages, pace: Pace }
-  where 0 <= start < day and start + (pages - 1) * pace < day
+  where 0 <= start < seconds_in_day and start + (pages - 1) * pace < seconds_in_day
 
 // Whether the reader turns a page at this time, in any of the sittings.
 pub spec fn is_turned(sittings: [Sitting], time: Int) -> Bool {
@@ -22,7 +22,7 @@ pub fn Sitting.last_turn(self) -> Int { @start + (@pages - 1) * @pace }
 
 fn Sitting.turns(self) -> List<Int> {
   claim every time: Int { result.has(time) == @turns_at(time) }
-  claim result.all(turn => 0 <= turn < day)
+  claim result.all(turn => 0 <= turn < seconds_in_day)
 
   List.filled_by(@pages, page => @start + page * @pace)
 }
@@ -32,7 +32,7 @@ pub fn page_turns(sittings: [Sitting]) -> List<Int> {
   claim never panics
   claim terminates
   claim every time: Int { result.has(time) == is_turned(sittings, time) }
-  claim is_rising(result) and result.all(turn => 0 <= turn < day)
+  claim is_rising(result) and result.all(turn => 0 <= turn < seconds_in_day)
 
   with_repeats = sittings.flat_map(sitting => sitting.turns()).sorted()
   prove every time: Int { with_repeats.has(time) == is_turned(sittings, time) }

@@ -1,12 +1,12 @@
 // How deeply the device sleeps between two wakeups. Costs are worked out in microjoules, which is
 // microwatts times seconds, so that nothing is rounded.
 import ./chores { Millijoules }
-import ./clock { day }
+import ./clock { seconds_in_day }
 
 pub type Microwatts = Int where 0 <= it <= 10_000_000
 
 // Every window closes before the second midnight, so no gap is longer than this.
-pub type GapLength = Int where 0 <= it <= 2 * day
+pub type GapLength = Int where 0 <= it <= 2 * seconds_in_day
 
 // From the lightest to the deepest.
 pub table Depth | label: Str {

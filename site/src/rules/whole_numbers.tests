@@ -1,5 +1,5 @@
 import ./chores { Millijoules, Period, Slack }
-import ./proposal { Days }
+import ./proposal { TargetDays }
 import ./reading { Pace, Pages }
 import ./setup { MilliwattHours }
 import ./sleep { Microwatts }
@@ -17,5 +17,5 @@ test "each range is the one that its field's type allows" {
   expect_ends(range_of<Microwatts>, number => Microwatts.of(number) is not none)
   expect_ends(range_of<Pages>, number => Pages.of(number) is not none)
   expect_ends(range_of<Pace>, number => Pace.of(number) is not none)
-  expect_ends(range_of<Days>, number => Days.of(number) is not none)
+  expect_ends(range_of<TargetDays>, number => TargetDays.of(number) is not none)
 }

@@ -4,7 +4,7 @@ import widgets/toasts
 import ../bench
 import ../gestures
 import ../player
-import ../rules/clock { day, length_text, minute, parse_time, time_text }
+import ../rules/clock { seconds_in_day, length_text, minute, parse_time, time_text }
 import ../rules/edits
 import ../rules/reading { Pace, Pages, Sitting }
 import ../rules/refusals { message_for }
@@ -57,7 +57,7 @@ view SittingForm() {
   var pace: Pace? = 60
   var problem = ""
 
-  live start = @typed_start else time_text(min(player.now, day - 1) / minute * minute)
+  live start = @typed_start else time_text(min(player.now, seconds_in_day - 1) / minute * minute)
 
   fn add() {
     (some(first), some(count), some(seconds)) = (parse_time(@start), @pages, @pace) else {

@@ -5,7 +5,7 @@ import ../bench
 import ../gestures
 import ../rules/changes { has_limits }
 import ../rules/energy { days_text, energy_text }
-import ../rules/proposal { Days, Proposal }
+import ../rules/proposal { TargetDays, Proposal }
 import ../rules/search { Progress, Ranking, too_little }
 import ../rules/setup { Setup }
 import ../rules/whole_numbers { range_of, wanted_in }
@@ -111,13 +111,13 @@ fn outcome_of(proposal: Proposal) -> Text {
 const target_name = "Target life"
 
 view TargetForm() {
-  var target: Days? = none
+  var target: TargetDays? = none
   var problem = ""
 
   fn propose() {
     match @target {
       some(days) => advisor.propose(days)
-      none => @problem = wanted_in(target_name, range_of<Days>)
+      none => @problem = wanted_in(target_name, range_of<TargetDays>)
     }
   }
 
@@ -126,7 +126,7 @@ view TargetForm() {
       name={target_name}
       unit="days"
       value={edit @target}
-      range={range_of<Days>}
+      range={range_of<TargetDays>}
       problem={edit @problem}
     />
     <button>"Propose steps"</button>
