@@ -1,10 +1,10 @@
 // The search for battery life. It runs in a worker, so that the page stays usable.
 import worker
 import ./bench
+import ./rules/day { Day }
 import ./rules/energy { Totals }
-import ./rules/proposal { TargetDays, Proposal }
+import ./rules/proposal { Proposal, TargetDays }
 import ./rules/search { Progress, Ranking, Search }
-import ./rules/setup { Setup }
 
 // That takes under a tenth of a second, even with the fullest day.
 const trials_at_a_time = 32
@@ -25,7 +25,7 @@ pub type Stage =
 pub var stage = Stage.idle
 
 // The day that `stage` is about.
-var studied: Setup? = none
+var studied: Day? = none
 
 task drop_old_results {
   restart on bench.current
@@ -53,7 +53,7 @@ action run_search(target: TargetDays?) {
   @stage = await results_for(day, target) else :no_worker
 }
 
-fn results_for(day: Setup, target: TargetDays?) -> Stage? {
+fn results_for(day: Day, target: TargetDays?) -> Stage? {
   days = target else return :suggested(try await rank(day, none))
   var built = Proposal(day, days)
   while built.outcome() is none {
@@ -65,7 +65,7 @@ fn results_for(day: Setup, target: TargetDays?) -> Stage? {
 }
 
 // This is none if the browser couldn't load the worker.
-fn rank(day: Setup, so_far: SoFar?) -> Ranking? {
+fn rank(day: Day, so_far: SoFar?) -> Ranking? {
   var progress = Progress { tried: 0, total: 1 }
   @stage = :searching(progress, so_far)
   var remote = try await worker.keep(() => Search(day))
@@ -80,7 +80,7 @@ fn rank(day: Setup, so_far: SoFar?) -> Ranking? {
 data DayChanged {}
 
 // A tab that was frozen only finds out here that another has changed the day.
-pub fn apply(better: Setup) {
+pub fn apply(better: Day) {
   bench.change(day => if @studied == day { better } else { fail DayChanged {} }) catch _ {
     return end_with(:outdated)
   }

@@ -1,15 +1,15 @@
 import test_tabs { css }
 import ./helpers { open_day, position, text_of, timers }
 import ./rules/chores { Chore }
+import ./rules/day { Day }
 import ./rules/reading { Sitting }
 import ./rules/samples { small_day, with_page_sleep }
-import ./rules/setup { Setup }
 
 with test_tabs
 
 test "the page fits a phone, even with a long name" {
   long = Chore { name: "W".repeat(120), period: 60, slack: 5, needs_radio: true }
-  tab = open_day(Setup { ..small_day, chores: [long] })
+  tab = open_day(Day { ..small_day, chores: [long] })
   tab.resize(360, 740)
   expect not tab.overflows_horizontally(css("html"))
   tab.click("Edit costs")
@@ -27,7 +27,7 @@ test "the most chores and page turns that a day can have" {
   set_time_limit(120s)
   chores = List.filled_by(16, i => Chore { name: "Chore {i}", period: 1 + i, slack: i / 2 })
   sittings = List.filled_by(4, i => Sitting { start: i * 12_000, pages: 500, pace: 20 })
-  tab = open_day(Setup { ..small_day, chores, sittings })
+  tab = open_day(Day { ..small_day, chores, sittings })
   expect timers(tab) == "{1440 - 4 * 167}"
   tab.type("Time of day", "86400")
   expect position(tab).ends_with("Wakeup 2772 of 2772")
@@ -38,7 +38,7 @@ test "the most spells that can have a gap between pages" {
   set_time_limit(120s)
   chores = List.filled_by(16, i => Chore { name: "Chore {i}", period: 1 + i, slack: i / 2 })
   sittings = List.filled_by(1000, i => Sitting { start: i * 85, pages: 2, pace: 20 })
-  var day = Setup { ..small_day, chores, sittings }
+  var day = Day { ..small_day, chores, sittings }
 
   // Doze pays in any gap, so only the setting leaves the device idle.
   day.hardware.sleep.doze.round_trip = 0

@@ -2,24 +2,24 @@
 import storage
 import extra/undo { History }
 import ./rules/blame
+import ./rules/day { Day }
 import ./rules/energy { Totals }
 import ./rules/examples { Example }
 import ./rules/plan { Run }
-import ./rules/setup { Setup }
 
-live saved = storage.slot("day", Example.commuter.setup(), on.outside_change: forget_changes())
-var history = History<Setup>.new()
+live saved = storage.slot("day", Example.commuter.day(), on.outside_change: forget_changes())
+var history = History<Day>.new()
 var chosen_name: Text? = none
 
 // A slider sends many values, so the day from before them is kept here until some other change.
-data Slide { chore: Text, from: Setup }
+data Slide { chore: Text, from: Day }
 
 var slide: Slide? = none
 
 // The figures from before the last change.
 pub var earlier_totals: Totals? = none
 
-pub live current: Setup = @saved.value
+pub live current: Day = @saved.value
 pub live is_unreadable = @saved.is_unreadable
 pub live can_undo = @history.can_undo() or @slide is not none
 pub live can_redo = @history.can_redo() and @slide is none
@@ -40,13 +40,13 @@ live costliest = @blames.find_where(it => @blames.all(other => other.forced <= i
 pub fn choose(name: Str) { @chosen_name = name }
 
 // A tab that was frozen may have missed another's saves, so this may not be the day that's drawn.
-pub fn newest() -> Setup {
+pub fn newest() -> Day {
   @saved.read_again()
   @current
 }
 
 // An edit is a function, so that it's always made to the newest day.
-pub fn change<E>(edited: fn(Setup) -> Setup fails E) fails E {
+pub fn change<E>(edited: fn(Day) -> Day fails E) fails E {
   next = edited(newest())
   if next == @current { return }
   end_slide()
@@ -56,7 +56,7 @@ pub fn change<E>(edited: fn(Setup) -> Setup fails E) fails E {
 
 // Puts another day in this one's place, whose figures it would mean nothing to compare. This never
 // asks, so go through copies.stet, which does.
-pub fn replace_day(day: Setup) {
+pub fn replace_day(day: Day) {
   change(_ => day)
   (@earlier_totals, @chosen_name) = (none, none)
 }
@@ -86,7 +86,7 @@ fn end_slide() {
 }
 
 // Another tab may have deleted the chore, or made it too frequent for this slack.
-fn with_slack(day: Setup, name: Str, slack: Int) -> Setup {
+fn with_slack(day: Day, name: Str, slack: Int) -> Day {
   chore = day.chores.find_where(it => it.name == name and slack < it.period) else return day
   day.with_slack(chore, slack)
 }
@@ -103,7 +103,7 @@ pub fn redo() {
   if @history.redo(edit day) { move_to(day) }
 }
 
-fn move_to(day: Setup) {
+fn move_to(day: Day) {
   @earlier_totals = @totals
   @saved.set(day)
 }

@@ -17,7 +17,7 @@ test "a saved day is there after a reload, with its figures" {
 }
 
 test "a day is saved under the field names that it has always had" {
-  expect json.encode(json.decode<Setup>(older_day)).replace(`,"between_pages":"automatic"`, "")
+  expect json.encode(json.decode<Day>(older_day)).replace(`,"between_pages":"automatic"`, "")
     == older_day.trim()
 }
 

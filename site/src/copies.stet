@@ -5,20 +5,20 @@ import json
 import widgets/dialog
 import widgets/toasts
 import ./bench
+import ./rules/day { Day }
 import ./rules/examples { Example }
-import ./rules/setup { Setup }
 
 const max_file_size = 1_000_000
 
 // The day that this tab last opened from a file. A download doesn't count, since the page isn't
 // told whether it was kept.
-var last_from_file: Setup? = none
+var last_from_file: Day? = none
 
 pub action open_file(file: File) {
   queue if running
 
   text = if Files.size(file) <= max_file_size { await Files.read_text(file) } else { none }
-  day = json.decode<Setup>(text else "") catch _ {
+  day = json.decode<Day>(text else "") catch _ {
     return toasts.show("“{Files.name(file)}” isn't a day that this page saved.", kind: :error)
   }
 
@@ -28,7 +28,7 @@ pub action open_file(file: File) {
 pub action open_example(example: Example) {
   queue if running
 
-  _ = await open_if_agreed(example.setup(), example.label)
+  _ = await open_if_agreed(example.day(), example.label)
 }
 
 pub fn save_file() {
@@ -36,7 +36,7 @@ pub fn save_file() {
 }
 
 // Returns false if the person would rather keep the day that they have.
-fn open_if_agreed(day: Setup, name: Str) -> Bool {
+fn open_if_agreed(day: Day, name: Str) -> Bool {
   had = bench.newest()
   if day != had {
     if not await may_replace(had, name) { return false }
@@ -47,7 +47,7 @@ fn open_if_agreed(day: Setup, name: Str) -> Bool {
   true
 }
 
-fn may_replace(had: Setup, name: Str) -> Bool {
+fn may_replace(had: Day, name: Str) -> Bool {
   if has_another_copy(had) { return true }
   await dialog.confirm(
     "Replace your day with “{name}”?",
@@ -57,6 +57,6 @@ fn may_replace(had: Setup, name: Str) -> Bool {
   )
 }
 
-fn has_another_copy(day: Setup) -> Bool {
-  @last_from_file == day or Example.all.any(example => example.setup() == day)
+fn has_another_copy(day: Day) -> Bool {
+  @last_from_file == day or Example.all.any(example => example.day() == day)
 }

@@ -31,7 +31,7 @@ test "a file that breaks a rule is refused, and changes nothing" {
     (`"power":100,`, `"power":1000,`),
     (`"automatic"`, `"hibernate"`),
   ] {
-    tab = open_day(Example.blank.setup())
+    tab = open_day(Example.blank.day())
     choose_file(tab, good.replace(right, wrong))
     expect text_of(tab, ".toast").contains("“mine.json” isn't a day")
     expect timers(tab) == "0"
@@ -111,15 +111,15 @@ test "whatever came before, only an example or the file last opened is replaced 
 ) {
   set_time_limit(5m)
   tab = open_day()
-  var last_file: Setup? = none
+  var last_file: Day? = none
   for (errand, agrees) in errands + [(:example, false)] {
     had = stored_day(tab)
-    var wanted: Setup? = none
+    var wanted: Day? = none
     match errand {
       :change_slack => tab.type(slack_slider, if agrees { "0" } else { "1" })
       :download => tab.click("Save this day to a file")
       :example => {
-        wanted = Example.three_timers.setup()
+        wanted = Example.three_timers.day()
         choose_example(tab, "Three timers")
       }
       :file(is_late) => {
@@ -136,7 +136,7 @@ test "whatever came before, only an example or the file last opened is replaced 
     }
 
     next = wanted else continue
-    is_safe = had == next or last_file == had or Example.all.any(it => it.setup() == had)
+    is_safe = had == next or last_file == had or Example.all.any(it => it.day() == had)
     expect tab.is_visible("Replace it") == not is_safe
     if not is_safe {
       tab.click(if agrees { "Replace it" } else { "Cancel" })

@@ -1,8 +1,8 @@
 // What the page's tests share. The days that they use are in rules/samples.tests.
 import json
 import test_tabs { BrowserTab, becomes_true, css, open_blank_tab, open_tab, wait }
+import ./rules/day { Day }
 import ./rules/samples { small_day }
-import ./rules/setup { Setup }
 
 pub const slack_slider = "Minutes that it may be late"
 pub const commuter_figures = "204 | 39 | 610.9 J | 32.7 days"
@@ -11,7 +11,7 @@ pub const outdated_status = "The day has changed, so that search no longer appli
 // The commuter's day, as the page saved it before it had limits or a sleep between pages.
 pub const older_day: Str = embed "golden/commuter_without_limits.json"
 
-pub fn open_day(day: Setup = small_day) -> BrowserTab {
+pub fn open_day(day: Day = small_day) -> BrowserTab {
   tab = open_tab("/")
   tab.store(:local, "day", json.encode(day))
   tab.reload()
@@ -76,8 +76,8 @@ pub fn click_lane_at(tab: BrowserTab, minutes: F64, y: F64 = 5.0, last_minute: F
   click_here(tab)
 }
 
-pub fn stored_day(tab: BrowserTab) -> Setup {
-  json.decode<Setup>(tab.stored(:local, "day") else panic("no day is stored"))
+pub fn stored_day(tab: BrowserTab) -> Day {
+  json.decode<Day>(tab.stored(:local, "day") else panic("no day is stored"))
 }
 
 pub fn text_of(tab: BrowserTab, selector: Str) -> Text { tab.texts(css(selector)).join(" | ") }

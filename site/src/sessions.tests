@@ -3,9 +3,9 @@ import json
 import test_tabs { BrowserTab, css }
 import ./helpers { chore_rows, each_figure, open_day, slack_slider }
 import ./rules/chores { Chore }
+import ./rules/day { Day }
 import ./rules/device { Sketch, Waking, live_through }
 import ./rules/reading { Sitting }
-import ./rules/setup { Setup }
 
 with test_tabs
 
@@ -25,9 +25,9 @@ type Edit =
 type Edits = List<Edit> where it.size <= 8
 
 // The days that Undo and Redo move among, and the chore whose slider was the last thing to change.
-data Desk { days: List<Setup>, at: Int = 0, sliding: Text? = none, before_step: List<Setup> = [] }
+data Desk { days: List<Day>, at: Int = 0, sliding: Text? = none, before_step: List<Day> = [] }
 
-fn Desk.record(edit self, day: Setup, sliding: Text? = none) {
+fn Desk.record(edit self, day: Day, sliding: Text? = none) {
   if day == @days[@at] { return }
   if sliding is none or sliding != @sliding { (@before_step, @at) = (copy @days, @at + 1) }
   @days.truncate(@at)
@@ -52,7 +52,7 @@ fn Desk.slide(edit self, index: Int, slack: Int, tab: BrowserTab) {
   tab.click("Choose {name}")
   tab.type(slack_slider, "{slack}")
   chores[index].slack = slack
-  @record(Setup { ..@days[@at], chores }, sliding: name)
+  @record(Day { ..@days[@at], chores }, sliding: name)
 }
 
 // Makes the edit on the page, and to the desk's own copy of the day.
@@ -77,7 +77,7 @@ fn Desk.make(edit self, change: Edit, tab: BrowserTab) {
         if chore.name == name { chore.slack = slack }
       }
 
-      @record(Setup { ..day, chores })
+      @record(Day { ..day, chores })
     }
     :read(tens) => {
       tab.type("From", "23:{tens}5")
@@ -85,18 +85,18 @@ fn Desk.make(edit self, change: Edit, tab: BrowserTab) {
       tab.type("Pace (s)", "70")
       tab.click("Add page turns")
       sittings.push(Sitting { start: (1385 + tens * 10) * 60, pages: 2, pace: 70 })
-      next = Setup { ..day, sittings: sittings.sorted_by(sitting => sitting.start) }
+      next = Day { ..day, sittings: sittings.sorted_by(sitting => sitting.start) }
       if turn_count(next) > turn_count(day) { @record(next) }
     }
     :unread(index) => if index < sittings.size {
       tab.click(css("#reading li:nth-child({index + 1}) .icon"))
       sittings.remove(index)
-      @record(Setup { ..day, sittings })
+      @record(Day { ..day, sittings })
     }
     :delete(index) => if index < chores.size {
       tab.click("Edit {chores.remove(index).name}")
       tab.click("Delete")
-      @record(Setup { ..day, chores })
+      @record(Day { ..day, chores })
     }
     :undo => @step_to(@at - 1, "Undo", tab)
     :redo => @step_to(@at + 1, "Redo", tab)
@@ -107,24 +107,24 @@ fn Desk.make(edit self, change: Edit, tab: BrowserTab) {
   }
 }
 
-fn turn_count(day: Setup) -> Int { live_through(day).count(waking => waking.timer_for is none) }
+fn turn_count(day: Day) -> Int { live_through(day).count(waking => waking.timer_for is none) }
 
 fn timers_and_starts(diary: [Waking]) -> List<Int> {
   [diary.count(it => it.timer_for is not none), diary.count(it => it.radio_for is not none)]
 }
 
-fn expect_figures_of(day: Setup, tab: BrowserTab) {
+fn expect_figures_of(day: Day, tab: BrowserTab) {
   diary = live_through(day)
   expect each_figure(tab)[..2] == timers_and_starts(diary).map(n => "{n}")
   expect tab.count(css("#reading li")) == day.sittings.size
 
-  punctual = Setup { ..day, chores: day.chores.map(chore => Chore { ..chore, slack: 0 }) }
+  punctual = Day { ..day, chores: day.chores.map(chore => Chore { ..chore, slack: 0 }) }
   expect tab.texts(css(".unshared"))[..2]
     == timers_and_starts(live_through(punctual)).map(n => "{n} if none ran late")
 
   rows = chore_rows(tab)
   for index, chore in day.chores {
-    others = Setup { ..day, chores: day.chores.filter(other => other != chore) }
+    others = Day { ..day, chores: day.chores.filter(other => other != chore) }
     counts = [
       diary.sum(waking => waking.served.count(job => job.chore == index)),
       diary.count(waking => waking.timer_for?.chore == index),
@@ -142,8 +142,8 @@ test "after any edits, the page shows a simulated device's figures for the day t
   edits: Edits,
 ) {
   set_time_limit(5m)
-  var desk = Desk { days: [sketch.setup()] }
-  tab = open_day(sketch.setup())
+  var desk = Desk { days: [sketch.day()] }
+  tab = open_day(sketch.day())
   for change in edits {
     desk.make(change, tab)
     expect_figures_of(desk.days[desk.at], tab)
@@ -152,5 +152,5 @@ test "after any edits, the page shows a simulated device's figures for the day t
   }
 
   tab.click("Save this day to a file")
-  expect json.decode<Setup>(tab.downloads()[0].text()) == desk.days[desk.at]
+  expect json.decode<Day>(tab.downloads()[0].text()) == desk.days[desk.at]
 }

@@ -7,10 +7,10 @@ import ./helpers {
   stored_day, suggest, text_of, timers,
 }
 import ./rules/chores { Chore, DueRange }
+import ./rules/day { Day }
 import ./rules/examples { Example }
 import ./rules/reading { Sitting }
 import ./rules/samples { day_of, hourly, hourly_day, late_day, small_day }
-import ./rules/setup { Setup }
 
 with test_tabs
 
@@ -24,7 +24,7 @@ type Elsewhere =
   | stop_reading
   | cheapen_radio
 
-fn Elsewhere.done_to(self, take day: Setup) -> Setup {
+fn Elsewhere.done_to(self, take day: Day) -> Day {
   match self {
     :drop_log => day.chores.retain(chore => chore.name != "Log")
     :drop_clock => day.chores.retain(chore => chore.name != "Clock")
@@ -41,7 +41,7 @@ fn Elsewhere.done_to(self, take day: Setup) -> Setup {
 type Here = slide | add_chore | edit_clock | delete_clock | read | unread | edit_costs | undo | redo
 
 // Takes the step on the page, and returns what it should make of the newest day.
-fn Here.take_in(self, tab: BrowserTab, take day: Setup) -> Setup {
+fn Here.take_in(self, tab: BrowserTab, take day: Day) -> Day {
   match self {
     :slide => {
       tab.type(slack_slider, "240")
@@ -119,7 +119,7 @@ fn entry(label: Str, name: Str, theirs: Int, ours: Int) -> Entry {
 
 // For each field in turn, another tab saves `newest` behind the open form, and then just that field
 // is changed here.
-fn expect_one_change_each(button: Str, newest: Setup, entries: [Entry]) {
+fn expect_one_change_each(button: Str, newest: Day, entries: [Entry]) {
   (tab, theirs) = (open_day(), json.encode(newest))
   for it in entries {
     tab.store(:local, "day", json.encode(small_day))
@@ -161,7 +161,7 @@ test "the chore's form changes just the fields that were changed in it" {
 
 test "so does the form for costs" {
   // Every figure differs from the small day's.
-  var newest = Example.blank.setup()
+  var newest = Example.blank.day()
   newest.hardware.page_turn = 333
   newest.hardware.sleep.doze.round_trip = 66
   newest.hardware.between_pages = :doze
@@ -326,7 +326,7 @@ test "a search starts from the newest day, even in a tab that hasn't heard of it
 test "a tab that missed another's save can't apply a suggestion over it" {
   tab = open_tab("/")
   suggest(tab)
-  theirs = json.encode(Example.untuned.setup())
+  theirs = json.encode(Example.untuned.day())
   tab.store(:local, "day", theirs, is_heard: false)
   tab.click("Apply to Battery gauge: Slack 2 min → 8 min")
   expect tab.stored(:local, "day") == theirs and search_status(tab) == outdated_status

@@ -1,9 +1,9 @@
 // What each chore costs in wakeups.
 import ./chores { Chore, occurrences }
+import ./day { Day }
 import ./fewest { is_fewest }
 import ./plan { Plan }
 import ./reading { page_turns }
-import ./setup { Setup }
 import ./wakeups { Wakeup, choose_wakeups }
 
 part proofs/blame
@@ -14,32 +14,32 @@ part proofs/blame
 pub data Blame { runs: Int, forced: Int, radio_starts: Int, avoidable: Int }
 
 // One for each chore, in the same order.
-pub fn blame_each(setup: Setup, plan: Plan) -> List<Blame> {
-  claim result.size == setup.chores.size
-  claim if setup.has_plan(plan) {
-    every chore, blame in result { is_blame_of(blame, chore, setup, plan) }
+pub fn blame_each(day: Day, plan: Plan) -> List<Blame> {
+  claim result.size == day.chores.size
+  claim if day.has_plan(plan) {
+    every chore, blame in result { is_blame_of(blame, chore, day, plan) }
   }
 
   // Each timer and each radio start is blamed on just one chore.
-  claim if setup.has_plan(plan) {
+  claim if day.has_plan(plan) {
     result.sum(blame => blame.forced) == plan.timer_count()
       and result.sum(blame => blame.radio_starts) == plan.radio_starts.size
   }
 
-  blames = List.filled_by(setup.chores.size, chore => blame_of(chore, setup, plan))
-  proof if setup.has_plan(plan) { all_are_blamed(blames, setup, plan) }
+  blames = List.filled_by(day.chores.size, chore => blame_of(chore, day, plan))
+  proof if day.has_plan(plan) { all_are_blamed(blames, day, plan) }
   blames
 }
 
 // A chore's figures are right. `avoidable` leaves just the timers that the other chores need.
-spec fn is_blame_of(blame: Blame, chore: Size, setup: Setup, plan: Plan) -> Bool {
-  blame.runs == setup.chores[chore].times_due()
+spec fn is_blame_of(blame: Blame, chore: Size, day: Day, plan: Plan) -> Bool {
+  blame.runs == day.chores[chore].times_due()
     and blame.forced == timers_forced_by(chore, plan)
     and blame.radio_starts == starts_forced_by(chore, plan)
     and is_fewest(
       plan.timer_count() - blame.avoidable,
-      setup.chores.without(chore),
-      page_turns(setup.sittings),
+      day.chores.without(chore),
+      page_turns(day.sittings),
     )
     and 0 <= blame.avoidable <= blame.forced
 }
@@ -54,17 +54,17 @@ spec fn starts_forced_by(chore: Int, plan: Plan) -> Int {
   plan.radio_starts.count(start => plan.runs[start.forced_by].occurrence.chore == chore)
 }
 
-fn blame_of(chore: Size, setup: Setup, plan: Plan) -> Blame {
-  claim if setup.has_plan(plan) { is_blame_of(result, chore, setup, plan) }
+fn blame_of(chore: Size, day: Day, plan: Plan) -> Blame {
+  claim if day.has_plan(plan) { is_blame_of(result, chore, day, plan) }
 
-  others = setup.chores[..chore] + setup.chores[chore + 1..]
-  prove identical(others, setup.chores.without(chore))
-  proof if setup.has_plan(plan) { dropping_saves_at_most_those_forced(chore, setup, plan) }
+  others = day.chores[..chore] + day.chores[chore + 1..]
+  prove identical(others, day.chores.without(chore))
+  proof if day.has_plan(plan) { dropping_saves_at_most_those_forced(chore, day, plan) }
   proof fewest.easier_days_need_no_more(
-    setup.chores,
-    page_turns(setup.sittings),
+    day.chores,
+    page_turns(day.sittings),
     others,
-    page_turns(setup.sittings),
+    page_turns(day.sittings),
   )
   Blame {
     runs: plan.runs.count(run => run.occurrence.chore == chore),
@@ -72,17 +72,17 @@ fn blame_of(chore: Size, setup: Setup, plan: Plan) -> Blame {
       wakeup => wakeup.forced_by.map(position => chore_at(plan, position)) == chore
     ),
     radio_starts: plan.radio_starts.count(start => chore_at(plan, start.forced_by) == chore),
-    avoidable: plan.timer_count() - timers_needed(others, setup),
+    avoidable: plan.timer_count() - timers_needed(others, day),
   }
 }
 
 fn chore_at(plan: Plan, position: Size) -> Int { plan.runs[position].occurrence.chore }
 
 // How many timer wakeups the day would have with other chores. It's quicker than a whole plan.
-pub fn timers_needed(listed: [Chore], setup: Setup) -> Int {
-  claim is_fewest(result, listed, page_turns(setup.sittings))
+pub fn timers_needed(listed: [Chore], day: Day) -> Int {
+  claim is_fewest(result, listed, page_turns(day.sittings))
 
-  (found, turns) = (occurrences(listed), page_turns(setup.sittings))
+  (found, turns) = (occurrences(listed), page_turns(day.sittings))
   chosen = choose_wakeups(found, turns)
   proof fewest.rules_give_the_fewest(chosen, found, listed, turns)
   chosen.count(wakeup => wakeup.is_timer())

@@ -15,8 +15,8 @@ test "a chore may force more wakeups than its removal would save" {
 }
 
 test "each wakeup and radio start is blamed on just one chore" (example: Example) {
-  plan = example.setup().plan()
-  blames = blame_each(example.setup(), plan)
+  plan = example.day().plan()
+  blames = blame_each(example.day(), plan)
   expect blames.sum(blame => blame.forced) == plan.timer_count()
   expect blames.sum(blame => blame.radio_starts) == plan.radio_starts.size
   expect blames.all(blame => 0 <= blame.avoidable <= blame.forced)
@@ -24,7 +24,7 @@ test "each wakeup and radio start is blamed on just one chore" (example: Example
 
 test "of two chores with the same window, the one that was added first takes the blame" {
   first = Chore { name: "Zed", period: 720, slack: 10, needs_radio: true }
-  twins = Setup { ..small_day, chores: [first, Chore { ..first, name: "Abe" }] }
+  twins = Day { ..small_day, chores: [first, Chore { ..first, name: "Abe" }] }
   expect blame_each(twins, twins.plan()) == [
     Blame { runs: 2, forced: 2, radio_starts: 2, avoidable: 0 },
     Blame { runs: 2, forced: 0, radio_starts: 0, avoidable: 0 },
@@ -40,14 +40,14 @@ test "a wakeup and a radio start at midnight are blamed too" {
 }
 
 test "each chore's figures are a simulated device's, run with it and without it" (sketch: Sketch) {
-  setup = sketch.setup()
-  diary = live_through(setup)
-  expected = List.filled_by(setup.chores.size, chore => Blame {
+  day = sketch.day()
+  diary = live_through(day)
+  expected = List.filled_by(day.chores.size, chore => Blame {
     runs: diary.sum(waking => waking.served.count(job => job.chore == chore)),
     forced: diary.count(waking => waking.timer_for?.chore == chore),
     radio_starts: diary.count(waking => waking.radio_for?.chore == chore),
-    avoidable: diary.size - live_through(without_chore(setup, setup.chores[chore].name)).size,
+    avoidable: diary.size - live_through(without_chore(day, day.chores[chore].name)).size,
   })
 
-  expect blame_each(setup, setup.plan()) == expected
+  expect blame_each(day, day.plan()) == expected
 }

@@ -1,6 +1,6 @@
 // The changes that a search may make: one setting of one chore, within that chore's limits.
 import ./chores { Chore }
-import ./setup { Setup }
+import ./day { Day }
 
 // Of two changes that save the same, a move is ranked first.
 pub table Setting | label: Str {
@@ -18,7 +18,7 @@ pub fn Setting.value_in(self, chore: Chore) -> Int {
 // `value` is in minutes.
 pub data Change { chore: Size, setting: Setting, value: Int }
 
-pub spec fn is_allowed(day: Setup, change: Change) -> Bool {
+pub spec fn is_allowed(day: Day, change: Change) -> Bool {
   chore = day.chores.get(change.chore) else return false
   match change.setting {
     :slack => chore.most_slack is some(most) and 0 <= change.value <= most
@@ -32,11 +32,11 @@ spec fn can_move_to(chore: Chore, first_due: Int) -> Bool {
     and Chore { ..chore, first_due }.times_due() == chore.times_due()
 }
 
-pub fn has_limits(day: Setup) -> Bool {
+pub fn has_limits(day: Day) -> Bool {
   day.chores.any(chore => chore.most_slack is not none or chore.due_range is not none)
 }
 
-pub fn allowed_changes(day: Setup) -> List<Change> {
+pub fn allowed_changes(day: Day) -> List<Change> {
   claim every change: Change { result.has(change) == is_allowed(day, change) }
 
   var found = List<Change>()
@@ -79,7 +79,7 @@ fn moves_for(chore: Chore) -> List<Int> {
   times.filter(time => (1439 - time) / chore.period == repeats)
 }
 
-pub fn Change.made_to(self, day: Setup) -> Setup {
+pub fn Change.made_to(self, day: Day) -> Day {
   proved require is_allowed(day, self)
   claim day.differs_only_in_chores(result) and result.chores.size == day.chores.size
   claim every index, chore in day.chores {
@@ -99,5 +99,5 @@ pub fn Change.made_to(self, day: Setup) -> Setup {
     :slack => chores[@chore].slack = @value
   }
 
-  Setup { ..day, chores }
+  Day { ..day, chores }
 }

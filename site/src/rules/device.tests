@@ -1,9 +1,9 @@
 // A device that lives through two days a second at a time, for tests to compare the plan with. It
 // follows README.md, and calls none of the code that makes a plan.
 import ./chores { Chore }
+import ./day { Day, Hardware }
 import ./reading { Sitting }
 import ./samples { small_day }
-import ./setup { Hardware, Setup }
 import ./sleep { PageSleep }
 
 pub data Job { chore: Int, due: Int, deadline: Int, needs_radio: Bool }
@@ -21,9 +21,9 @@ fn by_urgency(jobs: [Job]) -> List<Job> {
   jobs.sorted_by(job => (job.deadline, job.deadline - job.due, job.chore))
 }
 
-fn jobs_of(setup: Setup) -> List<Job> {
+fn jobs_of(day: Day) -> List<Job> {
   var jobs = List<Job>()
-  for index, chore in setup.chores {
+  for index, chore in day.chores {
     for due in chore.first_due * 60..86_400 by chore.period * 60 {
       deadline = due + chore.slack * 60
       jobs.push(Job { chore: index, due, deadline, needs_radio: chore.needs_radio })
@@ -34,13 +34,13 @@ fn jobs_of(setup: Setup) -> List<Job> {
 }
 
 // The device wakes for a page turn, or when a job that has seen no wakeup reaches its deadline.
-fn wake_through(setup: Setup) -> List<Waking> {
+fn wake_through(day: Day) -> List<Waking> {
   var is_turned = List.filled(2 * 86_400, false)
-  for sitting in setup.sittings {
+  for sitting in day.sittings {
     for page in 0..sitting.pages { is_turned[sitting.start + page * sitting.pace] = true }
   }
 
-  jobs = jobs_of(setup)
+  jobs = jobs_of(day)
   var diary = List<Waking>(), next = 0, alarm: Job? = none
   for now, turns_page in is_turned {
     while next < jobs.size and jobs[next].due == now {
@@ -58,8 +58,8 @@ fn wake_through(setup: Setup) -> List<Waking> {
 }
 
 // At each wakeup, the radio starts if a job that needs it can't last until the next.
-pub fn live_through(setup: Setup) -> List<Waking> {
-  var diary = wake_through(setup), undone = by_urgency(jobs_of(setup))
+pub fn live_through(day: Day) -> List<Waking> {
+  var diary = wake_through(day), undone = by_urgency(jobs_of(day))
   for i in 0..diary.size {
     (now, next) = (diary[i].time, diary.get(i + 1)?.time else (2 * 86_400))
     ready = undone.filter(job => job.due <= now)
@@ -88,7 +88,7 @@ pub data Sketch {
 
 const sketched_minutes = [1400, 1410, 1420, 1430, 1439, 0, 10, 1200]
 
-pub fn Sketch.setup(self) -> Setup {
+pub fn Sketch.day(self) -> Day {
   chores = List.filled_by(@chores.size, index => {
     sketch = @chores[index]
     period = [40, 60, 30, 90, 120, 360, 1440, 20][sketch.period]
@@ -108,7 +108,7 @@ pub fn Sketch.setup(self) -> Setup {
     Sitting { start, pages: min(sketch.pages + 1, (86_399 - start) / pace + 1), pace }
   })
 
-  Setup {
+  Day {
     chores,
     sittings,
     hardware: Hardware { ..(@hardware else small_day.hardware), between_pages: @between_pages },

@@ -1,9 +1,9 @@
 // Where a day's energy goes, in microjoules.
 import ./chores { Chore }
 import ./clock { seconds_in_day }
+import ./day { Day }
 import ./plan { Gap, Plan, Run }
 import ./reading { page_turns }
-import ./setup { Setup }
 import ./sleep { Depth, SleepStates }
 
 part proofs/energy
@@ -19,12 +19,12 @@ pub table Use | label: Str {
 
 // What each line of the bill should say. Every wakeup, radio start, chore, page and round trip is
 // paid for once, even after midnight, but only today's seconds of sleep are.
-spec fn owed_for(purpose: Use, setup: Setup, plan: Plan) -> Int {
-  (hardware, pages) = (setup.hardware, page_turns(setup.sittings).size)
+spec fn owed_for(purpose: Use, day: Day, plan: Plan) -> Int {
+  (hardware, pages) = (day.hardware, page_turns(day.sittings).size)
   match purpose {
     :waking => (plan.timer_count() + pages) * hardware.wakeup * 1000
     :radio => plan.radio_starts.size * hardware.radio_start * 1000
-    :chores => setup.chores.sum(chore => chore.times_due() * chore.work) * 1000
+    :chores => day.chores.sum(chore => chore.times_due() * chore.work) * 1000
     :pages => pages * hardware.page_turn * 1000
     :round_trips => round_trips_owed(plan.gaps, hardware.sleep)
     :sleeping => sleep_owed(plan.gaps, hardware.sleep)
@@ -49,18 +49,18 @@ spec fn time_at(depth: Depth, gaps: [Gap]) -> Int {
   gaps.sum(gap => if gap.depth == depth { max(0, min(gap.to, 86_400) - gap.from) } else { 0 })
 }
 
-pub fn spent_on(purpose: Use, setup: Setup, plan: Plan) -> Int {
-  claim if setup.has_plan(plan) { result == owed_for(purpose, setup, plan) }
+pub fn spent_on(purpose: Use, day: Day, plan: Plan) -> Int {
+  claim if day.has_plan(plan) { result == owed_for(purpose, day, plan) }
 
-  proof round_trips_by_depth(plan.gaps, setup.hardware.sleep)
-  proof sleep_by_depth(plan.gaps, setup.hardware.sleep)
-  proof if setup.has_plan(plan) { work_by_chore(plan.runs, setup.chores, setup.chores.size) }
+  proof round_trips_by_depth(plan.gaps, day.hardware.sleep)
+  proof sleep_by_depth(plan.gaps, day.hardware.sleep)
+  proof if day.has_plan(plan) { work_by_chore(plan.runs, day.chores, day.chores.size) }
 
-  hardware = setup.hardware
+  hardware = day.hardware
   match purpose {
     :waking => plan.wakeups.size * hardware.wakeup * 1000
     :radio => plan.radio_starts.size * hardware.radio_start * 1000
-    :chores => plan.runs.sum(run => setup.chores[run.occurrence.chore].work * 1000)
+    :chores => plan.runs.sum(run => day.chores[run.occurrence.chore].work * 1000)
     :pages => plan.wakeups.count(wakeup => not wakeup.is_timer()) * hardware.page_turn * 1000
     :round_trips => plan.gaps.sum(gap => hardware.sleep.at(gap.depth).round_trip * 1000)
     :sleeping => plan.gaps.sum(gap => hardware.sleep.at(gap.depth).power * seconds_today(gap))
@@ -85,29 +85,29 @@ pub proof fn depths_fill_the_day(plan: Plan) {
 }
 
 // The bill for sleep is never more than idling to the end of the plan would cost.
-pub proof fn billed_sleep_beats_idling(setup: Setup, plan: Plan) {
-  require setup.has_plan(plan)
-  claim owed_for(:round_trips, setup, plan) + owed_for(:sleeping, setup, plan)
-    <= setup.hardware.sleep.idle.power * plan.end()
+pub proof fn billed_sleep_beats_idling(day: Day, plan: Plan) {
+  require day.has_plan(plan)
+  claim owed_for(:round_trips, day, plan) + owed_for(:sleeping, day, plan)
+    <= day.hardware.sleep.idle.power * plan.end()
 
-  round_trips_by_depth(plan.gaps, setup.hardware.sleep)
-  sleep_by_depth(plan.gaps, setup.hardware.sleep)
-  gaps_beat_idling(plan.gaps, setup.hardware.sleep)
+  round_trips_by_depth(plan.gaps, day.hardware.sleep)
+  sleep_by_depth(plan.gaps, day.hardware.sleep)
+  gaps_beat_idling(plan.gaps, day.hardware.sleep)
 }
 
 // The figures by which two plans are compared.
 pub data Totals { timers: Int, radio_starts: Int, energy: Int, battery_days: F64? }
 
-pub fn totals(setup: Setup, plan: Plan) -> Totals {
+pub fn totals(day: Day, plan: Plan) -> Totals {
   claim result.timers == plan.timer_count() and result.radio_starts == plan.radio_starts.size
-  claim if setup.has_plan(plan) {
-    result.energy == Use.all.sum(purpose => owed_for(purpose, setup, plan))
+  claim if day.has_plan(plan) {
+    result.energy == Use.all.sum(purpose => owed_for(purpose, day, plan))
   }
 
   claim (result.battery_days is none) == (result.energy == 0)
 
-  energy = Use.all.sum(purpose => spent_on(purpose, setup, plan))
-  microjoules_stored = F64(setup.hardware.battery) * 3_600_000.0
+  energy = Use.all.sum(purpose => spent_on(purpose, day, plan))
+  microjoules_stored = F64(day.hardware.battery) * 3_600_000.0
   Totals {
     timers: plan.timer_count(),
     radio_starts: plan.radio_starts.size,

@@ -1,8 +1,8 @@
 import ./chores { Chore }
+import ./day { Hardware }
 import ./device { Sketch, live_through }
 import ./examples { Example }
 import ./samples { late_day, small_day, with_page_sleep }
-import ./setup { Hardware }
 import ./sleep { PageSleep, SleepState }
 
 test "each use of a small day's energy" {
@@ -29,7 +29,7 @@ test "without sharing, each occurrence has its own wakeup" {
 }
 
 test "sleep after midnight isn't charged to the day" {
-  late = Setup {
+  late = Day {
     ..small_day,
     sittings: [],
     chores: [Chore { name: "Late", period: 1440, slack: 600, first_due: 1380 }],
@@ -40,15 +40,15 @@ test "sleep after midnight isn't charged to the day" {
 
 // With 30 minutes more for the backup, the last gap is 40 minutes of hibernation, 10 of them today.
 test "a wakeup, a radio start and chores at midnight or after it are on today's bill" {
-  for (setup, wakes_at, round_trips, sleeping) in [
+  for (day, wakes_at, round_trips, sleeping) in [
     (late_day, 86_400, 1_260_000 + 360_000, 85_800 * 100 + 600 * 1000),
     (late_day.with_slack(0, 35), 88_200, 2 * 1_260_000, 86_400 * 100),
   ] {
-    plan = setup.plan()
+    plan = day.plan()
     expect plan.wakeups.map(wakeup => wakeup.time) == [85_800, wakes_at]
-    expect Use.all.map(purpose => spent_on(purpose, setup, plan))
+    expect Use.all.map(purpose => spent_on(purpose, day, plan))
       == [2 * 200_000, 5_000_000, 980_000, 300_000, round_trips, sleeping]
-    found = totals(setup, plan)
+    found = totals(day, plan)
     expect (found.timers, found.radio_starts) == (1, 1)
   }
 }
@@ -62,7 +62,7 @@ test "a device that spends nothing has no limit to its battery life" {
     hibernate: free,
   }
 
-  blank = Setup { chores: [], sittings: [], hardware: Hardware { ..small_day.hardware, sleep } }
+  blank = Day { chores: [], sittings: [], hardware: Hardware { ..small_day.hardware, sleep } }
   expect totals(blank, blank.plan())
     == Totals { timers: 0, radio_starts: 0, energy: 0, battery_days: none }
 }
@@ -72,12 +72,12 @@ test "a device that spends nothing has no limit to its battery life" {
 data Meter { uses: List<Int>, seconds: List<Int> }
 
 // The depth that the firmware asks for from one wakeup until the next, if it asks for one.
-fn fixed_depth(setup: Setup, now: Int, until: Int) -> Int? {
-  for sitting in setup.sittings {
+fn fixed_depth(day: Day, now: Int, until: Int) -> Int? {
+  for sitting in day.sittings {
     for page in 1..sitting.pages {
       turned_at = sitting.start + page * sitting.pace
       if turned_at - sitting.pace <= now and until <= turned_at {
-        return ["Idle", "Doze", "Suspend"].find(setup.hardware.between_pages.label)
+        return ["Idle", "Doze", "Suspend"].find(day.hardware.between_pages.label)
       }
     }
   }
@@ -85,21 +85,21 @@ fn fixed_depth(setup: Setup, now: Int, until: Int) -> Int? {
   none
 }
 
-fn metered(setup: Setup) -> Meter {
-  (costs, diary) = (setup.hardware, live_through(setup))
+fn metered(day: Day) -> Meter {
+  (costs, diary) = (day.hardware, live_through(day))
   states = [costs.sleep.idle, costs.sleep.doze, costs.sleep.suspend, costs.sleep.hibernate]
   var uses = List.filled(6, 0), seconds = List.filled(4, 0), now = 0
   for waking in diary {
     uses[0] += costs.wakeup * 1000
     if waking.radio_for is not none { uses[1] += costs.radio_start * 1000 }
-    for job in waking.served { uses[2] += setup.chores[job.chore].work * 1000 }
+    for job in waking.served { uses[2] += day.chores[job.chore].work * 1000 }
     if waking.timer_for is none { uses[3] += costs.page_turn * 1000 }
   }
 
   for until in diary.map(waking => waking.time) + [86_400] {
     if until <= now { continue }
     prices = states.map(state => state.round_trip * 1000 + state.power * (until - now))
-    var depth = fixed_depth(setup, now, until) else 3
+    var depth = fixed_depth(day, now, until) else 3
 
     // A depth is given up unless it beats every lighter one.
     while prices[..depth].any(price => price <= prices[depth]) { depth -= 1 }
@@ -116,25 +116,25 @@ fn metered(setup: Setup) -> Meter {
   Meter { uses, seconds }
 }
 
-fn expect_bill_as_metered(setup: Setup) {
-  (plan, meter) = (setup.plan(), metered(setup))
-  expect Use.all.map(purpose => spent_on(purpose, setup, plan)) == meter.uses
+fn expect_bill_as_metered(day: Day) {
+  (plan, meter) = (day.plan(), metered(day))
+  expect Use.all.map(purpose => spent_on(purpose, day, plan)) == meter.uses
   expect Depth.all.map(depth => seconds_at(depth, plan)) == meter.seconds
 
-  found = totals(setup, plan)
+  found = totals(day, plan)
   expect found.energy == meter.uses.sum()
   if found.battery_days is some(days) {
     milliwatt_hours_a_day = F64(meter.uses.sum()) / 1000.0 / 3600.0
-    expect (days * milliwatt_hours_a_day / F64(setup.hardware.battery) - 1.0).abs() < 1e-12
+    expect (days * milliwatt_hours_a_day / F64(day.hardware.battery) - 1.0).abs() < 1e-12
   }
 }
 
 test "the bill is what a meter on a simulated device reads" (sketch: Sketch) {
-  expect_bill_as_metered(sketch.setup())
+  expect_bill_as_metered(sketch.day())
 }
 
 test "so is each example's, on each setting" {
-  expect_bill_as_metered(with_page_sleep(each(Example.all).setup(), each(PageSleep.all)))
+  expect_bill_as_metered(with_page_sleep(each(Example.all).day(), each(PageSleep.all)))
 }
 
 expect [0, 999, 1500, 999_499, 999_500, 9_995_000].map(energy_text)

@@ -1,8 +1,8 @@
 // Days to start from. The figures are plausible for an e-ink reader, but weren't measured on one.
 import ./chores { Chore, DueRange }
 import ./clock { hour, minute }
+import ./day { Day, Hardware }
 import ./reading { Sitting }
-import ./setup { Hardware, Setup }
 import ./sleep { SleepState, SleepStates }
 
 pub table Example | label: Str         | summary: Str {
@@ -12,12 +12,12 @@ pub table Example | label: Str         | summary: Str {
   blank           | "A blank day"      | "For your own chores"
 }
 
-pub fn Example.setup(self) -> Setup {
+pub fn Example.day(self) -> Day {
   match self {
-    :commuter => Setup { chores: usual_chores, sittings: usual_reading, hardware }
-    :untuned => Setup { chores: usual_chores.map(tightened), sittings: usual_reading, hardware }
-    :three_timers => Setup { chores: three_chores, sittings: [], hardware }
-    :blank => Setup { chores: [], sittings: [], hardware }
+    :commuter => Day { chores: usual_chores, sittings: usual_reading, hardware }
+    :untuned => Day { chores: usual_chores.map(tightened), sittings: usual_reading, hardware }
+    :three_timers => Day { chores: three_chores, sittings: [], hardware }
+    :blank => Day { chores: [], sittings: [], hardware }
   }
 }
 
@@ -101,11 +101,11 @@ const three_chores: List<Chore> = [
 ]
 
 test "every example has a plan" {
-  for example in Example.all { expect example.setup().plan().gaps.size >= 1 }
+  for example in Example.all { expect example.day().plan().gaps.size >= 1 }
 }
 
 test "every chore but two has limits, in every example" {
-  for chore in each(Example.all).setup().chores {
+  for chore in each(Example.all).day().chores {
     if chore.name is "Cover clock" | "Check for updates" {
       expect chore.most_slack is none and chore.due_range is none
     } else {

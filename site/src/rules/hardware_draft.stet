@@ -1,8 +1,8 @@
 // The hardware's figures as they stand in a form, where any of them may still be blank.
 import ./chores { Millijoules }
+import ./day { Hardware, MilliwattHours }
 import ./drafts { updated }
 import ./refusals { Refusal }
-import ./setup { Hardware, MilliwattHours }
 import ./sleep { Depth, Microwatts, PageSleep, SleepState, SleepStates }
 
 pub data StateDraft { power: Microwatts?, round_trip: Millijoules? }

@@ -1,10 +1,10 @@
 // What would hurt someone who trusted a plan, worded without looking at how it's made. Nothing here
 // runs. These are only proofs.
 import ./chores { Chore, Occurrence, is_called_for }
+import ./day { Day, Hardware }
 import ./fewest { is_any_within }
 import ./plan { Plan }
 import ./reading { Sitting, page_turns }
-import ./setup { Hardware, Setup }
 import ./sleep { Depth, GapLength, SleepStates, repays }
 import ./wakeups { is_rising }
 
@@ -23,11 +23,11 @@ pub proof fn no_timer_is_wasted(listed: [Chore], turns: [Int], states: SleepStat
 }
 
 // No other choice among the same wakeups could serve the radio's chores with fewer starts.
-pub proof fn no_radio_start_is_wasted(setup: Setup, plan: Plan, rival: [Int]) {
-  require setup.has_plan(plan)
+pub proof fn no_radio_start_is_wasted(day: Day, plan: Plan, rival: [Int]) {
+  require day.has_plan(plan)
   require every time in rival { plan.wakeups.any(wakeup => wakeup.time == time) }
   require every one: Occurrence {
-    if is_called_for(setup.chores, one) and one.needs_radio {
+    if is_called_for(day.chores, one) and one.needs_radio {
       is_any_within(rival, one.due, one.deadline)
     }
   }
@@ -48,17 +48,17 @@ pub proof fn no_radio_start_is_wasted(setup: Setup, plan: Plan, rival: [Int]) {
 }
 
 // More reading never adds a timer wakeup.
-pub proof fn page_turns_never_add_timers(setup: Setup, plan: Plan, more: Setup, replanned: Plan) {
-  require setup.has_plan(plan) and more.has_plan(replanned)
-  require identical(more.chores, setup.chores)
-  require every sitting in setup.sittings { more.sittings.has(sitting) }
+pub proof fn page_turns_never_add_timers(day: Day, plan: Plan, more: Day, replanned: Plan) {
+  require day.has_plan(plan) and more.has_plan(replanned)
+  require identical(more.chores, day.chores)
+  require every sitting in day.sittings { more.sittings.has(sitting) }
   claim replanned.timer_count() <= plan.timer_count()
 
-  (few, many) = (page_turns(setup.sittings), page_turns(more.sittings))
+  (few, many) = (page_turns(day.sittings), page_turns(more.sittings))
 
   // Each of the old page turns is still there.
   prove every turn in few { reading.is_turned(more.sittings, turn) }
-  fewest.easier_days_need_no_more(setup.chores, few, more.chores, many)
+  fewest.easier_days_need_no_more(day.chores, few, more.chores, many)
 }
 
 // The claims about sleep share these helpers with the code, so here they're tied to what's entered.
@@ -97,11 +97,11 @@ spec fn is_during(sitting: Sitting, from: Int, to: Int) -> Bool {
 }
 
 // A reader never waits for the device to wake from a deeper sleep than the one that was set.
-pub proof fn page_turns_stay_quick(setup: Setup, plan: Plan) {
-  require setup.has_plan(plan)
+pub proof fn page_turns_stay_quick(day: Day, plan: Plan) {
+  require day.has_plan(plan)
   claim every gap in plan.gaps {
-    if setup.sittings.any(sitting => is_during(sitting, gap.from, gap.to)) {
-      match setup.hardware.between_pages {
+    if day.sittings.any(sitting => is_during(sitting, gap.from, gap.to)) {
+      match day.hardware.between_pages {
         :automatic => true
         :idle => gap.depth is :idle
         :doze => gap.depth is :idle | :doze
@@ -112,45 +112,44 @@ pub proof fn page_turns_stay_quick(setup: Setup, plan: Plan) {
 }
 
 // Nor does the device sleep more lightly than was set, in a gap that's long enough to repay it.
-pub proof fn the_setting_is_used(setup: Setup, plan: Plan, set: Depth) {
-  require setup.has_plan(plan)
-  require (setup.hardware.between_pages, set) is (:idle, :idle)
+pub proof fn the_setting_is_used(day: Day, plan: Plan, set: Depth) {
+  require day.has_plan(plan)
+  require (day.hardware.between_pages, set) is (:idle, :idle)
     | (:doze, :doze)
     | (:suspend, :suspend)
   claim every gap in plan.gaps {
     is_repaid = every lighter: Depth {
       if set.is_deeper_than(lighter) {
-        repays(setup.hardware.sleep.at(set), setup.hardware.sleep.at(lighter), gap.to - gap.from)
+        repays(day.hardware.sleep.at(set), day.hardware.sleep.at(lighter), gap.to - gap.from)
       }
     }
 
-    if is_repaid and setup.sittings.any(sitting => is_during(sitting, gap.from, gap.to)) {
+    if is_repaid and day.sittings.any(sitting => is_during(sitting, gap.from, gap.to)) {
       gap.depth == set
     }
   }
 }
 
 // Two days that differ only in the setting differ only in how deeply they sleep between pages.
-pub proof fn the_setting_moves_nothing(setup: Setup, plan: Plan, other: Setup, replanned: Plan) {
-  require setup.has_plan(plan) and other.has_plan(replanned)
-  require identical(other.chores, setup.chores) and identical(other.sittings, setup.sittings)
-  require other.hardware
-    == Hardware { ..setup.hardware, between_pages: other.hardware.between_pages }
+pub proof fn the_setting_moves_nothing(day: Day, plan: Plan, other: Day, replanned: Plan) {
+  require day.has_plan(plan) and other.has_plan(replanned)
+  require identical(other.chores, day.chores) and identical(other.sittings, day.sittings)
+  require other.hardware == Hardware { ..day.hardware, between_pages: other.hardware.between_pages }
   claim replanned.wakeups == plan.wakeups
     and replanned.radio_starts == plan.radio_starts
     and replanned.runs == plan.runs
     and replanned.gaps.size == plan.gaps.size
   claim every i, gap in plan.gaps {
-    replanned.gaps[i] == gap or setup.sittings.any(sitting => is_during(sitting, gap.from, gap.to))
+    replanned.gaps[i] == gap or day.sittings.any(sitting => is_during(sitting, gap.from, gap.to))
   }
 }
 
 // On Automatic, no gap would cost less at another depth, whether or not it's between pages.
-pub proof fn automatic_is_the_cheapest(setup: Setup, plan: Plan, rival: Depth) {
-  require setup.has_plan(plan) and setup.hardware.between_pages == :automatic
+pub proof fn automatic_is_the_cheapest(day: Day, plan: Plan, rival: Depth) {
+  require day.has_plan(plan) and day.hardware.between_pages == :automatic
   claim every gap in plan.gaps {
-    gap.depth == setup.hardware.sleep.depth_for(gap.to - gap.from)
-      and setup.hardware.sleep.cost(gap.depth, gap.to - gap.from)
-        <= setup.hardware.sleep.cost(rival, gap.to - gap.from)
+    gap.depth == day.hardware.sleep.depth_for(gap.to - gap.from)
+      and day.hardware.sleep.cost(gap.depth, gap.to - gap.from)
+        <= day.hardware.sleep.cost(rival, gap.to - gap.from)
   }
 }

@@ -12,7 +12,7 @@ test "a chore gains when its window reaches a wakeup that's needed anyway" {
 expect levels(small_day, 2) == [Level { slack: 0, timers: 3 }]
 
 test "the levels agree with a whole plan for every slack" {
-  day = Example.commuter.setup()
+  day = Example.commuter.day()
   for chore in [0, 1, 5] {
     found = levels(day, chore)
     for slack in 0..day.chores[chore].period {
@@ -23,7 +23,7 @@ test "the levels agree with a whole plan for every slack" {
 }
 
 test "on any day, each level begins just where a whole plan has fewer timers" (sketch: Sketch) {
-  day = sketch.setup()
+  day = sketch.day()
   for chore in 0..day.chores.size {
     found = levels(day, chore)
     expect found[0].slack == 0

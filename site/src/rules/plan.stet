@@ -1,5 +1,5 @@
 // A whole day's plan. The claims on `Plan.new` are the three rules that the page keeps, for any
-// page turns. `Setup.plan` carries them over to the ones that were entered.
+// page turns. `Day.plan` carries them over to the ones that were entered.
 import ./chores { Chore, Occurrence, is_as_urgent, is_called_for }
 import ./clock { seconds_in_day }
 import ./fewest { is_fewest }

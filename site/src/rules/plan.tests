@@ -1,5 +1,5 @@
-import ./samples { round_states }
 import ./reading { Sitting }
+import ./samples { round_states }
 
 fn daily(first_due: Int, slack: Int, needs_radio: Bool = false) -> Chore {
   Chore { name: "Chore", period: 1440, slack, first_due, needs_radio }

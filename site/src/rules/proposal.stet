@@ -1,8 +1,8 @@
 // A way toward a battery life, which takes the top suggestion at each step.
 import ./changes { Change }
+import ./day { Day }
 import ./energy { Totals }
 import ./search { Ranking, Suggestion, is_suggested_for, is_top_for, is_worth_making, totals_of }
-import ./setup { Setup }
 
 pub type TargetDays = Int where 1 <= it <= 10_000
 
@@ -11,10 +11,10 @@ pub type Outcome = already_met | reached | missed
 // `day` is what the steps so far make of `start`, and `totals` are its figures. It's stuck once
 // that day has turned out to have no suggestions.
 pub type Proposal {
-  pub readonly start: Setup,
+  pub readonly start: Day,
   pub readonly target: TargetDays,
   pub readonly steps: List<Suggestion>,
-  pub readonly day: Setup,
+  pub readonly day: Day,
   pub readonly totals: Totals,
   is_stuck: Bool,
 }
@@ -25,23 +25,23 @@ pub type Proposal {
     every change: Change { not is_worth_making(@day, change) }
   }
 
-pub spec fn day_after(start: Setup, steps: [Suggestion], count: Int) -> Setup {
+pub spec fn day_after(start: Day, steps: [Suggestion], count: Int) -> Day {
   require 0 <= count <= steps.size
 
   if count == 0 { start } else { steps[count - 1].day }
 }
 
 // A step is taken only from a day that falls short, and is that day's top suggestion.
-spec fn is_step_from(day: Setup, step: Suggestion, target: TargetDays) -> Bool {
+spec fn is_step_from(day: Day, step: Suggestion, target: TargetDays) -> Bool {
   not lasts(day, target) and is_top_for(day, step)
 }
 
 // A milliwatt-hour is 3,600,000 microjoules.
-spec fn lasts(day: Setup, days: TargetDays) -> Bool {
+spec fn lasts(day: Day, days: TargetDays) -> Bool {
   totals_of(day).energy * days <= day.hardware.battery * 3_600_000
 }
 
-pub fn Proposal.new(start: Setup, target: TargetDays) -> Proposal {
+pub fn Proposal.new(start: Day, target: TargetDays) -> Proposal {
   claim identical(result.start, start) and result.target == target
 
   Proposal { start, target, steps: [], day: start, totals: totals_of(start), is_stuck: false }

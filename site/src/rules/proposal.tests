@@ -4,7 +4,7 @@ import ./samples { day_of }
 import ./search { LimitedSketch, plain_suggestions, ranking_of }
 import ./sleep { SleepState }
 
-fn proposal_for(day: Setup, target: TargetDays) -> Proposal {
+fn proposal_for(day: Day, target: TargetDays) -> Proposal {
   var proposal = Proposal(day, target)
   while proposal.outcome() is none { proposal.extend(ranking_of(proposal.day)) }
   proposal
@@ -21,7 +21,7 @@ test "targets for the commuter's day" {
     (10_000, Outcome.missed, 3),
   )
 
-  proposal = proposal_for(Example.commuter.setup(), target)
+  proposal = proposal_for(Example.commuter.day(), target)
   expect proposal.outcome() == outcome
   expect proposal.steps.map(it => (Int(it.change.chore), it.change.setting, it.change.value))
     == [(0, Setting.slack, 8), (6, Setting.slack, 28), (0, Setting.first_due, 6)][..count]
@@ -53,10 +53,10 @@ test "a proposal takes a plain search's top suggestion until it's there or there
   extra: ExtraDays,
 ) {
   set_time_limit(120s)
-  var day = sketch.setup()
+  var day = sketch.day()
   target = life_of(day).to_int_clamped(1, 9000) + extra
   proposal = proposal_for(day, target)
-  var days = List<Setup>()
+  var days = List<Day>()
   while life_of(day) < F64(target) {
     day = (plain_suggestions(day).first() else break).0
     days.push(day)
@@ -66,4 +66,4 @@ test "a proposal takes a plain search's top suggestion until it's there or there
   expect (proposal.outcome() == :missed) == (life_of(day) < F64(target))
 }
 
-fn life_of(day: Setup) -> F64 { energy.totals(day, day.plan()).battery_days else 1e9 }
+fn life_of(day: Day) -> F64 { energy.totals(day, day.plan()).battery_days else 1e9 }

@@ -1,6 +1,6 @@
 // The reasons for which a form or an edit can be refused, and what the page says for each.
 import ./clock { minutes_text }
-import ./setup { max_chores, max_pages }
+import ./day { max_chores, max_pages }
 import ./sleep { Depth }
 
 pub type Refusal =

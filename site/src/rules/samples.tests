@@ -8,9 +8,9 @@
 //   Clock        09:00 to 09:10  09:05    It joins the first of three page turns, 30 s apart.
 //   Clock        17:00 to 17:10  17:10    Its deadline forces wakeup 6.
 import ./chores { Chore, DueRange }
+import ./day { Day, Hardware }
 import ./examples { Example }
 import ./reading { Sitting }
-import ./setup { Hardware, Setup }
 import ./sleep { PageSleep, SleepState, SleepStates }
 
 // Doze pays after 10 s, suspend after 100 s and hibernate after 1,000 s.
@@ -21,7 +21,7 @@ pub const round_states = SleepStates {
   hibernate: SleepState { power: 100, round_trip: 1260 },
 }
 
-pub const small_day = Setup {
+pub const small_day = Day {
   chores: [
     Chore { name: "Log", period: 1440, slack: 60, first_due: 30, work: 70 },
     Chore { name: "Clock", period: 480, slack: 10, first_due: 60, work: 10 },
@@ -45,7 +45,7 @@ pub const small_day = Setup {
 //   Backup       23:55 to 24:00  24:00    10 min in suspend
 //   Index        23:59 to 24:59  24:00    It joins.
 //   Sync         23:58 to 24:30  24:00    It joins, and starts the radio for both.
-pub const late_day = Setup {
+pub const late_day = Day {
   ..small_day,
   chores: [
     Chore { name: "Backup", period: 1440, slack: 5, first_due: 1435, work: 70 },
@@ -63,10 +63,10 @@ pub fn hourly(name: Str, first_due: Int) -> Chore {
 pub fn between(earliest: Int, latest: Int) -> DueRange { DueRange { earliest, latest } }
 
 // A day with the examples' costs, and no reading.
-pub fn day_of(chores: [Chore]) -> Setup { Setup { ..Example.blank.setup(), chores } }
+pub fn day_of(chores: [Chore]) -> Day { Day { ..Example.blank.day(), chores } }
 
 pub const hourly_day = day_of([hourly("Tick", 0)])
 
-pub fn with_page_sleep(day: Setup, between_pages: PageSleep) -> Setup {
-  Setup { ..day, hardware: Hardware { ..day.hardware, between_pages } }
+pub fn with_page_sleep(day: Day, between_pages: PageSleep) -> Day {
+  Day { ..day, hardware: Hardware { ..day.hardware, between_pages } }
 }

@@ -1,21 +1,21 @@
 // Finds the changes that save the most energy, by planning the day afresh for every one that's
 // allowed. Energy doesn't fall steadily with either setting, so none can be skipped.
 import ./changes { Change, Setting, allowed_changes, is_allowed }
+import ./day { Day }
 import ./energy { Totals }
-import ./setup { Setup }
 
 // The figures that the page shows at the top for this day.
-pub fn totals_of(day: Setup) -> Totals { energy.totals(day, day.plan()) }
+pub fn totals_of(day: Day) -> Totals { energy.totals(day, day.plan()) }
 
 // `was` is the setting's old value, and `saved` is in microjoules. `day` is what the change leaves,
 // and `totals` are that day's.
-pub data Suggestion { change: Change, was: Int, saved: Int, day: Setup, totals: Totals }
+pub data Suggestion { change: Change, was: Int, saved: Int, day: Day, totals: Totals }
 
 // Where midnight falls can make this much difference, so a suggestion has to save more.
-pub fn too_little(day: Setup) -> Int { day.hardware.sleep.hibernate.round_trip * 1000 }
+pub fn too_little(day: Day) -> Int { day.hardware.sleep.hibernate.round_trip * 1000 }
 
 // A day's suggestions, with the best first.
-pub type Ranking { pub readonly day: Setup, pub readonly suggestions: List<Suggestion> }
+pub type Ranking { pub readonly day: Day, pub readonly suggestions: List<Suggestion> }
   claim every it in @suggestions { is_suggested_for(@day, it) }
   // Any setting that could save enough has a suggestion.
   claim every change: Change {
@@ -28,13 +28,13 @@ pub type Ranking { pub readonly day: Setup, pub readonly suggestions: List<Sugge
     }
   }
 
-pub spec fn saves(day: Setup, change: Change) -> Int {
+pub spec fn saves(day: Day, change: Change) -> Int {
   require is_allowed(day, change)
 
   totals_of(day).energy - totals_of(change.made_to(day)).energy
 }
 
-pub spec fn is_worth_making(day: Setup, change: Change) -> Bool {
+pub spec fn is_worth_making(day: Day, change: Change) -> Bool {
   is_allowed(day, change) and saves(day, change) > day.hardware.sleep.hibernate.round_trip * 1000
 }
 
@@ -43,7 +43,7 @@ spec fn is_same_setting(one: Change, other: Change) -> Bool {
 }
 
 // Its figures are true, and no other allowed value of its setting is better.
-pub spec fn is_suggested_for(day: Setup, it: Suggestion) -> Bool {
+pub spec fn is_suggested_for(day: Day, it: Suggestion) -> Bool {
   is_worth_making(day, it.change)
     and identical(it.day, it.change.made_to(day))
     and identical(it.totals, totals_of(it.day))
@@ -64,7 +64,7 @@ spec fn is_no_worse(it: Suggestion, value: Int, saved: Int) -> Bool {
 }
 
 // No allowed change saves more, and any that saves as much would be ranked after it.
-pub spec fn is_top_for(day: Setup, top: Suggestion) -> Bool {
+pub spec fn is_top_for(day: Day, top: Suggestion) -> Bool {
   is_suggested_for(day, top) and every other: Change {
     if is_allowed(day, other) and not is_same_setting(other, top.change) {
       outranks(top.change, top.saved, other, saves(day, other))
@@ -91,7 +91,7 @@ pub fn Ranking.top(self) -> Suggestion? {
 data Trial { change: Change, saved: Int }
 
 // A search is made a few trials at a time, so that it can show its progress.
-pub type Search { day: Setup, energy: Int, untried: List<Change>, trials: List<Trial> }
+pub type Search { day: Day, energy: Int, untried: List<Change>, trials: List<Trial> }
   claim @energy == totals_of(@day).energy
   claim every change in @untried { is_allowed(@day, change) }
   claim every trial in @trials {
@@ -103,7 +103,7 @@ pub type Search { day: Setup, energy: Int, untried: List<Change>, trials: List<T
     }
   }
 
-pub fn Search.new(day: Setup) -> Search {
+pub fn Search.new(day: Day) -> Search {
   claim identical(result.day, day)
 
   Search { day, energy: totals_of(day).energy, untried: allowed_changes(day), trials: [] }

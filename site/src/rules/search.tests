@@ -3,14 +3,14 @@ import ./device { Sketch, live_through }
 import ./examples { Example }
 import ./samples { between, day_of, hourly }
 
-pub fn ranking_of(day: Setup) -> Ranking {
+pub fn ranking_of(day: Day) -> Ranking {
   var search = Search(day)
   while not search.untried.is_empty() { _ = search.advance(7) }
   search.ranking()
 }
 
 // Each row has the microjoules saved, and the timers that are left.
-fn rows(day: Setup) -> List<Text> {
+fn rows(day: Day) -> List<Text> {
   ranking_of(day).suggestions.map(it => {
     (name, setting) = (day.chores[it.change.chore].name, it.change.setting.name)
     "{name} {setting} {it.was} to {it.change.value}: {it.saved}, {it.totals.timers}"
@@ -18,7 +18,7 @@ fn rows(day: Setup) -> List<Text> {
 }
 
 test "the commuter's day has seven suggestions" {
-  day = Example.commuter.setup()
+  day = Example.commuter.day()
   expect rows(day) == [
     "Battery gauge slack 2 to 8: 68924000, 137",
     "Fetch deliveries slack 5 to 22: 52426000, 181",
@@ -97,15 +97,15 @@ fn runs_of(chore: Chore) -> Int {
   runs
 }
 
-fn energy_with(day: Setup, index: Int, chore: Chore) -> Int {
+fn energy_with(day: Day, index: Int, chore: Chore) -> Int {
   var other = day
   other.chores[index] = chore
   energy.totals(other, other.plan()).energy
 }
 
 // Each day that's worth suggesting, with what it saves.
-pub fn plain_suggestions(day: Setup) -> List<(Setup, Int)> {
-  var found = List<(Setup, Int)>()
+pub fn plain_suggestions(day: Day) -> List<(Day, Int)> {
+  var found = List<(Day, Int)>()
   for is_move in [true, false] {
     for index, chore in day.chores {
       present = energy_with(day, index, chore)
@@ -156,7 +156,7 @@ pub data LimitedChore {
 
 pub data LimitedSketch { chores: [LimitedChore; 4], rest: Sketch }
 
-pub fn LimitedSketch.setup(self) -> Setup {
+pub fn LimitedSketch.day(self) -> Day {
   chores = List.filled_by(4, i => {
     sketch = @chores[i]
     period = [120, 60, 1440, 90][sketch.period]
@@ -175,14 +175,14 @@ pub fn LimitedSketch.setup(self) -> Setup {
     }
   })
 
-  Setup { ..@rest.setup(), chores }
+  Day { ..@rest.day(), chores }
 }
 
 test "the suggestions are a plain search's, with a simulated device's counts" (
   sketch: LimitedSketch,
 ) {
   set_time_limit(120s)
-  day = sketch.setup()
+  day = sketch.day()
   suggestions = ranking_of(day).suggestions
   expect suggestions.map(it => (it.day, it.saved)) == plain_suggestions(day)
   if suggestions.first() is some(top) {

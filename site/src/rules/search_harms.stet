@@ -2,9 +2,9 @@
 // found. Nothing here runs. These are only proofs.
 import ./changes { Change, is_allowed }
 import ./chores { Chore }
+import ./day { Day }
 import ./proposal { Proposal, day_after }
 import ./search { Ranking, totals_of }
-import ./setup { Setup }
 
 // Only its slack and its first-due time may differ, each within its limits, and it runs as often.
 spec fn is_kept_in_limits(before: Chore, after: Chore) -> Bool {
@@ -20,7 +20,7 @@ spec fn is_kept_in_limits(before: Chore, after: Chore) -> Bool {
       or (before.due_range is some(range) and range.earliest <= after.first_due <= range.latest))
 }
 
-spec fn is_within_limits(before: Setup, after: Setup) -> Bool {
+spec fn is_within_limits(before: Day, after: Day) -> Bool {
   before.differs_only_in_chores(after)
     and after.chores.size == before.chores.size
     and every i, chore in before.chores { is_kept_in_limits(chore, after.chores[i]) }

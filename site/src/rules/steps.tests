@@ -1,7 +1,7 @@
+import ./day { Day }
 import ./device { Job, Sketch, Waking, live_through }
 import ./examples { Example }
 import ./samples { small_day }
-import ./setup { Setup }
 
 test "a time leads to the nearest wakeup" {
   plan = small_day.plan()
@@ -9,7 +9,7 @@ test "a time leads to the nearest wakeup" {
     == [1, 1, 1, 2, 4, 6]
 }
 
-expect step_near(Example.blank.setup().plan(), 4200) == 0
+expect step_near(Example.blank.day().plan(), 4200) == 0
 
 test "at the first wakeup, the clock forces it, the log joins and the sync waits for the radio" {
   plan = small_day.plan()
@@ -27,8 +27,8 @@ fn job_of(run: Run) -> Job {
 }
 
 // What the cards are told about each wakeup of the day's plan.
-fn diary_of(setup: Setup) -> List<Waking> {
-  plan = setup.plan()
+fn diary_of(day: Day) -> List<Waking> {
+  plan = day.plan()
   List.filled_by(plan.wakeups.size, i => Waking {
     time: time_of(plan, i + 1),
     timer_for: runs_that_are(plan, i + 1, [:forcing]).first().map(job_of),
@@ -41,11 +41,11 @@ fn diary_of(setup: Setup) -> List<Waking> {
 test "each step wakes, blames, starts the radio and serves as a simulated device does" (
   sketch: Sketch,
 ) {
-  expect diary_of(sketch.setup()) == live_through(sketch.setup())
+  expect diary_of(sketch.day()) == live_through(sketch.day())
 }
 
 test "so does each step of the examples" {
-  for setup in Example.all.map(example => example.setup()) + [small_day] {
-    expect diary_of(setup) == live_through(setup)
+  for day in Example.all.map(example => example.day()) + [small_day] {
+    expect diary_of(day) == live_through(day)
   }
 }

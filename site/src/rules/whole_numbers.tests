@@ -1,7 +1,7 @@
 import ./chores { Millijoules, Period, Slack }
+import ./day { MilliwattHours }
 import ./proposal { TargetDays }
 import ./reading { Pace, Pages }
-import ./setup { MilliwattHours }
 import ./sleep { Microwatts }
 
 fn expect_ends(range: Range, fits: fn(Int) -> Bool) {

@@ -3,9 +3,9 @@ import fields
 import extra/data_table
 import ../rules/changes { Setting }
 import ../rules/clock { minute, minutes_text, time_text }
+import ../rules/day { Day }
 import ../rules/energy { days_text, energy_text }
 import ../rules/search { Suggestion }
-import ../rules/setup { Setup }
 
 data Row {
   position: Int,
@@ -43,7 +43,7 @@ fn row_for(found: Suggestion, position: Int) -> Row {
 
 // The order is part of the answer, so the table can't be sorted. Each of a proposal's steps builds
 // on the one before, so they can't be applied singly.
-pub view ChangeTable(label: Str, changes: [Suggestion], are_steps: Bool, on.apply: Setup) {
+pub view ChangeTable(label: Str, changes: [Suggestion], are_steps: Bool, on.apply: Day) {
   live rows = List.filled_by(changes.size, i => row_for(changes[i], i))
   live columns: List<data_table.Column> = [
     data_table.column("chore", "Chore", sortable: false),

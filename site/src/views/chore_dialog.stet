@@ -2,9 +2,9 @@
 import ../bench
 import ../rules/chore_draft { ChoreDraft }
 import ../rules/chores { Millijoules, Period, Slack }
+import ../rules/day { Day }
 import ../rules/edits
 import ../rules/refusals { message_for }
-import ../rules/setup { Setup }
 import ../rules/whole_numbers { range_of }
 import ./forms { FormDialog, WholeField }
 
@@ -31,7 +31,7 @@ view ChoreForm(replaced: Text?, first: ChoreDraft, on.close) {
   var draft = first
   var problem = ""
 
-  fn catch_up(day: Setup) {
+  fn catch_up(day: Day) {
     name = replaced else return
     newest = ChoreDraft.of(day.chores[edits.place_of(day, name)])
     (@draft, @opened) = (@draft.caught_up(@opened, newest), newest)

@@ -1,7 +1,7 @@
 // Where the day's energy goes, and how its hours are shared among the depths of sleep.
 import icons { Icon }
 import ../bench
-import ../rules/clock { seconds_in_day, length_text }
+import ../rules/clock { length_text, seconds_in_day }
 import ../rules/energy { Use, energy_text, seconds_at, spent_on }
 import ../rules/sleep { Depth }
 import ./hardware_dialog { HardwareDialog }

@@ -2,9 +2,9 @@
 import ../bench
 import ../rules/chores { Millijoules }
 import ../rules/clock { length_text }
+import ../rules/day { Day, MilliwattHours }
 import ../rules/hardware_draft { HardwareDraft, StateDraft }
 import ../rules/refusals { message_for }
-import ../rules/setup { MilliwattHours, Setup }
 import ../rules/sleep { Depth, Microwatts, PageSleep }
 import ../rules/whole_numbers { range_of }
 import ./forms { FormDialog, WholeField, WholeInput }
@@ -18,7 +18,7 @@ pub view HardwareDialog(on.close) {
     bench.change(day => {
       newest = HardwareDraft.of(day.hardware)
       (@draft, @opened) = (@draft.caught_up(@opened, newest), newest)
-      Setup { ..day, hardware: @draft.to_hardware() }
+      Day { ..day, hardware: @draft.to_hardware() }
     })
 
     on.close()

@@ -3,8 +3,8 @@ import ../helpers {
   chore_rows, open_day, open_example, path, position, slack_slider, style_percent, text_of, timers,
 }
 import ../rules/chores { Chore }
+import ../rules/day { Day }
 import ../rules/samples { small_day }
-import ../rules/setup { Setup }
 
 with test_tabs
 
@@ -41,7 +41,7 @@ test "the chore that forces a wakeup can be loosened from its card" {
 }
 
 test "a chore that's due every minute has no slack to give" {
-  tab = open_day(Setup {
+  tab = open_day(Day {
     ..small_day,
     sittings: [],
     chores: [Chore { name: "Tick", period: 1, slack: 0 }],

@@ -4,7 +4,7 @@ import widgets/toasts
 import ../bench
 import ../gestures
 import ../player
-import ../rules/clock { seconds_in_day, length_text, minute, parse_time, time_text }
+import ../rules/clock { length_text, minute, parse_time, seconds_in_day, time_text }
 import ../rules/edits
 import ../rules/reading { Pace, Pages, Sitting }
 import ../rules/refusals { message_for }
@@ -13,15 +13,15 @@ import ./forms { WholeField }
 
 // Adds the page turns, and goes to the first of them to show what they did.
 fn add_sitting(start: Int, pages: Pages, pace: Pace) {
-  bench.change(setup => edits.with_sitting(setup, start, pages, pace))
+  bench.change(day => edits.with_sitting(day, start, pages, pace))
   player.seek(start)
 }
 
 // Another tab may have moved it in the list, or removed it already.
 fn remove_sitting(sitting: Sitting) {
-  bench.change(setup => {
-    index = setup.sittings.find(sitting) else return setup
-    edits.without_sitting(setup, index)
+  bench.change(day => {
+    index = day.sittings.find(sitting) else return day
+    edits.without_sitting(day, index)
   })
 }
 

@@ -1,10 +1,10 @@
 import test_tabs { BrowserTab, css }
 import ../helpers { open_day, open_example, style_percent, text_of }
 import ../rules/chores { Chore }
+import ../rules/day { Day }
 import ../rules/examples { Example }
 import ../rules/reading { Sitting }
 import ../rules/samples { small_day, with_page_sleep }
-import ../rules/setup { Setup }
 import ../rules/sleep { SleepState }
 
 with test_tabs
@@ -53,7 +53,7 @@ test "a page turn carries a chore, and leaves a gap that's too short for a deep 
 }
 
 test "a gap between pages gives the setting as its reason, and names a cheaper depth" {
-  tab = open_day(with_page_sleep(Example.commuter.setup(), :doze))
+  tab = open_day(with_page_sleep(Example.commuter.day(), :doze))
   tab.type("Time of day", "63600")
   expect text_of(tab, "#sleep p")
     == "It's 1 min 10 s until the next wakeup, and “Sleep between pages” is set to Doze. Suspend would be cheapest, at 575 mJ."
@@ -101,7 +101,7 @@ test "the two ends of the day" {
 test "wakeups at midnight and after it have no gap beyond them" {
   early = Chore { name: "Early", period: 1440, slack: 0 }
   late = Chore { name: "Late", period: 1440, slack: 90, first_due: 1380 }
-  tab = open_day(Setup { ..small_day, chores: [early, late], sittings: [] })
+  tab = open_day(Day { ..small_day, chores: [early, late], sittings: [] })
   tab.click("Rewind to the start")
   expect text_of(tab, "#sleep p").starts_with("The first wakeup is at once")
   tab.click("Next wakeup")

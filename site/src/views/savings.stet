@@ -4,10 +4,10 @@ import ../advisor
 import ../bench
 import ../gestures
 import ../rules/changes { has_limits }
+import ../rules/day { Day }
 import ../rules/energy { days_text, energy_text }
-import ../rules/proposal { TargetDays, Proposal }
+import ../rules/proposal { Proposal, TargetDays }
 import ../rules/search { Progress, Ranking, too_little }
-import ../rules/setup { Setup }
 import ../rules/whole_numbers { range_of, wanted_in }
 import ./change_table { ChangeTable }
 import ./forms { WholeField }
@@ -21,7 +21,7 @@ pub fn go_to_savings() {
 }
 
 // A long table goes away when it's used, which on a phone would leave the person far below it.
-fn apply(better: Setup) {
+fn apply(better: Day) {
   advisor.apply(better)
   Window.scroll_into_view("savings")
 }

@@ -83,7 +83,7 @@ test "a change to the day ends a search, and takes away its results" {
   if each(true, false) {
     tab.click("Add page turns")
   } else {
-    tab.store(:local, "day", json.encode(Example.untuned.setup()))
+    tab.store(:local, "day", json.encode(Example.untuned.day()))
   }
 
   wait(10s)

@@ -4,8 +4,8 @@ import ../helpers {
   slack_slider, text_of,
 }
 import ../rules/chores { Chore }
+import ../rules/day { Day, Hardware }
 import ../rules/samples { small_day }
-import ../rules/setup { Hardware, Setup }
 
 with test_tabs
 
@@ -60,7 +60,7 @@ test "the dearest chores that can be entered are still added up" {
   })
 
   hardware = Hardware { ..small_day.hardware, wakeup: most, radio_start: most }
-  tab = open_day(Setup { chores, sittings: [], hardware })
+  tab = open_day(Day { chores, sittings: [], hardware })
   expect figures(tab) == "1,440 | 1,440 | 25920432.0 J | 0.0 days"
 }
 

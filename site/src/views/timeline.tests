@@ -2,10 +2,10 @@ import json
 import test_tabs { BrowserTab, becomes_true, css, open_blank_tab, open_tab, wait }
 import ../helpers { figures, open_day, open_example, position, text_of }
 import ../rules/chores { Chore }
+import ../rules/day { Day }
 import ../rules/examples { Example }
 import ../rules/reading { Sitting }
 import ../rules/samples { day_of, hourly_day, late_day, small_day, with_page_sleep }
-import ../rules/setup { Setup }
 
 with test_tabs
 
@@ -122,16 +122,16 @@ test "a long name is shown in full, and each lane stays beside its name" {
   expect tab.bounding_box(css(".names .depths")).y == tab.bounding_box(css(".sleep")).y
 }
 
-pub const commuter = Example.commuter.setup()
+pub const commuter = Example.commuter.day()
 
 // 300 pages, 20 s apart, from 08:00.
-pub const long_read = Setup {
+pub const long_read = Day {
   ..hourly_day,
   sittings: [Sitting { start: 28_800, pages: 300, pace: 20 }],
 }
 
 // The most pages that a day can have, at several paces, among the most frequent timers.
-pub const crowded_day = Setup {
+pub const crowded_day = Day {
   ..day_of([Chore { name: "Tick", period: 1, slack: 0 }]),
   sittings: [
     Sitting { start: 24_000, pages: 500, pace: 7 },
@@ -148,7 +148,7 @@ test "the figures of a long spell of quick pages" {
 
 // Takes a picture for test/timeline_pixels.mjs, since a test here can't read one. Returns where
 // things are in it, and what the plan has.
-pub fn picture(name: Str, day: Setup, width: Int, hours: Str, time: Int) -> Text {
+pub fn picture(name: Str, day: Day, width: Int, hours: Str, time: Int) -> Text {
   tab = open_day(day)
   tab.resize(width, 1400)
   tab.click(hours)

@@ -9,38 +9,38 @@ spec fn is_forced_by_another(wakeup: Wakeup, chore: Int, plan: Plan) -> Bool {
 
 // The timers that other chores force are in windows that don't overlap, so each still needs its
 // own.
-proof fn dropping_saves_at_most_those_forced(chore: Size, setup: Setup, plan: Plan) {
-  require setup.has_plan(plan) and chore < setup.chores.size
+proof fn dropping_saves_at_most_those_forced(chore: Size, day: Day, plan: Plan) {
+  require day.has_plan(plan) and chore < day.chores.size
   claim fewest.needs_at_least(
     plan.timer_count() - timers_forced_by(chore, plan),
-    setup.chores.without(chore),
-    page_turns(setup.sittings),
+    day.chores.without(chore),
+    page_turns(day.sittings),
   )
 
-  spec turns = page_turns(setup.sittings)
+  spec turns = page_turns(day.sittings)
   spec found = plan.runs.map(run => run.occurrence)
   spec spared = plan.wakeups.count(wakeup => is_forced_by_another(wakeup, chore, plan))
   prove spared == plan.timer_count() - timers_forced_by(chore, plan)
-  prove every run in plan.runs { chores.is_called_for(setup.chores, run.occurrence) }
-  prove fewest.keep_the_rules(plan.wakeups, found, setup.chores, turns)
+  prove every run in plan.runs { chores.is_called_for(day.chores, run.occurrence) }
+  prove fewest.keep_the_rules(plan.wakeups, found, day.chores, turns)
   prove every rival: List<Int> {
-    if fewest.is_enough(rival, setup.chores.without(chore), turns) { spared <= rival.size }
+    if fewest.is_enough(rival, day.chores.without(chore), turns) { spared <= rival.size }
   } by {
     // The rival serves each of the other chores, though dropping one has moved some in the list.
-    prove every index, other in setup.chores {
+    prove every index, other in day.chores {
       index == chore or fewest.is_covered(other, rival, turns)
     } by {
       prove index == chore
         or identical(
           other,
-          setup.chores.without(chore)[if index < chore { index } else { index - 1 }],
+          day.chores.without(chore)[if index < chore { index } else { index - 1 }],
         )
     }
 
     fewest.rival_needs_as_many(
       plan.wakeups,
       found,
-      setup.chores,
+      day.chores,
       turns,
       rival,
       wakeup => is_forced_by_another(wakeup, chore, plan),
@@ -48,8 +48,8 @@ proof fn dropping_saves_at_most_those_forced(chore: Size, setup: Setup, plan: Pl
   }
 }
 
-proof fn all_are_blamed(blames: [Blame], setup: Setup, plan: Plan) {
-  require setup.has_plan(plan) and blames.size == setup.chores.size
+proof fn all_are_blamed(blames: [Blame], day: Day, plan: Plan) {
+  require day.has_plan(plan) and blames.size == day.chores.size
   require every chore, blame in blames {
     blame.forced == timers_forced_by(chore, plan)
       and blame.radio_starts == starts_forced_by(chore, plan)

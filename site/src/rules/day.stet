@@ -22,16 +22,16 @@ pub data Hardware {
   between_pages: PageSleep = :automatic,
 }
 
-pub data Setup { chores: List<Chore>, sittings: List<Sitting>, hardware: Hardware }
+pub data Day { chores: List<Chore>, sittings: List<Sitting>, hardware: Hardware }
   where chores.size <= max_chores
     and sittings.sum(sitting => sitting.pages) <= max_pages
     and every chore in chores { chores.count(other => other.name == chore.name) == 1 }
 
-pub Setup is Json
+pub Day is Json
 
 // This is the plan that the page shows. Its claims are about what the engineer entered, so they'd
 // be refused if it were made from other chores, page turns or costs.
-pub fn Setup.plan(self) -> Plan {
+pub fn Day.plan(self) -> Plan {
   claim never panics
   claim terminates
 
@@ -90,7 +90,7 @@ pub fn Setup.plan(self) -> Plan {
   planned
 }
 
-pub spec fn Setup.deepest_in(self, gap: Gap) -> Depth {
+pub spec fn Day.deepest_in(self, gap: Gap) -> Depth {
   if is_between_pages(@sittings, gap.from, gap.to) {
     @hardware.between_pages.deepest
   } else {
@@ -100,26 +100,26 @@ pub spec fn Setup.deepest_in(self, gap: Gap) -> Depth {
 
 // Whether this is the day's own plan. The bill and the table are claimed only if they're given
 // that.
-pub spec fn Setup.has_plan(self, plan: Plan) -> Bool {
+pub spec fn Day.has_plan(self, plan: Plan) -> Bool {
   @plan() returns _ and identical(plan, @plan())
 }
 
 // The same day if no chore could be late, which is what sharing is measured against.
-pub fn Setup.punctual(self) -> Setup {
+pub fn Day.punctual(self) -> Day {
   claim @differs_only_in_chores(result) and result.chores.size == @chores.size
   claim every index, chore in @chores { result.chores[index] == Chore { ..chore, slack: 0 } }
 
-  Setup { ..self, chores: @chores.map(chore => Chore { ..chore, slack: 0 }) }
+  Day { ..self, chores: @chores.map(chore => Chore { ..chore, slack: 0 }) }
 }
 
-pub fn Setup.with_slack(self, chore: Size, slack: Int) -> Setup {
+pub fn Day.with_slack(self, chore: Size, slack: Int) -> Day {
   require chore < @chores.size and 0 <= slack < @chores[chore].period
   claim @differs_only_in_chores(result)
     and identical(result.chores, loosened(@chores, chore, slack))
 
   var changed = copy @chores
   changed[chore].slack = slack
-  Setup { ..self, chores: changed }
+  Day { ..self, chores: changed }
 }
 
 // The same chores, except that one has this slack.
@@ -129,6 +129,6 @@ pub spec fn loosened(listed: [Chore], chore: Size, slack: Int) -> [Chore] {
   listed.with_item_at(chore, Chore { ..listed[chore], slack })
 }
 
-pub spec fn Setup.differs_only_in_chores(self, other: Setup) -> Bool {
+pub spec fn Day.differs_only_in_chores(self, other: Day) -> Bool {
   identical(other.sittings, @sittings) and identical(other.hardware, @hardware)
 }

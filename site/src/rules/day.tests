@@ -6,16 +6,16 @@ import ./search { totals_of }
 
 const noon = 12 * hour
 
-fn reading_day(sittings: [Sitting], setting: PageSleep, chores: [Chore] = []) -> Setup {
-  with_page_sleep(Setup { ..day_of(chores), sittings }, setting)
+fn reading_day(sittings: [Sitting], setting: PageSleep, chores: [Chore] = []) -> Day {
+  with_page_sleep(Day { ..day_of(chores), sittings }, setting)
 }
 
 // When each gap begins, and its depth.
-fn sleeps(day: Setup) -> Text {
+fn sleeps(day: Day) -> Text {
   day.plan().gaps.map(gap => "{time_text(gap.from)} {gap.depth.name}").join(", ")
 }
 
-fn energy_of(day: Setup) -> Int { totals_of(day).energy }
+fn energy_of(day: Day) -> Int { totals_of(day).energy }
 
 test "the gaps between four slow pages follow the setting, and those around them don't" {
   (setting, depth, energy) = each(
