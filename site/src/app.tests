@@ -2,7 +2,7 @@ import test_tabs { css }
 import ./helpers { open_day, position, text_of, timers }
 import ./rules/chores { Chore }
 import ./rules/day { Day }
-import ./rules/reading { Sitting }
+import ./rules/reading { Spell }
 import ./rules/samples { small_day, with_page_sleep }
 
 with test_tabs
@@ -26,8 +26,8 @@ test "clicking and typing at random never breaks the page" {
 test "the most chores and page turns that a day can have" {
   set_time_limit(120s)
   chores = List.filled_by(16, i => Chore { name: "Chore {i}", period: 1 + i, slack: i / 2 })
-  sittings = List.filled_by(4, i => Sitting { start: i * 12_000, pages: 500, pace: 20 })
-  tab = open_day(Day { ..small_day, chores, sittings })
+  spells = List.filled_by(4, i => Spell { start: i * 12_000, pages: 500, pace: 20 })
+  tab = open_day(Day { ..small_day, chores, spells })
   expect timers(tab) == "{1440 - 4 * 167}"
   tab.type("Time of day", "86400")
   expect position(tab).ends_with("Wakeup 2772 of 2772")
@@ -37,8 +37,8 @@ test "the most chores and page turns that a day can have" {
 test "the most spells that can have a gap between pages" {
   set_time_limit(120s)
   chores = List.filled_by(16, i => Chore { name: "Chore {i}", period: 1 + i, slack: i / 2 })
-  sittings = List.filled_by(1000, i => Sitting { start: i * 85, pages: 2, pace: 20 })
-  var day = Day { ..small_day, chores, sittings }
+  spells = List.filled_by(1000, i => Spell { start: i * 85, pages: 2, pace: 20 })
+  var day = Day { ..small_day, chores, spells }
 
   // Doze pays in any gap, so only the setting leaves the device idle.
   day.hardware.sleep.doze.round_trip = 0

@@ -107,7 +107,7 @@ test "a double click adds or removes just one spell of reading" {
   expect text_of(tab, "#reading li span") == "3 pages, 30 s each"
 }
 
-fn spells(tab: BrowserTab) -> Text { text_of(tab, "#reading li .link") }
+fn spell_times(tab: BrowserTab) -> Text { text_of(tab, "#reading li .link") }
 
 test "a double click on the lane turns just the page that was pointed at" {
   tab = open_tab("/")
@@ -115,7 +115,7 @@ test "a double click on the lane turns just the page that was pointed at" {
   click_lane_at(tab, 526.0)
   wait(each(80ms, 150ms, 250ms))
   click_here(tab)
-  expect spells(tab) == "07:50 | 08:46 | 17:40 | 22:10" and position(tab).starts_with("08:46 ")
+  expect spell_times(tab) == "07:50 | 08:46 | 17:40 | 22:10" and position(tab).starts_with("08:46 ")
   expect figures(tab) == "203 | 39 | 611.2 J | 32.7 days"
   tab.click("Undo")
   expect figures(tab) == commuter_figures and tab.is_disabled("Undo")
@@ -127,7 +127,7 @@ test "two separate clicks on the lane turn two pages" {
   click_lane_at(tab, 526.0)
   wait(2s)
   click_here(tab)
-  expect spells(tab) == "07:50 | 08:46 | 10:14 | 17:40 | 22:10"
+  expect spell_times(tab) == "07:50 | 08:46 | 10:14 | 17:40 | 22:10"
   expect figures(tab) == "202 | 39 | 611.5 J | 32.7 days"
 }
 
@@ -137,7 +137,7 @@ test "a double click on a page turn just goes there" {
   click_lane_at(tab, 470.0, y: 13.0)
   wait(each(80ms, 150ms, 250ms))
   click_here(tab)
-  expect spells(tab) == "07:50 | 17:40 | 22:10" and position(tab).starts_with("07:50 ")
+  expect spell_times(tab) == "07:50 | 17:40 | 22:10" and position(tab).starts_with("07:50 ")
   expect tab.is_disabled("Undo")
 }
 

@@ -5,7 +5,7 @@ import ./helpers { chore_rows, each_figure, open_day, slack_slider }
 import ./rules/chores { Chore }
 import ./rules/day { Day }
 import ./rules/device { Sketch, Waking, live_through }
-import ./rules/reading { Sitting }
+import ./rules/reading { Spell }
 
 with test_tabs
 
@@ -58,7 +58,7 @@ fn Desk.slide(edit self, index: Int, slack: Int, tab: BrowserTab) {
 // Makes the edit on the page, and to the desk's own copy of the day.
 fn Desk.make(edit self, change: Edit, tab: BrowserTab) {
   day = copy @days[@at]
-  var chores = copy day.chores, sittings = copy day.sittings
+  var chores = copy day.chores, spells = copy day.spells
   match change {
     :loosen(index, tens) => {
       chore = day.chores.get(index) else return
@@ -84,14 +84,14 @@ fn Desk.make(edit self, change: Edit, tab: BrowserTab) {
       tab.type("Pages", "2")
       tab.type("Pace (s)", "70")
       tab.click("Add page turns")
-      sittings.push(Sitting { start: (1385 + tens * 10) * 60, pages: 2, pace: 70 })
-      next = Day { ..day, sittings: sittings.sorted_by(sitting => sitting.start) }
+      spells.push(Spell { start: (1385 + tens * 10) * 60, pages: 2, pace: 70 })
+      next = Day { ..day, spells: spells.sorted_by(spell => spell.start) }
       if turn_count(next) > turn_count(day) { @record(next) }
     }
-    :unread(index) => if index < sittings.size {
+    :unread(index) => if index < spells.size {
       tab.click(css("#reading li:nth-child({index + 1}) .icon"))
-      sittings.remove(index)
-      @record(Day { ..day, sittings })
+      spells.remove(index)
+      @record(Day { ..day, spells })
     }
     :delete(index) => if index < chores.size {
       tab.click("Edit {chores.remove(index).name}")
@@ -116,7 +116,7 @@ fn timers_and_starts(diary: [Waking]) -> List<Int> {
 fn expect_figures_of(day: Day, tab: BrowserTab) {
   diary = live_through(day)
   expect each_figure(tab)[..2] == timers_and_starts(diary).map(n => "{n}")
-  expect tab.count(css("#reading li")) == day.sittings.size
+  expect tab.count(css("#reading li")) == day.spells.size
 
   punctual = Day { ..day, chores: day.chores.map(chore => Chore { ..chore, slack: 0 }) }
   expect tab.texts(css(".unshared"))[..2]

@@ -9,7 +9,7 @@ import ./helpers {
 import ./rules/chores { Chore, DueRange }
 import ./rules/day { Day }
 import ./rules/examples { Example }
-import ./rules/reading { Sitting }
+import ./rules/reading { Spell }
 import ./rules/samples { day_of, hourly, hourly_day, late_day, small_day }
 
 with test_tabs
@@ -30,8 +30,8 @@ fn Elsewhere.done_to(self, take day: Day) -> Day {
     :drop_clock => day.chores.retain(chore => chore.name != "Clock")
     :rename_clock => day.chores[1].name = "clock"
     :quicken_clock => day.chores[1] = Chore { name: "Clock", period: 240, slack: 1 }
-    :read_earlier => day.sittings.insert(0, Sitting { start: 60, pages: 1, pace: 1 })
-    :stop_reading => day.sittings.clear()
+    :read_earlier => day.spells.insert(0, Spell { start: 60, pages: 1, pace: 1 })
+    :stop_reading => day.spells.clear()
     :cheapen_radio => day.hardware.radio_start = 1
   }
 
@@ -71,11 +71,11 @@ fn Here.take_in(self, tab: BrowserTab, take day: Day) -> Day {
     :read => {
       tab.type("From", "20:00")
       tab.click("Add page turns")
-      day.sittings.push(Sitting { start: 72_000, pages: 10, pace: 60 })
+      day.spells.push(Spell { start: 72_000, pages: 10, pace: 60 })
     }
     :unread => {
       tab.click("Remove the reading at 09:05")
-      day.sittings.retain(sitting => sitting.start != 32_700)
+      day.spells.retain(spell => spell.start != 32_700)
     }
     :edit_costs => {
       tab.click("Edit costs")

@@ -39,7 +39,7 @@ spec fn is_blame_of(blame: Blame, chore: Size, day: Day, plan: Plan) -> Bool {
     and is_fewest(
       plan.timer_count() - blame.avoidable,
       day.chores.without(chore),
-      page_turns(day.sittings),
+      page_turns(day.spells),
     )
     and 0 <= blame.avoidable <= blame.forced
 }
@@ -62,9 +62,9 @@ fn blame_of(chore: Size, day: Day, plan: Plan) -> Blame {
   proof if day.has_plan(plan) { dropping_saves_at_most_those_forced(chore, day, plan) }
   proof fewest.easier_days_need_no_more(
     day.chores,
-    page_turns(day.sittings),
+    page_turns(day.spells),
     others,
-    page_turns(day.sittings),
+    page_turns(day.spells),
   )
   Blame {
     runs: plan.runs.count(run => run.occurrence.chore == chore),
@@ -80,9 +80,9 @@ fn chore_at(plan: Plan, position: Size) -> Int { plan.runs[position].occurrence.
 
 // How many timer wakeups the day would have with other chores. It's quicker than a whole plan.
 pub fn timers_needed(listed: [Chore], day: Day) -> Int {
-  claim is_fewest(result, listed, page_turns(day.sittings))
+  claim is_fewest(result, listed, page_turns(day.spells))
 
-  (found, turns) = (occurrences(listed), page_turns(day.sittings))
+  (found, turns) = (occurrences(listed), page_turns(day.spells))
   chosen = choose_wakeups(found, turns)
   proof fewest.rules_give_the_fewest(chosen, found, listed, turns)
   chosen.count(wakeup => wakeup.is_timer())

@@ -3,7 +3,7 @@ import json { Json }
 import ./chores { Chore, Millijoules, Occurrence, is_called_for }
 import ./fewest { is_fewest }
 import ./plan { Gap, Plan, is_fairly_blamed, is_prompt, is_repaid, is_served, is_unavoidable }
-import ./reading { Sitting, is_between_pages, is_turned, page_turns }
+import ./reading { Spell, is_between_pages, is_turned, page_turns }
 import ./sleep { Depth, PageSleep, SleepStates }
 import ./wakeups { Wakeup }
 
@@ -22,12 +22,13 @@ pub data Hardware {
   between_pages: PageSleep = :automatic,
 }
 
-pub data Day { chores: List<Chore>, sittings: List<Sitting>, hardware: Hardware }
+pub data Day { chores: List<Chore>, spells: List<Spell>, hardware: Hardware }
   where chores.size <= max_chores
-    and sittings.sum(sitting => sitting.pages) <= max_pages
+    and spells.sum(spell => spell.pages) <= max_pages
     and every chore in chores { chores.count(other => other.name == chore.name) == 1 }
 
-pub Day is Json
+// Saved days and files have always had this name for the spells.
+pub Day is Json { spells as "sittings" }
 
 // This is the plan that the page shows. Its claims are about what the engineer entered, so they'd
 // be refused if it were made from other chores, page turns or costs.
@@ -49,10 +50,10 @@ pub fn Day.plan(self) -> Plan {
 
   // The device wakes without a timer for just the page turns that were entered.
   claim every time: Int {
-    result.wakeups.has(Wakeup { time, forced_by: none }) == is_turned(@sittings, time)
+    result.wakeups.has(Wakeup { time, forced_by: none }) == is_turned(@spells, time)
   }
 
-  claim result.wakeups.count(wakeup => wakeup.forced_by is none) == page_turns(@sittings).size
+  claim result.wakeups.count(wakeup => wakeup.forced_by is none) == page_turns(@spells).size
 
   // Rule 2: a timer is at a deadline, whose window has no other wakeup and no page turn.
   claim every wakeup in result.wakeups {
@@ -61,12 +62,12 @@ pub fn Day.plan(self) -> Plan {
       is_called_for(@chores, urgent)
         and wakeup.time == urgent.deadline
         and result.wakeups.count(other => urgent.due <= other.time <= urgent.deadline) == 1
-        and every time in urgent.due..=urgent.deadline { not is_turned(@sittings, time) }
+        and every time in urgent.due..=urgent.deadline { not is_turned(@spells, time) }
     }
   }
 
   // No plan could have fewer timers.
-  claim is_fewest(result.timer_count(), @chores, page_turns(@sittings))
+  claim is_fewest(result.timer_count(), @chores, page_turns(@spells))
 
   // A chore joins the first wakeup that can serve it, and the radio starts only at a last chance.
   claim every run in result.runs { is_prompt(run, result) }
@@ -82,16 +83,16 @@ pub fn Day.plan(self) -> Plan {
       and gap.depth == @hardware.sleep.depth_for(gap.to - gap.from, deepest: @deepest_in(gap))
   }
 
-  var planned = Plan(@chores, page_turns(@sittings), @hardware.sleep)
+  var planned = Plan(@chores, page_turns(@spells), @hardware.sleep)
   if @hardware.between_pages != :automatic {
-    planned.limit_sleep(@sittings, @hardware.sleep, @hardware.between_pages.deepest)
+    planned.limit_sleep(@spells, @hardware.sleep, @hardware.between_pages.deepest)
   }
 
   planned
 }
 
 pub spec fn Day.deepest_in(self, gap: Gap) -> Depth {
-  if is_between_pages(@sittings, gap.from, gap.to) {
+  if is_between_pages(@spells, gap.from, gap.to) {
     @hardware.between_pages.deepest
   } else {
     :hibernate
@@ -130,5 +131,5 @@ pub spec fn loosened(listed: [Chore], chore: Size, slack: Int) -> [Chore] {
 }
 
 pub spec fn Day.differs_only_in_chores(self, other: Day) -> Bool {
-  identical(other.sittings, @sittings) and identical(other.hardware, @hardware)
+  identical(other.spells, @spells) and identical(other.hardware, @hardware)
 }

@@ -2,7 +2,7 @@
 // follows README.md, and calls none of the code that makes a plan.
 import ./chores { Chore }
 import ./day { Day, Hardware }
-import ./reading { Sitting }
+import ./reading { Spell }
 import ./samples { small_day }
 import ./sleep { PageSleep }
 
@@ -36,8 +36,8 @@ fn jobs_of(day: Day) -> List<Job> {
 // The device wakes for a page turn, or when a job that has seen no wakeup reaches its deadline.
 fn wake_through(day: Day) -> List<Waking> {
   var is_turned = List.filled(2 * 86_400, false)
-  for sitting in day.sittings {
-    for page in 0..sitting.pages { is_turned[sitting.start + page * sitting.pace] = true }
+  for spell in day.spells {
+    for page in 0..spell.pages { is_turned[spell.start + page * spell.pace] = true }
   }
 
   jobs = jobs_of(day)
@@ -77,14 +77,14 @@ pub fn live_through(day: Day) -> List<Waking> {
 // page turns fall on, just inside and just outside a window's ends. Much of it is near midnight.
 type Few = Int where 0 <= it < 8
 data ChoreSketch { period: Few, slack: Few, first_due: Few, needs_radio: Bool, work: u8 }
-data SittingSketch { start: Few, offset: Few, pages: Few, pace: Few }
+data SpellSketch { start: Few, offset: Few, pages: Few, pace: Few }
 
 pub data Sketch {
   chores: List<ChoreSketch>,
-  sittings: List<SittingSketch>,
+  spells: List<SpellSketch>,
   hardware: Hardware?,
   between_pages: PageSleep,
-} where chores.size <= 5 and sittings.size <= 3
+} where chores.size <= 5 and spells.size <= 3
 
 const sketched_minutes = [1400, 1410, 1420, 1430, 1439, 0, 10, 1200]
 
@@ -102,15 +102,15 @@ pub fn Sketch.day(self) -> Day {
     }
   })
 
-  sittings = @sittings.map(sketch => {
+  spells = @spells.map(sketch => {
     start = sketched_minutes[sketch.start] * 60 + [0, 1, 59, 0, 30, 0, 1, 59][sketch.offset]
     pace = [600, 599, 60, 1, 10, 11, 101, 3600][sketch.pace]
-    Sitting { start, pages: min(sketch.pages + 1, (86_399 - start) / pace + 1), pace }
+    Spell { start, pages: min(sketch.pages + 1, (86_399 - start) / pace + 1), pace }
   })
 
   Day {
     chores,
-    sittings,
+    spells,
     hardware: Hardware { ..(@hardware else small_day.hardware), between_pages: @between_pages },
   }
 }

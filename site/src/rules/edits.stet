@@ -3,37 +3,37 @@ import unicode
 import ./chores { Chore }
 import ./clock { seconds_in_day }
 import ./day { Day, max_chores, max_pages }
-import ./reading { Pace, Pages, Sitting, is_turned, page_turns }
+import ./reading { Pace, Pages, Spell, is_turned, page_turns }
 import ./refusals { Refusal }
 
-pub fn with_sitting(day: Day, start: Size, pages: Pages, pace: Pace) -> Day {
+pub fn with_spell(day: Day, start: Size, pages: Pages, pace: Pace) -> Day {
   // The day gains just these page turns, and is only refused if they don't fit or add nothing.
   claim if succeeds {
     identical(result.chores, day.chores)
       and identical(result.hardware, day.hardware)
-      and is_permutation(result.sittings, day.sittings + [Sitting { start, pages, pace }])
+      and is_permutation(result.spells, day.spells + [Spell { start, pages, pace }])
   }
 
   claim fails
     == (start + (pages - 1) * pace >= 86_400
-      or day.sittings.sum(sitting => sitting.pages) + pages > 2000
-      or every page in 0..pages { is_turned(day.sittings, start + page * pace) })
+      or day.spells.sum(spell => spell.pages) + pages > 2000
+      or every page in 0..pages { is_turned(day.spells, start + page * pace) })
 
   if start + (pages - 1) * pace >= seconds_in_day { fail Refusal.past_midnight }
-  if day.sittings.sum(sitting => sitting.pages) + pages > max_pages { fail Refusal.too_many_pages }
+  if day.spells.sum(spell => spell.pages) + pages > max_pages { fail Refusal.too_many_pages }
 
-  sittings = day.sittings + [Sitting { start, pages, pace }]
-  proof reading.adds_nothing_if_turned(day.sittings, sittings, Sitting { start, pages, pace })
-  if page_turns(sittings) == page_turns(day.sittings) { fail Refusal.already_turned }
-  Day { ..day, sittings: sittings.sorted_by(sitting => sitting.start) }
+  spells = day.spells + [Spell { start, pages, pace }]
+  proof reading.adds_nothing_if_turned(day.spells, spells, Spell { start, pages, pace })
+  if page_turns(spells) == page_turns(day.spells) { fail Refusal.already_turned }
+  Day { ..day, spells: spells.sorted_by(spell => spell.start) }
 }
 
-pub fn without_sitting(day: Day, index: Size) -> Day {
-  require index < day.sittings.size
+pub fn without_spell(day: Day, index: Size) -> Day {
+  require index < day.spells.size
   claim identical(result.chores, day.chores) and identical(result.hardware, day.hardware)
-  claim result.sittings == day.sittings.without(index)
+  claim result.spells == day.spells.without(index)
 
-  Day { ..day, sittings: day.sittings[..index] + day.sittings[index + 1..] }
+  Day { ..day, spells: day.spells[..index] + day.spells[index + 1..] }
 }
 
 // A form knows its chore by name, and the day may no longer have that name.

@@ -1,23 +1,23 @@
 import ./samples { small_day }
 
 test "page turns may run to the last second of the day, and no further" {
-  expect with_sitting(small_day, 86_339, 2, 60).sittings[1].last_turn() == 86_399
-  expect with_sitting(small_day, 86_340, 2, 60) fails Refusal.past_midnight
+  expect with_spell(small_day, 86_339, 2, 60).spells[1].last_turn() == 86_399
+  expect with_spell(small_day, 86_340, 2, 60) fails Refusal.past_midnight
 }
 
 test "a day takes 2,000 page turns, and no more" {
   var full = small_day
-  for start in [0, 1000, 2000] { full = with_sitting(full, start, 500, 1) }
-  full = with_sitting(full, 3000, 497, 1)
-  expect with_sitting(full, 5000, 1, 1) fails Refusal.too_many_pages
+  for start in [0, 1000, 2000] { full = with_spell(full, start, 500, 1) }
+  full = with_spell(full, 3000, 497, 1)
+  expect with_spell(full, 5000, 1, 1) fails Refusal.too_many_pages
 }
 
-expect with_sitting(small_day, 32_730, 2, 30) fails Refusal.already_turned
+expect with_spell(small_day, 32_730, 2, 30) fails Refusal.already_turned
 
 type Minute = Int where 0 <= it < 1440
 
 test "a page turn never adds a timer wakeup" (at: Minute) {
-  more = with_sitting(small_day, at * 60 + 1, 1, 1)
+  more = with_spell(small_day, at * 60 + 1, 1, 1)
   expect more.plan().timer_count() <= small_day.plan().timer_count()
 }
 

@@ -20,7 +20,7 @@ pub table Use | label: Str {
 // What each line of the bill should say. Every wakeup, radio start, chore, page and round trip is
 // paid for once, even after midnight, but only today's seconds of sleep are.
 spec fn owed_for(purpose: Use, day: Day, plan: Plan) -> Int {
-  (hardware, pages) = (day.hardware, page_turns(day.sittings).size)
+  (hardware, pages) = (day.hardware, page_turns(day.spells).size)
   match purpose {
     :waking => (plan.timer_count() + pages) * hardware.wakeup * 1000
     :radio => plan.radio_starts.size * hardware.radio_start * 1000

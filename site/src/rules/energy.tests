@@ -31,7 +31,7 @@ test "without sharing, each occurrence has its own wakeup" {
 test "sleep after midnight isn't charged to the day" {
   late = Day {
     ..small_day,
-    sittings: [],
+    spells: [],
     chores: [Chore { name: "Late", period: 1440, slack: 600, first_due: 1380 }],
   }
 
@@ -62,7 +62,7 @@ test "a device that spends nothing has no limit to its battery life" {
     hibernate: free,
   }
 
-  blank = Day { chores: [], sittings: [], hardware: Hardware { ..small_day.hardware, sleep } }
+  blank = Day { chores: [], spells: [], hardware: Hardware { ..small_day.hardware, sleep } }
   expect totals(blank, blank.plan())
     == Totals { timers: 0, radio_starts: 0, energy: 0, battery_days: none }
 }
@@ -73,10 +73,10 @@ data Meter { uses: List<Int>, seconds: List<Int> }
 
 // The depth that the firmware asks for from one wakeup until the next, if it asks for one.
 fn fixed_depth(day: Day, now: Int, until: Int) -> Int? {
-  for sitting in day.sittings {
-    for page in 1..sitting.pages {
-      turned_at = sitting.start + page * sitting.pace
-      if turned_at - sitting.pace <= now and until <= turned_at {
+  for spell in day.spells {
+    for page in 1..spell.pages {
+      turned_at = spell.start + page * spell.pace
+      if turned_at - spell.pace <= now and until <= turned_at {
         return ["Idle", "Doze", "Suspend"].find(day.hardware.between_pages.label)
       }
     }

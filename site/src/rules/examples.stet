@@ -2,7 +2,7 @@
 import ./chores { Chore, DueRange }
 import ./clock { hour, minute }
 import ./day { Day, Hardware }
-import ./reading { Sitting }
+import ./reading { Spell }
 import ./sleep { SleepState, SleepStates }
 
 pub table Example | label: Str         | summary: Str {
@@ -14,10 +14,10 @@ pub table Example | label: Str         | summary: Str {
 
 pub fn Example.day(self) -> Day {
   match self {
-    :commuter => Day { chores: usual_chores, sittings: usual_reading, hardware }
-    :untuned => Day { chores: usual_chores.map(tightened), sittings: usual_reading, hardware }
-    :three_timers => Day { chores: three_chores, sittings: [], hardware }
-    :blank => Day { chores: [], sittings: [], hardware }
+    :commuter => Day { chores: usual_chores, spells: usual_reading, hardware }
+    :untuned => Day { chores: usual_chores.map(tightened), spells: usual_reading, hardware }
+    :three_timers => Day { chores: three_chores, spells: [], hardware }
+    :blank => Day { chores: [], spells: [], hardware }
   }
 }
 
@@ -81,10 +81,10 @@ const usual_chores: List<Chore> = [
   },
 ]
 
-const usual_reading: List<Sitting> = [
-  Sitting { start: 7 * hour + 50 * minute, pages: 24, pace: 55 },
-  Sitting { start: 17 * hour + 40 * minute, pages: 20, pace: 70 },
-  Sitting { start: 22 * hour + 10 * minute, pages: 30, pace: 50 },
+const usual_reading: List<Spell> = [
+  Spell { start: 7 * hour + 50 * minute, pages: 24, pace: 55 },
+  Spell { start: 17 * hour + 40 * minute, pages: 20, pace: 70 },
+  Spell { start: 22 * hour + 10 * minute, pages: 30, pace: 50 },
 ]
 
 const three_chores: List<Chore> = [

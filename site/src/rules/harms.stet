@@ -4,7 +4,7 @@ import ./chores { Chore, Occurrence, is_called_for }
 import ./day { Day, Hardware }
 import ./fewest { is_any_within }
 import ./plan { Plan }
-import ./reading { Sitting, page_turns }
+import ./reading { Spell, page_turns }
 import ./sleep { Depth, GapLength, SleepStates, repays }
 import ./wakeups { is_rising }
 
@@ -51,13 +51,13 @@ pub proof fn no_radio_start_is_wasted(day: Day, plan: Plan, rival: [Int]) {
 pub proof fn page_turns_never_add_timers(day: Day, plan: Plan, more: Day, replanned: Plan) {
   require day.has_plan(plan) and more.has_plan(replanned)
   require identical(more.chores, day.chores)
-  require every sitting in day.sittings { more.sittings.has(sitting) }
+  require every spell in day.spells { more.spells.has(spell) }
   claim replanned.timer_count() <= plan.timer_count()
 
-  (few, many) = (page_turns(day.sittings), page_turns(more.sittings))
+  (few, many) = (page_turns(day.spells), page_turns(more.spells))
 
   // Each of the old page turns is still there.
-  prove every turn in few { reading.is_turned(more.sittings, turn) }
+  prove every turn in few { reading.is_turned(more.spells, turn) }
   fewest.easier_days_need_no_more(day.chores, few, more.chores, many)
 }
 
@@ -92,15 +92,15 @@ pub proof fn longer_sleep_is_no_lighter(
     .is_deeper_than(states.depth_for(long, deepest: deepest))
 }
 
-spec fn is_during(sitting: Sitting, from: Int, to: Int) -> Bool {
-  sitting.start <= from and to <= sitting.start + (sitting.pages - 1) * sitting.pace
+spec fn is_during(spell: Spell, from: Int, to: Int) -> Bool {
+  spell.start <= from and to <= spell.start + (spell.pages - 1) * spell.pace
 }
 
 // A reader never waits for the device to wake from a deeper sleep than the one that was set.
 pub proof fn page_turns_stay_quick(day: Day, plan: Plan) {
   require day.has_plan(plan)
   claim every gap in plan.gaps {
-    if day.sittings.any(sitting => is_during(sitting, gap.from, gap.to)) {
+    if day.spells.any(spell => is_during(spell, gap.from, gap.to)) {
       match day.hardware.between_pages {
         :automatic => true
         :idle => gap.depth is :idle
@@ -124,7 +124,7 @@ pub proof fn the_setting_is_used(day: Day, plan: Plan, set: Depth) {
       }
     }
 
-    if is_repaid and day.sittings.any(sitting => is_during(sitting, gap.from, gap.to)) {
+    if is_repaid and day.spells.any(spell => is_during(spell, gap.from, gap.to)) {
       gap.depth == set
     }
   }
@@ -133,14 +133,14 @@ pub proof fn the_setting_is_used(day: Day, plan: Plan, set: Depth) {
 // Two days that differ only in the setting differ only in how deeply they sleep between pages.
 pub proof fn the_setting_moves_nothing(day: Day, plan: Plan, other: Day, replanned: Plan) {
   require day.has_plan(plan) and other.has_plan(replanned)
-  require identical(other.chores, day.chores) and identical(other.sittings, day.sittings)
+  require identical(other.chores, day.chores) and identical(other.spells, day.spells)
   require other.hardware == Hardware { ..day.hardware, between_pages: other.hardware.between_pages }
   claim replanned.wakeups == plan.wakeups
     and replanned.radio_starts == plan.radio_starts
     and replanned.runs == plan.runs
     and replanned.gaps.size == plan.gaps.size
   claim every i, gap in plan.gaps {
-    replanned.gaps[i] == gap or day.sittings.any(sitting => is_during(sitting, gap.from, gap.to))
+    replanned.gaps[i] == gap or day.spells.any(spell => is_during(spell, gap.from, gap.to))
   }
 }
 

@@ -12,7 +12,7 @@ pub data Level { slack: Int, timers: Int }
 spec fn is_true_of(day: Day, chore: Size, slack: Int, timers: Int) -> Bool {
   chore < day.chores.size
     and 0 <= slack < day.chores[chore].period
-    and is_fewest(timers, loosened(day.chores, chore, slack), page_turns(day.sittings))
+    and is_fewest(timers, loosened(day.chores, chore, slack), page_turns(day.spells))
 }
 
 spec fn holds_until(level: Level, end: Int, day: Day, chore: Size) -> Bool {
@@ -70,7 +70,7 @@ pub proof fn slack_never_adds_timers(day: Day, chore: Size, tight: Level, loose:
 proof fn wider_needs_no_more(day: Day, chore: Size, tight: Int, loose: Int) {
   require chore < day.chores.size and 0 <= tight <= loose < day.chores[chore].period
 
-  spec turns = page_turns(day.sittings)
+  spec turns = page_turns(day.spells)
   spec before = loosened(day.chores, chore, tight)
   spec after = loosened(day.chores, chore, loose)
   claim every timers: List<Int> {

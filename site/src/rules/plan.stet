@@ -4,7 +4,7 @@ import ./chores { Chore, Occurrence, is_as_urgent, is_called_for }
 import ./clock { seconds_in_day }
 import ./fewest { is_fewest }
 import ./radio { RadioStart }
-import ./reading { Sitting, Spans, is_between_pages }
+import ./reading { Spell, Spans, is_between_pages }
 import ./sleep { Depth, SleepStates, repays }
 import ./wakeups { Wakeup, is_in_order, is_needed, is_rising }
 
@@ -173,20 +173,20 @@ fn gaps_around(chosen: [Wakeup], states: SleepStates) -> List<Gap> {
 }
 
 // Lightens each sleep between pages that's deeper than `deepest`.
-pub fn Plan.limit_sleep(edit self, sittings: [Sitting], states: SleepStates, deepest: Depth) {
+pub fn Plan.limit_sleep(edit self, spells: [Spell], states: SleepStates, deepest: Depth) {
   claim identical(@runs, old @runs)
     and identical(@wakeups, old @wakeups)
     and identical(@radio_starts, old @radio_starts)
   claim every i, gap in old @gaps {
     @gaps[i]
-      == if gap.depth.is_deeper_than(deepest) and is_between_pages(sittings, gap.from, gap.to) {
+      == if gap.depth.is_deeper_than(deepest) and is_between_pages(spells, gap.from, gap.to) {
         Gap { ..gap, depth: states.depth_for(gap.length(), deepest: deepest) }
       } else {
         gap
       }
   }
 
-  spans = Spans(sittings)
+  spans = Spans(spells)
   for edit gap in @gaps {
     if gap.depth.is_deeper_than(deepest) and spans.cover(gap.from, gap.to) {
       gap.depth = states.depth_for(gap.length(), deepest: deepest)

@@ -1,4 +1,4 @@
-import ./reading { Sitting }
+import ./reading { Spell }
 import ./samples { round_states }
 
 fn daily(first_due: Int, slack: Int, needs_radio: Bool = false) -> Chore {
@@ -69,11 +69,8 @@ fn simulated_wakeups(listed: [Chore], turns: [Int]) -> List<Int> {
 
 test "the plan wakes when a simulated device does" (drafts: Drafts, turn_steps: List<u8>) {
   listed = drafts.map(to_chore)
-  turns = reading.page_turns(turn_steps.map(step => Sitting {
-    start: Int(step) * 300,
-    pages: 1,
-    pace: 1,
-  }))
+  turns =
+    reading.page_turns(turn_steps.map(step => Spell { start: Int(step) * 300, pages: 1, pace: 1 }))
 
   expect Plan(listed, turns, round_states).wakeups.map(wakeup => wakeup.time)
     == simulated_wakeups(listed, turns)

@@ -6,21 +6,21 @@ pub type Pages = Int where 1 <= it <= 500
 pub type Pace = Int where 1 <= it <= 3600
 
 // A spell of reading, with a page turn at `start` and then one every `pace` seconds.
-pub data Sitting { start: Int, pages: Pages, pace: Pace }
+pub data Spell { start: Int, pages: Pages, pace: Pace }
   where 0 <= start < seconds_in_day and start + (pages - 1) * pace < seconds_in_day
 
-// Whether the reader turns a page at this time, in any of the sittings.
-pub spec fn is_turned(sittings: [Sitting], time: Int) -> Bool {
-  any sitting in sittings { sitting.turns_at(time) }
+// Whether the reader turns a page at this time, in any of the spells.
+pub spec fn is_turned(spells: [Spell], time: Int) -> Bool {
+  any spell in spells { spell.turns_at(time) }
 }
 
-spec fn Sitting.turns_at(self, time: Int) -> Bool {
+spec fn Spell.turns_at(self, time: Int) -> Bool {
   any page in 0..@pages { time == @start + page * @pace }
 }
 
-pub fn Sitting.last_turn(self) -> Int { @start + (@pages - 1) * @pace }
+pub fn Spell.last_turn(self) -> Int { @start + (@pages - 1) * @pace }
 
-fn Sitting.turns(self) -> List<Int> {
+fn Spell.turns(self) -> List<Int> {
   claim every time: Int { result.has(time) == @turns_at(time) }
   claim result.all(turn => 0 <= turn < seconds_in_day)
 
@@ -28,14 +28,14 @@ fn Sitting.turns(self) -> List<Int> {
 }
 
 // The times of the day's page turns. Two that fall in the same second count as one.
-pub fn page_turns(sittings: [Sitting]) -> List<Int> {
+pub fn page_turns(spells: [Spell]) -> List<Int> {
   claim never panics
   claim terminates
-  claim every time: Int { result.has(time) == is_turned(sittings, time) }
+  claim every time: Int { result.has(time) == is_turned(spells, time) }
   claim is_rising(result) and result.all(turn => 0 <= turn < seconds_in_day)
 
-  with_repeats = sittings.flat_map(sitting => sitting.turns()).sorted()
-  prove every time: Int { with_repeats.has(time) == is_turned(sittings, time) }
+  with_repeats = spells.flat_map(spell => spell.turns()).sorted()
+  prove every time: Int { with_repeats.has(time) == is_turned(spells, time) }
   var turns = List<Int>()
   for done, turn in with_repeats {
     invariant every time: Int { turns.has(time) == with_repeats[..done].has(time) }
@@ -46,16 +46,16 @@ pub fn page_turns(sittings: [Sitting]) -> List<Int> {
   turns
 }
 
-// Whether a gap lies within one sitting, from its first page turn to its last. The empty gap before
+// Whether a gap lies within one spell, from its first page turn to its last. The empty gap before
 // a page at 00:00 doesn't.
-pub fn is_between_pages(sittings: [Sitting], from: Int, to: Int) -> Bool {
-  from < to and sittings.any(sitting => sitting.start <= from and to <= sitting.last_turn())
+pub fn is_between_pages(spells: [Spell], from: Int, to: Int) -> Bool {
+  from < to and spells.any(spell => spell.start <= from and to <= spell.last_turn())
 }
 
 data Span { start: Int, end: Int }
 
-// A day can have thousands of gaps and of sittings, and a search plans it thousands of times. So
-// this leaves out each sitting that lies within an earlier one, which lets the rest be bisected.
+// A day can have thousands of gaps and of spells, and a search plans it thousands of times. So
+// this leaves out each spell that lies within an earlier one, which lets the rest be bisected.
 pub type Spans { rising: List<Span> }
   claim every later in 0..@rising.size {
     every earlier in 0..later {
@@ -63,17 +63,15 @@ pub type Spans { rising: List<Span> }
     }
   }
 
-pub fn Spans.new(sittings: [Sitting]) -> Spans {
+pub fn Spans.new(spells: [Spell]) -> Spans {
   claim every from: Int {
-    every to: Int {
-      result.cover(from, to) == is_between_pages(sittings, from, to)
-    }
+    every to: Int { result.cover(from, to) == is_between_pages(spells, from, to) }
   }
 
   var rising = List<Span>()
-  by_start = sittings.sorted_by(it => it.start)
-  for done, sitting in by_start {
-    // Each span is a sitting's, and each sitting lies within a span.
+  by_start = spells.sorted_by(it => it.start)
+  for done, spell in by_start {
+    // Each span is a spell's, and each spell lies within a span.
     invariant every kept in rising {
       any it in by_start[..done] { it.start == kept.start and it.last_turn() == kept.end }
     }
@@ -82,7 +80,7 @@ pub fn Spans.new(sittings: [Sitting]) -> Spans {
       any kept in rising { kept.start <= it.start and it.last_turn() <= kept.end }
     }
 
-    span = Span { start: sitting.start, end: sitting.last_turn() }
+    span = Span { start: spell.start, end: spell.last_turn() }
     if span.end > (rising.last()?.end else -1) { rising.push(span) }
   }
 
@@ -96,8 +94,8 @@ pub fn Spans.cover(self, from: Int, to: Int) -> Bool {
   from < to and begun > 0 and to <= @rising[begun - 1].end
 }
 
-// One more sitting leaves the page turns as they were only if the day has all of its own already.
-pub proof fn adds_nothing_if_turned(before: [Sitting], after: [Sitting], added: Sitting) {
+// One more spell leaves the page turns as they were only if the day has all of its own already.
+pub proof fn adds_nothing_if_turned(before: [Spell], after: [Spell], added: Spell) {
   require identical(after, before + [added])
   claim (page_turns(after) == page_turns(before))
     == every page in 0..added.pages { is_turned(before, added.start + page * added.pace) }
@@ -107,23 +105,23 @@ pub proof fn adds_nothing_if_turned(before: [Sitting], after: [Sitting], added: 
   }
 }
 
-test "sittings that overlap are merged in order" {
-  late = Sitting { start: 30, pages: 3, pace: 30 }
-  early = Sitting { start: 0, pages: 4, pace: 20 }
+test "spells that overlap are merged in order" {
+  late = Spell { start: 30, pages: 3, pace: 30 }
+  early = Spell { start: 0, pages: 4, pace: 20 }
   expect page_turns([late, early]) == [0, 20, 30, 40, 60, 90]
   expect late.last_turn() == 90
 }
 
 test "the first and last seconds of the day can have page turns" {
-  first = Sitting { start: 0, pages: 1, pace: 1 }
-  last = Sitting { start: 86_398, pages: 2, pace: 1 }
+  first = Spell { start: 0, pages: 1, pace: 1 }
+  last = Spell { start: 86_398, pages: 2, pace: 1 }
   expect page_turns([last, first, first]) == [0, 86_398, 86_399]
 }
 
 // These are out of order. One lies within another, two overlap, and two have a single page.
-test "a gap is between pages only if one sitting has all of it" {
-  sittings = [(50, 2, 30), (0, 1, 5), (20, 2, 10), (10, 3, 25), (90, 1, 5)].map(
-    ((start, pages, pace)) => Sitting { start, pages, pace }
+test "a gap is between pages only if one spell has all of it" {
+  spells = [(50, 2, 30), (0, 1, 5), (20, 2, 10), (10, 3, 25), (90, 1, 5)].map(
+    ((start, pages, pace)) => Spell { start, pages, pace }
   )
   (from, to, is_between) = each(
     (0, 0, false),
@@ -136,6 +134,6 @@ test "a gap is between pages only if one sitting has all of it" {
     (90, 95, false),
   )
 
-  expect is_between_pages(sittings, from, to) == is_between
-  expect Spans(sittings).cover(from, to) == is_between
+  expect is_between_pages(spells, from, to) == is_between
+  expect Spans(spells).cover(from, to) == is_between
 }

@@ -10,7 +10,7 @@
 import ./chores { Chore, DueRange }
 import ./day { Day, Hardware }
 import ./examples { Example }
-import ./reading { Sitting }
+import ./reading { Spell }
 import ./sleep { PageSleep, SleepState, SleepStates }
 
 // Doze pays after 10 s, suspend after 100 s and hibernate after 1,000 s.
@@ -28,7 +28,7 @@ pub const small_day = Day {
     Chore { name: "Sync", period: 1440, slack: 120, first_due: 65, needs_radio: true, work: 900 },
     Chore { name: "Mail", period: 1440, slack: 0, first_due: 120, needs_radio: true, work: 500 },
   ],
-  sittings: [Sitting { start: 32_700, pages: 3, pace: 30 }],
+  spells: [Spell { start: 32_700, pages: 3, pace: 30 }],
   hardware: Hardware {
     wakeup: 200,
     radio_start: 5000,
@@ -52,7 +52,7 @@ pub const late_day = Day {
     Chore { name: "Index", period: 1440, slack: 60, first_due: 1439, needs_radio: true, work: 10 },
     Chore { name: "Sync", period: 1440, slack: 32, first_due: 1438, needs_radio: true, work: 900 },
   ],
-  sittings: [Sitting { start: 85_800, pages: 1, pace: 1 }],
+  spells: [Spell { start: 85_800, pages: 1, pace: 1 }],
 }
 
 // An hourly chore that can't be late, needs no radio and costs nothing to run.

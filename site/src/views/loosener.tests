@@ -43,7 +43,7 @@ test "the chore that forces a wakeup can be loosened from its card" {
 test "a chore that's due every minute has no slack to give" {
   tab = open_day(Day {
     ..small_day,
-    sittings: [],
+    spells: [],
     chores: [Chore { name: "Tick", period: 1, slack: 0 }],
   })
 

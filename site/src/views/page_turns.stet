@@ -6,29 +6,29 @@ import ../gestures
 import ../player
 import ../rules/clock { length_text, minute, parse_time, seconds_in_day, time_text }
 import ../rules/edits
-import ../rules/reading { Pace, Pages, Sitting }
+import ../rules/reading { Pace, Pages, Spell }
 import ../rules/refusals { message_for }
 import ../rules/whole_numbers { range_of }
 import ./forms { WholeField }
 
 // Adds the page turns, and goes to the first of them to show what they did.
-fn add_sitting(start: Int, pages: Pages, pace: Pace) {
-  bench.change(day => edits.with_sitting(day, start, pages, pace))
+fn add_spell(start: Int, pages: Pages, pace: Pace) {
+  bench.change(day => edits.with_spell(day, start, pages, pace))
   player.seek(start)
 }
 
 // Another tab may have moved it in the list, or removed it already.
-fn remove_sitting(sitting: Sitting) {
+fn remove_spell(spell: Spell) {
   bench.change(day => {
-    index = day.sittings.find(sitting) else return day
-    edits.without_sitting(day, index)
+    index = day.spells.find(spell) else return day
+    edits.without_spell(day, index)
   })
 }
 
 // Adds one page turn at the nearest whole minute, or just goes there if it has one.
 pub fn turn_page_near(time: Int) {
   start = (time + minute / 2) / minute * minute
-  add_sitting(start, 1, 60) catch refusal {
+  add_spell(start, 1, 60) catch refusal {
     if refusal == :already_turned {
       player.seek(start)
     } else {
@@ -40,17 +40,17 @@ pub fn turn_page_near(time: Int) {
 pub view PageTurns() {
   <section class="sheet page-turns" id="reading">
     <h2>"Add page turns"</h2>
-    <SittingForm/>
+    <SpellForm/>
     <ul tabindex="-1">
-      for index, sitting in bench.current.sittings key index {
-        <SittingRow sitting={sitting}/>
+      for index, spell in bench.current.spells key index {
+        <SpellRow spell={spell}/>
       }
     </ul>
     <small class="muted">"You can also click the timeline's “Page turns” lane to add one."</small>
   </section>
 }
 
-view SittingForm() {
+view SpellForm() {
   // Until a time is typed, the field follows the timeline.
   var typed_start: Text? = none
   var pages: Pages? = 10
@@ -65,7 +65,7 @@ view SittingForm() {
       return
     }
 
-    add_sitting(first * minute, count, seconds) catch refusal {
+    add_spell(first * minute, count, seconds) catch refusal {
       @problem = message_for(refusal)
       return
     }
@@ -88,24 +88,24 @@ view SittingForm() {
   </form>
 }
 
-view SittingRow(sitting: Sitting) {
-  start = time_text(sitting.start)
+view SpellRow(spell: Spell) {
+  start = time_text(spell.start)
 
   <li>
-    <button class="link" aria-label="Go to {start}" on.click={player.seek(sitting.start)}>
+    <button class="link" aria-label="Go to {start}" on.click={player.seek(spell.start)}>
       {start}
     </button>
     <span>
-      if sitting.pages == 1 {
+      if spell.pages == 1 {
         "1 page"
       } else {
-        "{sitting.pages} pages, {length_text(sitting.pace)} each"
+        "{spell.pages} pages, {length_text(spell.pace)} each"
       }
     </span>
     <button
       class="icon ghost small"
       aria-label="Remove the reading at {start}"
-      on.click={if gestures.button_takes(event) { remove_sitting(sitting) }}
+      on.click={if gestures.button_takes(event) { remove_spell(spell) }}
     >
       <Icon name={icons.x}/>
     </button>

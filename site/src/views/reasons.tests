@@ -3,7 +3,7 @@ import ../helpers { open_day, open_example, style_percent, text_of }
 import ../rules/chores { Chore }
 import ../rules/day { Day }
 import ../rules/examples { Example }
-import ../rules/reading { Sitting }
+import ../rules/reading { Spell }
 import ../rules/samples { small_day, with_page_sleep }
 import ../rules/sleep { SleepState }
 
@@ -82,7 +82,7 @@ test "a gap that's too short to repay the setting says so" {
 
   // With these costs Hibernate pays sooner than Suspend does, but it's deeper than the setting.
   day.hardware.sleep.suspend = SleepState { power: 3900, round_trip: 1200 }
-  day.sittings = [Sitting { start: 32_700, pages: 2, pace: 600 }]
+  day.spells = [Spell { start: 32_700, pages: 2, pace: 600 }]
   slow = open_day(day)
   slow.type("Time of day", "32700")
   expect text_of(slow, "#sleep p").ends_with("is in Doze. Hibernate would be cheapest, at 1.32 J.")
@@ -101,7 +101,7 @@ test "the two ends of the day" {
 test "wakeups at midnight and after it have no gap beyond them" {
   early = Chore { name: "Early", period: 1440, slack: 0 }
   late = Chore { name: "Late", period: 1440, slack: 90, first_due: 1380 }
-  tab = open_day(Day { ..small_day, chores: [early, late], sittings: [] })
+  tab = open_day(Day { ..small_day, chores: [early, late], spells: [] })
   tab.click("Rewind to the start")
   expect text_of(tab, "#sleep p").starts_with("The first wakeup is at once")
   tab.click("Next wakeup")

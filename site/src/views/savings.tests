@@ -6,7 +6,7 @@ import ../helpers {
 }
 import ../rules/chores { Chore }
 import ../rules/examples { Example }
-import ../rules/reading { Sitting }
+import ../rules/reading { Spell }
 import ../rules/samples { between, day_of, hourly }
 
 with test_tabs
@@ -102,7 +102,7 @@ test "the longest list that a day can have is all there, on two pages" {
   })
 
   var day = day_of(chores)
-  day.sittings.push(Sitting { start: 840 * 60, pages: 1, pace: 1 })
+  day.spells.push(Spell { start: 840 * 60, pages: 1, pace: 1 })
   tab = open_day(day)
   suggest(tab)
   expect search_status(tab).starts_with("32 suggestions.") and search_rows(tab).size == 25

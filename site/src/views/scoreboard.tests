@@ -60,7 +60,7 @@ test "the dearest chores that can be entered are still added up" {
   })
 
   hardware = Hardware { ..small_day.hardware, wakeup: most, radio_start: most }
-  tab = open_day(Day { chores, sittings: [], hardware })
+  tab = open_day(Day { chores, spells: [], hardware })
   expect figures(tab) == "1,440 | 1,440 | 25920432.0 J | 0.0 days"
 }
 

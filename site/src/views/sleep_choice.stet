@@ -23,7 +23,7 @@ fn bar_percent(microjoules: Int) -> F64 {
 pub view SleepChoice() {
   live is_last = player.step == player.last_step
   live follows_setting =
-    @setting != :automatic and is_between_pages(bench.current.sittings, @gap.from, @gap.to)
+    @setting != :automatic and is_between_pages(bench.current.spells, @gap.from, @gap.to)
 
   if @gap.length() == 0 {
     <p>

@@ -4,7 +4,7 @@ import ../helpers { figures, open_day, open_example, position, text_of }
 import ../rules/chores { Chore }
 import ../rules/day { Day }
 import ../rules/examples { Example }
-import ../rules/reading { Sitting }
+import ../rules/reading { Spell }
 import ../rules/samples { day_of, hourly_day, late_day, small_day, with_page_sleep }
 
 with test_tabs
@@ -125,19 +125,16 @@ test "a long name is shown in full, and each lane stays beside its name" {
 pub const commuter = Example.commuter.day()
 
 // 300 pages, 20 s apart, from 08:00.
-pub const long_read = Day {
-  ..hourly_day,
-  sittings: [Sitting { start: 28_800, pages: 300, pace: 20 }],
-}
+pub const long_read = Day { ..hourly_day, spells: [Spell { start: 28_800, pages: 300, pace: 20 }] }
 
 // The most pages that a day can have, at several paces, among the most frequent timers.
 pub const crowded_day = Day {
   ..day_of([Chore { name: "Tick", period: 1, slack: 0 }]),
-  sittings: [
-    Sitting { start: 24_000, pages: 500, pace: 7 },
-    Sitting { start: 28_800, pages: 500, pace: 1 },
-    Sitting { start: 30_000, pages: 500, pace: 3 },
-    Sitting { start: 32_000, pages: 500, pace: 37 },
+  spells: [
+    Spell { start: 24_000, pages: 500, pace: 7 },
+    Spell { start: 28_800, pages: 500, pace: 1 },
+    Spell { start: 30_000, pages: 500, pace: 3 },
+    Spell { start: 32_000, pages: 500, pace: 37 },
   ],
 }
 

@@ -14,10 +14,10 @@ proof fn dropping_saves_at_most_those_forced(chore: Size, day: Day, plan: Plan) 
   claim fewest.needs_at_least(
     plan.timer_count() - timers_forced_by(chore, plan),
     day.chores.without(chore),
-    page_turns(day.sittings),
+    page_turns(day.spells),
   )
 
-  spec turns = page_turns(day.sittings)
+  spec turns = page_turns(day.spells)
   spec found = plan.runs.map(run => run.occurrence)
   spec spared = plan.wakeups.count(wakeup => is_forced_by_another(wakeup, chore, plan))
   prove spared == plan.timer_count() - timers_forced_by(chore, plan)
