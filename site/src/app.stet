@@ -13,8 +13,8 @@ import ./views/loosener { Loosener }
 import ./views/overview { Overview }
 import ./views/page_turns { PageTurns }
 import ./views/reasons { Reasons }
-import ./views/savings { Savings }
 import ./views/scoreboard { Scoreboard }
+import ./views/search_panel { SearchPanel }
 import ./views/timeline { Legend, Timeline, ZoomButtons }
 import ./views/toolbar { Toolbar }
 import ./views/transport { Transport }
@@ -45,7 +45,7 @@ view Page() {
       </div>
       <div class="pile sidebar"><Loosener/><PageTurns/></div>
     </div>
-    <div class="with-sidebar"><Savings/><Limits/></div>
+    <div class="with-sidebar"><SearchPanel/><Limits/></div>
     <div class="with-sidebar"><ChoreTable/><EnergyBill/></div>
     <ChoreDialog/>
     if commands.shows_help { <Help/> }

@@ -22,7 +22,7 @@ test "wherever a swipe starts, scrolling leaves the page as it was" {
   tab = open_phone()
   tab.set_frame_rate(10)
   tab.click("Suggest changes")
-  expect becomes_true(60s, () => tab.has_text(css("#savings"), "that change alone"))
+  expect becomes_true(60s, () => tab.has_text(css("#search"), "that change alone"))
   before = (tab.stored(:local, "day"), tab.screen())
 
   // Each is where the finger lands, how far it wobbles sideways, and then where it goes.

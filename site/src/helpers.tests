@@ -96,9 +96,9 @@ fn rows_in(tab: BrowserTab, section: Str) -> List<Text> {
 }
 
 pub fn chore_rows(tab: BrowserTab) -> List<Text> { rows_in(tab, "#chores") }
-pub fn search_rows(tab: BrowserTab) -> List<Text> { rows_in(tab, "#savings") }
+pub fn search_rows(tab: BrowserTab) -> List<Text> { rows_in(tab, "#search") }
 
-pub fn search_status(tab: BrowserTab) -> Text { text_of(tab, "#savings > [role=status]") }
+pub fn search_status(tab: BrowserTab) -> Text { text_of(tab, "#search > [role=status]") }
 
 pub fn path(tab: BrowserTab, selector: Str) -> Text { tab.attribute(css(selector), "d") else "" }
 

@@ -69,9 +69,9 @@ fn Desk.make(edit self, change: Edit, tab: BrowserTab) {
       @slide(index, (chore.slack + 1) % chore.period, tab)
       @slide(index, chore.slack, tab)
     }
-    :take_offer => if tab.count(css(".advice button")) > 0 {
+    :take_offer => if tab.count(css(".offers button")) > 0 {
       name = tab.value("Chore to loosen")
-      tab.click(css(".advice button:first-of-type"))
+      tab.click(css(".offers button:first-of-type"))
       slack = tab.value(slack_slider).to_int() else panic("a slider holds a number")
       for edit chore in chores {
         if chore.name == name { chore.slack = slack }

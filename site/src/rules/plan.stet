@@ -1,5 +1,6 @@
-// A whole day's plan. The claims on `Plan.new` are the three rules that the page keeps, for any
-// page turns. `Day.plan` carries them over to the ones that were entered.
+// A whole day's plan. `Plan.new` keeps rules 1 to 3 for any page turns, and gives every gap its
+// cheapest sleep. `Plan.limit_sleep` then lightens the gaps between pages, if the day asks for
+// that. So the claims about the plan that the page shows are those on `Day.plan`, which calls both.
 import ./chores { Chore, Occurrence, is_as_urgent, is_called_for }
 import ./clock { seconds_in_day }
 import ./fewest { is_fewest }

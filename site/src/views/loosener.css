@@ -13,5 +13,5 @@ svg { display: block; width: 100%; height: 6rem; overflow: visible }
 
 .slack { width: 100%; margin: 0 }
 .setting { display: flex; align-items: baseline; justify-content: space-between; gap: 0.5rem; margin-top: -0.4rem }
-.advice { display: flex; flex-wrap: wrap; align-items: center; gap: 0.4rem; min-height: 2rem; outline: none }
-.advice button { flex: 1 }
+.offers { display: flex; flex-wrap: wrap; align-items: center; gap: 0.4rem; min-height: 2rem; outline: none }
+.offers button { flex: 1 }

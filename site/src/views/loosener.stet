@@ -4,7 +4,7 @@ import ../rules/chores { Chore }
 import ../rules/clock { minutes_text }
 import ../rules/loosening { Level }
 import ./chore_dialog { add_chore }
-import ./savings { go_to_savings }
+import ./search_panel { go_to_search }
 import ./steady_slider { SteadySlider }
 
 pub fn start_loosening(name: Str) {
@@ -57,10 +57,10 @@ view Controls(index: Size, chore: Chore) {
     </b>
     <span>{minutes_text(chore.period - 1)}</span>
   </p>
-  <Advice levels={@levels} name={chore.name}/>
+  <Offers levels={@levels} name={chore.name}/>
   <small class="muted">
     "This counts only wakeups. "
-    <button class="link" on.click={go_to_savings()}>"Search by energy"</button>
+    <button class="link" on.click={go_to_search()}>"Search by energy"</button>
   </small>
 }
 
@@ -106,10 +106,10 @@ view Chart(levels: [Level], chore: Chore) {
 }
 
 // Offers the next slack that saves anything, and the least slack that saves all there is.
-view Advice(levels: [Level], name: Str) {
+view Offers(levels: [Level], name: Str) {
   live gains = levels.filter(level => level.timers < bench.totals.timers)
 
-  <div class="advice" tabindex="-1">
+  <div class="offers" tabindex="-1">
     for i, level in @gains key level.slack {
       if 0 < i < @gains.size - 1 { continue }
       <button class="small" on.click={bench.loosen(name, level.slack)}>

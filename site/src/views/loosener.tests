@@ -17,7 +17,7 @@ test "the costliest chore is offered first, with a chart of what its slack is wo
 
   tab.click("5 min saves 1")
   expect text_of(tab, ".marker") == "3" and tab.value(slack_slider) == "5"
-  expect text_of(tab, ".advice") == "Letting it start any later saves no wakeups."
+  expect text_of(tab, ".offers") == "Letting it start any later saves no wakeups."
   expect chore_rows(tab)[0] == "Clock, 8 h, 5 min, 3, 2, 1, 0"
 }
 
@@ -62,7 +62,7 @@ test "the marker sits on the chart at the present slack" {
 test "the next gain and the greatest are offered, and each saves what it says" {
   tab = open_example("A commuter's day")
   expect timers(tab) == "204"
-  expect text_of(tab, ".advice button") == "3 min saves 22 | 11 min saves 89"
+  expect text_of(tab, ".offers button") == "3 min saves 22 | 11 min saves 89"
   tab.click("3 min saves 22")
   expect timers(tab) == "182"
   tab.click("11 min saves 67")

@@ -6,7 +6,7 @@ import ../bench
 import ../commands
 import ../copies
 import ../rules/examples { Example }
-import ./savings { go_to_savings }
+import ./search_panel { go_to_search }
 
 pub view Toolbar() {
   <header class="masthead">
@@ -17,7 +17,7 @@ pub view Toolbar() {
       </p>
     </hgroup>
     <div class="tools">
-      <button class="savings" on.click={go_to_savings()}>
+      <button class="find-life" on.click={go_to_search()}>
         <Icon name={icons.battery_plus}/>"Find more battery life"
       </button>
       <button

@@ -1,4 +1,4 @@
-#savings { align-content: start; outline: none; scroll-margin: 0.75rem }
+#search { align-content: start; outline: none; scroll-margin: 0.75rem }
 hgroup, p { margin: 0 }
 .controls { display: flex; flex-wrap: wrap; align-items: end; gap: 0.75rem 2rem }
 form { display: flex; flex-flow: row wrap; align-items: end; gap: 0.5rem; margin: 0 }

@@ -135,8 +135,7 @@ test "a proposal changes nothing until it's applied, and one Undo takes back all
   tab = open_tab("/")
   propose(tab, days)
   expect search_status(tab) == "The target of {days} days {verdict}"
-  expect search_rows(tab) == commuter_steps[..count]
-    and tab.count(css("#savings tbody button")) == 0
+  expect search_rows(tab) == commuter_steps[..count] and tab.count(css("#search tbody button")) == 0
   expect figures(tab) == commuter_figures and tab.stored(:local, "day") is none
 
   tab.click("Apply the proposal")
@@ -224,7 +223,7 @@ test "the search is one press away on a phone, and its results fit" {
   tab.resize(360, 740)
   expect tab.bounding_box(role(:button, "Find more battery life")).y < 300.0
   tab.click(each(role(:button, "Find more battery life"), Text("Search by energy")))
-  expect becomes_true(2s, () => 0.0 <= tab.bounding_box(css("#savings")).y < 50.0)
+  expect becomes_true(2s, () => 0.0 <= tab.bounding_box(css("#search")).y < 50.0)
   suggest(tab)
   expect search_rows(tab).size == 1 and not tab.overflows_horizontally(css("html"))
   propose(tab, "200")
@@ -240,15 +239,15 @@ test "on a phone, applying the last suggestion shows what it did, with a way bac
   suggest(tab)
   tab.click("Apply to Fetch deliveries: First due 00:20 → 00:12")
   expect figures(tab) == "181 | 40 | 590.3 J | 33.8 days"
-  expect becomes_true(2s, () => 0.0 <= tab.bounding_box(css("#savings > [role=status]")).y < 700.0)
+  expect becomes_true(2s, () => 0.0 <= tab.bounding_box(css("#search > [role=status]")).y < 700.0)
   tab.click("Take it back")
   expect figures(tab) == commuter_figures and not tab.is_visible("Take it back")
 }
 
 test "until there's a search, the panel says what will appear in it" {
   tab = open_tab("/")
-  expect text_of(tab, "#savings .empty")
+  expect text_of(tab, "#search .empty")
     .starts_with("Suggestions or proposed steps will appear here")
   tab.click("Suggest changes")
-  expect tab.count(css("#savings .empty")) == 0
+  expect tab.count(css("#search .empty")) == 0
 }

@@ -1,4 +1,5 @@
-// The search for battery life. It runs in a worker, so that the page stays usable.
+// Runs the search for battery life, and holds its results. That takes a worker, so that the page
+// stays usable.
 import worker
 import ./bench
 import ./rules/day { Day }

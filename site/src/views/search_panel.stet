@@ -1,8 +1,8 @@
 // Where a search is started, and what it found is shown and applied.
 import icons { Icon }
-import ../advisor
 import ../bench
 import ../gestures
+import ../searcher
 import ../rules/changes { has_limits }
 import ../rules/day { Day }
 import ../rules/energy { days_text, energy_text }
@@ -15,19 +15,19 @@ import ./forms { WholeField }
 const no_limits =
   "No limits are set, so there's nothing to search. Edit a chore to say how far it could change."
 
-pub fn go_to_savings() {
-  Window.focus("savings")
-  Window.scroll_to("savings")
+pub fn go_to_search() {
+  Window.focus("search")
+  Window.scroll_to("search")
 }
 
 // A long table goes away when it's used, which on a phone would leave the person far below it.
 fn apply(better: Day) {
-  advisor.apply(better)
-  Window.scroll_into_view("savings")
+  searcher.apply(better)
+  Window.scroll_into_view("search")
 }
 
-pub view Savings() {
-  <section class="sheet stack" id="savings" tabindex="-1">
+pub view SearchPanel() {
+  <section class="sheet stack" id="search" tabindex="-1">
     <hgroup>
       <h2>"Find more battery life"</h2>
       <p class="muted">
@@ -35,13 +35,13 @@ pub view Savings() {
       </p>
     </hgroup>
     <div class="controls">
-      <button class="primary" on.click={advisor.suggest()}>
+      <button class="primary" on.click={searcher.suggest()}>
         <Icon name={icons.search}/>"Suggest changes"
       </button>
       <TargetForm/>
     </div>
     <p role="status">{@message}</p>
-    match advisor.stage {
+    match searcher.stage {
       :idle => <p class="empty">
         "Suggestions or proposed steps will appear here, each with what it saves and the battery life that it gives. The day stays as it is until you apply them."
       </p>
@@ -58,7 +58,7 @@ pub view Savings() {
         <ChangeTable label="Proposed steps" changes={proposal.steps} are_steps={true}/>
         <div class="row">
           <button class="primary" on.click={apply(proposal.day)}>"Apply the proposal"</button>
-          <button on.click={advisor.discard()}>"Discard"</button>
+          <button on.click={searcher.discard()}>"Discard"</button>
         </div>
       }
       :applied => <div>
@@ -71,7 +71,7 @@ pub view Savings() {
   </section>
 }
 
-live message: Text = match advisor.stage {
+live message: Text = match searcher.stage {
   :idle => if has_limits(bench.current) { "" } else { no_limits }
   :searching(_, none) => "Searching…"
   :searching(_, some(so_far)) =>
@@ -116,7 +116,7 @@ view TargetForm() {
 
   fn propose() {
     match @target {
-      some(days) => advisor.propose(days)
+      some(days) => searcher.propose(days)
       none => @problem = wanted_in(target_name, range_of<TargetDays>)
     }
   }
@@ -141,7 +141,7 @@ view Searching(progress: Progress) {
       max={max(1, progress.total)}
       value={progress.tried}
     ></progress>
-    <button on.click={advisor.stop()}>"Stop"</button>
+    <button on.click={searcher.stop()}>"Stop"</button>
     if progress.tried > 0 {
       <small class="muted">
         "Tried {progress.tried.with_commas()} of {progress.total.with_commas()}"
