@@ -1,5 +1,8 @@
-import test_tabs { css }
-import ./helpers { open_day, position, text_of, timers }
+import test_tabs { css, open_tab }
+import ./helpers {
+  commuter_figures, figures, open_day, position, propose, search_rows, search_status, text_of,
+  timers,
+}
 import ./rules/chores { Chore }
 import ./rules/day { Day }
 import ./rules/reading { Spell }
@@ -44,4 +47,34 @@ test "the most spells that can have a gap between pages" {
   day.hardware.sleep.doze.round_trip = 0
   tab = open_day(with_page_sleep(day, :idle))
   expect text_of(tab, "#bill .depth-idle") == "Idle 5 h 33 min 20 s"
+}
+
+test "README.md's example gives the figures that it says" {
+  set_time_limit(120s)
+  tab = open_tab("/")
+  expect figures(tab) == commuter_figures and position(tab) == "07:18 Wakeup 67 of 278"
+
+  tab.click("Next wakeup")
+  expect position(tab) == "07:25 Wakeup 68 of 278"
+  expect text_of(tab, "#deadline p")
+    .starts_with("Fetch deliveries was due at 07:20 and may be 5 min late.")
+  expect text_of(tab, "#gather p").contains("The radio starts")
+  expect text_of(tab, "#gather li") == "Fetch deliveries 5 min late | Flush logs on time"
+  expect text_of(tab, "#sleep p").starts_with("It's 5 min until the next wakeup, and Suspend costs")
+
+  tab.click("Loosen Fetch deliveries…")
+  tab.click("10 min saves 23")
+  expect figures(tab) == "181 | 39 | 586.5 J | 34.1 days" and position(tab).starts_with("07:30 ")
+
+  propose(tab, "40")
+  expect search_status(tab) == "The target of 40 days is reached in 2 steps, at 41.6 days."
+  expect search_rows(tab) == [
+    "1. Battery gauge, Slack 2 min → 8 min, 77.4 J, 114, 39, 509.1 J, 39.2 days",
+    "2. Fetch deliveries, Slack 10 min → 28 min, 28.2 J, 114, 32, 480.8 J, 41.6 days",
+  ]
+  tab.click("Apply the proposal")
+  expect figures(tab) == "114 | 32 | 480.8 J | 41.6 days"
+
+  for _ in 0..2 { tab.click("Undo") }
+  expect figures(tab) == commuter_figures
 }
