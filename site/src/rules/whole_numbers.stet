@@ -5,6 +5,7 @@ import fields
 pub data Range { least: Int, most: Int }
 
 // This is read from the type's `where` as the page is built, so a range is only written there.
+// Give that `where` no message of its own, or Stet hides its range.
 pub const range_of<T: fields.Fields>: Range = {
   :checked(_, some(rule)) = fields.shape<T>() else panic("the type has no `where`")
   range = rule.range else panic("the type's `where` isn't a range")
